@@ -1,0 +1,55 @@
+import ./vector { xy }
+
+// Blobs of radius 5 along a line, which touch when they're less than 19 apart.
+fn row(places: [F64]) -> List<Body> { places.map(x => Body { at: xy(x, 0.0), radius: 5.0 }) }
+
+test "blobs touch when their skins overlap" {
+  expect Shape(row([0.0, 18.9])).lumps().is_empty()
+  expect Shape(row([0.0, 19.1])).lumps().size == 1
+}
+
+test "a chain is one piece, in whatever order its links are listed" {
+  shape = Shape(row([0.0, 60.0, 30.0, 45.0, 15.0]))
+  expect shape.lead_size() == 5 and shape.lumps().is_empty()
+}
+
+test "the larger side of a gap leads, even if the player was on the other" {
+  shape = Shape(row([0.0, 10.0, 50.0, 60.0, 70.0]), favorite: 0)
+  expect shape.members(shape.lead) == [2, 3, 4]
+  expect shape.lumps().map(lump => shape.members(lump)) == [[0, 1]]
+}
+
+test "in a tie, the player stays where they were" {
+  favorite = each(0..4)
+  expect Shape(row([0.0, 10.0, 50.0, 60.0]), favorite: favorite).leads(favorite)
+}
+
+test "no dough makes no pieces" {
+  expect Shape([]).lead_size() == 0 and Shape([]).lumps().is_empty()
+}
+
+// The blobs that can be reached from one, by stepping at most 18 at a time.
+fn reachable(places: [(u8, u8)], from: Int) -> List<Int> {
+  var found: List<Int> = [from], next = 0
+  while next < found.size {
+    (x, y) = places[found[next]]
+    for other, place in places {
+      (dx, dy) = (Int(x % 64) - Int(place.0 % 64), Int(y % 64) - Int(place.1 % 64))
+      if dx * dx + dy * dy < 361 and not found.has(other) { found.push(other) }
+    }
+
+    next += 1
+  }
+
+  found.sorted()
+}
+
+type Places = List<(u8, u8)> where it.size <= 24
+
+test "the pieces are those that a plain search finds" (places: Places) {
+  shape = Shape(places.map(((x, y)) => Body { at: xy(F64(x % 64), F64(y % 64)), radius: 5.0 }))
+  for blob in 0..places.size {
+    expect shape.members(shape.pieces[blob]) == reachable(places, blob)
+    expect reachable(places, blob).size <= shape.lead_size()
+  }
+}
