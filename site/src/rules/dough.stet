@@ -1,0 +1,143 @@
+// The dough, as a whole number of blobs. Only this file can add a blob or take one away.
+import ./shape { Body, Shape }
+import ./vector { Vector, average, mix }
+
+pub table Grain | label: Literal | color: Literal {
+  white         | "white"        | "#fffaf0"
+  wholemeal     | "wholemeal"    | "#d9a866"
+  rye           | "rye"          | "#a08a78"
+  seeds         | "seeds"        | "#6b5238"
+}
+
+pub const full_gas = 1000
+pub type Gas = Int where 0 <= it <= full_gas
+
+pub data Blob {
+  // No two blobs share this. It's what makes each one look and dry a little differently.
+  serial: Int,
+  grain: Grain,
+  gas: Gas,
+  // How long it has been drying, in ticks of open air.
+  thirst: Int = 0,
+  // A planted blob holds its ground, so that the rest can tear away from it.
+  is_planted: Bool = false,
+}
+
+// How full of gas a blob is, from 0 to 1.
+pub fn Blob.rise(self) -> F64 { F64(@gas) / F64(full_gas) }
+
+// The radius that a blob swells or shrinks toward.
+pub fn Blob.full_radius(self) -> F64 { mix(5.4, 7.4, @rise()) * (0.9 + 0.04 * F64(@serial % 6)) }
+
+// How much thirst a blob can bear: from 30 seconds of open air to two and a half minutes.
+pub fn Blob.hardiness(self) -> Int { 1800 + @serial * 37 % 61 * 120 }
+
+pub fn Blob.is_dry(self) -> Bool { @thirst >= @hardiness() }
+
+pub type Dough {
+  // These are in the same order as the shape's bodies.
+  pub readonly blobs: List<Blob>,
+  pub readonly shape: Shape,
+  pub readonly started: Int,
+  pub readonly fed: Int = 0,
+  pub readonly dried: Int = 0,
+}
+  claim @blobs.size == @shape.bodies.size
+  // The number of blobs changes only by feeding or drying out.
+  claim @blobs.size == @started + @fed - @dried
+
+pub fn Dough.new(places: [Vector], gas: Gas) -> Dough {
+  claim result.started == places.size and result.fed == 0 and result.dried == 0
+
+  blobs = List.filled_by(places.size, serial => Blob { serial, grain: :white, gas })
+  bodies = List.filled_by(places.size, i => Body { at: places[i], radius: blobs[i].full_radius() })
+  Dough { blobs, shape: Shape(bodies), started: places.size }
+}
+
+// Moves every blob. This is how pieces tear and merge, and every blob comes through it unchanged,
+// with all of its gas.
+pub fn Dough.move(edit self, take bodies: List<Body>) {
+  require bodies.size == @blobs.size
+  claim identical(@shape.bodies, bodies)
+  claim identical(self, Dough { ..old self, shape: @shape })
+
+  @shape = Shape(bodies, favorite: @first_led())
+}
+
+// Adds one blob of fresh dough, which has no gas yet.
+pub fn Dough.feed(edit self, at: Vector, grain: Grain) {
+  claim @fed == old @fed + 1 and @dried == old @dried and @started == old @started
+  claim @blobs[..@blobs.size - 1] == old @blobs
+  claim @blobs[@blobs.size - 1].grain == grain and @blobs[@blobs.size - 1].gas == 0
+
+  // It starts small and swells, so that it doesn't throw its neighbors aside.
+  var bodies = copy @shape.bodies
+  bodies.push(Body { at, radius: 2.0 })
+  @shape = Shape(bodies, favorite: @first_led())
+  @blobs.push(Blob { serial: @started + @fed, grain, gas: 0 })
+  @fed += 1
+}
+
+// Takes away the first blob that has dried out, if there is one, and returns where it was.
+pub fn Dough.shed_crust(edit self) -> Vector? {
+  claim (result is none) == not (old @blobs).any(blob => blob.is_dry())
+  claim if result is none { identical(self, old self) } else { @dried == old @dried + 1 }
+  claim @fed == old @fed and @started == old @started
+
+  // Dough that's still moist is never lost.
+  claim @blobs.filter(blob => not blob.is_dry()) == (old @blobs).filter(blob => not blob.is_dry())
+
+  dry = try @blobs.find_where(blob => blob.is_dry())
+  var bodies = copy @shape.bodies, led = copy @shape.pieces
+  crust = bodies.remove(dry)
+  led.remove(dry)
+  @shape = Shape(bodies, favorite: led.find(@shape.lead) else 0)
+  @blobs.remove(dry)
+  @dried += 1
+  crust.at
+}
+
+// What a moment in the kitchen does to one blob.
+pub data Exposure { gas: Int = 0, thirst: Int = 0 }
+
+pub fn Dough.expose(edit self, exposures: [Exposure]) {
+  require exposures.size == @blobs.size
+  claim identical(self, Dough { ..old self, blobs: @blobs })
+  claim every i, was in old @blobs {
+    @blobs[i].gas == (was.gas + exposures[i].gas).clamp(0, full_gas)
+  }
+
+  for i in 0..@blobs.size {
+    edit blob = @blobs[i]
+    blob.gas = (blob.gas + exposures[i].gas).clamp(0, full_gas)
+    blob.thirst = max(blob.thirst + exposures[i].thirst, 0)
+  }
+}
+
+// Plants the blobs at these positions in the list, and lets go of all the others.
+pub fn Dough.plant(edit self, chosen: [Int]) {
+  claim identical(self, Dough { ..old self, blobs: @blobs })
+  claim every i, was in old @blobs { @blobs[i] == Blob { ..was, is_planted: chosen.has(i) } }
+
+  for i in 0..@blobs.size { @blobs[i].is_planted = chosen.has(i) }
+}
+
+fn Dough.first_led(self) -> Int { @shape.pieces.find(@shape.lead) else 0 }
+
+// One piece, added up.
+pub data Piece { size: Int, gas: Int, center: Vector }
+
+// How full of gas a piece is, from 0 to 1.
+pub fn Piece.rise(self) -> F64 { F64(@gas) / F64(max(@size, 1) * full_gas) }
+
+pub fn Dough.piece(self, number: Int) -> Piece {
+  members = @shape.members(number)
+  Piece {
+    size: members.size,
+    gas: members.sum(blob => Int(@blobs[blob].gas)),
+    center: average(members.map(blob => @shape.bodies[blob].at)),
+  }
+}
+
+// The piece that the player controls.
+pub fn Dough.lead(self) -> Piece { @piece(@shape.lead) }

@@ -1,0 +1,48 @@
+import ./vector { xy }
+
+fn row(places: [F64]) -> List<Body> { places.map(x => Body { at: xy(x, 0.0), radius: 5.0 }) }
+
+// Five blobs in two pieces, with 100 and 200 gas in one, and 300, 400 and 500 in the other.
+fn two_pieces() -> Dough {
+  var dough = Dough(List.filled(5, Vector {}), 0)
+  dough.move(row([0.0, 10.0, 100.0, 110.0, 120.0]))
+  dough.expose([100, 200, 300, 400, 500].map(gas => Exposure { gas }))
+  dough
+}
+
+test "pieces that touch merge, with all their dough and gas" {
+  var dough = two_pieces()
+  expect dough.lead() == Piece { size: 3, gas: 1200, center: xy(110.0, 0.0) }
+  dough.move(row([80.0, 90.0, 100.0, 110.0, 120.0]))
+  expect dough.lead() == Piece { size: 5, gas: 1500, center: xy(100.0, 0.0) }
+}
+
+test "after a split the largest piece leads, even one that was left behind earlier" {
+  var dough = two_pieces()
+  dough.move(row([0.0, 10.0, 100.0, 150.0, 200.0]))
+  expect dough.lead() == Piece { size: 2, gas: 300, center: xy(5.0, 0.0) }
+}
+
+test "a lump that's fed until it ties doesn't take the lead, but one more blob does" {
+  var dough = two_pieces()
+  dough.feed(xy(5.0, 0.0), :rye)
+  expect dough.lead().gas == 1200
+  dough.feed(xy(5.0, 1.0), :rye)
+  expect dough.lead().size == 4 and dough.lead().gas == 300
+}
+
+test "only a dry blob is shed, and a piece that dries to a tie keeps the lead" {
+  var dough = two_pieces()
+  expect dough.shed_crust() is none
+  dough.expose([0, 0, 9000, 0, 0].map(thirst => Exposure { thirst }))
+  expect dough.shed_crust() == xy(100.0, 0.0)
+  expect dough.lead() == Piece { size: 2, gas: 900, center: xy(115.0, 0.0) }
+  expect dough.blobs.size == 4 and dough.dried == 1
+}
+
+test "a blob that dries out of a neck splits its piece" {
+  var dough = two_pieces()
+  dough.expose([0, 0, 0, 9000, 0].map(thirst => Exposure { thirst }))
+  _ = dough.shed_crust()
+  expect dough.shape.lumps().size == 2 and dough.lead().gas == 300
+}
