@@ -27,7 +27,7 @@ pub data Blob {
 pub fn Blob.rise(self) -> F64 { F64(@gas) / F64(full_gas) }
 
 // The radius that a blob swells or shrinks toward.
-pub fn Blob.full_radius(self) -> F64 { mix(5.4, 7.4, @rise()) * (0.9 + 0.04 * F64(@serial % 6)) }
+pub fn Blob.full_radius(self) -> F64 { mix(6.0, 8.0, @rise()) * (0.9 + 0.04 * F64(@serial % 6)) }
 
 // How much thirst a blob can bear: from 30 seconds of open air to two and a half minutes.
 pub fn Blob.hardiness(self) -> Int { 1800 + @serial * 37 % 61 * 120 }
@@ -125,19 +125,24 @@ pub fn Dough.plant(edit self, chosen: [Int]) {
 fn Dough.first_led(self) -> Int { @shape.pieces.find(@shape.lead) else 0 }
 
 // One piece, added up.
-pub data Piece { size: Int, gas: Int, center: Vector }
+pub data Piece { size: Int, gas: Int, center: Vector, height: F64 = 0.0 }
 
 // How full of gas a piece is, from 0 to 1.
 pub fn Piece.rise(self) -> F64 { F64(@gas) / F64(max(@size, 1) * full_gas) }
 
 pub fn Dough.piece(self, number: Int) -> Piece {
   members = @shape.members(number)
+  levels = members.map(blob => @shape.bodies[blob].at.y)
   Piece {
     size: members.size,
     gas: members.sum(blob => Int(@blobs[blob].gas)),
     center: average(members.map(blob => @shape.bodies[blob].at)),
+    height: (levels.max() else 0.0) - (levels.min() else 0.0),
   }
 }
 
 // The piece that the player controls.
 pub fn Dough.lead(self) -> Piece { @piece(@shape.lead) }
+
+// The blobs that it started with, has been fed and has lost to drying.
+pub fn Dough.tally(self) -> (Int, Int, Int) { (@started, @fed, @dried) }

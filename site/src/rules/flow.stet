@@ -1,0 +1,120 @@
+// How blobs push, pull and slide on one another and on the kitchen. This only proposes where they
+// go next. It's given the dough to read, so it can't make or lose any.
+import ./dough { Blob, Dough }
+import ./shape { Body, skin }
+import ./solid { Solid }
+import ./vector { Vector, xy }
+
+pub const ticks_a_second = 60
+pub const tick = 1.0 / 60.0
+
+// Stiff springs need shorter steps than a tick.
+const substeps = 3
+const substep = tick / 3.0
+
+const stiffness = 10000.0
+const stickiness = 650.0
+const viscosity = 0.045
+
+// At this speed a blob moves less in a substep than it would need to pass through anything.
+const top_speed = 700.0
+
+// No blob comes from farther than this to meet something within one tick.
+const margin = 12.0
+
+// Two blobs that are near enough to act on each other. Their bond is weaker if just one is planted.
+data Neighbors { a: Int, b: Int, bond: F64 }
+
+pub fn next_bodies(dough: Dough, forces: [Vector], solids: [Solid], ticks: Int) -> List<Body> {
+  claim result.size == dough.blobs.size
+
+  var bodies = copy dough.shape.bodies
+  pairs = neighbors(dough)
+  obstacles = nearby_solids(bodies, solids)
+  for _ in 0..substeps {
+    for pair in pairs { interact(edit bodies, pair) }
+    for i in 0..bodies.size {
+      edit body = bodies[i]
+      body.velocity = (body.velocity + forces[i] * substep).limited_to(top_speed)
+      if dough.blobs[i].is_planted { body.velocity.x = 0.0 }
+      body.at += body.velocity * substep
+      body.radius += (breathing_radius(dough.blobs[i], ticks) - body.radius) * 0.04
+    }
+
+    for (i, solid) in obstacles {
+      collide(edit bodies[i], solids[solid], if dough.shape.leads(i) { 0.02 } else { 0.5 })
+    }
+  }
+
+  bodies
+}
+
+// Each blob swells and shrinks at its own pace. Besides looking alive, that keeps the blobs from
+// locking into a crystal that wouldn't flow.
+fn breathing_radius(blob: Blob, ticks: Int) -> F64 {
+  period = 34 + blob.serial % 7 * 5
+  is_swelling = (ticks + blob.serial * 13) % period * 2 < period
+  blob.full_radius() * if is_swelling { 1.2 } else { 0.9 }
+}
+
+fn neighbors(dough: Dough) -> List<Neighbors> {
+  var pairs = List<Neighbors>()
+  bodies = dough.shape.bodies
+  for b, second in bodies {
+    for a in 0..b {
+      reach = (bodies[a].radius + second.radius) * skin + 3.0
+      if (bodies[a].at.x - second.at.x).abs() > reach { continue }
+      if (bodies[a].at.y - second.at.y).abs() > reach { continue }
+      is_tearing = dough.blobs[a].is_planted != dough.blobs[b].is_planted
+      pairs.push(Neighbors { a, b, bond: if is_tearing { 0.25 } else { 1.0 } })
+    }
+  }
+
+  pairs
+}
+
+// The position of a blob and of a solid, for each two that could meet in this tick.
+fn nearby_solids(bodies: [Body], solids: [Solid]) -> List<(Int, Int)> {
+  var found = List<(Int, Int)>()
+  for s, solid in solids {
+    for i, body in bodies {
+      if solid.bounds.has(body.at, margin: body.radius + margin) { found.push((i, s)) }
+    }
+  }
+
+  found
+}
+
+// Cores push each other apart, and skins pull together. A neck has few skins across it, so it's
+// where stretched dough gives way.
+fn interact(edit bodies: [Body], pair: Neighbors) {
+  (a, b) = (pair.a, pair.b)
+  (dx, dy) = (bodies[b].at.x - bodies[a].at.x, bodies[b].at.y - bodies[a].at.y)
+  distance = (dx * dx + dy * dy).sqrt()
+  stretch = distance / (bodies[a].radius + bodies[b].radius)
+  if stretch >= skin { return }
+
+  slack = (stretch - 1.0) / (skin - 1.0)
+  pull = if stretch < 1.0 {
+    (stretch - 1.0) * stiffness
+  } else {
+    4.0 * slack * (1.0 - slack) * stickiness * pair.bond
+  }
+
+  direction = if distance > 0.0 { xy(dx / distance, dy / distance) } else { xy(1.0, 0.0) }
+  drag = viscosity * pair.bond * min(1.0 - slack, 1.0)
+  kick = direction * (pull * substep) + (bodies[b].velocity - bodies[a].velocity) * drag
+  bodies[a].velocity += kick
+  bodies[b].velocity -= kick
+}
+
+// Dough doesn't bounce. It loses all its speed into a surface, and a share of its speed along a
+// floor.
+fn collide(edit body: Body, solid: Solid, friction: F64) {
+  clearance = solid.clearance(body.at)
+  if clearance.distance >= body.radius { return }
+
+  body.at += clearance.normal * (body.radius - clearance.distance)
+  body.velocity -= clearance.normal * min(body.velocity.along(clearance.normal), 0.0)
+  if clearance.normal.y < -0.7 { body.velocity *= 1.0 - friction }
+}
