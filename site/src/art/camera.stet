@@ -1,0 +1,50 @@
+// Which part of the kitchen is on the screen.
+import ../rules/kitchen { counter_top, room }
+import ../rules/solid { Area, area }
+import ../rules/vector { Vector, mix, xy }
+
+// The screen's size is in CSS pixels, and the zoom is in those pixels to a kitchen unit.
+pub data Camera { center: Vector, zoom: F64, screen: Vector }
+
+// A close view of a point, which leans toward the counter and never shows past the kitchen's walls.
+pub fn Camera.on(point: Vector, screen: Vector) -> Camera {
+  zoom = max(min(screen.y / 580.0, screen.x / 520.0), screen.y / room.height())
+  half = screen / (2.0 * zoom)
+  x = max(min(point.x, room.right - half.x), half.x)
+  y = max(min(mix(point.y, counter_top, 0.4) - 110.0, room.bottom - half.y), half.y)
+  Camera { center: xy(x, y), zoom, screen }
+}
+
+// Glides part of the way to another view. Zooms blend by how much they show, so that a point
+// that's in both views stays on the screen.
+pub fn Camera.toward(self, other: Camera, share: F64) -> Camera {
+  zoom = 1.0 / (1.0 / @zoom + (1.0 / other.zoom - 1.0 / @zoom) * share)
+  Camera { center: @center.toward(other.center, share), zoom, screen: other.screen }
+}
+
+pub fn Camera.to_kitchen(self, pixel: Vector) -> Vector {
+  @center + (pixel - @screen / 2.0) / @zoom
+}
+
+pub fn Camera.seen(self) -> Area {
+  (from, to) = (@to_kitchen(Vector {}), @to_kitchen(@screen))
+  area(from.x, from.y, to.x, to.y)
+}
+
+// Whether any of the kitchen between two distances from its left wall is on the screen.
+pub fn Camera.sees(self, left: F64, right: F64) -> Bool {
+  seen = @seen()
+  left <= seen.right and seen.left <= right
+}
+
+test "the view stays inside the room on any screen" {
+  screen = each(xy(1280.0, 720.0), xy(390.0, 844.0), xy(2560.0, 700.0))
+  seen = Camera.on(each(xy(0.0, 0.0), xy(4300.0, 1000.0)), screen).seen()
+  expect room.has(xy(seen.left, seen.top), margin: 0.01)
+  expect room.has(xy(seen.right, seen.bottom), margin: 0.01)
+}
+
+test "a pixel is mapped to the place that it shows" {
+  camera = Camera { center: xy(1000.0, 500.0), zoom: 2.0, screen: xy(800.0, 600.0) }
+  expect camera.to_kitchen(xy(500.0, 100.0)) == xy(1050.0, 400.0)
+}

@@ -1,0 +1,65 @@
+// What the player is holding down: a pointer on the picture, or the keys.
+import ./art/camera { Camera }
+import ./rules/vector { Vector, xy }
+
+// The keys draw the dough toward a point this far ahead of it.
+const key_lead = 150.0
+
+data Press { id: Int, pixel: Vector }
+
+var press: Press? = none
+var held_keys = Set<Text>()
+
+// Keys are known by where they are, so WASD works on any layout and with Shift or Caps Lock.
+table direction_of(code: Str) -> Vector? {
+  "ArrowLeft" or "KeyA"  => xy(-1.0, 0.0)
+  "ArrowRight" or "KeyD" => xy(1.0, 0.0)
+  "ArrowUp" or "KeyW"    => xy(0.0, -1.0)
+  "ArrowDown" or "KeyS"  => xy(0.0, 1.0)
+  else                   => none
+}
+
+// The place in the kitchen that the dough is being drawn toward, if any.
+pub fn aim(camera: Camera, center: Vector) -> Vector? {
+  if @press is some(press) { return camera.to_kitchen(press.pixel) }
+  if @held_keys.size == 0 { return none }
+  var way = Vector {}
+  for code in @held_keys { way += direction_of(code) else Vector {} }
+  center + way.unit() * key_lead
+}
+
+// The newest finger steers.
+pub fn pointer_down(event: PointerEvent) {
+  if event.button == 0 { @press = Press { id: event.id, pixel: xy(event.x, event.y) } }
+}
+
+pub fn pointer_move(event: PointerEvent) {
+  if @press?.id == event.id { @press = Press { id: event.id, pixel: xy(event.x, event.y) } }
+}
+
+pub fn pointer_up(event: PointerEvent) {
+  if @press?.id == event.id { @press = none }
+}
+
+// Returns whether it's a key that steers.
+pub fn key_down(event: KeyEvent) -> Bool {
+  if direction_of(event.code) is none or event.ctrl or event.meta or event.alt { return false }
+  event.prevent_default()
+  @held_keys.add(event.code)
+  true
+}
+
+pub fn key_up(event: KeyEvent) { @held_keys.swap_remove(event.code) }
+
+pub fn let_go() {
+  @press = none
+  @held_keys = Set<Text>()
+}
+
+// A key or a button that's let go in another window is never reported.
+task let_go_on_blur {
+  loop {
+    await Window.wait_for(["blur"])
+    let_go()
+  }
+}
