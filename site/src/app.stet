@@ -1,6 +1,7 @@
 import browser
 import ./controls
 import ./game
+import ./hud
 
 view Page() {
   <main on.keydown={_ = controls.key_down(event)} on.keyup={controls.key_up(event)}>
@@ -14,5 +15,6 @@ view Page() {
       on.pointerup={controls.pointer_up(event)}
       on.pointercancel={controls.pointer_up(event)}
     ></canvas>
+    <hud.Gauges/>
   </main>
 }

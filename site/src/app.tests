@@ -14,3 +14,12 @@ test "the starter is drawn in its jar, and leaves it when it's drawn away" {
   wait(1500ms)
   expect tab.color_at(picture, 170.0, 312.0).r < 100
 }
+
+test "the gauge counts the flour that's eaten" {
+  tab = open_tab("/")
+  tab.set_frame_rate(10)
+  expect tab.texts(css("#dough")) == ["36 blobs"]
+  tab.key_down("right")
+  wait(3s)
+  expect tab.texts(css("#dough")) == ["39 blobs"]
+}

@@ -39,7 +39,7 @@ fn advance(seconds: F64) {
   @spare_seconds += seconds
   while @spare_seconds > tick / 2.0 {
     @spare_seconds -= tick
-    @night.step(aim)
+    _ = @night.step(aim)
   }
 
   gaze = (((aim else center) - center) / 80.0).limited_to(1.0)

@@ -1,0 +1,13 @@
+// The figures along the top of the screen.
+import ./game
+
+pub view Gauges() {
+  live lead = game.night.dough.lead()
+
+  <dl class="gauges">
+    <div>
+      <dt>"Dough"</dt>
+      <dd id="dough">{@lead.size.with_noun("blob", "blobs")}</dd>
+    </div>
+  </dl>
+}

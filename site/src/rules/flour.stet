@@ -1,0 +1,58 @@
+// The flour that's been spilled about the kitchen. Each pinch of it makes one blob.
+import ./dough { Dough, Grain }
+import ./vector { Vector, xy }
+
+// Dough eats from a heap when one of its blobs is this near the middle of the heap's base.
+const mouth_reach = 30.0
+
+pub data Heap { at: Vector, grain: Grain, pinches: u8 }
+
+fn heap(x: F64, y: F64, grain: Grain, pinches: u8) -> Heap { Heap { at: xy(x, y), grain, pinches } }
+
+pub const spills: List<Heap> = [
+  heap(345.0, 520.0, :white, 3),
+  heap(270.0, 720.0, :white, 7),
+  heap(530.0, 720.0, :white, 5),
+  heap(650.0, 720.0, :white, 4),
+  heap(885.0, 720.0, :wholemeal, 6),
+  heap(1160.0, 574.0, :rye, 6),
+  heap(1330.0, 574.0, :rye, 6),
+  heap(1310.0, 840.0, :seeds, 3),
+  heap(1470.0, 720.0, :white, 5),
+  heap(2140.0, 720.0, :wholemeal, 6),
+  heap(2810.0, 330.0, :rye, 6),
+  heap(2900.0, 330.0, :rye, 5),
+  heap(3070.0, 720.0, :wholemeal, 7),
+  heap(3200.0, 720.0, :wholemeal, 5),
+  heap(3315.0, 330.0, :seeds, 8),
+  heap(3570.0, 720.0, :white, 6),
+]
+
+pub fn pinches_in(heaps: [Heap]) -> Int { heaps.sum(heap => Int(heap.pinches)) }
+
+// Turns one pinch into one blob, if the player's piece is at a heap, and returns where.
+pub fn graze(edit dough: Dough, edit heaps: List<Heap>) -> Vector? {
+  claim dough.fed + pinches_in(heaps) == old dough.fed + pinches_in(old heaps)
+  claim dough.fed == old dough.fed + if result is none { 0 } else { 1 }
+  claim dough.started == old dough.started and dough.dried == old dough.dried
+
+  for i in 0..heaps.size {
+    if heaps[i].pinches == 0 { continue }
+    mouth = mouth_at(dough, heaps[i].at) else continue
+    heaps[i].pinches -= 1
+    dough.feed(mouth + xy(0.5, -3.0), heaps[i].grain)
+    return mouth
+  }
+
+  none
+}
+
+// Only dough above a heap's base can eat it, so none is eaten through a shelf.
+fn mouth_at(dough: Dough, heap: Vector) -> Vector? {
+  for i, body in dough.shape.bodies {
+    is_near = body.at.y < heap.y and body.at.distance_to(heap) < mouth_reach
+    if is_near and dough.shape.leads(i) { return body.at }
+  }
+
+  none
+}
