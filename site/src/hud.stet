@@ -9,5 +9,9 @@ pub view Gauges() {
       <dt>"Dough"</dt>
       <dd id="dough">{@lead.size.with_noun("blob", "blobs")}</dd>
     </div>
+    <div>
+      <dt>"Rise"</dt>
+      <dd id="rise">"{@lead.rise_percent()}%"</dd>
+    </div>
   </dl>
 }

@@ -130,6 +130,8 @@ pub data Piece { size: Int, gas: Int, center: Vector, height: F64 = 0.0 }
 // How full of gas a piece is, from 0 to 1.
 pub fn Piece.rise(self) -> F64 { F64(@gas) / F64(max(@size, 1) * full_gas) }
 
+pub fn Piece.rise_percent(self) -> Int { (@rise() * 100.0).round().to_int_clamped() }
+
 pub fn Dough.piece(self, number: Int) -> Piece {
   members = @shape.members(number)
   levels = members.map(blob => @shape.bodies[blob].at.y)

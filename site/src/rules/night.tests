@@ -5,6 +5,16 @@ fn Night.draw_to(edit self, x: F64, y: F64, seconds: F64) {
   for _ in 0..(seconds * 60.0).to_int_clamped() { _ = @step(xy(x, y)) }
 }
 
+// Blobs that stand on one point.
+fn heap_at(x: F64, y: F64, size: Size = 40) -> List<Vector> {
+  List.filled_by(size, i => xy(x - 45.0 + F64(i % 8) * 13.0, y - 8.0 - F64(i / 8) * 13.0))
+}
+
+// A night that begins somewhere other than the jar.
+fn night_with(places: [Vector], gas: dough.Gas = 0) -> Night {
+  Night { dough: Dough(places, gas), heaps: flour.spills }
+}
+
 fn Night.rest(edit self, seconds: F64) {
   for _ in 0..(seconds * 60.0).to_int_clamped() { _ = @step(none) }
 }
@@ -22,4 +32,40 @@ test "the flour on the way down from the jar adds its eight blobs" {
   var night = Night()
   night.draw_to(520.0, 450.0, 6.0)
   expect night.dough.lead().size == 36 + 3 + 5
+}
+
+test "dough rises by the kettle, and not on the cold counter" {
+  var warm = night_with(heap_at(2260.0, 720.0)), cold = night_with(heap_at(420.0, 720.0))
+  warm.rest(6.0)
+  cold.rest(6.0)
+  expect warm.dough.lead().rise() > 0.95 and cold.dough.lead().gas == 0
+  expect warm.dough.lead().height > cold.dough.lead().height * 1.5
+}
+
+// How risen full dough is after it's dropped from a height.
+fn rise_after_fall(height: F64) -> F64 {
+  var night = night_with(heap_at(590.0, 720.0 - height), gas: 1000)
+  night.rest(2.0)
+  F64(night.dough.lead().gas) / 40000.0
+}
+
+test "the longer the fall, the more gas it knocks out" {
+  expect rise_after_fall(10.0) > 0.99
+  expect 0.6 < rise_after_fall(120.0) < 0.85
+  expect rise_after_fall(400.0) < 0.2
+}
+
+test "a lump keeps for half a minute and then dries, while the player's piece stays moist" {
+  var night = night_with(heap_at(420.0, 720.0, size: 16) + heap_at(1800.0, 720.0, size: 8))
+  night.rest(29.0)
+  expect night.dough.blobs.size == 24
+  night.rest(122.0)
+  expect night.dough.blobs.size == 16 and night.dough.lead().size == 16
+  expect night.crusts.size == 8 and night.crusts.all(crust => crust.x > 1400.0)
+}
+
+test "a dash through the flame costs some blobs, but not most" {
+  var night = night_with(heap_at(2260.0, 720.0))
+  night.draw_to(2620.0, 700.0, 4.0)
+  expect 2 <= night.dough.dried <= 12 and night.dough.lead().center.x > 2560.0
 }
