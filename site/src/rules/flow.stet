@@ -22,7 +22,8 @@ const top_speed = 700.0
 // No blob comes from farther than this to meet something within one tick.
 const margin = 12.0
 
-// Two blobs that are near enough to act on each other. Their bond is weaker if just one is planted.
+// Two blobs that are near enough to act on each other. If just one is planted, their bond is
+// weak, so that the other can ooze past it and away.
 data Neighbors { a: Int, b: Int, bond: F64 }
 
 pub fn next_bodies(dough: Dough, forces: [Vector], solids: [Solid], ticks: Int) -> List<Body> {
@@ -66,7 +67,7 @@ fn neighbors(dough: Dough) -> List<Neighbors> {
       if (bodies[a].at.x - second.at.x).abs() > reach { continue }
       if (bodies[a].at.y - second.at.y).abs() > reach { continue }
       is_tearing = dough.blobs[a].is_planted != dough.blobs[b].is_planted
-      pairs.push(Neighbors { a, b, bond: if is_tearing { 0.25 } else { 1.0 } })
+      pairs.push(Neighbors { a, b, bond: if is_tearing { 0.2 } else { 1.0 } })
     }
   }
 
@@ -98,12 +99,12 @@ fn interact(edit bodies: [Body], pair: Neighbors) {
   pull = if stretch < 1.0 {
     (stretch - 1.0) * stiffness
   } else {
-    4.0 * slack * (1.0 - slack) * stickiness * pair.bond
+    4.0 * slack * (1.0 - slack) * stickiness
   }
 
   direction = if distance > 0.0 { xy(dx / distance, dy / distance) } else { xy(1.0, 0.0) }
   drag = viscosity * pair.bond * min(1.0 - slack, 1.0)
-  kick = direction * (pull * substep) + (bodies[b].velocity - bodies[a].velocity) * drag
+  kick = direction * (pull * pair.bond * substep) + (bodies[b].velocity - bodies[a].velocity) * drag
   bodies[a].velocity += kick
   bodies[b].velocity -= kick
 }

@@ -3,8 +3,10 @@ import ./climate
 import ./dough { Dough }
 import ./flour { Heap }
 import ./kitchen
+import ./lump
 import ./ooze { Hold }
 import ./shape { Body }
+import ./spoon { Spoon }
 import ./vector { Vector }
 
 const starting_gas = 350
@@ -13,6 +15,10 @@ const ticks_between_bites = 4
 // A blob that loses this much gas at once lets out a puff.
 const noticeable_gas = 90
 
+// Planted blobs wait this long for the rest to tear away, and hold on a little after it has.
+const planting_ticks = 480
+const settling_ticks = 45
+
 // The dough hurries toward a pointer that's this far away, and slows as it gets nearer.
 const full_pull_distance = 80.0
 
@@ -20,9 +26,14 @@ pub type Night {
   pub readonly dough: Dough,
   pub readonly hold: Hold = Hold {},
   pub readonly heaps: List<Heap>,
+  pub readonly spoons: List<Spoon> = spoon.spoons,
   // Where each blob that dried out was.
   pub readonly crusts: List<Vector> = [],
   pub readonly ticks: Int = 0,
+  // How much longer the planted blobs will hold their ground.
+  planted_ticks: Int = 0,
+  // This is 1 if the dough was last drawn to the right, and -1 if to the left.
+  facing: F64 = 1.0,
 }
   // Every blob that the dough has gained was a pinch of the flour that was spilled.
   claim @dough.fed + flour.pinches_in(@heaps) == flour.pinches_in(flour.spills)
@@ -30,7 +41,7 @@ pub type Night {
   claim @dough.dried == @crusts.size
 
 // Something that happened in a tick, for the page to show or play.
-pub type Happening = ate | landed | dried
+pub type Happening = ate | landed | dried | tore | merged | spoon_down | latched
 pub data Event { what: Happening, at: Vector }
 
 pub fn Night.new() -> Night {
@@ -41,7 +52,9 @@ pub fn Night.new() -> Night {
 pub fn Night.step(edit self, aim: Vector?) -> List<Event> {
   var events = List<Event>()
   before = copy @dough.shape.bodies
-  @move(aim)
+  @move(aim, edit events)
+  @loosen()
+  @work_spoons(edit events)
   @weather(before, edit events)
   @eat(edit events)
   @dry(edit events)
@@ -49,10 +62,43 @@ pub fn Night.step(edit self, aim: Vector?) -> List<Event> {
   events
 }
 
-fn Night.move(edit self, aim: Vector?) {
-  center = @dough.lead().center
-  heading = (((aim else center) - center) / full_pull_distance).limited_to(1.0)
-  ooze.advance(edit @dough, edit @hold, heading, kitchen.solids, @ticks)
+// Plants part of the dough, to be left behind when the rest is drawn away.
+pub fn Night.leave_lump(edit self) {
+  @dough.plant(lump.choose(@dough, @spoons, @facing))
+  @planted_ticks = planting_ticks
+}
+
+// Whether some of the player's piece is planted, and hasn't yet torn off.
+pub fn Night.is_tearing(self) -> Bool {
+  @dough.shape.members(@dough.shape.lead).any(i => @dough.blobs[i].is_planted)
+}
+
+fn Night.move(edit self, aim: Vector?, edit events: List<Event>) {
+  before = @dough.lead()
+  heading = (((aim else before.center) - before.center) / full_pull_distance).limited_to(1.0)
+  if heading.x.abs() > 0.3 { @facing = heading.x.sign() }
+  solids = kitchen.solids + @spoons.flat_map(it => it.solids())
+  ooze.advance(edit @dough, edit @hold, heading, solids, @ticks)
+  size = @dough.shape.lead_size()
+  if size != before.size {
+    events.push(Event { what: if size < before.size { :tore } else { :merged }, at: before.center })
+  }
+}
+
+fn Night.loosen(edit self) {
+  if @planted_ticks == 0 { return }
+  if not @is_tearing() { @planted_ticks = min(@planted_ticks, settling_ticks) }
+  @planted_ticks -= 1
+  if @planted_ticks == 0 { @dough.plant([]) }
+}
+
+fn Night.work_spoons(edit self, edit events: List<Event>) {
+  for edit it in @spoons {
+    (was_down, was_latched) = (it.is_down(), it.is_latched)
+    it.weigh(@dough.shape)
+    if it.is_down() and not was_down { events.push(Event { what: :spoon_down, at: it.base }) }
+    if it.is_latched and not was_latched { events.push(Event { what: :latched, at: it.ring }) }
+  }
 }
 
 fn Night.weather(edit self, before: [Body], edit events: List<Event>) {

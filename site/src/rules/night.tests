@@ -69,3 +69,40 @@ test "a dash through the flame costs some blobs, but not most" {
   night.draw_to(2620.0, 700.0, 4.0)
   expect 2 <= night.dough.dried <= 12 and night.dough.lead().center.x > 2560.0
 }
+
+test "a lump is left where it's planted, and can be collected again" {
+  var night = night_with(heap_at(400.0, 720.0))
+  night.rest(1.0)
+  night.leave_lump()
+  night.draw_to(640.0, 700.0, 3.0)
+  [lump] = night.dough.shape.lumps() else panic("there should be one lump")
+  expect 10 <= night.dough.piece(lump).size <= 12 and night.dough.piece(lump).center.x < 400.0
+  night.draw_to(370.0, 700.0, 3.0)
+  expect night.dough.lead().size == 40 + 5 + 4
+}
+
+test "planted blobs let go again if the dough never pulls away" {
+  var night = night_with(heap_at(400.0, 720.0))
+  night.leave_lump()
+  night.rest(7.0)
+  expect night.is_tearing()
+  night.rest(1.1)
+  expect not night.is_tearing() and night.dough.lead().size == 40
+}
+
+test "the gate drops before the dough can run to it from the spoon" {
+  var night = night_with(heap_at(1690.0, 694.0, size: 96), gas: each(0, 1000))
+  night.rest(1.5)
+  expect night.spoons[0].lift == 1.0
+  night.draw_to(2200.0, 700.0, 5.0)
+  expect night.dough.shape.bodies.all(body => body.at.x < 1960.0)
+}
+
+test "a lump holds the spoon down while the rest goes through the gate" {
+  start = 1690.0 + each(-40.0, 0.0, 40.0)
+  var night = night_with(heap_at(start, 694.0, size: each(32, 72)), gas: each(0, 800))
+  night.rest(1.0)
+  night.leave_lump()
+  night.draw_to(2080.0, 700.0, 5.0)
+  expect night.spoons[0].is_down() and night.dough.lead().center.x > 2000.0
+}

@@ -1,0 +1,45 @@
+// Leaving a lump on purpose. Some blobs plant themselves, and the neck tears when the rest moves
+// on.
+import ./dough { Dough }
+import ./spoon { Spoon }
+import ./vector { Vector, xy }
+
+// A lump on a spoon has some blobs to spare, since it'll start to dry.
+const spare_blobs = 4
+
+// How many blobs of a piece to plant, when it's on a spoon that needs so many or on none.
+pub fn lump_size(piece: Size, needs: u8?) -> Size {
+  // What walks away is always the larger part, so that the player isn't left with the lump.
+  claim result == 0 or result < piece - result
+
+  // A piece that's large enough leaves all that the spoon needs.
+  claim if needs is some(least) and piece > 2 * least { result >= least }
+
+  wanted = if needs is some(least) { Int(least) + spare_blobs } else { piece / 4 }
+  min(wanted, max(piece - 1, 0) / 2)
+}
+
+// The blobs to plant: those in a spoon's bowl, or else those at the back. Facing is 1 if the dough
+// last went right, and -1 if it went left.
+pub fn choose(dough: Dough, spoons: [Spoon], facing: F64) -> List<Int> {
+  (lead, bodies) = (dough.lead(), dough.shape.bodies)
+  under = spoons.first_where(spoon => spoon.holds(lead.center))
+  anchor = if under is some(spoon) {
+    spoon.base - xy(facing * 20.0, 0.0)
+  } else {
+    lead.center + xy(facing * -90.0, 40.0)
+  }
+
+  var nearest = dough.shape.members(dough.shape.lead)
+  nearest.sort_by(i => bodies[i].at.distance_to(anchor))
+  nearest.truncate(lump_size(lead.size, under?.needs))
+  nearest
+}
+
+test lump_size {
+  40, none => 10
+  3, none  => 0
+  40, 12   => 16
+  26, 12   => 12
+  0, 12    => 0
+}

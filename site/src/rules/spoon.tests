@@ -1,0 +1,38 @@
+import ./shape { Body }
+
+fn blobs_at(at: Vector, count: Size) -> List<Body> { List.filled(count, Body { at, radius: 6.0 }) }
+
+fn Spoon.bear(edit self, bodies: [Body]) {
+  for _ in 0..60 { @weigh(Shape(bodies)) }
+}
+
+const in_bowl = xy(1690.0, 690.0)
+
+test "the gate lifts for twelve blobs, but not for eleven, and drops when they go" {
+  var spoon = spoons[0]
+  spoon.bear(blobs_at(in_bowl, 11) + blobs_at(xy(1800.0, 710.0), 30))
+  expect spoon.load == 11 and spoon.lift == 0.0
+  spoon.bear(blobs_at(in_bowl, 12))
+  expect spoon.lift == 1.0
+  spoon.bear([])
+  expect spoon.lift == 0.0
+}
+
+test "the ring holds the gate open for good" {
+  var spoon = spoons[0]
+  spoon.bear(blobs_at(spoon.ring, 1))
+  spoon.bear([])
+  expect spoon.is_latched and spoon.lift == 1.0
+}
+
+test "a dropping gate stops on dough" {
+  var spoon = Spoon { ..spoons[0], lift: 1.0 }
+  spoon.bear(blobs_at(xy(spoon.gate_x, 680.0), 1))
+  expect 660.0 < spoon.gate().bottom < 674.0
+}
+
+test "dough under a spoon's shelf doesn't weigh on it" {
+  var spoon = spoons[1]
+  spoon.bear(blobs_at(xy(spoon.base.x, 510.0), 40))
+  expect spoon.load == 0
+}
