@@ -132,8 +132,10 @@ pub fn Piece.rise(self) -> F64 { F64(@gas) / F64(max(@size, 1) * full_gas) }
 
 pub fn Piece.rise_percent(self) -> Int { (@rise() * 100.0).round().to_int_clamped() }
 
-pub fn Dough.piece(self, number: Int) -> Piece {
-  members = @shape.members(number)
+pub fn Dough.piece(self, number: Int) -> Piece { @total(@shape.members(number)) }
+
+// Adds up the blobs at these positions in the list.
+pub fn Dough.total(self, members: [Int]) -> Piece {
   levels = members.map(blob => @shape.bodies[blob].at.y)
   Piece {
     size: members.size,

@@ -17,7 +17,7 @@ pub const spills: List<Heap> = [
   heap(885.0, 720.0, :wholemeal, 6),
   heap(1160.0, 574.0, :rye, 6),
   heap(1330.0, 574.0, :rye, 6),
-  heap(1310.0, 840.0, :seeds, 3),
+  heap(1295.0, 840.0, :seeds, 3),
   heap(1470.0, 720.0, :white, 5),
   heap(2140.0, 720.0, :wholemeal, 6),
   heap(2810.0, 330.0, :rye, 6),

@@ -45,8 +45,9 @@ pub fn Footing.new(contacts: [Contact], heading: Vector, can_cling: Bool) -> Foo
     if contact.is_hold(heading) { inward -= contact.normal }
   }
 
+  // Dough that has a floor under it only takes hold to go up, or to get over something.
   is_standing = contacts.any(contact => contact.is_floor())
-  is_resting = is_standing and heading.length() < 0.2
-  is_clinging = can_cling and not is_resting and contacts.any(contact => contact.is_hold(heading))
+  has_reason = not is_standing or heading.y < -0.2 or heading.x * inward.unit().x > 0.2
+  is_clinging = can_cling and has_reason and contacts.any(contact => contact.is_hold(heading))
   Footing { is_standing, hold: if is_clinging { inward.unit() } else { none } }
 }

@@ -16,7 +16,7 @@ pub const rack = area(780.0, 540.0, 990.0, 720.0)
 pub const rack_bar_radius = 7.0
 
 pub const bowls = area(1060.0, 650.0, 1170.0, 730.0)
-pub const sink = area(1200.0, 720.0, 1400.0, 840.0)
+pub const sink = area(1195.0, 720.0, 1375.0, 840.0)
 pub const sink_shelf = area(1020.0, 574.0, 1470.0, 594.0)
 pub const cookbooks = area(1020.0, 480.0, 1092.0, 584.0)
 
@@ -27,6 +27,7 @@ pub const seed_shelf = area(3230.0, 330.0, 3400.0, 350.0)
 pub const toaster = area(3320.0, 622.0, 3450.0, 740.0)
 
 pub const basket = area(3960.0, 660.0, 4220.0, 720.0)
+pub const basket_inside = area(4000.0, 640.0, 4202.0, 720.0)
 pub const bread_bin = area(4202.0, 560.0, 4350.0, 740.0)
 
 pub const cupboards: List<Area> = [

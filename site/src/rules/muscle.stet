@@ -22,8 +22,11 @@ fn climb_speed(rise: F64) -> F64 { mix(80.0, 125.0, rise) }
 pub fn forces(dough: Dough, heading: Vector, footing: Footing) -> List<Vector> {
   var forces = List.filled(dough.blobs.size, Vector {})
   for number in dough.shape.lumps() + [dough.shape.lead] {
-    piece = dough.piece(number)
-    for i in dough.shape.members(number) {
+    members = dough.shape.members(number)
+
+    // The free blobs gather about their own middle, or they could never leave the planted ones.
+    piece = dough.total(members.filter(i => not dough.blobs[i].is_planted))
+    for i in members {
       (blob, body) = (dough.blobs[i], dough.shape.bodies[i])
       forces[i] = if blob.is_planted {
         xy(0.0, gravity(blob.rise()))
@@ -65,8 +68,9 @@ fn crawling(body: Body, piece: Piece, heading: Vector, is_standing: Bool) -> Vec
 fn clinging(body: Body, piece: Piece, heading: Vector, hold: Vector) -> Vector {
   // Dough that's drawn straight into a wall goes up it, and so pours over whatever is in the way.
   into_wall = max(heading.x * hold.x, 0.0) * (1.0 - 2.0 * heading.y).clamp(0.0, 1.0)
-  course = (heading - xy(0.0, into_wall * 1.5)).limited_to(1.0)
+  along_surface = heading - hold * min(heading.along(hold), 0.0)
+  course = (along_surface - xy(0.0, into_wall * 1.5)).limited_to(1.0)
   wanted = xy(course.x * crawl_speed, course.y * climb_speed(piece.rise()))
-  gather = (piece.center - body.at).limited_to(90.0) * 7.0
-  (wanted - body.velocity) * eagerness + gather + hold * 420.0
+  gather = (piece.center - body.at).limited_to(90.0) * 18.0
+  (wanted - body.velocity) * eagerness + gather + hold * 330.0
 }

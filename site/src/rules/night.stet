@@ -1,5 +1,6 @@
 // One night in the kitchen, from the jar until morning.
 import ./climate
+import ./clock
 import ./dough { Dough }
 import ./flour { Heap }
 import ./kitchen
@@ -7,6 +8,7 @@ import ./lump
 import ./ooze { Hold }
 import ./shape { Body }
 import ./spoon { Spoon }
+import ./trail { Trail }
 import ./vector { Vector }
 
 const starting_gas = 350
@@ -19,8 +21,13 @@ const noticeable_gas = 90
 const planting_ticks = 480
 const settling_ticks = 45
 
+// The night ends once the dough has stayed in the basket for this long.
+pub const nestling_ticks = 150
+
 // The dough hurries toward a pointer that's this far away, and slows as it gets nearer.
 const full_pull_distance = 80.0
+
+pub type Ending = in_basket | caught_out | dried_out
 
 pub type Night {
   pub readonly dough: Dough,
@@ -29,7 +36,11 @@ pub type Night {
   pub readonly spoons: List<Spoon> = spoon.spoons,
   // Where each blob that dried out was.
   pub readonly crusts: List<Vector> = [],
+  pub readonly trail: Trail = Trail(),
   pub readonly ticks: Int = 0,
+  pub readonly ending: Ending? = none,
+  // How long the dough has been in the basket.
+  pub readonly nestled_ticks: Int = 0,
   // How much longer the planted blobs will hold their ground.
   planted_ticks: Int = 0,
   // This is 1 if the dough was last drawn to the right, and -1 if to the left.
@@ -50,7 +61,11 @@ pub fn Night.new() -> Night {
 
 // Moves the night on by one tick, with the dough drawn toward the aim if there is one.
 pub fn Night.step(edit self, aim: Vector?) -> List<Event> {
+  // Once morning has come, nothing changes.
+  claim if old @ending is not none { identical(self, old self) }
+
   var events = List<Event>()
+  if @ending is not none { return events }
   before = copy @dough.shape.bodies
   @move(aim, edit events)
   @loosen()
@@ -59,7 +74,15 @@ pub fn Night.step(edit self, aim: Vector?) -> List<Event> {
   @eat(edit events)
   @dry(edit events)
   @ticks += 1
+  @look_for_morning()
   events
+}
+
+// Ends the night with the dough where it is.
+pub fn Night.sleep(edit self) {
+  if @ending is none {
+    @ending = if @nestled_ticks > 0 { :in_basket } else { :caught_out }
+  }
 }
 
 // Plants part of the dough, to be left behind when the rest is drawn away.
@@ -79,6 +102,8 @@ fn Night.move(edit self, aim: Vector?, edit events: List<Event>) {
   if heading.x.abs() > 0.3 { @facing = heading.x.sign() }
   solids = kitchen.solids + @spoons.flat_map(it => it.solids())
   ooze.advance(edit @dough, edit @hold, heading, solids, @ticks)
+  @trail.pass_through(before.center)
+  @trail.smear(@hold.contacts)
   size = @dough.shape.lead_size()
   if size != before.size {
     events.push(Event { what: if size < before.size { :tore } else { :merged }, at: before.center })
@@ -121,4 +146,15 @@ fn Night.dry(edit self, edit events: List<Event>) {
   at = @dough.shed_crust() else return
   @crusts.push(at)
   events.push(Event { what: :dried, at })
+}
+
+fn Night.look_for_morning(edit self) {
+  center = @dough.lead().center
+  is_nestled = kitchen.basket_inside.has(center) and @hold.footing.is_standing
+  @nestled_ticks = if is_nestled { @nestled_ticks + 1 } else { 0 }
+  if @dough.blobs.is_empty() {
+    @ending = :dried_out
+  } else if @nestled_ticks >= nestling_ticks or @ticks >= clock.dawn {
+    @sleep()
+  }
 }

@@ -106,3 +106,109 @@ test "a lump holds the spoon down while the rest goes through the gate" {
   night.draw_to(2080.0, 700.0, 5.0)
   expect night.spoons[0].is_down() and night.dough.lead().center.x > 2000.0
 }
+
+test "dough leaves a spoon even when it's drawn down as well as along" {
+  var night = night_with(heap_at(3190.0, 454.0, size: 64))
+  night.rest(1.0)
+  night.leave_lump()
+  night.draw_to(3400.0, 580.0, 3.0)
+  expect night.dough.lead().center.x > 3300.0
+}
+
+test "dough that stays in the basket ends the night there, but it can leave again before that" {
+  var night = night_with(heap_at(4060.0, 720.0))
+  night.rest(1.0)
+  var restless = copy night
+  night.rest(2.0)
+  expect night.ending == :in_basket
+  restless.draw_to(3850.0, 650.0, 4.0)
+  expect restless.ending is none
+}
+
+test "dawn catches the dough wherever it is, after eight minutes" {
+  var night = night_with(heap_at(420.0, 720.0, size: 2))
+  night.rest(479.0)
+  expect night.ending is none
+  night.rest(2.0)
+  expect night.ending == :caught_out and night.ticks == 8 * 60 * 60
+}
+
+test "dough that sits in the flame dries out altogether" {
+  var night = night_with(heap_at(2420.0, 720.0, size: 8))
+  night.rest(5.0)
+  expect night.ending == :dried_out and night.crusts.size == 8
+}
+
+// Draws the dough toward a point until its middle is there.
+fn Night.go(edit self, x: F64, y: F64) {
+  for _ in 0..600 {
+    center = @dough.lead().center
+    if (center.x - x).abs() < 22.0 and (center.y - y).abs() < 60.0 { return }
+    _ = @step(xy(x, y))
+  }
+
+  panic(
+    "the dough is stuck at {@dough.lead().center.x} {@dough.lead().center.y}, on its way to {x} {y}"
+  )
+}
+
+fn Night.cross_the_sink(edit self) {
+  @go(1000.0, 690.0)
+  @go(1100.0, 640.0)
+  @go(1420.0, 560.0)
+  @go(1540.0, 690.0)
+}
+
+fn Night.pass_the_first_gate(edit self) {
+  @go(1700.0, 670.0)
+  @rest(0.5)
+  @leave_lump()
+  @go(2260.0, 690.0)
+}
+
+fn Night.fetch_the_first_lump(edit self) {
+  @rest(5.0)
+  @go(2035.0, 690.0)
+  @draw_to(2035.0, 540.0, 1.5)
+  @go(1690.0, 660.0)
+  @go(2260.0, 690.0)
+}
+
+fn Night.cross_the_stove_under_the_hood(edit self) {
+  @rest(3.0)
+  @draw_to(2300.0, 480.0, 2.0)
+  @go(2540.0, 590.0)
+  @go(2600.0, 690.0)
+  @rest(4.0)
+}
+
+fn Night.climb_the_fridge(edit self) {
+  @draw_to(2760.0, 640.0, 1.0)
+  @go(2790.0, 270.0)
+  @go(2960.0, 290.0)
+  @go(3030.0, 450.0)
+}
+
+fn Night.pass_the_second_gate(edit self) {
+  @go(3200.0, 430.0)
+  @rest(0.5)
+  @leave_lump()
+  @go(3400.0, 580.0)
+  @rest(4.0)
+  @go(3850.0, 690.0)
+}
+
+test "the whole kitchen can be crossed in a night, with no blob lost to the flame" {
+  var night = Night()
+  night.draw_to(520.0, 450.0, 6.0)
+  night.cross_the_sink()
+  night.pass_the_first_gate()
+  night.fetch_the_first_lump()
+  night.cross_the_stove_under_the_hood()
+  night.climb_the_fridge()
+  night.pass_the_second_gate()
+  night.go(4090.0, 660.0)
+  night.rest(3.0)
+  expect night.ending == :in_basket and night.spoons[0].is_latched
+  expect night.crusts.all(crust => not climate.flame.has(crust))
+}

@@ -7,7 +7,7 @@ import ./solid { Solid }
 import ./vector { Vector, mix }
 
 // How long dough can hang from a wall or a shelf. Light dough holds on for longer.
-pub fn cling_seconds(rise: F64) -> F64 { mix(2.4, 4.4, rise) }
+pub fn cling_seconds(rise: F64) -> F64 { mix(2.8, 4.4, rise) }
 
 const recovery_seconds = 0.6
 
