@@ -13,23 +13,21 @@ const longest_frame = 0.1
 
 pub var night = Night()
 
-var shot = Shot {
-  camera: Camera.on(@night.dough.lead().center, screen()),
-  seconds: 0.0,
-  gaze: Vector {},
-}
+var shot = Shot { camera: Camera.on(@night.dough.lead().center, screen()) }
 
 // Time that has passed, but is less than a tick.
 var spare_seconds = 0.0
 
 pub fn run(canvas: HTMLCanvasElement) {
   brush = Brush { pen: canvas.get_context("2d") else return }
+  spare_canvas = document.create_element("canvas")
+  lamp = Brush { pen: spare_canvas.get_context("2d") else return }
   var last_frame = await Window.next_frame()
   loop {
     now = await Window.next_frame()
     advance(min((now - last_frame) / 1000.0, longest_frame))
     last_frame = now
-    scene.draw(brush, @night, @shot, fit_to_screen(canvas))
+    scene.draw(brush, lamp, @night, @shot, min(window.device_pixel_ratio, 2.0))
   }
 }
 
@@ -54,17 +52,4 @@ fn ease(rate: F64, seconds: F64) -> F64 { 1.0 - (-rate * seconds).exp() }
 fn screen() -> Vector {
   (width, height) = Window.size()
   xy(F64(max(width, 1)), F64(max(height, 1)))
-}
-
-// Sizes the canvas for the window, and returns how many of its pixels there are to a CSS pixel.
-fn fit_to_screen(canvas: HTMLCanvasElement) -> F64 {
-  density = min(window.device_pixel_ratio, 2.0)
-  size = screen() * density
-  (width, height) = (size.x.to_int_clamped(1, 8192), size.y.to_int_clamped(1, 8192))
-  if canvas.width != width or canvas.height != height {
-    canvas.width = width
-    canvas.height = height
-  }
-
-  density
 }

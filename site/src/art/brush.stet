@@ -7,6 +7,16 @@ import ./camera { Camera }
 
 pub data Brush { pen: CanvasRenderingContext2D }
 
+// Sizes the canvas in its own pixels. That wipes it, so it's only done when the size has changed.
+pub fn Brush.resize(self, size: Vector) {
+  (width, height) = (size.x.to_int_clamped(1, 8192), size.y.to_int_clamped(1, 8192))
+  canvas = @pen.canvas
+  if canvas.width != width or canvas.height != height {
+    canvas.width = width
+    canvas.height = height
+  }
+}
+
 // From here on, draws in kitchen units. The density is in canvas pixels to a CSS pixel.
 pub fn Brush.look_through(self, camera: Camera, density: F64) {
   (seen, scale) = (camera.seen(), camera.zoom * density)

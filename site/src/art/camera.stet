@@ -39,7 +39,7 @@ pub fn Camera.sees(self, left: F64, right: F64) -> Bool {
 
 test "the view stays inside the room on any screen" {
   screen = each(xy(1280.0, 720.0), xy(390.0, 844.0), xy(2560.0, 700.0))
-  seen = Camera.on(each(xy(0.0, 0.0), xy(4300.0, 1000.0)), screen).seen()
+  seen = Camera.on(each(xy(0.0, 0.0), xy(4400.0, 1000.0)), screen).seen()
   expect room.has(xy(seen.left, seen.top), margin: 0.01)
   expect room.has(xy(seen.right, seen.bottom), margin: 0.01)
 }

@@ -1,20 +1,35 @@
 // One frame of the picture, from the back wall forward.
-import browser
-import ../rules/kitchen
 import ../rules/night { Night }
 import ../rules/vector { Vector }
+import ./appliances
 import ./brush { Brush }
 import ./camera { Camera }
+import ./furniture
+import ./light
 import ./spills
 import ./starter
+import ./walls
 
 // All that a frame shows apart from the night itself.
-pub data Shot { camera: Camera, seconds: F64, gaze: Vector }
+pub data Shot {
+  camera: Camera,
+  seconds: F64 = 0.0,
+  // The way that the dough is looking.
+  gaze: Vector = Vector {},
+  // This runs from 0 at night to 1 in the morning.
+  daylight: F64 = 0.0,
+}
 
-pub fn draw(brush: Brush, night: Night, shot: Shot, density: F64) {
-  brush.look_through(shot.camera, density)
-  brush.fill(shot.camera.seen(), "#1c2440")
-  for heap in night.heaps { spills.draw(brush, heap, shot.seconds) }
-  starter.draw(brush, night.dough, shot.gaze, shot.seconds)
-  for solid in kitchen.solids { brush.fill(solid.bounds, "#55608a", corner: solid.corner) }
+// The lamp is a spare canvas, and the density is in canvas pixels to a CSS pixel.
+pub fn draw(brush: Brush, lamp: Brush, night: Night, shot: Shot, density: F64) {
+  (camera, seconds) = (shot.camera, shot.seconds)
+  brush.resize(camera.screen * density)
+  brush.look_through(camera, density)
+  walls.draw(brush, camera, night.ticks, shot.daylight, seconds)
+  for heap in night.heaps { spills.draw(brush, heap, seconds) }
+  starter.draw(brush, night.dough, shot.gaze, seconds)
+  furniture.draw(brush, camera, seconds)
+  appliances.draw(brush, camera)
+  light.darken(brush, lamp, night, camera, shot.daylight)
+  appliances.draw_flame(brush, seconds)
 }

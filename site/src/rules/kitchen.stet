@@ -3,7 +3,7 @@
 import ./solid { Area, Solid, area }
 import ./vector { Vector, xy }
 
-pub const room = area(0.0, 0.0, 4300.0, 1000.0)
+pub const room = area(0.0, 0.0, 4400.0, 1000.0)
 pub const counter_top = 720.0
 pub const ceiling = 60.0
 
@@ -28,7 +28,7 @@ pub const toaster = area(3320.0, 622.0, 3450.0, 740.0)
 
 pub const basket = area(3960.0, 660.0, 4220.0, 720.0)
 pub const basket_inside = area(4000.0, 640.0, 4202.0, 720.0)
-pub const bread_bin = area(4202.0, 560.0, 4350.0, 740.0)
+pub const bread_bin = area(4202.0, 590.0, 4450.0, 740.0)
 
 pub const cupboards: List<Area> = [
   area(740.0, 0.0, 1030.0, 545.0),
