@@ -1,6 +1,7 @@
 // The night. A small picture of how much light reaches each place is multiplied over the kitchen.
 import browser
 import ../rules/climate
+import ../rules/kitchen
 import ../rules/night { Night }
 import ../rules/solid { Area }
 import ../rules/vector { xy }
@@ -22,7 +23,7 @@ pub fn darken(brush: Brush, lamp: Brush, night: Night, camera: Camera, daylight:
   lamp.look_through(camera, F64(lamp.pen.canvas.width) / camera.screen.x)
   lamp.pen.global_composite_operation = :source_over
   seen = camera.seen()
-  lamp.box(seen.left, seen.top, seen.width(), seen.height() * 1.1, "#343d72")
+  lamp.box(seen.left, seen.top, seen.width(), seen.height() * 1.1, "#454e88")
   lamp.pen.global_composite_operation = :screen
   shine(lamp, night)
 
@@ -38,8 +39,14 @@ fn shine(lamp: Brush, night: Night) {
     lamp.glow(xy(place.center().x, place.bottom - 60.0), 210.0, firelight, 0.9)
   }
 
+  lamp.glow(kitchen.basket.center(), 240.0, "255 235 200", 0.7)
   lamp.glow(appliances.oven_window.center(), 190.0, firelight, 0.9)
-  for spoon in night.spoons { lamp.glow(spoon.base, 190.0, moonlight, 0.45) }
+  for spoon in night.spoons {
+    lamp.glow(spoon.base, 190.0, moonlight, 0.45)
+    lamp.glow(xy(spoon.gate_x, spoon.gate().bottom - 80.0), 150.0, moonlight, 0.45)
+    if not spoon.is_latched { lamp.glow(spoon.ring, 45.0, "255 240 200", 0.9) }
+  }
+
   for heap in night.heaps {
     if heap.pinches > 0 { lamp.glow(heap.at - xy(0.0, 10.0), 70.0, "255 250 235", 0.7) }
   }
@@ -56,8 +63,8 @@ fn shine(lamp: Brush, night: Night) {
 }
 
 fn shine_through(lamp: Brush, window: Area) {
-  lamp.fill(window, "#c8d0e8")
-  lamp.glow(window.center(), 360.0, moonlight, 0.5)
+  lamp.glow(window.center(), 230.0, "235 240 255", 0.9)
+  lamp.glow(window.center(), 380.0, moonlight, 0.4)
   half = window.width() / 2.0
   for left in [window.left + 6.0, window.left + half + 6.0] {
     lamp.shape(

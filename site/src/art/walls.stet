@@ -18,7 +18,7 @@ const tile = xy(72.0, 36.0)
 
 // Daylight runs from 0 at night to 1 in the morning.
 pub fn draw(brush: Brush, camera: Camera, ticks: Int, daylight: F64, seconds: F64) {
-  brush.fill(room, "#eadbbd")
+  brush.fill(room, "#dcc59c")
   draw_wallpaper(brush, camera)
   draw_tiles(brush, camera)
   for i, window in windows {
@@ -41,7 +41,7 @@ pub fn visible_steps(camera: Camera, spacing: F64) -> (Int, Int) {
 fn draw_wallpaper(brush: Brush, camera: Camera) {
   (first, last) = visible_steps(camera, 64.0)
   for stripe in first..=last {
-    brush.box(F64(stripe) * 64.0, 0.0, 24.0, tiles_top, "#e3d1ae")
+    brush.box(F64(stripe) * 64.0, 0.0, 24.0, tiles_top, "#d3ba8e")
   }
 
   brush.box(0.0, 0.0, room.right, kitchen.ceiling, "#f6eedc")
@@ -49,12 +49,12 @@ fn draw_wallpaper(brush: Brush, camera: Camera) {
 }
 
 fn draw_tiles(brush: Brush, camera: Camera) {
-  brush.fill(area(0.0, tiles_top, room.right, counter_top), "#a9bfb8")
+  brush.fill(area(0.0, tiles_top, room.right, counter_top), "#6c929b")
   (first, last) = visible_steps(camera, tile.x)
   for row in 0..5 {
     for column in first..=last {
       x = (F64(column) + F64(row % 2) / 2.0) * tile.x
-      color = if scatter(column, row) < 0.25 { "#bfd6ce" } else { "#cadfd7" }
+      color = if scatter(column, row) < 0.25 { "#7fa8b0" } else { "#8bb3b9" }
       brush.box(
         x + 1.0,
         tiles_top + F64(row) * tile.y + 1.0,
@@ -66,7 +66,7 @@ fn draw_tiles(brush: Brush, camera: Camera) {
     }
   }
 
-  brush.box(0.0, tiles_top - 7.0, room.right, 8.0, "#93aea6")
+  brush.box(0.0, tiles_top - 7.0, room.right, 8.0, "#5b8088")
 }
 
 fn draw_sky(brush: Brush, window: Area, has_moon: Bool, daylight: F64, seconds: F64) {
