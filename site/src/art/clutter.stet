@@ -155,8 +155,8 @@ fn draw_jar(brush: Brush, ticks: Int, seconds: F64) {
 }
 
 fn draw_bowls(brush: Brush) {
-  for bowl, color in ["#e9c46a", "#d1604a", "#5b83a8"] {
-    brush.at(xy(0.0, 46.0 - F64(bowl) * 23.0), () => {
+  for bowl, color in ["#587f4a", "#e9c46a", "#d1604a", "#5b83a8"] {
+    brush.at(xy(0.0, 58.0 - F64(bowl) * 19.4), () => {
       brush.shape("M0 3 H110 C108 18 98 26 88 26 H22 C12 26 2 18 0 3 Z", color)
       brush.stroke("M3 3 H107", "#f8f0dc", 6.0)
     })

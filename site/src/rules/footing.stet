@@ -1,6 +1,6 @@
 // What the player's piece is standing on or clinging to.
 import ./shape { Shape }
-import ./solid { Solid }
+import ./solid { Area, Solid, area }
 import ./vector { Vector }
 
 // A blob feels a surface from this far beyond its core.
@@ -37,6 +37,8 @@ pub data Footing {
   is_standing: Bool = false,
   // The direction of the wall or ceiling that it's clinging to.
   hold: Vector? = none,
+  // The smallest area that has all of its contacts in it, if it has any.
+  span: Area? = none,
 }
 
 pub fn Footing.new(contacts: [Contact], heading: Vector, can_cling: Bool) -> Footing {
@@ -49,5 +51,14 @@ pub fn Footing.new(contacts: [Contact], heading: Vector, can_cling: Bool) -> Foo
   is_standing = contacts.any(contact => contact.is_floor())
   has_reason = not is_standing or heading.y < -0.2 or heading.x * inward.unit().x > 0.2
   is_clinging = can_cling and has_reason and contacts.any(contact => contact.is_hold(heading))
-  Footing { is_standing, hold: if is_clinging { inward.unit() } else { none } }
+  Footing {
+    is_standing,
+    hold: if is_clinging { inward.unit() } else { none },
+    span: span_of(contacts),
+  }
+}
+
+fn span_of(contacts: [Contact]) -> Area? {
+  (xs, ys) = (contacts.map(it => it.at.x), contacts.map(it => it.at.y))
+  area(try xs.min(), try ys.min(), try xs.max(), try ys.max())
 }

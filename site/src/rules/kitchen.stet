@@ -15,7 +15,7 @@ pub const jar_inside = area(130.0, 410.0, 250.0, 510.0)
 pub const rack = area(780.0, 540.0, 990.0, 720.0)
 pub const rack_bar_radius = 7.0
 
-pub const bowls = area(1060.0, 650.0, 1170.0, 730.0)
+pub const bowls = area(1060.0, 636.0, 1170.0, 730.0)
 pub const sink = area(1195.0, 720.0, 1375.0, 840.0)
 pub const sink_shelf = area(1020.0, 574.0, 1470.0, 594.0)
 pub const cookbooks = area(1020.0, 480.0, 1092.0, 584.0)

@@ -6,6 +6,7 @@ import ./shape { Body }
 import ./vector { Vector, mix, ramp, xy }
 
 const crawl_speed = 125.0
+const pour_speed = 170.0
 
 // How quickly dough takes up the speed that it wants, per second.
 const eagerness = 9.0
@@ -16,7 +17,7 @@ fn gravity(rise: F64) -> F64 { mix(900.0, 480.0, rise) }
 // How tall dough can stand when it's drawn upward.
 fn reach(rise: F64) -> F64 { mix(90.0, 185.0, rise) }
 
-fn climb_speed(rise: F64) -> F64 { mix(80.0, 125.0, rise) }
+fn climb_speed(rise: F64) -> F64 { mix(72.0, 125.0, rise) }
 
 // The heading is where the player is drawing the dough, at a length of at most one.
 pub fn forces(dough: Dough, heading: Vector, footing: Footing) -> List<Vector> {
@@ -32,15 +33,39 @@ pub fn forces(dough: Dough, heading: Vector, footing: Footing) -> List<Vector> {
         xy(0.0, gravity(blob.rise()))
       } else if number != dough.shape.lead {
         at_rest(body, piece, 0.0)
-      } else if footing.hold is some(hold) {
-        clinging(body, piece, heading, hold)
       } else {
-        crawling(body, piece, heading, footing.is_standing)
+        led(body, piece, heading, footing)
       }
     }
   }
 
   forces
+}
+
+fn led(body: Body, piece: Piece, heading: Vector, footing: Footing) -> Vector {
+  span = footing.span else return falling(body, piece, heading)
+  effort = if footing.hold is some(hold) {
+    // Dough under a shelf has nothing to pour over.
+    if hold.y < -0.5 { return clinging(body, piece, heading, hold) }
+    is_over_the_top = body.at.y < span.top - 12.0 and heading.y > -0.75
+    if is_over_the_top {
+      crawling(body, piece, xy(heading.x, 0.0))
+    } else {
+      clinging(body, piece, heading, hold)
+    }
+  } else if footing.is_standing {
+    crawling(body, piece, heading)
+  } else {
+    return falling(body, piece, heading)
+  }
+
+  // Whatever has got out past an edge stops pushing on, and pours.
+  overhang = if heading.x > 0.0 { body.at.x - span.right } else { span.left - body.at.x }
+  pouring = (xy(0.0, pour_speed) - body.velocity) * eagerness * 1.6
+  effort.toward(
+    pouring,
+    ramp(overhang, 8.0, 30.0) * ramp(heading.y, -0.6, -0.3) * ramp(heading.x.abs(), 0.1, 0.4),
+  )
 }
 
 // Dough draws in its sides, which heaps it up instead of letting it spread into a puddle. The
@@ -52,14 +77,14 @@ fn at_rest(body: Body, piece: Piece, strain: F64) -> Vector {
   xy(squeeze, gravity(piece.rise()) * (1.0 - 0.3 * strain) + stretch)
 }
 
-fn crawling(body: Body, piece: Piece, heading: Vector, is_standing: Bool) -> Vector {
-  if not is_standing {
-    return at_rest(body, piece, 0.0) + xy((heading.x * 40.0 - body.velocity.x) * 3.0, 0.0)
-  }
+fn falling(body: Body, piece: Piece, heading: Vector) -> Vector {
+  at_rest(body, piece, 0.0) + xy((heading.x * 40.0 - body.velocity.x) * 3.0, 0.0)
+}
 
-  // The top runs ahead of the bottom, so that the dough leans and rolls over itself.
+fn crawling(body: Body, piece: Piece, heading: Vector) -> Vector {
+  // The top and the front run ahead, so that the dough stretches out and rolls over itself.
   height = ((piece.center.y - body.at.y) / 50.0).clamp(-1.0, 1.0)
-  wanted = heading.x * crawl_speed * (1.15 + 0.35 * height)
+  wanted = heading.x * crawl_speed * (1.15 + 0.3 * height + 0.6 * frontness(body, piece, heading))
   tallest = reach(piece.rise())
   strain = ramp(heading.y, -0.15, -0.8) * ramp(piece.height, tallest, tallest * 0.7)
   at_rest(body, piece, strain) + xy((wanted - body.velocity.x) * eagerness, 0.0)
@@ -68,9 +93,16 @@ fn crawling(body: Body, piece: Piece, heading: Vector, is_standing: Bool) -> Vec
 fn clinging(body: Body, piece: Piece, heading: Vector, hold: Vector) -> Vector {
   // Dough that's drawn straight into a wall goes up it, and so pours over whatever is in the way.
   into_wall = max(heading.x * hold.x, 0.0) * (1.0 - 2.0 * heading.y).clamp(0.0, 1.0)
-  along_surface = heading - hold * min(heading.along(hold), 0.0)
+  along_surface =
+    (heading - hold * heading.along(hold)) * 1.5 + hold * max(heading.along(hold), 0.0) * 0.3
   course = (along_surface - xy(0.0, into_wall * 1.5)).limited_to(1.0)
   wanted = xy(course.x * crawl_speed, course.y * climb_speed(piece.rise()))
-  gather = (piece.center - body.at).limited_to(90.0) * 18.0
-  (wanted - body.velocity) * eagerness + gather + hold * 330.0
+  eager = wanted * (1.0 + 0.6 * frontness(body, piece, course))
+  gather = (piece.center - body.at).limited_to(90.0) * if hold.y < -0.5 { 20.0 } else { 9.0 }
+  (eager - body.velocity) * eagerness + gather + hold * 330.0
+}
+
+// This is 1 for a blob at the front of its piece, and -1 for one at the back.
+fn frontness(body: Body, piece: Piece, way: Vector) -> F64 {
+  ((body.at - piece.center).along(way) / 50.0).clamp(-1.0, 1.0)
 }

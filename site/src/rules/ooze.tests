@@ -54,7 +54,14 @@ test "risen dough stands about twice as tall as flat dough, and neither can fly"
 
 test "it pours over an edge" {
   var trial = settled([block(-200.0, 0.0, 100.0, 20.0), block(-900.0, 200.0, 900.0, 300.0)])
-  trial.draw(1.0, 0.0, 2.5)
+  var longest = 0.0
+  for _ in 0..25 {
+    trial.draw(1.0, 0.0, 0.1)
+    if trial.hold.footing.is_standing { longest = max(longest, trial.dough.lead().height) }
+  }
+
+  // It hangs from the edge in a tongue, instead of toppling off in a ball.
+  expect longest > 70.0
   expect trial.is_whole() and 170.0 < trial.center().y < 200.0
 }
 
