@@ -212,3 +212,101 @@ test "the whole kitchen can be crossed in a night, with no blob lost to the flam
   expect night.ending == :in_basket and night.spoons[0].is_latched
   expect night.crusts.all(crust => not climate.flame.has(crust))
 }
+
+test "dough that falls in the sink can't climb the soapy side, but can get back up the other" {
+  var night = night_with(heap_at(1290.0, 840.0, size: each(40, 72)))
+  night.draw_to(1500.0, 650.0, 6.0)
+  expect kitchen.sink.has(night.dough.lead().center)
+  night.go(1130.0, 600.0)
+}
+
+test "flat dough can't climb the fridge" {
+  var night = night_with(heap_at(2680.0, 720.0, size: 72))
+  for _ in 0..20 {
+    night.draw_to(2790.0, 270.0, 0.2)
+    expect night.dough.lead().center.y > 400.0
+  }
+}
+
+// What a player might do for a moment. A pull is in quarters of the way to the screen's edge.
+type Move = pull(x: Quarter, y: Quarter) | let_go | leave_lump
+type Quarter = Int where -4 <= it <= 4
+type Moves = List<Move> where it.size <= 12
+
+const places_to_start = [
+  xy(190.0, 510.0),
+  xy(880.0, 720.0),
+  xy(1290.0, 840.0),
+  xy(1690.0, 694.0),
+  xy(2290.0, 720.0),
+  xy(3190.0, 454.0),
+]
+
+test "however it's played, no blob is lost, made or pushed into the furniture" (
+  place: u8,
+  gas: dough.Gas,
+  moves: Moves,
+) {
+  start = places_to_start[place % 6]
+  var night = night_with(heap_at(start.x, start.y, size: 32), gas: gas)
+  for move in moves {
+    center = night.dough.lead().center
+    match move {
+      :pull(x, y) => night.draw_to(center.x + F64(x) * 100.0, center.y + F64(y) * 70.0, 0.7)
+      :let_go => night.rest(0.4)
+      :leave_lump => night.leave_lump()
+    }
+
+    bodies = night.dough.shape.bodies
+    uneaten = night.heaps.sum(heap => Int(heap.pinches))
+    expect bodies.size + uneaten + night.crusts.size == 32 + 88
+    expect bodies.all(body => kitchen.room.has(body.at))
+    expect bodies.all(body => kitchen.solids.all(it => it.clearance(body.at).distance > 0.0))
+  }
+}
+
+test "every pinch of flour can be eaten, and both spoons' lumps fetched, well before dawn" {
+  var night = Night()
+  night.draw_to(520.0, 450.0, 6.0)
+  night.go(270.0, 700.0)
+  night.go(1000.0, 690.0)
+  night.go(1100.0, 620.0)
+  night.go(1290.0, 820.0)
+  night.rest(1.0)
+  night.go(1130.0, 600.0)
+  night.cross_the_sink()
+  night.pass_the_first_gate()
+  night.fetch_the_first_lump()
+
+  // Risen dough can go back for the rye that's on the shelf over the sink.
+  night.rest(4.0)
+  night.go(1500.0, 680.0)
+  night.draw_to(1480.0, 450.0, 2.0)
+  night.go(1150.0, 520.0)
+  night.rest(1.0)
+  night.go(1560.0, 660.0)
+  night.go(2260.0, 690.0)
+  night.rest(3.0)
+  night.cross_the_stove_under_the_hood()
+  night.climb_the_fridge()
+
+  // There's wholemeal under the second spoon, and the seeds over it need the toaster's warmth.
+  night.pass_the_second_gate()
+  night.go(3768.0, 680.0)
+  night.draw_to(3768.0, 540.0, 1.5)
+  night.go(3060.0, 690.0)
+  night.go(3390.0, 570.0)
+  night.rest(4.0)
+  night.draw_to(3360.0, 380.0, 2.0)
+  night.go(3180.0, 410.0)
+  night.go(3215.0, 230.0)
+  night.go(3315.0, 280.0)
+  night.rest(1.0)
+  night.go(3460.0, 560.0)
+  night.go(3400.0, 570.0)
+  night.rest(4.0)
+  night.go(4090.0, 660.0)
+  night.rest(3.0)
+  expect night.ending == :in_basket and night.ticks < clock.dawn / 2
+  expect flour.pinches_in(night.heaps) == 0 and night.spoons.all(it => it.load == 0)
+}
