@@ -1,10 +1,107 @@
 @import "stet/look";
 
-@palette { color: #e9a23b; gray: warm }
+@palette { color: #f0b04a; gray: warm }
+
+:root {
+  --font-heading: Georgia, "Liberation Serif", serif;
+  --radius: 0.9rem;
+  --cream: #fdf1d6;
+  --night: rgb(15 19 42 / 0.82);
+}
 
 html, body { height: 100%; overflow: hidden; background: #11162b }
+main { color: var(--cream); -webkit-user-select: none; user-select: none }
 
 .kitchen { position: fixed; inset: 0; width: 100%; height: 100%; touch-action: none; cursor: grab }
 .kitchen:active { cursor: grabbing }
 
-.gauges { position: fixed; top: 0.75rem; left: 0.75rem; display: flex; margin: 0; color: #fdf3dc }
+.eyebrow { color: #f0b04a; font-size: 0.85rem; letter-spacing: 0.14em; text-transform: uppercase }
+
+/* The title */
+
+.title {
+  position: fixed;
+  top: 50%;
+  right: 5vw;
+  translate: 0 -50%;
+  display: grid;
+  gap: 1.1rem;
+  justify-items: start;
+  width: min(27rem, 52vw);
+  max-height: 96dvh;
+  overflow: auto;
+  padding: 2.25rem;
+  border-radius: 1.5rem;
+  background: var(--night);
+  font-size: 1.05rem;
+  line-height: 1.5;
+}
+
+.title > * { margin: 0 }
+.title h1 { font-size: clamp(2rem, 4.4vw, 3.6rem); line-height: 1.02 }
+.title .small { font-size: 0.9rem; opacity: 0.8 }
+.title button { height: 3rem; padding-inline: 1.75rem; font-size: 1.1rem }
+
+@media (orientation: portrait) {
+  .title { inset: 0.75rem 0.75rem auto; translate: none; width: auto; gap: 0.7rem; padding: 1.4rem }
+}
+
+@media (max-height: 30rem) {
+  .title { gap: 0.6rem; padding: 1.25rem; font-size: 0.95rem }
+}
+
+/* What lies over the kitchen. Only its buttons take presses, so the dough can be drawn anywhere. */
+
+.hud {
+  position: fixed;
+  inset-inline: 0.75rem;
+  display: flex;
+  gap: 0.5rem;
+  pointer-events: none;
+}
+
+header.hud { top: 0.75rem; align-items: start }
+footer.hud { bottom: 0.75rem; align-items: end; justify-content: end }
+
+.hud button {
+  flex: none;
+  height: 3rem;
+  border: 1px solid rgb(253 241 214 / 0.25);
+  border-radius: 1.5rem;
+  background: var(--night);
+  color: inherit;
+  pointer-events: auto;
+}
+
+.hud button:hover:enabled { border-color: #f0b04a }
+.hud .round { width: 3rem; padding: 0 }
+.hud .lump { padding-inline: 1.2rem }
+
+.gauges {
+  display: flex;
+  gap: 1.4rem;
+  margin: 0 auto 0 0;
+  padding: 0.5rem 1.2rem;
+  border-radius: 1rem;
+  background: var(--night);
+  white-space: nowrap;
+}
+
+.gauges dt { color: #c9c3d8; font-size: 0.7rem; letter-spacing: 0.1em; text-transform: uppercase }
+.gauges dd { margin: 0; font-size: 1.15rem; font-weight: 600; font-variant-numeric: tabular-nums }
+.gauges .rise dd { width: 2.7em; background: linear-gradient(#f0b04a 0 0) bottom left no-repeat }
+
+@media (max-width: 34rem) {
+  .gauges { gap: 0.7rem; padding-inline: 0.7rem }
+  .gauges dd { font-size: 0.9rem }
+  .hud .round { width: 2.6rem; height: 2.6rem }
+}
+
+/* The pause */
+
+dialog.pause { width: min(34rem, 100vw - 1.5rem); background: #1a2040; color: var(--cream) }
+.pause h2 { font-size: 1.8rem }
+.pause footer { justify-content: start }
+.how { display: grid; grid-template-columns: auto 1fr; gap: 0.7rem 1.1rem; margin-block: 1rem }
+.how dt { color: #f0b04a; font-weight: 600 }
+.how dd { margin: 0 }

@@ -1,20 +1,52 @@
+// The page: one canvas, with whatever the phase of the night calls for laid over it.
 import browser
+import widgets/shortcuts { Command }
 import ./controls
 import ./game
 import ./hud
+import ./menus
+
+type Action = leave_lump | pause
+
+const commands: List<Command<Action>> = [
+  Command { id: :leave_lump, label: "Leave a lump", keys: "space" },
+  Command { id: :pause, label: "Pause", keys: "escape" },
+  Command { id: :pause, label: "Pause", keys: "p" },
+]
+
+var listener = shortcuts.Listener()
+
+// Steering from the title starts the night, as its words say.
+fn press_key(event: KeyEvent) {
+  if game.phase is :title | :playing and controls.key_down(event) { game.begin() }
+  if game.phase != :playing { return }
+  action = @listener.press(event, commands) else return
+  if event.repeat { return }
+  match action {
+    :leave_lump => game.leave_lump()
+    :pause => game.pause()
+  }
+}
+
+fn press_picture(event: PointerEvent) {
+  if game.phase is :title | :playing and controls.pointer_down(event) { game.begin() }
+}
 
 view Page() {
-  <main on.keydown={_ = controls.key_down(event)} on.keyup={controls.key_up(event)}>
+  <main class="dark" on.keydown={press_key(event)} on.keyup={controls.key_up(event)}>
     <canvas
       class="kitchen"
       role="img"
       aria-label="The kitchen"
       on.mount={await game.run(element)}
-      on.pointerdown={controls.pointer_down(event)}
+      on.pointerdown={press_picture(event)}
       on.pointermove={controls.pointer_move(event)}
       on.pointerup={controls.pointer_up(event)}
       on.pointercancel={controls.pointer_up(event)}
+      on.contextmenu={event.prevent_default()}
     ></canvas>
-    <hud.Gauges/>
+    if game.phase == :title { <menus.Title/> }
+    if game.phase is :playing | :paused { <hud.Hud/> }
+    if game.phase == :paused { <menus.Pause/> }
   </main>
 }

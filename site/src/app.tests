@@ -1,33 +1,153 @@
-import test_tabs { BrowserTab, css, open_tab, wait }
+import test_tabs { BrowserTab, css, open_blank_tab, open_tab, role, wait }
 
 with test_tabs
 
 const picture = css("canvas.kitchen")
 
+// At this size a pixel is a kitchen unit. The night runs at its usual speed, in fewer frames.
+fn open_kitchen() -> BrowserTab {
+  tab = open_blank_tab()
+  tab.resize(800, 580)
+  tab.set_frame_rate(10)
+  tab.visit("/")
+  wait(200ms)
+  tab
+}
+
+fn start_night() -> BrowserTab {
+  tab = open_kitchen()
+  tab.click("Push the lid")
+  tab
+}
+
+fn figure(tab: BrowserTab, id: Str) -> Text { tab.texts(css("#{id}")).join("|") }
+
 // Nothing else near the jar is as pale as dough.
-fn shows_dough(tab: BrowserTab, x: F64, y: F64) -> Bool {
-  color = tab.color_at(picture, x, y)
+fn is_in_jar(tab: BrowserTab) -> Bool {
+  color = tab.color_at(picture, 170.0, 312.0)
   color.r > 180 and color.g > 160
 }
 
-test "the starter is drawn in its jar, and leaves it when it's drawn away" {
-  tab = open_tab("/")
-  tab.resize(1160, 580)
+test "the clock waits for the lid to be pushed, and then a second is a minute" {
+  tab = open_kitchen()
   wait(2s)
-  expect shows_dough(tab, 170.0, 312.0)
-  tab.key_down("right")
-  wait(1500ms)
-  wait(1500ms)
-  expect not shows_dough(tab, 170.0, 312.0)
+  expect is_in_jar(tab)
+  tab.click("Push the lid")
+  expect figure(tab, "time") == "10:00 pm" and not tab.is_visible("Push the lid")
+  wait(3100ms)
+  expect figure(tab, "time") == "10:03 pm" and is_in_jar(tab)
 }
 
-test "the gauges show the flour that's eaten, and the gas that a fall knocks out" {
-  tab = open_tab("/")
-  tab.set_frame_rate(10)
-  expect tab.texts(css("#dough")) == ["36 blobs"] and tab.texts(css("#rise")) == ["35%"]
-  tab.key_down("right")
+test "a key starts the night, and the gauges show the flour eaten and the gas knocked out" {
+  tab = open_kitchen()
+  tab.key_down(each("right", "d"))
+  expect figure(tab, "dough") == "36 blobs" and figure(tab, "rise") == "35%"
   wait(3s)
-  expect tab.texts(css("#dough")) == ["39 blobs"]
+  expect figure(tab, "dough") == "39 blobs" and not is_in_jar(tab)
   wait(2s)
-  expect tab.texts(css("#rise")) == ["0%"]
+  expect figure(tab, "rise") == "0%"
+}
+
+test "the dough follows the pointer only while it's held down" {
+  tab = start_night()
+  tab.point_at(picture, 420.0, 250.0)
+  wait(2s)
+  expect is_in_jar(tab)
+  tab.pointer_down()
+  wait(3s)
+  expect figure(tab, "dough") == "39 blobs" and not is_in_jar(tab)
+}
+
+type Interruption = release | blur | pause
+
+test "a key isn't stuck down after it's let go, the window is left, or the night is paused" {
+  tab = start_night()
+  tab.key_down("right")
+  wait(100ms)
+  match each(Interruption.release, :blur, :pause) {
+    :release => tab.key_up("right")
+    :blur => {
+      tab.hide()
+      tab.show()
+    }
+    :pause => {
+      tab.click("Pause")
+      tab.key_up("right")
+      tab.click("Keep oozing")
+    }
+  }
+
+  wait(3s)
+  expect is_in_jar(tab)
+}
+
+test "a finger steers, and stops when the browser takes the touch away" {
+  tab = open_blank_tab()
+  tab.add_touch_screen()
+  tab.resize(800, 580)
+  tab.set_frame_rate(10)
+  tab.visit("/")
+  tab.tap("Push the lid")
+  tab.finger_down(picture, 420.0, 250.0)
+  tab.cancel_touch()
+  wait(3s)
+  expect is_in_jar(tab)
+  tab.finger_down(picture, 420.0, 250.0)
+  wait(3s)
+  expect not is_in_jar(tab)
+}
+
+test "pausing stops the clock until the dialog is closed" {
+  tab = start_night()
+  wait(1100ms)
+  tab.press(each("escape", "p"))
+  expect tab.is_visible(role(:dialog, "Paused"))
+  wait(2s)
+  tab.press("escape")
+  expect not tab.is_visible(role(:dialog, "Paused")) and figure(tab, "time") == "10:01 pm"
+  wait(1s)
+  expect figure(tab, "time") == "10:02 pm"
+}
+
+// Pours the dough down to the counter, and along it to the right, eating 12 pinches on the way.
+fn reach_the_counter(tab: BrowserTab) {
+  tab.key_down("right")
+  wait(5500ms)
+  tab.key_up("right")
+  wait(500ms)
+  expect figure(tab, "dough") == "48 blobs"
+}
+
+fn hold(tab: BrowserTab, key: Str, time: Duration) {
+  tab.key_down(key)
+  wait(time)
+  tab.key_up(key)
+}
+
+test "a quarter of the dough is left as a lump, and touching it takes it back" {
+  tab = start_night()
+  reach_the_counter(tab)
+  hold(tab, "left", 500ms)
+  if each(true, false) { tab.press("space") } else { tab.click("Leave a lump") }
+  hold(tab, "left", 1200ms)
+  expect figure(tab, "dough") == "36 blobs" and figure(tab, "left-behind") == "12"
+  hold(tab, "right", 1200ms)
+  expect figure(tab, "dough") == "48 blobs" and figure(tab, "left-behind") == ""
+}
+
+test "Space doesn't press the button that last had the focus" {
+  tab = start_night()
+  tab.click("Pause")
+  tab.click("Keep oozing")
+  tab.press("space")
+  expect not tab.is_visible(role(:dialog, "Paused"))
+}
+
+test "going back to the jar begins the night afresh" {
+  tab = start_night()
+  hold(tab, "right", 3s)
+  tab.click("Pause")
+  tab.click("Back to the jar")
+  wait(200ms)
+  expect figure(tab, "time") == "10:00 pm" and figure(tab, "dough") == "36 blobs" and is_in_jar(tab)
 }

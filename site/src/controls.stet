@@ -28,9 +28,11 @@ pub fn aim(camera: Camera, center: Vector) -> Vector? {
   center + way.unit() * key_lead
 }
 
-// The newest finger steers.
-pub fn pointer_down(event: PointerEvent) {
-  if event.button == 0 { @press = Press { id: event.id, pixel: xy(event.x, event.y) } }
+// Returns whether it's a press that steers. The newest finger takes over from any other.
+pub fn pointer_down(event: PointerEvent) -> Bool {
+  if event.button != 0 { return false }
+  @press = Press { id: event.id, pixel: xy(event.x, event.y) }
+  true
 }
 
 pub fn pointer_move(event: PointerEvent) {

@@ -2,7 +2,8 @@
 import browser
 import ./art/brush { Brush }
 import ./art/camera { Camera }
-import ./art/scene { Shot }
+import ./art/scene
+import ./art/shot { Shot }
 import ./controls
 import ./rules/flow { tick }
 import ./rules/night { Night }
@@ -11,12 +12,47 @@ import ./rules/vector { Vector, xy }
 // A hidden tab gets no frames, so a long gap counts as this many seconds.
 const longest_frame = 0.1
 
-pub var night = Night()
+pub type Phase = title | playing | paused | morning
 
-var shot = Shot { camera: Camera.on(@night.dough.lead().center, screen()) }
+pub var night = Night()
+var has_begun = false
+var is_paused = false
+
+pub live phase: Phase = if @night.ending is not none {
+  :morning
+} else if not @has_begun {
+  :title
+} else if @is_paused {
+  :paused
+} else {
+  :playing
+}
+
+var shot = first_shot()
 
 // Time that has passed, but is less than a tick.
 var spare_seconds = 0.0
+
+pub fn begin() { @has_begun = true }
+
+pub fn start_over() {
+  @night = Night()
+  @shot = first_shot()
+  @is_paused = false
+  controls.let_go()
+}
+
+// A dialog hears the keys while it's open, so none of them can stay held.
+pub fn pause() {
+  @is_paused = true
+  controls.let_go()
+}
+
+pub fn resume() { @is_paused = false }
+
+pub fn sleep_until_morning() { @night.sleep() }
+
+pub fn leave_lump() { @night.leave_lump() }
 
 pub fn run(canvas: HTMLCanvasElement) {
   brush = Brush { pen: canvas.get_context("2d") else return }
@@ -25,29 +61,31 @@ pub fn run(canvas: HTMLCanvasElement) {
   var last_frame = await Window.next_frame()
   loop {
     now = await Window.next_frame()
-    advance(min((now - last_frame) / 1000.0, longest_frame))
+    seconds = min((now - last_frame) / 1000.0, longest_frame)
     last_frame = now
+    aim = if @phase == :playing {
+      controls.aim(@shot.camera, @night.dough.lead().center)
+    } else {
+      none
+    }
+
+    if @phase == :playing { advance(aim, seconds) }
+    @shot.follow(@night, aim, screen(), seconds)
     scene.draw(brush, lamp, @night, @shot, min(window.device_pixel_ratio, 2.0))
   }
 }
 
-fn advance(seconds: F64) {
-  center = @night.dough.lead().center
-  aim = controls.aim(@shot.camera, center)
+fn advance(aim: Vector?, seconds: F64) {
   @spare_seconds += seconds
   while @spare_seconds > tick / 2.0 {
     @spare_seconds -= tick
     _ = @night.step(aim)
   }
-
-  gaze = (((aim else center) - center) / 80.0).limited_to(1.0)
-  @shot.gaze = @shot.gaze.toward(gaze, ease(8.0, seconds))
-  @shot.camera = @shot.camera.toward(Camera.on(center, screen()), ease(4.0, seconds))
-  @shot.seconds += seconds
 }
 
-// The share of a gap to close in this frame, so that it closes alike at any frame rate.
-fn ease(rate: F64, seconds: F64) -> F64 { 1.0 - (-rate * seconds).exp() }
+fn first_shot() -> Shot {
+  Shot { camera: Camera.on(@night.dough.lead().center, screen()) }
+}
 
 fn screen() -> Vector {
   (width, height) = Window.size()

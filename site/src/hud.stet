@@ -1,17 +1,47 @@
-// The figures along the top of the screen.
+// The figures and the buttons that lie over the kitchen while the night is being played.
+import icons { Icon }
 import ./game
+import ./rules/clock
 
-pub view Gauges() {
+pub view Hud() {
+  <header class="hud">
+    <Gauges/>
+    <button class="round" aria-label="Pause" on.click={game.pause()}>
+      <Icon name={icons.pause}/>
+    </button>
+  </header>
+  <footer class="hud">
+    <button class="lump" disabled={not game.night.can_leave_lump()} on.click={game.leave_lump()}>
+      <Icon name={icons.scissors}/>
+      "Leave a lump"
+    </button>
+  </footer>
+}
+
+view Gauges() {
   live lead = game.night.dough.lead()
+  live left_behind = game.night.dough.blobs.size - @lead.size
 
   <dl class="gauges">
+    <div>
+      <dt>"Time"</dt>
+      <dd id="time">{clock.time_of_night(game.night.ticks)}</dd>
+    </div>
     <div>
       <dt>"Dough"</dt>
       <dd id="dough">{@lead.size.with_noun("blob", "blobs")}</dd>
     </div>
-    <div>
+    <div class="rise">
       <dt>"Rise"</dt>
-      <dd id="rise">"{@lead.rise_percent()}%"</dd>
+      <dd id="rise" style.background-size="{@lead.rise_percent()}% 3px">
+        "{@lead.rise_percent()}%"
+      </dd>
     </div>
+    if @left_behind > 0 {
+      <div>
+        <dt>"Left"</dt>
+        <dd id="left-behind">{@left_behind}</dd>
+      </div>
+    }
   </dl>
 }

@@ -39,7 +39,7 @@ fn draw_hood(brush: Brush) {
   brush.blend(hood, ["#a85e38", "#dd9461", "#c4774a", "#98522f"], corner: 8.0, is_across: true)
   for y in [hood.bottom - 46.0, 330.0] {
     brush.box(hood.left, y, hood.width(), 20.0, "#7f4325")
-    for rivet in 0..8 {
+    for rivet in 0..10 {
       brush.disc(hood.left + 24.0 + F64(rivet) * 36.0, y + 10.0, 3.0, "#f0b888")
     }
   }

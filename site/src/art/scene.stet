@@ -1,26 +1,15 @@
 // One frame of the picture, from the back wall forward.
 import ../rules/night { Night }
-import ../rules/vector { Vector }
 import ./appliances
 import ./brush { Brush }
-import ./camera { Camera }
 import ./clutter
 import ./furniture
 import ./light
 import ./rigging
+import ./shot { Shot }
 import ./spills
 import ./starter
 import ./walls
-
-// All that a frame shows apart from the night itself.
-pub data Shot {
-  camera: Camera,
-  seconds: F64 = 0.0,
-  // The way that the dough is looking.
-  gaze: Vector = Vector {},
-  // This runs from 0 at night to 1 in the morning.
-  daylight: F64 = 0.0,
-}
 
 // The lamp is a spare canvas, and the density is in canvas pixels to a CSS pixel.
 pub fn draw(brush: Brush, lamp: Brush, night: Night, shot: Shot, density: F64) {

@@ -12,7 +12,7 @@ pub const warm_places: List<Area> = [
   area(3280.0, 505.0, 3500.0, 720.0),
 ]
 
-pub const flame = area(2370.0, 688.0, 2470.0, 720.0)
+pub const flame = area(2370.0, 696.0, 2470.0, 720.0)
 
 const gas_a_tick = 3
 

@@ -42,9 +42,7 @@ pub fn next_bodies(dough: Dough, forces: [Vector], solids: [Solid], ticks: Int) 
       body.radius += (breathing_radius(dough.blobs[i], ticks) - body.radius) * 0.04
     }
 
-    for (i, solid) in obstacles {
-      collide(edit bodies[i], solids[solid], if dough.shape.leads(i) { 0.02 } else { 0.5 })
-    }
+    for (i, solid) in obstacles { collide(edit bodies[i], solids[solid], dough.shape.leads(i)) }
   }
 
   bodies
@@ -109,13 +107,17 @@ fn interact(edit bodies: [Body], pair: Neighbors) {
   bodies[b].velocity -= kick
 }
 
-// Dough doesn't bounce. It loses all its speed into a surface, and a share of its speed along a
-// floor.
-fn collide(edit body: Body, solid: Solid, friction: F64) {
+// Dough doesn't bounce. It loses all its speed into a surface. The player's piece slides easily
+// along a floor, and a lump hardly at all.
+fn collide(edit body: Body, solid: Solid, is_led: Bool) {
   clearance = solid.clearance(body.at)
   if clearance.distance >= body.radius { return }
 
   body.at += clearance.normal * (body.radius - clearance.distance)
   body.velocity -= clearance.normal * min(body.velocity.along(clearance.normal), 0.0)
-  if clearance.normal.y < -0.7 { body.velocity *= 1.0 - friction }
+  if clearance.normal.y >= -0.7 { return }
+  body.velocity *= if is_led { 0.98 } else { 0.5 }
+  if solid.is_hollow and not is_led {
+    body.velocity.x += (solid.bounds.center().x - body.at.x) * 0.2
+  }
 }

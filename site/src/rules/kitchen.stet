@@ -20,7 +20,7 @@ pub const sink = area(1195.0, 720.0, 1375.0, 840.0)
 pub const sink_shelf = area(1020.0, 574.0, 1470.0, 594.0)
 pub const cookbooks = area(1020.0, 480.0, 1092.0, 584.0)
 
-pub const hood = area(2260.0, 0.0, 2560.0, 585.0)
+pub const hood = area(2190.0, 0.0, 2560.0, 578.0)
 pub const fridge = area(2730.0, 330.0, 2980.0, 740.0)
 pub const spoon_shelf = area(2970.0, 480.0, 3340.0, 500.0)
 pub const seed_shelf = area(3230.0, 330.0, 3400.0, 350.0)

@@ -98,7 +98,10 @@ fn clinging(body: Body, piece: Piece, heading: Vector, hold: Vector) -> Vector {
   course = (along_surface - xy(0.0, into_wall * 1.5)).limited_to(1.0)
   wanted = xy(course.x * crawl_speed, course.y * climb_speed(piece.rise()))
   eager = wanted * (1.0 + 0.6 * frontness(body, piece, course))
-  gather = (piece.center - body.at).limited_to(90.0) * if hold.y < -0.5 { 20.0 } else { 9.0 }
+
+  // It hangs from a shelf in a drop, which is flatter the more there is of it.
+  roundness = if hold.y < -0.5 { 1700.0 / F64(piece.size + 40) } else { 9.0 }
+  gather = (piece.center - body.at).limited_to(90.0) * roundness
   (eager - body.velocity) * eagerness + gather + hold * 330.0
 }
 

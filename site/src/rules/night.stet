@@ -56,7 +56,14 @@ pub type Happening = ate | landed | dried | tore | merged | spoon_down | latched
 pub data Event { what: Happening, at: Vector }
 
 pub fn Night.new() -> Night {
-  Night { dough: Dough(kitchen.jar_places(), starting_gas), heaps: flour.spills }
+  var dough = Dough(kitchen.jar_places(), starting_gas), hold = Hold {}
+
+  // The starter has been in its jar all day, so it's given a moment to settle into it.
+  for ticks in 0..settling_ticks {
+    ooze.advance(edit dough, edit hold, Vector {}, kitchen.solids, ticks)
+  }
+
+  Night { dough, heaps: flour.spills }
 }
 
 // Moves the night on by one tick, with the dough drawn toward the aim if there is one.
@@ -84,6 +91,8 @@ pub fn Night.sleep(edit self) {
     @ending = if @nestled_ticks > 0 { :in_basket } else { :caught_out }
   }
 }
+
+pub fn Night.can_leave_lump(self) -> Bool { lump.lump_size(@dough.shape.lead_size(), none) > 0 }
 
 // Plants part of the dough, to be left behind when the rest is drawn away.
 pub fn Night.leave_lump(edit self) {

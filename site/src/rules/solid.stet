@@ -17,8 +17,14 @@ pub fn Area.has(self, point: Vector, margin: F64 = 0.0) -> Bool {
   @left - margin <= point.x <= @right + margin and @top - margin <= point.y <= @bottom + margin
 }
 
-// Dough can stand on a slick solid, but can't cling to it.
-pub data Solid { bounds: Area, corner: F64 = 5.0, is_slick: Bool = false }
+pub data Solid {
+  bounds: Area,
+  corner: F64 = 5.0,
+  // Dough can stand on a slick solid, but can't cling to it.
+  is_slick: Bool = false,
+  // A lump slides toward the middle of a hollow one.
+  is_hollow: Bool = false,
+}
 
 // How far a point is outside a solid, which is negative inside it, and the shortest way out.
 pub data Clearance { distance: F64, normal: Vector }

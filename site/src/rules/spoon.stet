@@ -53,7 +53,7 @@ pub fn Spoon.gate(self) -> Area {
 }
 
 pub fn Spoon.solids(self) -> List<Solid> {
-  [Solid { bounds: @bowl(), corner: 14.0 }, Solid { bounds: @gate(), corner: 3.0 }]
+  [Solid { bounds: @bowl(), corner: 14.0, is_hollow: true }, Solid { bounds: @gate(), corner: 3.0 }]
 }
 
 pub fn Spoon.weigh(edit self, shape: Shape) {

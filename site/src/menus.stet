@@ -1,0 +1,41 @@
+// The title, and the dialog that pauses the night.
+import widgets/dialog
+import widgets/shortcuts
+import ./game
+
+pub view Title() {
+  <section class="title">
+    <p class="eyebrow">"Someone left the lid loose"</p>
+    <h1>"The Starter Gets Out"</h1>
+    <p>
+      "You are a jar of sourdough, and the baker is asleep. Ooze across the kitchen to the proving "
+      "basket before six, and morning will show what loaf you'd make."
+    </p>
+    <button class="primary" autofocus on.click={game.begin()}>"Push the lid"</button>
+    <p class="small">"Press and hold where you want to go, or use the arrow keys."</p>
+  </section>
+}
+
+pub view Pause() {
+  <dialog.Dialog aria-label="Paused" class="pause" on.close={game.resume()}>
+    <h2>"Resting"</h2>
+    <dl class="how">
+      <dt>"Ooze"</dt>
+      <dd>"Press and hold where you want to go, or use the arrow keys or WASD."</dd>
+      <dt>"Cling"</dt>
+      <dd>"Aim up at a wall or a shelf. You hold on until the ring over you runs out."</dd>
+      <dt>"Grow"</dt>
+      <dd>"Flour adds bulk. Warmth makes you tall and light, and a fall knocks the gas out."</dd>
+      <dt>"Tear"</dt>
+      <dd>
+        "Leave a lump with " <shortcuts.KeyCaps keys="space"/> ", then pull away. You stay the "
+        "largest piece, and a touch collects the rest. Lumps start to dry after half a minute."
+      </dd>
+    </dl>
+    <footer class="row">
+      <button class="primary" autofocus on.click={game.resume()}>"Keep oozing"</button>
+      <button on.click={game.sleep_until_morning()}>"Sleep until morning"</button>
+      <button on.click={game.start_over()}>"Back to the jar"</button>
+    </footer>
+  </dialog.Dialog>
+}
