@@ -77,6 +77,20 @@ footer.hud { bottom: 0.75rem; align-items: end; justify-content: end }
 .hud .round { width: 3rem; padding: 0 }
 .hud .lump { padding-inline: 1.2rem }
 
+.hint {
+  margin: 0 auto;
+  padding: 0.7rem 1.3rem;
+  border-radius: 1.5rem;
+  background: var(--night);
+  font: italic 1.1rem / 1.4 var(--font-heading);
+  text-align: center;
+}
+
+@media (max-width: 44rem) {
+  footer.hud { flex-direction: column-reverse }
+  .hint { margin: 0; align-self: stretch; font-size: 1rem }
+}
+
 .gauges {
   display: flex;
   gap: 1.4rem;

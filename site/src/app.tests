@@ -52,9 +52,10 @@ test "the dough follows the pointer only while it's held down" {
   tab = start_night()
   tab.point_at(picture, 420.0, 250.0)
   wait(2s)
-  expect is_in_jar(tab)
+  expect is_in_jar(tab) and tab.has_text(role(:status), "Press and hold to the right of the jar")
   tab.pointer_down()
   wait(3s)
+  expect tab.has_text(role(:status), "Flour makes you bigger")
   expect figure(tab, "dough") == "39 blobs" and not is_in_jar(tab)
 }
 

@@ -2,6 +2,7 @@
 import icons { Icon }
 import ./game
 import ./rules/clock
+import ./rules/hint
 
 pub view Hud() {
   <header class="hud">
@@ -11,6 +12,7 @@ pub view Hud() {
     </button>
   </header>
   <footer class="hud">
+    <Advice/>
     <button class="lump" disabled={not game.night.can_leave_lump()} on.click={game.leave_lump()}>
       <Icon name={icons.scissors}/>
       "Leave a lump"
@@ -44,4 +46,19 @@ view Gauges() {
       </div>
     }
   </dl>
+}
+
+// A new hint has to hold for a moment before it's shown, so that the line doesn't flicker.
+view Advice() {
+  live current = hint.hint_for(game.night)
+  var shown = hint.hint_for(game.night)
+
+  task follow {
+    restart on @current
+
+    await sleep(300ms)
+    @shown = @current
+  }
+
+  <p class="hint" role="status">{@shown.words}</p>
 }

@@ -6,12 +6,12 @@ fn Night.draw_to(edit self, x: F64, y: F64, seconds: F64) {
 }
 
 // Blobs that stand on one point.
-fn heap_at(x: F64, y: F64, size: Size = 40) -> List<Vector> {
+pub fn heap_at(x: F64, y: F64, size: Size = 40) -> List<Vector> {
   List.filled_by(size, i => xy(x - 45.0 + F64(i % 8) * 13.0, y - 8.0 - F64(i / 8) * 13.0))
 }
 
 // A night that begins somewhere other than the jar.
-fn night_with(places: [Vector], gas: dough.Gas = 0) -> Night {
+pub fn night_with(places: [Vector], gas: dough.Gas = 0) -> Night {
   Night { dough: Dough(places, gas), heaps: flour.spills }
 }
 

@@ -1,0 +1,43 @@
+import ./dough
+import ./vector
+import ./night { heap_at, night_with }
+
+// The hint for dough that has just been put down on a point.
+fn hint_at(x: F64, y: F64, size: Size, gas: dough.Gas) -> Hint {
+  var staged = night_with(heap_at(x, y, size: size), gas: gas)
+  for _ in 0..10 { _ = staged.step(none) }
+  hint_for(staged)
+}
+
+test hint_at {
+  190.0, 510.0, 32, 0     => :steer
+  420.0, 720.0, 32, 0     => :eat
+  840.0, 720.0, 32, 0     => :squeeze
+  1115.0, 636.0, 16, 0    => :cling
+  1250.0, 840.0, 32, 0    => :soap
+  1850.0, 720.0, 32, 0    => :find_spoon
+  1690.0, 694.0, 25, 0    => :leave_lump
+  1690.0, 694.0, 24, 0    => :too_small
+  2260.0, 720.0, 32, 0    => :warm_up
+  2260.0, 720.0, 32, 1000 => :flame
+  2600.0, 720.0, 32, 1000 => :climb
+  3190.0, 454.0, 40, 0    => :too_small
+  3860.0, 720.0, 32, 0    => :basket
+  4090.0, 720.0, 32, 0    => :nestle
+}
+
+fn hint_after(edit staged: Night, x: F64, y: F64, ticks: Int) -> Hint {
+  for _ in 0..ticks { _ = staged.step(vector.xy(x, y)) }
+  hint_for(staged)
+}
+
+test "following the hints works the spoon, latches the gate and gets the lump back" {
+  var staged = night_with(heap_at(1690.0, 694.0, size: 48), gas: 700)
+  expect hint_after(edit staged, 1690.0, 670.0, 30) == :leave_lump
+  staged.leave_lump()
+  expect hint_for(staged) == :pull_away
+  expect hint_after(edit staged, 1870.0, 690.0, 120) == :go_through
+  expect hint_after(edit staged, 2035.0, 690.0, 150) == :ring
+  expect hint_after(edit staged, 2035.0, 540.0, 90) == :fetch
+  expect hint_after(edit staged, 1690.0, 670.0, 300) != :fetch
+}
