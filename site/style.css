@@ -114,7 +114,7 @@ footer.hud { bottom: 0.75rem; align-items: end; justify-content: end }
 /* The pause */
 
 dialog.pause { width: min(34rem, 100vw - 1.5rem); background: #1a2040; color: var(--cream) }
-.pause h2 { font-size: 1.8rem }
+.pause h2 { font: bold 1.9rem var(--font-heading) }
 .pause footer { justify-content: start }
 .how { display: grid; grid-template-columns: auto 1fr; gap: 0.7rem 1.1rem; margin-block: 1rem }
 .how dt { color: #f0b04a; font-weight: 600 }

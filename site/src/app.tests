@@ -131,7 +131,7 @@ test "a quarter of the dough is left as a lump, and touching it takes it back" {
   hold(tab, "left", 500ms)
   if each(true, false) { tab.press("space") } else { tab.click("Leave a lump") }
   hold(tab, "left", 1200ms)
-  expect figure(tab, "dough") == "36 blobs" and figure(tab, "left-behind") == "12"
+  expect figure(tab, "dough") == "36 blobs" and figure(tab, "left-behind") == "+12"
   hold(tab, "right", 1200ms)
   expect figure(tab, "dough") == "48 blobs" and figure(tab, "left-behind") == ""
 }

@@ -79,7 +79,7 @@ fn advance(aim: Vector?, seconds: F64) {
   @spare_seconds += seconds
   while @spare_seconds > tick / 2.0 {
     @spare_seconds -= tick
-    _ = @night.step(aim)
+    for event in @night.step(aim) { @shot.show(event, @night.ticks) }
   }
 }
 

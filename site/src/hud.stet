@@ -41,8 +41,8 @@ view Gauges() {
     </div>
     if @left_behind > 0 {
       <div>
-        <dt>"Left"</dt>
-        <dd id="left-behind">{@left_behind}</dd>
+        <dt>"Lumps"</dt>
+        <dd id="left-behind">"+{@left_behind}"</dd>
       </div>
     }
   </dl>

@@ -5,6 +5,8 @@ import ./brush { Brush }
 import ./clutter
 import ./furniture
 import ./light
+import ./marks
+import ./puffs
 import ./rigging
 import ./shot { Shot }
 import ./spills
@@ -13,19 +15,41 @@ import ./walls
 
 // The lamp is a spare canvas, and the density is in canvas pixels to a CSS pixel.
 pub fn draw(brush: Brush, lamp: Brush, night: Night, shot: Shot, density: F64) {
-  (camera, seconds) = (shot.camera, shot.seconds)
-  brush.resize(camera.screen * density)
-  brush.look_through(camera, density)
-  walls.draw(brush, camera, night.ticks, shot.daylight, seconds)
-  clutter.draw_behind(brush, camera, seconds)
+  brush.resize(shot.camera.screen * density)
+  brush.look_through(shot.camera, density)
+  draw_background(brush, night, shot)
+  starter.draw(brush, night.dough, shot.gaze, shot.seconds)
+  draw_foreground(brush, night, shot)
+  light.darken(brush, lamp, night, shot.camera, shot.daylight)
+  draw_unshaded(brush, night, shot)
+}
+
+fn draw_background(brush: Brush, night: Night, shot: Shot) {
+  walls.draw(brush, shot.camera, night.ticks, shot.daylight, shot.seconds)
+  clutter.draw_behind(brush, shot.camera, shot.seconds)
   for spoon in night.spoons { rigging.draw_behind(brush, spoon) }
-  for heap in night.heaps { spills.draw(brush, heap, seconds) }
-  starter.draw(brush, night.dough, shot.gaze, seconds)
-  furniture.draw(brush, camera, seconds)
-  appliances.draw(brush, camera)
-  clutter.draw_in_front(brush, camera, night.ticks, seconds)
-  for spoon in night.spoons { rigging.draw_in_front(brush, spoon, seconds) }
-  light.darken(brush, lamp, night, camera, shot.daylight)
+  marks.draw_smears(brush, night.trail, shot.camera)
+  marks.draw_crusts(brush, night.crusts)
+  for heap in night.heaps { spills.draw(brush, heap, shot.seconds) }
+}
+
+fn draw_foreground(brush: Brush, night: Night, shot: Shot) {
+  furniture.draw(brush, shot.camera, shot.seconds)
+  appliances.draw(brush, shot.camera)
+  clutter.draw_in_front(brush, shot.camera, night.ticks, shot.seconds)
+  for spoon in night.spoons { rigging.draw_in_front(brush, spoon, shot.seconds) }
+}
+
+// These give their own light, or have to be read.
+fn draw_unshaded(brush: Brush, night: Night, shot: Shot) {
+  appliances.draw_flame(brush, shot.seconds)
+  for puff in shot.puffs { puffs.draw(brush, puff) }
+  if night.ending is not none { return }
+  marks.draw_warmth(brush, shot.camera, shot.seconds)
   for spoon in night.spoons { rigging.draw_tag(brush, spoon) }
-  appliances.draw_flame(brush, seconds)
+  if shot.aim is some(aim) {
+    marks.draw_pull(brush, night.dough.lead().center, aim, shot.seconds)
+  }
+
+  marks.draw_gauge(brush, night)
 }

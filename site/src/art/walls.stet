@@ -78,7 +78,7 @@ fn draw_sky(brush: Brush, window: Area, has_moon: Bool, daylight: F64, seconds: 
     brush.faded(twinkle, () => brush.disc(x, y, 0.7 + scatter(star, 13), "#fff"))
   }
 
-  orb = xy(window.left + window.width() * 0.72, window.top + 76.0)
+  orb = xy(window.left + window.width() * 0.36, window.top + 76.0)
   if has_moon {
     brush.glow(orb, 60.0, "200 215 255", 0.4)
     brush.at(orb, () => brush.shape("M4 -27 A27 27 0 1 0 25 11 A24 24 0 0 1 4 -27 Z", "#fbf6dc"))
