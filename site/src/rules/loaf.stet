@@ -1,0 +1,102 @@
+// The loaf that the player's piece would make. Lumps that were left behind aren't in it.
+import json { Json }
+import ./dough { Grain }
+import ./night { Night }
+
+const grams_a_blob = 8
+
+pub data Loaf {
+  blobs: Int,
+  rise_percent: Int,
+  wholemeal: Int = 0,
+  rye: Int = 0,
+  seeds: Int = 0,
+  is_from_basket: Bool = false,
+}
+
+pub fn bake(night: Night) -> Loaf {
+  claim result.blobs == night.dough.shape.lead_size()
+
+  dough = night.dough
+  grains = dough.shape.members(dough.shape.lead).map(i => dough.blobs[i].grain)
+  Loaf {
+    blobs: dough.shape.lead_size(),
+    rise_percent: dough.lead().rise_percent(),
+    wholemeal: grains.count(grain => grain == :wholemeal),
+    rye: grains.count(grain => grain == :rye),
+    seeds: grains.count(grain => grain == :seeds),
+    is_from_basket: night.ending == :in_basket,
+  }
+}
+
+pub fn Loaf.grams(self) -> Int { @blobs * grams_a_blob }
+
+// A dark flour gives the loaf its name once it's an eighth of the dough.
+pub fn Loaf.flour(self) -> Grain {
+  if max(@rye, @wholemeal) * 8 < max(@blobs, 1) {
+    :white
+  } else if @rye >= @wholemeal {
+    :rye
+  } else {
+    :wholemeal
+  }
+}
+
+pub fn Loaf.is_seeded(self) -> Bool { @seeds > 0 and @seeds * 16 >= @blobs }
+
+pub fn Loaf.name(self) -> Text {
+  if @blobs == 0 { return "A scattering of crackers" }
+  seeded = if @is_seeded() { "seeded " } else { "" }
+  "{crumb_word(@rise_percent)} {seeded}{@flour().label} {size_word(@blobs)}"
+}
+
+table crumb_word(rise_percent: Int) -> Str {
+  0..=19  => "A dense"
+  20..=49 => "A chewy"
+  50..=74 => "A springy"
+  else    => "A lofty"
+}
+
+table size_word(blobs: Int) -> Str {
+  0..=24  => "roll"
+  25..=59 => "cob"
+  60..=89 => "boule"
+  else    => "miche"
+}
+
+pub table Rosette | goal: Literal {
+  tucked_in       | "Reach the basket"
+  hefty           | "Weigh 720 g"
+  airy            | "Rise to 75%"
+}
+
+pub fn Loaf.wins(self, rosette: Rosette) -> Bool {
+  match rosette {
+    :tucked_in => @is_from_basket
+    :hefty => @grams() >= 720
+    :airy => @rise_percent >= 75
+  }
+}
+
+// What's remembered of a loaf from one night to the next.
+pub data Score { name: Text, grams: Int, rosettes: Int }
+Score is Json
+
+pub fn Loaf.score(self) -> Score {
+  Score { name: @name(), grams: @grams(), rosettes: Rosette.all.count(rosette => @wins(rosette)) }
+}
+
+// Rosettes count first, and then weight. In a tie, the old loaf stays.
+pub fn better(best: Score?, latest: Score) -> Score {
+  claim result == latest or result == best
+  claim result.rosettes >= latest.rosettes
+
+  // A worse night never costs the player their record.
+  claim if best is some(before) {
+    result.rosettes > before.rosettes
+      or (result.rosettes == before.rosettes and result.grams >= before.grams)
+  }
+
+  before = best else return latest
+  if (latest.rosettes, latest.grams) > (before.rosettes, before.grams) { latest } else { before }
+}
