@@ -119,3 +119,64 @@ dialog.pause { width: min(34rem, 100vw - 1.5rem); background: #1a2040; color: va
 .how { display: grid; grid-template-columns: auto 1fr; gap: 0.7rem 1.1rem; margin-block: 1rem }
 .how dt { color: #f0b04a; font-weight: 600 }
 .how dd { margin: 0 }
+
+/* The morning. The camera keeps the kitchen in the share of the screen that's above this. */
+
+.morning {
+  position: fixed;
+  inset: 48% 0 0;
+  display: flex;
+  gap: 1rem 3.5rem;
+  align-items: safe center;
+  justify-content: center;
+  overflow: auto;
+  padding: 1rem 1.5rem;
+  border-top: 0.5rem solid #c98c4e;
+  background: linear-gradient(#fff8e8, #f8e8c6);
+  color: #3b2616;
+  -webkit-user-select: text;
+  user-select: text;
+}
+
+.morning .loaf { flex: none; width: min(36vw, 72dvh); height: auto }
+.verdict { display: grid; gap: 0.7rem; max-width: 40rem }
+.verdict > *, .verdict p, .figures dd { margin: 0 }
+.verdict .eyebrow { color: #9a5210; font-weight: 600 }
+.verdict h2 { font: bold clamp(1.6rem, 3vw, 2.6rem) / 1.05 var(--font-heading) }
+.verdict h2:focus { outline: none }
+.verdict button { height: 2.75rem; padding-inline: 1.5rem; font-size: 1rem }
+#ledger, #best, .figures dt { color: #6f5638 }
+
+.figures { display: flex; gap: 0.5rem 2rem }
+.figures div { display: flex; flex-wrap: wrap; gap: 0 0.5rem; align-items: baseline }
+.figures dd { font: bold 1.4rem var(--font-heading) }
+
+.rosettes { display: flex; flex-wrap: wrap; gap: 0.4rem; padding: 0; list-style: none }
+
+.rosettes li {
+  position: relative;
+  display: flex;
+  gap: 0.35rem;
+  align-items: center;
+  margin: 0;
+  padding: 0.3rem 0.8rem;
+  border: 1px dashed #b79d72;
+  border-radius: 1rem;
+  color: #6f5638;
+}
+
+.rosettes .won { border: 1px solid #2c6563; background: #2c6563; color: #fff }
+
+@media (max-width: 44rem) and (orientation: portrait) {
+  .morning { flex-direction: column; justify-content: start; gap: 0.5rem; padding: 0.5rem 1rem 1rem }
+  .morning .loaf { width: 20dvh }
+  .verdict { gap: 0.5rem; font-size: 0.85rem }
+}
+
+@media (prefers-reduced-motion: no-preference) {
+  .morning { animation: slide-up 0.9s 1.2s ease-out backwards }
+}
+
+@keyframes slide-up {
+  from { translate: 0 100% }
+}

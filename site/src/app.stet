@@ -5,6 +5,7 @@ import ./controls
 import ./game
 import ./hud
 import ./menus
+import ./morning
 
 type Action = leave_lump | pause
 
@@ -48,5 +49,6 @@ view Page() {
     if game.phase == :title { <menus.Title/> }
     if game.phase is :playing | :paused { <hud.Hud/> }
     if game.phase == :paused { <menus.Pause/> }
+    if game.phase == :morning { <morning.Morning/> }
   </main>
 }

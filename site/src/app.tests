@@ -152,3 +152,56 @@ test "going back to the jar begins the night afresh" {
   wait(200ms)
   expect figure(tab, "time") == "10:00 pm" and figure(tab, "dough") == "36 blobs" and is_in_jar(tab)
 }
+
+fn sleep_until_morning(tab: BrowserTab) {
+  tab.click("Pause")
+  tab.click("Sleep until morning")
+  wait(100ms)
+}
+
+test "the morning accounts for every blob, and bakes only the player's piece" {
+  tab = start_night()
+  reach_the_counter(tab)
+  hold(tab, "left", 500ms)
+  tab.press("space")
+  hold(tab, "left", 1200ms)
+  sleep_until_morning(tab)
+  expect tab.texts(css(".verdict h2")) == ["A dense white cob"]
+  expect figure(tab, "ending") == "Found loose in the kitchen"
+  expect figure(tab, "ledger")
+    == "36 blobs from the jar + 12 from flour − 0 dried out − 12 left in lumps = 36 in the loaf"
+
+  // It went about 470 along, 100 up, 300 down and 200 back, and cut the corners.
+  expect tab.texts(css(".figures dd")) == ["288 g", "0%", "0.9 m"]
+  expect tab.count(css(".rosettes li")) == 3 and tab.count(css(".rosettes .won")) == 0
+}
+
+test "the best loaf outlasts a worse night and a reload" {
+  tab = start_night()
+  hold(tab, "right", 3s)
+  sleep_until_morning(tab)
+  expect figure(tab, "best") == "Your best: a chewy white cob, 312 g, 0 rosettes"
+  tab.click("Another night")
+  expect figure(tab, "dough") == "36 blobs" and figure(tab, "time") == "10:00 pm"
+  tab.reload()
+  tab.click("Push the lid")
+  sleep_until_morning(tab)
+  expect tab.texts(css(".figures dd")) == ["288 g", "35%", "0.0 m"]
+  expect figure(tab, "best") == "Your best: a chewy white cob, 312 g, 0 rosettes"
+}
+
+test "a saved record that can't be read is replaced" {
+  tab = open_kitchen()
+  tab.store(:local, "records", `{"best":7}`)
+  tab.reload()
+  tab.click("Push the lid")
+  sleep_until_morning(tab)
+  expect figure(tab, "best") == "Your best: a chewy white cob, 288 g, 0 rosettes"
+}
+
+test "the keys do nothing to a night that's over" {
+  tab = start_night()
+  sleep_until_morning(tab)
+  for key in ["space", "escape", "right"] { tab.press(key) }
+  expect tab.is_visible("Another night") and not tab.is_visible(role(:dialog, "Paused"))
+}

@@ -15,6 +15,23 @@ pub fn Camera.on(point: Vector, screen: Vector) -> Camera {
   Camera { center: xy(x, y), zoom, screen }
 }
 
+// In the morning the loaf takes up the rest of the screen, as style.css says.
+const morning_share = 0.48
+
+// A wide view of the kitchen between two distances from its left wall, in the top of the screen. If
+// that's too long to show at once, it shows a stretch that's the given share of the way along.
+pub fn Camera.survey(left: F64, right: F64, along: F64, screen: Vector) -> Camera {
+  height = screen.y * morning_share
+  widest = max(height / 900.0, screen.x / room.width())
+  zoom = max(min(screen.x / (right - left + 300.0), height / 560.0), widest)
+  half = screen.x / (2.0 * zoom)
+  spare = max((right - left) / 2.0 + 150.0 - half, 0.0)
+  x = (left + right) / 2.0 + mix(-spare, spare, along)
+  top = min(900.0, 620.0 + 0.3 * height / zoom) - height / zoom
+  center = xy(max(min(x, room.right - half), half), top + screen.y / (2.0 * zoom))
+  Camera { center, zoom, screen }
+}
+
 // Glides part of the way to another view. Zooms blend by how much they show, so that a point
 // that's in both views stays on the screen.
 pub fn Camera.toward(self, other: Camera, share: F64) -> Camera {
@@ -47,4 +64,10 @@ test "the view stays inside the room on any screen" {
 test "a pixel is mapped to the place that it shows" {
   camera = Camera { center: xy(1000.0, 500.0), zoom: 2.0, screen: xy(800.0, 600.0) }
   expect camera.to_kitchen(xy(500.0, 100.0)) == xy(1050.0, 400.0)
+}
+
+test "the morning shows both ends of the trail on any screen" {
+  screen = each(xy(1280.0, 720.0), xy(390.0, 844.0), xy(2560.0, 700.0))
+  expect Camera.survey(190.0, 4090.0, 0.0, screen).seen().has(xy(190.0, 490.0))
+  expect Camera.survey(190.0, 4090.0, 1.0, screen).seen().has(xy(4090.0, 690.0))
 }

@@ -1,4 +1,5 @@
 // What the dough leaves on the kitchen, and the signs that help the player to steer it.
+import browser
 import ../rules/climate
 import ../rules/night { Night, nestling_ticks }
 import ../rules/trail { Trail }
@@ -66,4 +67,23 @@ pub fn draw_gauge(brush: Brush, night: Night) {
   if share >= 1.0 { return }
   brush.ring(at, 13.0, "rgb(15 19 42 / 0.75)", 9.0)
   if share > 0.0 { brush.ring(at, 13.0, color, 5.0, share: share) }
+}
+
+// The morning traces the way that the dough went, and circles the lumps that it left. The lines
+// are as thick on the screen at any zoom.
+pub fn draw_route(brush: Brush, night: Night, share: F64, zoom: F64) {
+  legs = night.trail.first_part(share)
+  for leg in legs { brush.line(leg, "rgb(255 243 208 / 0.5)", 13.0 / zoom) }
+  brush.pen.set_line_dash([0.1, 8.0 / zoom])
+  for leg in legs { brush.line(leg, "#9c3d16", 4.0 / zoom) }
+  brush.pen.set_line_dash(List<F64>())
+  if share < 1.0 {
+    if legs.last()?.last() is some(tip) { brush.disc(tip.x, tip.y, 6.0 / zoom, "#9c3d16") }
+    return
+  }
+
+  for lump in night.dough.shape.lumps() {
+    piece = night.dough.piece(lump)
+    brush.ring(piece.center, F64(piece.size).sqrt() * 8.0 + 22.0, "#d1402a", 2.5 / zoom)
+  }
 }

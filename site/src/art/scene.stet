@@ -17,15 +17,16 @@ import ./walls
 pub fn draw(brush: Brush, lamp: Brush, night: Night, shot: Shot, density: F64) {
   brush.resize(shot.camera.screen * density)
   brush.look_through(shot.camera, density)
+  brush.fill(shot.camera.seen(), "#f8e8c6")
   draw_background(brush, night, shot)
   starter.draw(brush, night.dough, shot.gaze, shot.seconds)
   draw_foreground(brush, night, shot)
-  light.darken(brush, lamp, night, shot.camera, shot.daylight)
+  light.darken(brush, lamp, night, shot.camera, shot.daylight())
   draw_unshaded(brush, night, shot)
 }
 
 fn draw_background(brush: Brush, night: Night, shot: Shot) {
-  walls.draw(brush, shot.camera, night.ticks, shot.daylight, shot.seconds)
+  walls.draw(brush, shot.camera, shot.clock_ticks(night), shot.daylight(), shot.seconds)
   clutter.draw_behind(brush, shot.camera, shot.seconds)
   for spoon in night.spoons { rigging.draw_behind(brush, spoon) }
   marks.draw_smears(brush, night.trail, shot.camera)
@@ -44,7 +45,10 @@ fn draw_foreground(brush: Brush, night: Night, shot: Shot) {
 fn draw_unshaded(brush: Brush, night: Night, shot: Shot) {
   appliances.draw_flame(brush, shot.seconds)
   for puff in shot.puffs { puffs.draw(brush, puff) }
-  if night.ending is not none { return }
+  if night.ending is not none {
+    return marks.draw_route(brush, night, shot.traced(), shot.camera.zoom)
+  }
+
   marks.draw_warmth(brush, shot.camera, shot.seconds)
   for spoon in night.spoons { rigging.draw_tag(brush, spoon) }
   if shot.aim is some(aim) {

@@ -1,6 +1,8 @@
 // All that a frame shows apart from the night itself, and how that changes from frame to frame.
+import math { pi }
+import ../rules/clock
 import ../rules/night { Event, Night }
-import ../rules/vector { Vector }
+import ../rules/vector { Vector, mix, ramp }
 import ./camera { Camera }
 import ./puffs { Puff }
 
@@ -11,8 +13,25 @@ pub data Shot {
   aim: Vector? = none,
   gaze: Vector = Vector {},
   puffs: List<Puff> = [],
-  // This runs from 0 at night to 1 in the morning.
-  daylight: F64 = 0.0,
+  // How long it has been morning.
+  morning_seconds: F64 = 0.0,
+}
+
+// The trail takes this long to be traced, once the sun is up.
+const sunrise_seconds = 2.0
+const tracing_seconds = 7.0
+
+// This runs from 0 at night to 1 in the morning.
+pub fn Shot.daylight(self) -> F64 { ramp(@morning_seconds, 0.0, sunrise_seconds) }
+
+// The clock on the wall spins on to dawn as the sun comes up.
+pub fn Shot.clock_ticks(self, night: Night) -> Int {
+  mix(F64(night.ticks), F64(clock.dawn), @daylight()).to_int_clamped()
+}
+
+// The share of the trail that has been traced.
+pub fn Shot.traced(self) -> F64 {
+  ramp(@morning_seconds - sunrise_seconds, 0.0, tracing_seconds)
 }
 
 pub fn Shot.follow(edit self, night: Night, aim: Vector?, screen: Vector, seconds: F64) {
@@ -21,7 +40,20 @@ pub fn Shot.follow(edit self, night: Night, aim: Vector?, screen: Vector, second
   @aim = aim
   puffs.drift(edit @puffs, seconds)
   @gaze = @gaze.toward((((aim else center) - center) / 80.0).limited_to(1.0), ease(8.0, seconds))
-  @camera = @camera.toward(Camera.on(center, screen), ease(4.0, seconds))
+  if night.ending is none {
+    @camera = @camera.toward(Camera.on(center, screen), ease(4.0, seconds))
+  } else {
+    @morning_seconds += seconds
+    @camera = @camera.toward(@survey(night, screen), ease(2.2, seconds))
+  }
+}
+
+// If the trail is too long for the screen, the view keeps pace with the tracing, and then drifts
+// back and forth.
+fn Shot.survey(self, night: Night, screen: Vector) -> Camera {
+  (left, right) = night.trail.extent()
+  drift = max(@morning_seconds - sunrise_seconds - tracing_seconds, 0.0) / 20.0
+  Camera.survey(left, right, @traced() * (0.5 + 0.5 * (drift * pi).cos()), screen)
 }
 
 pub fn Shot.show(edit self, event: Event, ticks: Int) {

@@ -1,0 +1,93 @@
+// What the baker finds: the loaf, and the story of the night.
+import browser
+import icons { Icon }
+import json { Json }
+import storage
+import ./art/bread
+import ./art/brush { Brush }
+import ./game
+import ./rules/clock
+import ./rules/loaf { Loaf, Rosette, Score }
+import ./rules/night { Ending }
+
+data Records { best: Score? = none }
+Records is Json
+
+live records = storage.slot("records", Records {})
+
+pub view Morning() {
+  live baked = loaf.bake(game.night)
+
+  task remember {
+    latest = @baked.score()
+    @records.change(it => it.best = loaf.better(it.best, latest))
+  }
+
+  <section class="morning light" aria-label="Morning">
+    <canvas
+      class="loaf"
+      width="880"
+      height="520"
+      role="img"
+      aria-label="The loaf, cut open on a board"
+      on.mount={paint(element, @baked)}
+    ></canvas>
+    <div class="verdict">
+      <p class="eyebrow" id="ending">{ending_words()}</p>
+      <h2 tabindex="-1" autofocus>{@baked.name()}</h2>
+      <Figures baked={@baked}/>
+      <Rosettes baked={@baked}/>
+      <div class="row">
+        <button class="primary" on.click={game.start_over()}>"Another night"</button>
+        if @records.value.best is some(best) {
+          <p id="best">
+            "Your best: {best.name.lower_ascii()}, {best.grams} g, "
+            {best.rosettes.with_noun("rosette", "rosettes")}
+          </p>
+        }
+      </div>
+    </div>
+  </section>
+}
+
+fn paint(canvas: HTMLCanvasElement, baked: Loaf) {
+  pen = canvas.get_context("2d") else return
+  bread.draw(Brush { pen }, baked, F64(canvas.width) / bread.picture.x)
+}
+
+fn ending_words() -> Text {
+  time = clock.time_of_night(game.night.ticks)
+  match game.night.ending else Ending.caught_out {
+    :in_basket => "In the basket by {time}"
+    :caught_out => "Found loose in the kitchen"
+    :dried_out => "Dried out at {time}"
+  }
+}
+
+view Figures(baked: Loaf) {
+  live dough = game.night.dough
+
+  <dl class="figures">
+    <div><dt>"Weight"</dt><dd>"{baked.grams()} g"</dd></div>
+    <div><dt>"Rise"</dt><dd>"{baked.rise_percent}%"</dd></div>
+    <div><dt>"Trail"</dt><dd>"{(game.night.trail.length / 1000.0).to_fixed(1)} m"</dd></div>
+  </dl>
+  <p id="ledger">
+    "{@dough.started} blobs from the jar + {@dough.fed} from flour − {@dough.dried} dried out − "
+    "{@dough.blobs.size - baked.blobs} left in lumps = {baked.blobs} in the loaf"
+  </p>
+}
+
+view Rosettes(baked: Loaf) {
+  <ul class="rosettes">
+    for rosette in Rosette.all {
+      <li class.won={baked.wins(rosette)}>
+        <Icon name={icons.award}/>
+        <span class="sr-only">
+          if baked.wins(rosette) { "Won: " } else { "Missed: " }
+        </span>
+        {rosette.goal}
+      </li>
+    }
+  </ul>
+}
