@@ -6,6 +6,7 @@ import ./game
 import ./hud
 import ./menus
 import ./morning
+import ./sounds
 
 type Action = leave_lump | pause
 
@@ -42,7 +43,10 @@ view Page() {
       on.mount={await game.run(element)}
       on.pointerdown={press_picture(event)}
       on.pointermove={controls.pointer_move(event)}
-      on.pointerup={controls.pointer_up(event)}
+      on.pointerup={
+        controls.pointer_up(event)
+        sounds.wake()
+      }
       on.pointercancel={controls.pointer_up(event)}
       on.contextmenu={event.prevent_default()}
     ></canvas>

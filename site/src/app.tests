@@ -205,3 +205,12 @@ test "the keys do nothing to a night that's over" {
   for key in ["space", "escape", "right"] { tab.press(key) }
   expect tab.is_visible("Another night") and not tab.is_visible(role(:dialog, "Paused"))
 }
+
+test "muting is remembered" {
+  tab = start_night()
+  expect tab.attribute("Mute", "aria-pressed") == "false"
+  tab.click("Mute")
+  tab.reload()
+  tab.click("Push the lid")
+  expect tab.attribute("Mute", "aria-pressed") == "true"
+}

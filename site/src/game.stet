@@ -8,6 +8,7 @@ import ./controls
 import ./rules/flow { tick }
 import ./rules/night { Night }
 import ./rules/vector { Vector, xy }
+import ./sounds
 
 // A hidden tab gets no frames, so a long gap counts as this many seconds.
 const longest_frame = 0.1
@@ -33,7 +34,10 @@ var shot = first_shot()
 // Time that has passed, but is less than a tick.
 var spare_seconds = 0.0
 
-pub fn begin() { @has_begun = true }
+pub fn begin() {
+  @has_begun = true
+  sounds.wake()
+}
 
 pub fn start_over() {
   @night = Night()
@@ -79,7 +83,12 @@ fn advance(aim: Vector?, seconds: F64) {
   @spare_seconds += seconds
   while @spare_seconds > tick / 2.0 {
     @spare_seconds -= tick
-    for event in @night.step(aim) { @shot.show(event, @night.ticks) }
+    for event in @night.step(aim) {
+      @shot.show(event, @night.ticks)
+      sounds.play(event.what)
+    }
+
+    if aim is not none and Random.below(16) == 0 { sounds.bubble() }
   }
 }
 

@@ -3,10 +3,14 @@ import icons { Icon }
 import ./game
 import ./rules/clock
 import ./rules/hint
+import ./sounds
 
 pub view Hud() {
   <header class="hud">
     <Gauges/>
+    <button class="round" aria-label="Mute" aria-pressed={sounds.is_muted} on.click={sounds.toggle()}>
+      <Icon name={if sounds.is_muted { icons.volume_x } else { icons.volume_2 }}/>
+    </button>
     <button class="round" aria-label="Pause" on.click={game.pause()}>
       <Icon name={icons.pause}/>
     </button>

@@ -9,6 +9,7 @@ import ./game
 import ./rules/clock
 import ./rules/loaf { Loaf, Rosette, Score }
 import ./rules/night { Ending }
+import ./sounds
 
 data Records { best: Score? = none }
 Records is Json
@@ -17,6 +18,8 @@ live records = storage.slot("records", Records {})
 
 pub view Morning() {
   live baked = loaf.bake(game.night)
+
+  task greet { sounds.greet_the_morning() }
 
   task remember {
     latest = @baked.score()

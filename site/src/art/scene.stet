@@ -31,7 +31,9 @@ fn draw_background(brush: Brush, night: Night, shot: Shot) {
   for spoon in night.spoons { rigging.draw_behind(brush, spoon) }
   marks.draw_smears(brush, night.trail, shot.camera)
   marks.draw_crusts(brush, night.crusts)
-  for heap in night.heaps { spills.draw(brush, heap, shot.seconds) }
+  for heap in night.heaps {
+    if shot.camera.sees(heap.at.x - 60.0, heap.at.x + 60.0) { spills.draw(brush, heap, shot.seconds) }
+  }
 }
 
 fn draw_foreground(brush: Brush, night: Night, shot: Shot) {
