@@ -18,7 +18,7 @@ pub fn draw_smears(brush: Brush, trail: Trail, camera: Camera) {
 
 pub fn draw_crusts(brush: Brush, crusts: [Vector]) {
   for i, crust in crusts {
-    brush.at(crust, () => {
+    brush.at(crust - xy(0.0, 3.0), () => {
       brush.shape("M-6 -1 L-2 -5 L5 -4 L7 2 L1 5 L-5 4 Z", "#a9702f")
       brush.shape("M-4 -1 L-1 -3 L4 -2 L1 1 Z", "#dcae6a")
     }, turn: scatter(i, 53) * 6.0)

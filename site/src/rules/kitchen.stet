@@ -42,6 +42,19 @@ pub const rack_bars: List<Vector> =
 
 pub const solids: List<Solid> = walls() + counters() + furniture() + rack_bars.map(bar)
 
+// Where something that's dropped from a point comes to rest.
+pub fn ground_below(at: Vector) -> Vector {
+  below = solids.filter(it => it.bounds.left <= at.x <= it.bounds.right and it.bounds.top >= at.y)
+  xy(at.x, below.map(it => it.bounds.top).min() else at.y)
+}
+
+expect ground_below(xy(300.0, 100.0)) == xy(300.0, 520.0)
+expect ground_below(xy(300.0, 600.0)) == xy(300.0, 720.0)
+expect ground_below(xy(1300.0, 700.0)) == xy(1300.0, 840.0)
+
+// Whether a point is on something that never moves, unlike a spoon or a gate.
+pub fn is_fixed(at: Vector) -> Bool { solids.any(it => it.bounds.has(at, margin: 1.0)) }
+
 // Where the starter's blobs are when the night begins.
 pub fn jar_places() -> List<Vector> {
   List.filled_by(

@@ -34,7 +34,7 @@ pub type Night {
   pub readonly hold: Hold = Hold {},
   pub readonly heaps: List<Heap>,
   pub readonly spoons: List<Spoon> = spoon.spoons,
-  // Where each blob that dried out was.
+  // Where each blob that dried out has fallen.
   pub readonly crusts: List<Vector> = [],
   pub readonly trail: Trail = Trail(),
   pub readonly ticks: Int = 0,
@@ -112,7 +112,7 @@ fn Night.move(edit self, aim: Vector?, edit events: List<Event>) {
   solids = kitchen.solids + @spoons.flat_map(it => it.solids())
   ooze.advance(edit @dough, edit @hold, heading, solids, @ticks)
   @trail.pass_through(before.center)
-  @trail.smear(@hold.contacts)
+  @trail.smear(@hold.contacts.filter(contact => kitchen.is_fixed(contact.at)))
   size = @dough.shape.lead_size()
   if size != before.size {
     events.push(Event { what: if size < before.size { :tore } else { :merged }, at: before.center })
@@ -153,7 +153,7 @@ fn Night.eat(edit self, edit events: List<Event>) {
 
 fn Night.dry(edit self, edit events: List<Event>) {
   at = @dough.shed_crust() else return
-  @crusts.push(at)
+  @crusts.push(kitchen.ground_below(at))
   events.push(Event { what: :dried, at })
 }
 

@@ -61,7 +61,7 @@ test "a lump keeps for half a minute and then dries, while the player's piece st
   expect night.dough.blobs.size == 24
   night.rest(122.0)
   expect night.dough.blobs.size == 16 and night.dough.lead().size == 16
-  expect night.crusts.size == 8 and night.crusts.all(crust => crust.x > 1400.0)
+  expect night.crusts.size == 8 and night.crusts.all(crust => crust.x > 1400.0 and crust.y == 720.0)
 }
 
 test "a dash through the flame costs some blobs, but not most" {
