@@ -43,7 +43,7 @@ main { color: var(--cream); -webkit-user-select: none; user-select: none }
 .title button { height: 3rem; padding-inline: 1.75rem; font-size: 1.1rem }
 
 @media (orientation: portrait) {
-  .title { inset: 0.75rem 0.75rem auto; translate: none; width: auto; gap: 0.7rem; padding: 1.4rem }
+  .title { inset: auto 0.75rem 0.75rem; translate: none; width: auto; gap: 0.7rem; padding: 1.4rem }
 }
 
 @media (max-height: 30rem) {
@@ -74,8 +74,13 @@ footer.hud { bottom: 0.75rem; align-items: end; justify-content: end }
 }
 
 .hud button:hover:enabled { border-color: #f0b04a }
+.switches { display: flex; gap: 0.5rem }
 .hud .round { width: 3rem; padding: 0 }
 .hud .lump { padding-inline: 1.2rem }
+
+@media (hover: none) {
+  .hud .key { display: none }
+}
 
 .hint {
   margin: 0 auto;
@@ -108,7 +113,7 @@ footer.hud { bottom: 0.75rem; align-items: end; justify-content: end }
 @media (max-width: 34rem) {
   .gauges { gap: 0.7rem; padding-inline: 0.7rem }
   .gauges dd { font-size: 0.9rem }
-  .hud .round { width: 2.6rem; height: 2.6rem }
+  .switches { flex-direction: column-reverse }
 }
 
 /* The pause */
@@ -171,6 +176,16 @@ dialog.pause { width: min(34rem, 100vw - 1.5rem); background: #1a2040; color: va
   .morning { flex-direction: column; justify-content: start; gap: 0.5rem; padding: 0.5rem 1rem 1rem }
   .morning .loaf { width: 20dvh }
   .verdict { gap: 0.5rem; font-size: 0.85rem }
+}
+
+@media (max-height: 32rem) {
+  .morning { gap: 1.5rem; padding: 0.4rem 1rem }
+  .morning .loaf { width: min(26vw, 60dvh) }
+  .verdict { gap: 0.25rem; font-size: 0.75rem }
+  .verdict .eyebrow { font-size: 0.7rem }
+  .verdict h2, .figures dd { font-size: 1.15rem }
+  .verdict button { height: 2rem; font-size: 0.85rem }
+  .rosettes li { padding-block: 0.1rem }
 }
 
 @media (prefers-reduced-motion: no-preference) {

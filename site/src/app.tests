@@ -214,3 +214,74 @@ test "muting is remembered" {
   tab.click("Push the lid")
   expect tab.attribute("Mute", "aria-pressed") == "true"
 }
+
+fn is_on_screen(tab: BrowserTab, target: Str, width: Int, height: Int) -> Bool {
+  box = tab.bounding_box(target)
+  box.x >= 0.0
+    and box.y >= 0.0
+    and box.x + box.width <= F64(width)
+    and box.y + box.height <= F64(height)
+}
+
+test "the buttons fit on a phone, whichever way up it's held" {
+  (width, height) = each((360, 740), (740, 360))
+  tab = open_kitchen()
+  tab.resize(width, height)
+  expect is_on_screen(tab, "Push the lid", width, height)
+  tab.click("Push the lid")
+  for button in ["Mute", "Pause", "Leave a lump"] {
+    expect is_on_screen(tab, button, width, height)
+  }
+
+  expect not tab.bounding_box("Leave a lump").overlaps(tab.bounding_box(role(:status)))
+  tab.set_reduced_motion(true)
+  sleep_until_morning(tab)
+  expect is_on_screen(tab, "Another night", width, height)
+}
+
+// How opaque the loaf's picture is, at a point that's given as shares of its width and height.
+fn loaf_alpha(tab: BrowserTab, x: F64, y: F64) -> Int {
+  box = tab.bounding_box(css("canvas.loaf"))
+  tab.color_at(css("canvas.loaf"), box.width * x, box.height * y).a
+}
+
+test "the loaf is drawn lower once the gas has been knocked out" {
+  tab = start_night()
+  tab.set_reduced_motion(true)
+  sleep_until_morning(tab)
+  expect loaf_alpha(tab, 0.4, 0.58) == 255
+  tab.click("Another night")
+  hold(tab, "right", 5s)
+  sleep_until_morning(tab)
+  expect loaf_alpha(tab, 0.4, 0.58) == 0 and loaf_alpha(tab, 0.4, 0.74) == 255
+}
+
+test "the morning draws the trail where the dough went, and nowhere else" {
+  tab = start_night()
+  reach_the_counter(tab)
+  sleep_until_morning(tab)
+
+  // The view is at half size, from 228 down. This looks along the counter, 20 above it.
+  wait(1s)
+  expect trail_dots(tab, 480) == 0
+  wait(9s)
+  expect trail_dots(tab, 480) > 0 and trail_dots(tab, 1100) == 0
+}
+
+// How many pixels have the trail's red, in a small patch that starts at a distance from the wall.
+fn trail_dots(tab: BrowserTab, from: Int) -> Int {
+  var dots = 0
+  for x in 0..10 by 2 {
+    for y in 231..241 by 2 {
+      color = tab.color_at(picture, F64(from / 2 + x), F64(y))
+      if color.r == 156 and color.g == 61 { dots += 1 }
+    }
+  }
+
+  dots
+}
+
+test "random clicks and keys never break the page" {
+  tab = open_kitchen()
+  tab.run_random_steps(25)
+}

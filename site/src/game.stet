@@ -93,7 +93,10 @@ fn advance(aim: Vector?, seconds: F64) {
 }
 
 fn first_shot() -> Shot {
-  Shot { camera: Camera.on(@night.dough.lead().center, screen()) }
+  Shot {
+    camera: Camera.on(@night.dough.lead().center, screen()),
+    is_calm: Window.matches_media("(prefers-reduced-motion: reduce)"),
+  }
 }
 
 fn screen() -> Vector {

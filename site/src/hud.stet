@@ -1,5 +1,6 @@
 // The figures and the buttons that lie over the kitchen while the night is being played.
 import icons { Icon }
+import widgets/shortcuts
 import ./game
 import ./rules/clock
 import ./rules/hint
@@ -8,18 +9,31 @@ import ./sounds
 pub view Hud() {
   <header class="hud">
     <Gauges/>
-    <button class="round" aria-label="Mute" aria-pressed={sounds.is_muted} on.click={sounds.toggle()}>
-      <Icon name={if sounds.is_muted { icons.volume_x } else { icons.volume_2 }}/>
-    </button>
-    <button class="round" aria-label="Pause" on.click={game.pause()}>
-      <Icon name={icons.pause}/>
-    </button>
+    <div class="switches">
+      <button
+        class="round"
+        aria-label="Mute"
+        aria-pressed={sounds.is_muted}
+        on.click={sounds.toggle()}
+      >
+        <Icon name={if sounds.is_muted { icons.volume_x } else { icons.volume_2 }}/>
+      </button>
+      <button class="round" aria-label="Pause" on.click={game.pause()}>
+        <Icon name={icons.pause}/>
+      </button>
+    </div>
   </header>
   <footer class="hud">
     <Advice/>
-    <button class="lump" disabled={not game.night.can_leave_lump()} on.click={game.leave_lump()}>
+    <button
+      class="lump"
+      aria-label="Leave a lump"
+      disabled={not game.night.can_leave_lump()}
+      on.click={game.leave_lump()}
+    >
       <Icon name={icons.scissors}/>
       "Leave a lump"
+      <span class="key" aria-hidden="true"><shortcuts.KeyCaps keys="space"/></span>
     </button>
   </footer>
 }

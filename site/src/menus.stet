@@ -28,8 +28,9 @@ pub view Pause() {
       <dd>"Flour adds bulk. Warmth makes you tall and light, and a fall knocks the gas out."</dd>
       <dt>"Tear"</dt>
       <dd>
-        "Leave a lump with " <shortcuts.KeyCaps keys="space"/> ", then pull away. You stay the "
-        "largest piece, and a touch collects the rest. Lumps start to dry after half a minute."
+        "Leave a lump with its button or " <shortcuts.KeyCaps keys="space"/> ", then pull away. "
+        "You stay the largest piece, and a touch collects the rest. Lumps start to dry after half "
+        "a minute."
       </dd>
     </dl>
     <footer class="row">

@@ -18,14 +18,17 @@ pub fn Camera.on(point: Vector, screen: Vector) -> Camera {
 // In the morning the loaf takes up the rest of the screen, as style.css says.
 const morning_share = 0.48
 
+// How much of the kitchen shows beyond each end of the trail.
+const margin = 240.0
+
 // A wide view of the kitchen between two distances from its left wall, in the top of the screen. If
 // that's too long to show at once, it shows a stretch that's the given share of the way along.
 pub fn Camera.survey(left: F64, right: F64, along: F64, screen: Vector) -> Camera {
   height = screen.y * morning_share
-  widest = max(height / 900.0, screen.x / room.width())
-  zoom = max(min(screen.x / (right - left + 300.0), height / 560.0), widest)
+  widest = max(height / 880.0, screen.x / room.width())
+  zoom = max(min(screen.x / (right - left + 2.0 * margin), height / 560.0), widest)
   half = screen.x / (2.0 * zoom)
-  spare = max((right - left) / 2.0 + 150.0 - half, 0.0)
+  spare = max((right - left) / 2.0 + margin - half, 0.0)
   x = (left + right) / 2.0 + mix(-spare, spare, along)
   top = min(900.0, 620.0 + 0.3 * height / zoom) - height / zoom
   center = xy(max(min(x, room.right - half), half), top + screen.y / (2.0 * zoom))

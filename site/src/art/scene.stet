@@ -32,7 +32,9 @@ fn draw_background(brush: Brush, night: Night, shot: Shot) {
   marks.draw_smears(brush, night.trail, shot.camera)
   marks.draw_crusts(brush, night.crusts)
   for heap in night.heaps {
-    if shot.camera.sees(heap.at.x - 60.0, heap.at.x + 60.0) { spills.draw(brush, heap, shot.seconds) }
+    if shot.camera.sees(heap.at.x - 60.0, heap.at.x + 60.0) {
+      spills.draw(brush, heap, shot.seconds)
+    }
   }
 }
 

@@ -15,6 +15,8 @@ pub data Shot {
   puffs: List<Puff> = [],
   // How long it has been morning.
   morning_seconds: F64 = 0.0,
+  // Whether the person has asked their device for less motion.
+  is_calm: Bool = false,
 }
 
 // The trail takes this long to be traced, once the sun is up.
@@ -52,7 +54,8 @@ pub fn Shot.follow(edit self, night: Night, aim: Vector?, screen: Vector, second
 // back and forth.
 fn Shot.survey(self, night: Night, screen: Vector) -> Camera {
   (left, right) = night.trail.extent()
-  drift = max(@morning_seconds - sunrise_seconds - tracing_seconds, 0.0) / 20.0
+  since_tracing = max(@morning_seconds - sunrise_seconds - tracing_seconds, 0.0)
+  drift = if @is_calm { 0.0 } else { since_tracing / 20.0 }
   Camera.survey(left, right, @traced() * (0.5 + 0.5 * (drift * pi).cos()), screen)
 }
 

@@ -10,7 +10,7 @@ pub table Hint | words: Literal {
   cling        | "Aim up and ahead to cling under the shelf, and cross before your grip runs out."
   soap         | "That side is soapy. Climb back up the left, and cross under the shelf."
   find_spoon   | "The gate is tied to a spoon. Go and sit in its bowl."
-  leave_lump   | "Your weight lifts the gate. Leave a lump here (Space) to hold it."
+  leave_lump   | "Your weight lifts the gate. Leave a lump here to hold it."
   too_small    | "You're too small to spare that much. Find more flour, or fetch an old lump."
   pull_away    | "Now pull away, until the neck tears."
   go_through   | "The gate is up. Go through before your lump dries."
