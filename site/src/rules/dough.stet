@@ -30,7 +30,7 @@ pub fn Blob.rise(self) -> F64 { F64(@gas) / F64(full_gas) }
 pub fn Blob.full_radius(self) -> F64 { mix(6.0, 8.0, @rise()) * (0.9 + 0.04 * F64(@serial % 6)) }
 
 // How much thirst a blob can bear: from 30 seconds of open air to two and a half minutes.
-pub fn Blob.hardiness(self) -> Int { 1800 + @serial * 37 % 61 * 120 }
+pub fn Blob.hardiness(self) -> Int { 1800 + @serial % 61 * 37 % 61 * 120 }
 
 pub fn Blob.is_dry(self) -> Bool { @thirst >= @hardiness() }
 

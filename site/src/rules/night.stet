@@ -71,6 +71,10 @@ pub fn Night.step(edit self, aim: Vector?) -> List<Event> {
   // Once morning has come, nothing changes.
   claim if old @ending is not none { identical(self, old self) }
 
+  // A tick feeds at most one blob and dries at most one, and neither is ever undone.
+  claim @dough.started == old @dough.started
+  claim 0 <= @dough.fed - old @dough.fed <= 1 and 0 <= @dough.dried - old @dough.dried <= 1
+
   var events = List<Event>()
   if @ending is not none { return events }
   before = copy @dough.shape.bodies

@@ -114,6 +114,9 @@ test "a lump that's left at the edge of a spoon stays on it" {
   night.draw_to(3400.0, 580.0, 3.0)
   night.rest(25.0)
   expect night.spoons[1].is_down()
+
+  // The bowl moves, so a smear on it would be left hanging in the air.
+  expect not night.trail.smears.any(smear => night.spoons[1].holds(smear.at) and smear.at.y < 475.0)
 }
 
 test "dough leaves a spoon even when it's drawn down as well as along" {
