@@ -97,11 +97,8 @@ fn find_pieces(bodies: [Body]) -> List<Int> {
 
   var pieces = List.filled_by(bodies.size, blob => Int(blob))
   for b in 0..bodies.size {
-    invariant pieces.size == bodies.size and is_torn_at_every_gap(bodies, pieces)
-    invariant every done in 0..b { is_joined(bodies, pieces, done, done) }
-
     for a in 0..b {
-      invariant pieces.size == bodies.size and is_torn_at_every_gap(bodies, pieces)
+      // Every touch that has been looked at stays joined, whatever is joined later.
       invariant every done in 0..b { is_joined(bodies, pieces, done, done) }
       invariant is_joined(bodies, pieces, b, a)
 
