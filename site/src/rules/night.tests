@@ -98,6 +98,16 @@ test "the gate drops before the dough can run to it from the spoon" {
   expect night.dough.shape.bodies.all(body => body.at.x < 1960.0)
 }
 
+test "a gate that drops on the dough doesn't crush it, and it can crawl out" {
+  var night = night_with(heap_at(1960.0, 720.0, size: 48), gas: each(0, 1000))
+  night.spoons[0].lift = 1.0
+  night.rest(2.0)
+  expect night.spoons[0].lift > 0.0
+  night.draw_to(2080.0, 700.0, 3.0)
+  expect night.dough.lead().size >= 48 and night.dough.lead().center.x > 2030.0
+  expect night.spoons[0].lift == 0.0
+}
+
 test "a lump holds the spoon down while the rest goes through the gate" {
   start = 1690.0 + each(-40.0, 0.0, 40.0)
   var night = night_with(heap_at(start, 694.0, size: each(32, 72)), gas: each(0, 800))
