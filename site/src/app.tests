@@ -125,15 +125,32 @@ fn hold(tab: BrowserTab, key: Str, time: Duration) {
   tab.key_up(key)
 }
 
+// How many separate stretches of dough are drawn just above the counter, where all else is blue or
+// white.
+fn pieces_drawn(tab: BrowserTab) -> Int {
+  var pieces = 0, was_dough = false
+  for x in 300..700 by 16 {
+    color = tab.color_at(picture, F64(x), 400.0)
+    is_dough = color.r > 150 and color.r > color.b + 20
+    if is_dough and not was_dough { pieces += 1 }
+    was_dough = is_dough
+  }
+
+  pieces
+}
+
 test "a quarter of the dough is left as a lump, and touching it takes it back" {
+  set_time_limit(120s)
   tab = start_night()
   reach_the_counter(tab)
   hold(tab, "left", 500ms)
   if each(true, false) { tab.press("space") } else { tab.click("Leave a lump") }
   hold(tab, "left", 1200ms)
   expect figure(tab, "dough") == "36 blobs" and figure(tab, "left-behind") == "+12"
+  expect pieces_drawn(tab) == 2
   hold(tab, "right", 1200ms)
   expect figure(tab, "dough") == "48 blobs" and figure(tab, "left-behind") == ""
+  expect pieces_drawn(tab) == 1
 }
 
 test "Space doesn't press the button that last had the focus" {
