@@ -3,7 +3,7 @@ import ../rules/spoon { Spoon }
 import ../rules/vector { Vector, xy }
 import ./brush { Brush }
 
-const twine = "#f1dcae"
+const twine = "#f2694f"
 
 // The string runs from the bowl, over two pulleys, and down to the gate.
 pub fn draw_behind(brush: Brush, spoon: Spoon) {

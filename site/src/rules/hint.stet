@@ -1,4 +1,5 @@
 // A line of advice about whatever the dough has come to.
+import ./climate
 import ./kitchen
 import ./night { Night }
 import ./spoon { Spoon }
@@ -16,7 +17,7 @@ pub table Hint | words: Literal {
   go_through   | "The gate is up. Go through before your lump dries."
   ring         | "Stretch up to the ring to latch the gate, and you can go back for your lump."
   fetch        | "The gate is latched. Touch your lump to take it back."
-  warm_up      | "Wait in the warmth, and you'll rise tall and light."
+  warm_up      | "Wait in the warmth by the kettle or the pot, and you'll rise tall and light."
   flame        | "The flame dries you out. Reach up, and cross under the hood."
   climb        | "You're light enough for the fridge now. Aim up its side."
   descend      | "A fall knocks the gas out. Warm up again at the toaster."
@@ -39,6 +40,7 @@ pub fn hint_for(night: Night) -> Hint {
   if x < kitchen.sink.right { return :cling }
   if x < kitchen.hood.left - 40.0 { return near_spoon(night, night.spoons[0]) else :warm_up }
   if x < kitchen.fridge.left {
+    if climate.flame.has(lead.center, margin: 50.0) { return :flame }
     if lead.rise() < light_enough { return :warm_up }
     return if x < kitchen.hood.right - 60.0 { :flame } else { :climb }
   }

@@ -20,6 +20,7 @@ test hint_at {
   1690.0, 694.0, 24, 0    => :too_small
   2260.0, 720.0, 32, 0    => :warm_up
   2260.0, 720.0, 32, 1000 => :flame
+  2420.0, 720.0, 32, 0    => :flame
   2600.0, 720.0, 32, 1000 => :climb
   3190.0, 454.0, 40, 0    => :too_small
   3860.0, 720.0, 32, 0    => :basket
