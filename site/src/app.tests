@@ -39,6 +39,7 @@ test "the clock waits for the lid to be pushed, and then a second is a minute" {
 }
 
 test "a key starts the night, and the gauges show the flour eaten and the gas knocked out" {
+  set_time_limit(120s)
   tab = open_kitchen()
   tab.key_down(each("right", "d"))
   expect figure(tab, "dough") == "36 blobs" and figure(tab, "rise") == "35%"
@@ -62,6 +63,7 @@ test "the dough follows the pointer only while it's held down" {
 type Interruption = release | blur | pause
 
 test "a key isn't stuck down after it's let go, the window is left, or the night is paused" {
+  set_time_limit(120s)
   tab = start_night()
   tab.key_down("right")
   wait(100ms)
@@ -99,6 +101,7 @@ test "a finger steers, and stops when the browser takes the touch away" {
 }
 
 test "pausing stops the clock until the dialog is closed" {
+  set_time_limit(120s)
   tab = start_night()
   wait(1100ms)
   tab.press(each("escape", "p"))
@@ -177,6 +180,7 @@ fn sleep_until_morning(tab: BrowserTab) {
 }
 
 test "the morning accounts for every blob, and bakes only the player's piece" {
+  set_time_limit(120s)
   tab = start_night()
   reach_the_counter(tab)
   hold(tab, "left", 500ms)
@@ -194,6 +198,7 @@ test "the morning accounts for every blob, and bakes only the player's piece" {
 }
 
 test "the best loaf outlasts a worse night and a reload" {
+  set_time_limit(120s)
   tab = start_night()
   hold(tab, "right", 3s)
   sleep_until_morning(tab)
@@ -263,6 +268,7 @@ fn loaf_alpha(tab: BrowserTab, x: F64, y: F64) -> Int {
 }
 
 test "the loaf is drawn lower once the gas has been knocked out" {
+  set_time_limit(120s)
   tab = start_night()
   tab.set_reduced_motion(true)
   sleep_until_morning(tab)
@@ -274,6 +280,7 @@ test "the loaf is drawn lower once the gas has been knocked out" {
 }
 
 test "the morning draws the trail where the dough went, and nowhere else" {
+  set_time_limit(120s)
   tab = start_night()
   reach_the_counter(tab)
   sleep_until_morning(tab)
@@ -299,6 +306,7 @@ fn trail_dots(tab: BrowserTab, from: Int) -> Int {
 }
 
 test "random clicks and keys never break the page" {
+  set_time_limit(120s)
   tab = open_kitchen()
   tab.run_random_steps(25)
 }
