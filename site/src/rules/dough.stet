@@ -60,8 +60,9 @@ pub fn Dough.move(edit self, take bodies: List<Body>) {
   require bodies.size == @blobs.size
   claim identical(@shape.bodies, bodies)
   claim identical(self, Dough { ..old self, shape: @shape })
+  claim @shape.follows(old @shape.led())
 
-  @shape = Shape(bodies, favorite: @first_led())
+  @shape = Shape(bodies, was_led: @shape.led())
 }
 
 // Adds one blob of fresh dough, which has no gas yet.
@@ -69,11 +70,12 @@ pub fn Dough.feed(edit self, at: Vector, grain: Grain) {
   claim @fed == old @fed + 1 and @dried == old @dried and @started == old @started
   claim @blobs[..@blobs.size - 1] == old @blobs
   claim @blobs[@blobs.size - 1].grain == grain and @blobs[@blobs.size - 1].gas == 0
+  claim @shape.follows(old @shape.led())
 
   // It starts small and swells, so that it doesn't throw its neighbors aside.
   var bodies = copy @shape.bodies
   bodies.push(Body { at, radius: 2.0 })
-  @shape = Shape(bodies, favorite: @first_led())
+  @shape = Shape(bodies, was_led: @shape.led())
   @blobs.push(Blob { serial: @started + @fed, grain, gas: 0 })
   @fed += 1
 }
@@ -86,15 +88,24 @@ pub fn Dough.shed_crust(edit self) -> Vector? {
 
   // Dough that's still moist is never lost.
   claim @blobs.filter(blob => not blob.is_dry()) == (old @blobs).filter(blob => not blob.is_dry())
+  claim if (old @blobs).find_where(blob => blob.is_dry()) is some(gone) {
+    @shape.follows(without(old @shape.led(), gone))
+  }
 
   dry = try @blobs.find_where(blob => blob.is_dry())
-  var bodies = copy @shape.bodies, led = copy @shape.pieces
+  var bodies = copy @shape.bodies, was_led = @shape.led()
   crust = bodies.remove(dry)
-  led.remove(dry)
-  @shape = Shape(bodies, favorite: led.find(@shape.lead) else 0)
+  was_led.remove(dry)
+  @shape = Shape(bodies, was_led: was_led)
   @blobs.remove(dry)
   @dried += 1
   crust.at
+}
+
+pub spec fn without<T>(items: [T], gone: Int) -> [T] {
+  require 0 <= gone < items.size
+
+  items[..gone] + items[gone + 1..]
 }
 
 // What a moment in the kitchen does to one blob.
@@ -121,8 +132,6 @@ pub fn Dough.plant(edit self, chosen: [Int]) {
 
   for i in 0..@blobs.size { @blobs[i].is_planted = chosen.has(i) }
 }
-
-fn Dough.first_led(self) -> Int { @shape.pieces.find(@shape.lead) else 0 }
 
 // One piece, added up.
 pub data Piece { size: Int, gas: Int, center: Vector, height: F64 = 0.0 }

@@ -46,3 +46,33 @@ test "a blob that dries out of a neck splits its piece" {
   _ = dough.shed_crust()
   expect dough.shape.lumps().size == 2 and dough.lead().gas == 300
 }
+
+fn Dough.led_blobs(self) -> List<Int> { @shape.members(@shape.lead) }
+
+// The player has the first blob and the last three, and there's an old lump of three.
+fn four_and_three() -> Dough {
+  var dough = Dough(List.filled(7, Vector {}), 0)
+  dough.move(row([200.0, 0.0, 10.0, 20.0, 210.0, 220.0, 230.0]))
+  expect dough.led_blobs() == [0, 4, 5, 6]
+  dough
+}
+
+test "a piece that tears to a tie keeps the lead, whichever blob it loses" {
+  var dough = four_and_three()
+  dough.move(row([150.0, 0.0, 10.0, 20.0, 210.0, 220.0, 230.0]))
+  expect dough.led_blobs() == [4, 5, 6]
+}
+
+test "a piece keeps the lead when a crumb of it makes a lump just as large" {
+  var dough = four_and_three()
+  dough.move(row([30.0, 500.0, 10.0, 20.0, 210.0, 220.0, 230.0]))
+  expect dough.led_blobs() == [4, 5, 6]
+}
+
+test "a piece whose neck dries out keeps the lead, if what's left ties with a lump" {
+  var dough = Dough(List.filled(6, Vector {}), 0)
+  dough.move(row([200.0, 0.0, 10.0, 210.0, 220.0, 230.0]))
+  dough.expose([0, 0, 0, 9000, 0, 0].map(thirst => Exposure { thirst }))
+  _ = dough.shed_crust()
+  expect dough.led_blobs() == [3, 4]
+}

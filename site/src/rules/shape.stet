@@ -53,18 +53,67 @@ pub type Shape {
   claim keeps_together(@bodies, @pieces)
   claim is_torn_at_every_gap(@bodies, @pieces)
   // No piece is larger than the player's.
-  claim every piece in @pieces { size_of(@pieces, piece) <= size_of(@pieces, @lead) }
+  claim every piece in @pieces {
+    @pieces.count(it => it == piece) <= @pieces.count(it => it == @lead)
+  }
 
-// If several pieces tie for largest, the one with the blob `favorite` in it leads.
-pub fn Shape.new(take bodies: List<Body>, favorite: Int = 0) -> Shape {
+// `was_led` says which of the blobs were the player's a moment ago. It can leave off newer ones.
+pub fn Shape.new(take bodies: List<Body>, was_led: [Bool] = []) -> Shape {
+  require was_led.size <= bodies.size
   claim identical(result.bodies, bodies)
+  claim result.follows(was_led)
 
   pieces = find_pieces(bodies)
-  lead = largest(pieces, pieces.get(favorite) else 0)
+  lead = largest(pieces, was_led)
   Shape { bodies, pieces, lead }
 }
 
+// Whether the lead has gone to the right piece, given which blobs were the player's.
+pub spec fn Shape.follows(self, was_led: [Bool]) -> Bool {
+  @settles_ties_by(was_led) and @stays_with(was_led)
+}
+
+// Whether, of the pieces that tie for largest, the lead has the most of the player's old blobs.
+spec fn Shape.settles_ties_by(self, was_led: [Bool]) -> Bool {
+  was_led.size <= @pieces.size and every piece in @pieces {
+    if @is_largest(piece) {
+      kept_in(@pieces, piece, was_led) <= kept_in(@pieces, @lead, was_led)
+    }
+  }
+}
+
+// Whether the player has been spared a needless jump. They only land in a piece that has none of
+// their old blobs if it's larger than every piece that has any.
+spec fn Shape.stays_with(self, was_led: [Bool]) -> Bool {
+  was_led.size <= @pieces.size and every blob in 0..was_led.size {
+    if was_led[blob] and @is_largest(@pieces[blob]) {
+      any kept in 0..was_led.size { was_led[kept] and @pieces[kept] == @lead }
+    }
+  }
+}
+
+spec fn Shape.is_largest(self, piece: Int) -> Bool {
+  @pieces.count(it => it == piece) >= @pieces.count(it => it == @lead)
+}
+
+spec fn kept_in(pieces: [Int], piece: Int, was_led: [Bool]) -> Int {
+  require was_led.size <= pieces.size
+
+  claim result >= 0
+  claim (result > 0) == any blob in 0..was_led.size { was_led[blob] and pieces[blob] == piece }
+
+  range_list(0, was_led.size).count(blob => was_led[blob] and pieces[blob] == piece)
+}
+
 pub fn Shape.leads(self, blob: Int) -> Bool { @pieces[blob] == @lead }
+
+// Whether each blob is in the player's piece.
+pub fn Shape.led(self) -> List<Bool> {
+  claim result.size == @pieces.size
+  claim every blob, piece in @pieces { result[blob] == (piece == @lead) }
+
+  @pieces.map(piece => piece == @lead)
+}
 
 pub fn Shape.lead_size(self) -> Size { size_of(@pieces, @lead) }
 
@@ -129,18 +178,38 @@ fn join(edit pieces: List<Int>, kept: Int, absorbed: Int) {
   }
 }
 
-fn largest(pieces: [Int], favorite: Int) -> Int {
-  claim every piece in pieces { size_of(pieces, piece) <= size_of(pieces, result) }
+fn largest(pieces: [Int], was_led: [Bool]) -> Int {
+  require was_led.size <= pieces.size
+  claim every piece in pieces { is_no_better(pieces, piece, result, was_led) }
 
-  // The lead never changes hands without need.
-  claim result == favorite or size_of(pieces, result) > size_of(pieces, favorite)
-
-  var best = favorite, best_size = size_of(pieces, favorite)
+  var best = pieces.first() else return 0
+  var best_rank = rank(pieces, best, was_led)
   for piece in pieces {
     if piece == best { continue }
-    size = size_of(pieces, piece)
-    if size > best_size { (best, best_size) = (piece, size) }
+    its_rank = rank(pieces, piece, was_led)
+    if its_rank > best_rank { (best, best_rank) = (piece, its_rank) }
   }
 
   best
+}
+
+spec fn is_no_better(pieces: [Int], piece: Int, best: Int, was_led: [Bool]) -> Bool {
+  require was_led.size <= pieces.size
+
+  (size, best_size) = (pieces.count(it => it == piece), pieces.count(it => it == best))
+  size < best_size
+    or (size == best_size and kept_in(pieces, piece, was_led) <= kept_in(pieces, best, was_led))
+}
+
+// A piece's size comes first, and then how many of its blobs were the player's.
+fn rank(pieces: [Int], piece: Int, was_led: [Bool]) -> (Int, Int) {
+  require was_led.size <= pieces.size
+  claim result == (pieces.count(it => it == piece), kept_in(pieces, piece, was_led))
+
+  var kept = 0
+  for blob in 0..was_led.size {
+    if was_led[blob] and pieces[blob] == piece { kept += 1 }
+  }
+
+  (size_of(pieces, piece), kept)
 }

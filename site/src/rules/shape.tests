@@ -14,14 +14,15 @@ test "a chain is one piece, in whatever order its links are listed" {
 }
 
 test "the larger side of a gap leads, even if the player was on the other" {
-  shape = Shape(row([0.0, 10.0, 50.0, 60.0, 70.0]), favorite: 0)
+  shape = Shape(row([0.0, 10.0, 50.0, 60.0, 70.0]), was_led: [true, true, false, false, false])
   expect shape.members(shape.lead) == [2, 3, 4]
   expect shape.lumps().map(lump => shape.members(lump)) == [[0, 1]]
 }
 
 test "in a tie, the player stays where they were" {
-  favorite = each(0..4)
-  expect Shape(row([0.0, 10.0, 50.0, 60.0]), favorite: favorite).leads(favorite)
+  player = each(0..4)
+  was_led = List.filled_by(4, blob => blob == player)
+  expect Shape(row([0.0, 10.0, 50.0, 60.0]), was_led: was_led).leads(player)
 }
 
 test "no dough makes no pieces" {
