@@ -141,7 +141,19 @@ pub fn Piece.rise(self) -> F64 { F64(@gas) / F64(max(@size, 1) * full_gas) }
 
 pub fn Piece.rise_percent(self) -> Int { (@rise() * 100.0).round().to_int_clamped() }
 
-pub fn Dough.piece(self, number: Int) -> Piece { @total(@shape.members(number)) }
+pub fn Dough.piece(self, number: Int) -> Piece {
+  claim result.size == @shape.pieces.count(it => it == number)
+  claim result.gas == @gas_in(number, @blobs.size)
+
+  @total(@shape.members(number))
+}
+
+// The gas that a piece has in the first `count` blobs.
+pub spec fn Dough.gas_in(self, number: Int, count: Int) -> Int {
+  require 0 <= count <= @blobs.size
+
+  range_list(0, count).sum(i => if @shape.pieces[i] == number { Int(@blobs[i].gas) } else { 0 })
+}
 
 // Adds up the blobs at these positions in the list.
 pub fn Dough.total(self, members: [Int]) -> Piece {
@@ -156,6 +168,28 @@ pub fn Dough.total(self, members: [Int]) -> Piece {
 
 // The piece that the player controls.
 pub fn Dough.lead(self) -> Piece { @piece(@shape.lead) }
+
+// A move leaves the blobs as they were. So if it makes one piece out of two, that has the dough and
+// the gas of both. Read from `after` to `before`, this is about a tear.
+pub proof fn merging_keeps_everything(before: Dough, after: Dough, a: Int, b: Int, merged: Int) {
+  require after.blobs == before.blobs and a != b
+  require every i, was in before.shape.pieces {
+    (after.shape.pieces[i] == merged) == (was == a or was == b)
+  }
+
+  claim after.piece(merged).size == before.piece(a).size + before.piece(b).size
+  claim after.piece(merged).gas == before.piece(a).gas + before.piece(b).gas
+
+  (was, now) = (before.shape.pieces, after.shape.pieces)
+  prove every n in 0..was.size + 1 {
+    now[..n].count(it => it == merged)
+      == was[..n].count(it => it == a) + was[..n].count(it => it == b)
+  }
+
+  prove every n in 0..was.size + 1 {
+    after.gas_in(merged, n) == before.gas_in(a, n) + before.gas_in(b, n)
+  }
+}
 
 // The blobs that it started with, has been fed and has lost to drying.
 pub fn Dough.tally(self) -> (Int, Int, Int) { (@started, @fed, @dried) }

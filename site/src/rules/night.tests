@@ -81,6 +81,17 @@ test "a lump is left where it's planted, and can be collected again" {
   expect night.dough.lead().size == 40 + 5 + 4
 }
 
+test "crawling into a lump knocks no gas out of either piece" {
+  (size, gas) = (each(16, 40), each(300, 1000))
+  var night =
+    night_with(heap_at(60.0, 720.0, size: 12) + heap_at(190.0, 720.0, size: size), gas: gas)
+  night.rest(1.0)
+  [lump] = night.dough.shape.lumps() else panic("there should be one lump")
+  (mine, left) = (night.dough.lead(), night.dough.piece(lump))
+  night.draw_to(40.0, 700.0, 2.0)
+  expect night.dough.lead().size == size + 12 and night.dough.lead().gas == mine.gas + left.gas
+}
+
 test "planted blobs let go again if the dough never pulls away" {
   var night = night_with(heap_at(400.0, 720.0))
   night.leave_lump()

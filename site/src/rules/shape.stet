@@ -115,10 +115,17 @@ pub fn Shape.led(self) -> List<Bool> {
   @pieces.map(piece => piece == @lead)
 }
 
-pub fn Shape.lead_size(self) -> Size { size_of(@pieces, @lead) }
+pub fn Shape.lead_size(self) -> Size {
+  claim result == @pieces.count(it => it == @lead)
+
+  size_of(@pieces, @lead)
+}
 
 // The positions in `bodies` of one piece's blobs.
 pub fn Shape.members(self, piece: Int) -> List<Int> {
+  claim result == range_list(0, @pieces.size).filter(blob => @pieces[blob] == piece)
+  claim result.size == @pieces.count(it => it == piece)
+
   var members = List<Int>()
   for blob, its_piece in @pieces {
     if its_piece == piece { members.push(blob) }
@@ -129,6 +136,8 @@ pub fn Shape.members(self, piece: Int) -> List<Int> {
 
 // The pieces that have been left behind.
 pub fn Shape.lumps(self) -> List<Int> {
+  claim every piece: Int { result.has(piece) == (piece != @lead and @pieces.has(piece)) }
+
   var lumps = List<Int>()
   for piece in @pieces {
     if piece != @lead and not lumps.has(piece) { lumps.push(piece) }
