@@ -24,6 +24,13 @@ pub fn is_warm(at: Vector) -> Bool { warm_places.any(place => place.has(at)) }
 
 // What the last tick did to each blob, given where the blobs were before it.
 pub fn exposures(dough: Dough, before: [Body]) -> List<Exposure> {
+  require before.size == dough.blobs.size
+  claim result.size == dough.blobs.size
+  claim every i, exposure in result {
+    is_gas_explained(exposure.gas, before[i], dough.shape.bodies[i])
+      and is_thirst_explained(exposure.thirst, dough.shape.bodies[i], dough.shape.leads(i))
+  }
+
   List.filled_by(dough.blobs.size, i => {
     body = dough.shape.bodies[i]
     rise = if is_warm(body.at) { gas_a_tick } else { 0 }
@@ -34,8 +41,38 @@ pub fn exposures(dough: Dough, before: [Body]) -> List<Exposure> {
   })
 }
 
+// Whether a blob was falling fast, and has been slowed.
+spec fn has_landed(speed_before: F64, speed_after: F64) -> Bool {
+  speed_before > safe_fall_speed and speed_after < speed_before
+}
+
+// Whether it was falling faster still, and has been stopped.
+spec fn has_landed_hard(speed_before: F64, speed_after: F64) -> Bool {
+  speed_before >= 240.0 and speed_after <= 0.0
+}
+
+// Warmth adds gas, and nothing else does. Only a landing takes any away, and a hard one always
+// does.
+pub spec fn is_gas_explained(change: Int, before: Body, after: Body) -> Bool {
+  warmth = if is_warm(after.at) { gas_a_tick } else { 0 }
+  if change == warmth {
+    not has_landed_hard(before.velocity.y, after.velocity.y)
+  } else {
+    change < warmth and has_landed(before.velocity.y, after.velocity.y)
+  }
+}
+
+// The flame dries any blob. Away from it, a lump dries by a tick, and the player's piece recovers.
+pub spec fn is_thirst_explained(change: Int, body: Body, is_led: Bool) -> Bool {
+  if flame.has(body.at) { change > 1 } else if is_led { change < 0 } else { change == 1 }
+}
+
 // The gas that a blob loses when its downward speed drops.
 fn knock(speed_before: F64, speed_after: F64) -> Int {
+  claim result >= 0
+  claim if result > 0 { has_landed(speed_before, speed_after) }
+  claim if has_landed_hard(speed_before, speed_after) { result > 0 }
+
   lost = speed_before - max(speed_after, safe_fall_speed)
   (lost * gas_lost_per_speed).to_int_clamped(0, dough.full_gas)
 }

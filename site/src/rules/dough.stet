@@ -12,9 +12,11 @@ pub table Grain | label: Literal | color: Literal {
 pub const full_gas = 1000
 pub type Gas = Int where 0 <= it <= full_gas
 
+type Serial = Int where it >= 0
+
 pub data Blob {
   // No two blobs share this. It's what makes each one look and dry a little differently.
-  serial: Int,
+  serial: Serial,
   grain: Grain,
   gas: Gas,
   // How long it has been drying, in ticks of open air.
@@ -30,9 +32,20 @@ pub fn Blob.rise(self) -> F64 { F64(@gas) / F64(full_gas) }
 pub fn Blob.full_radius(self) -> F64 { mix(6.0, 8.0, @rise()) * (0.9 + 0.04 * F64(@serial % 6)) }
 
 // How much thirst a blob can bear: from 30 seconds of open air to two and a half minutes.
-pub fn Blob.hardiness(self) -> Int { 1800 + @serial % 61 * 37 % 61 * 120 }
+pub fn Blob.hardiness(self) -> Int {
+  claim 30 * 60 <= result <= 150 * 60
 
-pub fn Blob.is_dry(self) -> Bool { @thirst >= @hardiness() }
+  1800 + @serial % 61 * 37 % 61 * 120
+}
+
+pub fn Blob.is_dry(self) -> Bool {
+  claim if @thirst < 30 * 60 { not result }
+  claim if @thirst >= 150 * 60 { result }
+
+  @thirst >= @hardiness()
+}
+
+pub spec fn Blob.is_fresh(self) -> Bool { @gas == 0 and @thirst == 0 and not @is_planted }
 
 pub type Dough {
   // These are in the same order as the shape's bodies.
@@ -48,6 +61,7 @@ pub type Dough {
 
 pub fn Dough.new(places: [Vector], gas: Gas) -> Dough {
   claim result.started == places.size and result.fed == 0 and result.dried == 0
+  claim every blob in result.blobs { blob.gas == gas and blob.thirst == 0 }
 
   blobs = List.filled_by(places.size, serial => Blob { serial, grain: :white, gas })
   bodies = List.filled_by(places.size, i => Body { at: places[i], radius: blobs[i].full_radius() })
@@ -69,7 +83,8 @@ pub fn Dough.move(edit self, take bodies: List<Body>) {
 pub fn Dough.feed(edit self, at: Vector, grain: Grain) {
   claim @fed == old @fed + 1 and @dried == old @dried and @started == old @started
   claim @blobs[..@blobs.size - 1] == old @blobs
-  claim @blobs[@blobs.size - 1].grain == grain and @blobs[@blobs.size - 1].gas == 0
+  claim @blobs[@blobs.size - 1].grain == grain and @blobs[@blobs.size - 1].is_fresh()
+  claim identical(@shape.bodies[..@blobs.size - 1], old @shape.bodies[..])
   claim @shape.follows(old @shape.led())
 
   // It starts small and swells, so that it doesn't throw its neighbors aside.
@@ -89,7 +104,9 @@ pub fn Dough.shed_crust(edit self) -> Vector? {
   // Dough that's still moist is never lost.
   claim @blobs.filter(blob => not blob.is_dry()) == (old @blobs).filter(blob => not blob.is_dry())
   claim if (old @blobs).find_where(blob => blob.is_dry()) is some(gone) {
-    @shape.follows(without(old @shape.led(), gone))
+    @blobs == without(old @blobs, gone)
+      and identical(@shape.bodies[..], without(old @shape.bodies, gone))
+      and @shape.follows(without(old @shape.led(), gone))
   }
 
   dry = try @blobs.find_where(blob => blob.is_dry())
@@ -116,6 +133,8 @@ pub fn Dough.expose(edit self, exposures: [Exposure]) {
   claim identical(self, Dough { ..old self, blobs: @blobs })
   claim every i, was in old @blobs {
     @blobs[i].gas == (was.gas + exposures[i].gas).clamp(0, full_gas)
+      and @blobs[i].thirst == max(was.thirst + exposures[i].thirst, 0)
+      and @blobs[i] == Blob { ..was, gas: @blobs[i].gas, thirst: @blobs[i].thirst }
   }
 
   for i in 0..@blobs.size {

@@ -76,3 +76,16 @@ test "a piece whose neck dries out keeps the lead, if what's left ties with a lu
   _ = dough.shed_crust()
   expect dough.led_blobs() == [3, 4]
 }
+
+test "exposure keeps gas within its limits and thirst above nothing, and changes nothing else" {
+  var dough = Dough([xy(0.0, 0.0), xy(10.0, 0.0)], 500)
+  dough.feed(xy(5.0, 0.0), :rye)
+  dough.plant([1])
+  dough.expose(List.filled(3, Exposure { thirst: 20 }))
+  dough.expose([(600, -30), (-600, -12), (3, 1)].map(((gas, thirst)) => Exposure { gas, thirst }))
+  expect dough.blobs == [
+    Blob { serial: 0, grain: :white, gas: 1000, thirst: 0 },
+    Blob { serial: 1, grain: :white, gas: 0, thirst: 8, is_planted: true },
+    Blob { serial: 2, grain: :rye, gas: 3, thirst: 21 },
+  ]
+}
