@@ -16,6 +16,9 @@ pub const flame = area(2370.0, 696.0, 2470.0, 720.0)
 
 const gas_a_tick = 3
 
+// A tick in the flame dries a blob as much as this many in the open air.
+pub const flame_thirst = 75
+
 // Dough can come to a stop from this speed without losing any gas.
 const safe_fall_speed = 230.0
 const gas_lost_per_speed = 2.6
@@ -41,8 +44,12 @@ pub fn exposures(dough: Dough, before: [Body]) -> List<Exposure> {
   })
 }
 
+pub spec fn warmth_at(at: Vector) -> Int {
+  if is_warm(at) { gas_a_tick } else { 0 }
+}
+
 // Whether a blob was falling fast, and has been slowed.
-spec fn has_landed(speed_before: F64, speed_after: F64) -> Bool {
+pub spec fn has_landed(speed_before: F64, speed_after: F64) -> Bool {
   speed_before > safe_fall_speed and speed_after < speed_before
 }
 
@@ -54,7 +61,7 @@ spec fn has_landed_hard(speed_before: F64, speed_after: F64) -> Bool {
 // Warmth adds gas, and nothing else does. Only a landing takes any away, and a hard one always
 // does.
 pub spec fn is_gas_explained(change: Int, before: Body, after: Body) -> Bool {
-  warmth = if is_warm(after.at) { gas_a_tick } else { 0 }
+  warmth = warmth_at(after.at)
   if change == warmth {
     not has_landed_hard(before.velocity.y, after.velocity.y)
   } else {
@@ -64,7 +71,13 @@ pub spec fn is_gas_explained(change: Int, before: Body, after: Body) -> Bool {
 
 // The flame dries any blob. Away from it, a lump dries by a tick, and the player's piece recovers.
 pub spec fn is_thirst_explained(change: Int, body: Body, is_led: Bool) -> Bool {
-  if flame.has(body.at) { change > 1 } else if is_led { change < 0 } else { change == 1 }
+  if flame.has(body.at) {
+    change == flame_thirst
+  } else if is_led {
+    change < 0
+  } else {
+    change == 1
+  }
 }
 
 // The gas that a blob loses when its downward speed drops.
@@ -79,7 +92,7 @@ fn knock(speed_before: F64, speed_after: F64) -> Int {
 
 // The player's piece keeps itself moist by turning over, and a lump can't.
 table thirst(is_in_flame: Bool, is_led: Bool) -> Int {
-  true  | _     => 75
+  true  | _     => flame_thirst
   false | true  => -12
   false | false => 1
 }

@@ -33,8 +33,29 @@ pub fn pinches_in(heaps: [Heap]) -> Int { heaps.sum(heap => Int(heap.pinches)) }
 // Turns one pinch into one blob, if the player's piece is at a heap, and returns where.
 pub fn graze(edit dough: Dough, edit heaps: List<Heap>) -> Vector? {
   claim dough.fed + pinches_in(heaps) == old dough.fed + pinches_in(old heaps)
+  claim heaps.size == (old heaps).size
   claim dough.fed == old dough.fed + if result is none { 0 } else { 1 }
   claim dough.started == old dough.started and dough.dried == old dough.dried
+
+  // Only the player's piece eats, and the new blob is of the flour that it ate.
+  claim if result is some(mouth) {
+    any i, body in old dough.shape.bodies {
+      (old dough).shape.leads(i) and identical(body.at, mouth)
+    }
+  }
+
+  claim every i, heap in old heaps {
+    heaps[i].pinches == heap.pinches or dough.blobs[dough.blobs.size - 1].grain == heap.grain
+  }
+
+  // Eating only adds fresh dough. The blobs that were there stay as they were, and where they were.
+  claim dough.blobs[..(old dough.blobs).size] == old dough.blobs
+  claim identical(dough.shape.bodies[..(old dough.blobs).size], old dough.shape.bodies[..])
+  claim if result is none {
+    identical(dough, old dough)
+  } else {
+    dough.blobs[dough.blobs.size - 1].is_fresh()
+  }
 
   for i in 0..heaps.size {
     if heaps[i].pinches == 0 { continue }

@@ -2,6 +2,7 @@
 import ./climate
 import ./clock
 import ./dough { Dough }
+import ./fate
 import ./flour { Heap }
 import ./kitchen
 import ./lump
@@ -75,6 +76,21 @@ pub fn Night.step(edit self, aim: Vector?) -> List<Event> {
   claim @dough.started == old @dough.started
   claim 0 <= @dough.fed - old @dough.fed <= 1 and 0 <= @dough.dried - old @dough.dried <= 1
 
+  // Whatever tears or merges, each blob keeps its flour, and only warmth or a fall changes its gas.
+  claim if old @ending is none {
+    any gone in 0..=(old @dough.blobs).size { fate.is_accounted_for(old @dough, @dough, gone) }
+  }
+
+  // A tick that removes no blob has left none that's dry.
+  claim if old @ending is none and @dough.dried == old @dough.dried {
+    not @dough.blobs.any(blob => blob.is_dry())
+  }
+
+  // A tie doesn't move the player. Feeding and drying each claim that for themselves.
+  claim if old @ending is none and @dough.tally() == old @dough.tally() {
+    @dough.shape.follows(old @dough.shape.led())
+  }
+
   var events = List<Event>()
   if @ending is not none { return events }
   before = copy @dough.shape.bodies
@@ -82,8 +98,15 @@ pub fn Night.step(edit self, aim: Vector?) -> List<Event> {
   @loosen()
   @work_spoons(edit events)
   @weather(before, edit events)
+  spec weathered = @dough
+  prove every i, was in old @dough.blobs {
+    fate.is_weathered(was, before[i], weathered.blobs[i], weathered.shape.bodies[i])
+  }
+
   @eat(edit events)
+  spec gone = @dough.blobs.find_where(blob => blob.is_dry()) else weathered.blobs.size
   @dry(edit events)
+  prove fate.is_accounted_for(old @dough, @dough, gone)
   @ticks += 1
   @look_for_morning()
   events
@@ -140,6 +163,13 @@ fn Night.work_spoons(edit self, edit events: List<Event>) {
 }
 
 fn Night.weather(edit self, before: [Body], edit events: List<Event>) {
+  require before.size == @dough.blobs.size
+  claim identical(self, Night { ..old self, dough: @dough })
+  claim identical(@dough.shape, old @dough.shape) and @dough.tally() == old @dough.tally()
+  claim every i, was in old @dough.blobs {
+    fate.is_weathered(was, before[i], @dough.blobs[i], @dough.shape.bodies[i])
+  }
+
   exposures = climate.exposures(@dough, before)
   for i, exposure in exposures {
     if min(-exposure.gas, @dough.blobs[i].gas) > noticeable_gas {
