@@ -19,12 +19,26 @@ pub fn lump_size(piece: Size, needs: u8?) -> Size {
   min(wanted, max(piece - 1, 0) / 2)
 }
 
+// How many blobs the player's piece would plant where it is.
+pub fn size_for(dough: Dough, spoons: [Spoon]) -> Size {
+  claim result == 0 or 2 * result < dough.shape.lead_size()
+
+  lump_size(dough.shape.lead_size(), spoon_under(dough, spoons)?.needs)
+}
+
+fn spoon_under(dough: Dough, spoons: [Spoon]) -> Spoon? {
+  center = dough.lead().center
+  spoons.first_where(spoon => spoon.holds(center))
+}
+
 // The blobs to plant: those in a spoon's bowl, or else those at the back. Facing is 1 if the dough
 // last went right, and -1 if it went left.
 pub fn choose(dough: Dough, spoons: [Spoon], facing: F64) -> List<Int> {
+  claim result.size == size_for(dough, spoons)
+  claim every blob in result { 0 <= blob < dough.blobs.size and dough.shape.leads(blob) }
+
   (lead, bodies) = (dough.lead(), dough.shape.bodies)
-  under = spoons.first_where(spoon => spoon.holds(lead.center))
-  anchor = if under is some(spoon) {
+  anchor = if spoon_under(dough, spoons) is some(spoon) {
     spoon.base - xy(facing * 20.0, 0.0)
   } else {
     lead.center + xy(facing * -90.0, 40.0)
@@ -32,7 +46,7 @@ pub fn choose(dough: Dough, spoons: [Spoon], facing: F64) -> List<Int> {
 
   var nearest = dough.shape.members(dough.shape.lead)
   nearest.sort_by(i => bodies[i].at.distance_to(anchor))
-  nearest.truncate(lump_size(lead.size, under?.needs))
+  nearest.truncate(size_for(dough, spoons))
   nearest
 }
 

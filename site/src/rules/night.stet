@@ -1,7 +1,7 @@
 // One night in the kitchen, from the jar until morning.
 import ./climate
 import ./clock
-import ./dough { Dough }
+import ./dough { Blob, Dough }
 import ./fate
 import ./flour { Heap }
 import ./kitchen
@@ -72,6 +72,10 @@ pub fn Night.step(edit self, aim: Vector?) -> List<Event> {
   // Once morning has come, nothing changes.
   claim if old @ending is not none { identical(self, old self) }
 
+  // The clock never stands still before then, and morning comes by dawn.
+  claim if old @ending is none { @ticks == old @ticks + 1 }
+  claim @ending is not none or (@ticks < clock.dawn and not @dough.blobs.is_empty())
+
   // A tick feeds at most one blob and dries at most one, and neither is ever undone.
   claim @dough.started == old @dough.started
   claim 0 <= @dough.fed - old @dough.fed <= 1 and 0 <= @dough.dried - old @dough.dried <= 1
@@ -114,15 +118,38 @@ pub fn Night.step(edit self, aim: Vector?) -> List<Event> {
 
 // Ends the night with the dough where it is.
 pub fn Night.sleep(edit self) {
+  claim @ending is not none and identical(self, Night { ..old self, ending: @ending })
+  claim if old @ending is not none { identical(self, old self) }
+
   if @ending is none {
     @ending = if @nestled_ticks > 0 { :in_basket } else { :caught_out }
   }
 }
 
-pub fn Night.can_leave_lump(self) -> Bool { lump.lump_size(@dough.shape.lead_size(), none) > 0 }
+pub fn Night.can_leave_lump(self) -> Bool { @ending is none and lump.size_for(@dough, @spoons) > 0 }
 
 // Plants part of the dough, to be left behind when the rest is drawn away.
 pub fn Night.leave_lump(edit self) {
+  claim if old @ending is not none { identical(self, old self) }
+  claim if not old @can_leave_lump() { identical(self, old self) }
+
+  // It only marks blobs, and takes nothing from any of them.
+  claim identical(self, Night { ..old self, dough: @dough, planted_ticks: @planted_ticks })
+  claim identical(@dough.shape, old @dough.shape) and @dough.tally() == old @dough.tally()
+  claim every i, was in old @dough.blobs {
+    @dough.blobs[i] == Blob { ..was, is_planted: @dough.blobs[i].is_planted }
+  }
+
+  // What's planted is some of the player's piece, and less than half of it.
+  claim if old @can_leave_lump() {
+    0 < 2 * @dough.blobs.count(blob => blob.is_planted) < @dough.shape.lead_size()
+  }
+
+  claim if old @can_leave_lump() {
+    every i, blob in @dough.blobs { not blob.is_planted or @dough.shape.leads(i) }
+  }
+
+  if not @can_leave_lump() { return }
   @dough.plant(lump.choose(@dough, @spoons, @facing))
   @planted_ticks = planting_ticks
 }

@@ -101,6 +101,25 @@ test "planted blobs let go again if the dough never pulls away" {
   expect not night.is_tearing() and night.dough.lead().size == 40
 }
 
+test "no lump can be left once morning has come" {
+  var night = night_with(heap_at(400.0, 720.0))
+  expect night.can_leave_lump()
+  night.sleep()
+  at_dawn = copy night
+  night.leave_lump()
+  expect night.dough.blobs.count(blob => blob.is_planted) == 0
+  expect night == at_dawn and not night.can_leave_lump()
+}
+
+// The button asks first and Space doesn't, so the two have to agree.
+test "a lump is offered just when asking for one would plant something" {
+  (x, y) = each((400.0, 720.0), (1690.0, 694.0))
+  var night = night_with(heap_at(x, y, size: each(1, 2, 3, 4)))
+  is_offered = night.can_leave_lump()
+  night.leave_lump()
+  expect night.is_tearing() == is_offered
+}
+
 test "the gate drops before the dough can run to it from the spoon" {
   var night = night_with(heap_at(1690.0, 694.0, size: 96), gas: each(0, 1000))
   night.rest(1.5)
