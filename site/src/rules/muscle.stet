@@ -21,13 +21,28 @@ fn climb_speed(rise: F64) -> F64 { mix(72.0, 125.0, rise) }
 
 // The heading is where the player is drawing the dough, at a length of at most one.
 pub fn forces(dough: Dough, heading: Vector, footing: Footing) -> List<Vector> {
-  var forces = List.filled(dough.blobs.size, Vector {})
-  for number in dough.shape.lumps() + [dough.shape.lead] {
-    members = dough.shape.members(number)
+  claim result.size == dough.blobs.size
+  claim every i, force in result { identical(force, force_on(dough, i, heading, footing)) }
 
-    // The free blobs gather about their own middle, or they could never leave the planted ones.
-    piece = dough.total(members.filter(i => not dough.blobs[i].is_planted))
-    for i in members {
+  var forces = List.filled(dough.blobs.size, Vector {})
+  numbers = dough.shape.lumps() + [dough.shape.lead]
+  prove every piece in dough.shape.pieces { numbers.has(piece) }
+  for done, number in numbers {
+    invariant forces.size == dough.blobs.size
+    invariant every i, force in forces {
+      not numbers[..done].has(dough.shape.pieces[i])
+        or identical(force, force_on(dough, i, heading, footing))
+    }
+
+    (members, piece) = (dough.shape.members(number), free_part(dough, number))
+    prove every i, its_piece in dough.shape.pieces { its_piece != number or members.has(i) }
+    for at, i in members {
+      invariant forces.size == dough.blobs.size
+      invariant every j, force in forces {
+        is_done = numbers[..done].has(dough.shape.pieces[j]) or members[..at].has(j)
+        not is_done or identical(force, force_on(dough, j, heading, footing))
+      }
+
       (blob, body) = (dough.blobs[i], dough.shape.bodies[i])
       forces[i] = if blob.is_planted {
         xy(0.0, gravity(blob.rise()))
@@ -40,6 +55,30 @@ pub fn forces(dough: Dough, heading: Vector, footing: Footing) -> List<Vector> {
   }
 
   forces
+}
+
+// Steering acts on every free blob of the player's piece, and on no other.
+pub spec fn force_on(dough: Dough, i: Int, heading: Vector, footing: Footing) -> Vector {
+  require 0 <= i < dough.blobs.size
+
+  if dough.shape.leads(i) and not dough.blobs[i].is_planted {
+    led(dough.shape.bodies[i], free_part(dough, dough.shape.lead), heading, footing)
+  } else {
+    unsteered_force_on(dough, i)
+  }
+}
+
+// This isn't given the heading, or the footing that depends on it.
+spec fn unsteered_force_on(dough: Dough, i: Int) -> Vector {
+  require 0 <= i < dough.blobs.size
+
+  if dough.blobs[i].is_planted { return xy(0.0, gravity(dough.blobs[i].rise())) }
+  at_rest(dough.shape.bodies[i], free_part(dough, dough.shape.pieces[i]), 0.0)
+}
+
+// The free blobs gather about their own middle, or they could never leave the planted ones.
+fn free_part(dough: Dough, number: Int) -> Piece {
+  dough.total(dough.shape.members(number).filter(i => not dough.blobs[i].is_planted))
 }
 
 fn led(body: Body, piece: Piece, heading: Vector, footing: Footing) -> Vector {

@@ -92,6 +92,25 @@ test "crawling into a lump knocks no gas out of either piece" {
   expect night.dough.lead().size == size + 12 and night.dough.lead().gas == mine.gas + left.gas
 }
 
+test "steering takes the largest piece left or right, and a lump does just what it would have" {
+  way = each(-1.0, 1.0)
+  (large, small) = (heap_at(420.0, 720.0, size: 16), heap_at(1820.0, 720.0, size: 8))
+  var steered = night_with(if each(true, false) { large + small } else { small + large })
+  var idle = copy steered
+  lump = idle.dough.shape.members(idle.dough.shape.lumps()[0])
+  steered.draw_to(420.0 + 300.0 * way, each(400.0, 700.0), 1.0)
+  idle.rest(1.0)
+  expect (steered.dough.lead().center.x - idle.dough.lead().center.x) * way > 50.0
+  expect lump.all(i => steered.dough.shape.bodies[i] == idle.dough.shape.bodies[i])
+}
+
+test "the controls pass to an old lump once the player has dried to less than it" {
+  var night = night_with(heap_at(2420.0, 720.0, size: 16) + heap_at(420.0, 720.0, size: 8))
+  night.rest(3.0)
+  night.draw_to(330.0, 700.0, 1.0)
+  expect night.dough.lead().center.distance_to(xy(330.0, 710.0)) < 30.0
+}
+
 test "planted blobs let go again if the dough never pulls away" {
   var night = night_with(heap_at(400.0, 720.0))
   night.leave_lump()
