@@ -1,9 +1,11 @@
 // How blobs push, pull and slide on one another and on the kitchen. This only proposes where they
 // go next. It's given the dough to read, so it can't make or lose any.
 import ./dough { Blob, Dough }
-import ./shape { Body, skin }
+import ./shape { Body, Shape, skin }
 import ./solid { Solid }
 import ./vector { Vector, xy }
+
+part proofs/flow
 
 pub const ticks_a_second = 60
 pub const tick = 1.0 / 60.0
@@ -33,18 +35,43 @@ pub fn next_bodies(dough: Dough, forces: [Vector], solids: [Solid], ticks: Int) 
   pairs = neighbors(dough)
   obstacles = nearby_solids(bodies, solids)
   for _ in 0..substeps {
-    for pair in pairs { interact(edit bodies, pair) }
-    for i in 0..bodies.size {
-      edit body = bodies[i]
-      body.velocity = (body.velocity + forces[i] * substep).limited_to(top_speed)
-      if dough.blobs[i].is_planted { body.velocity.x = 0.0 }
-      body.at += body.velocity * substep
-      body.radius += (breathing_radius(dough.blobs[i], ticks) - body.radius) * 0.04
-    }
-
-    for (i, solid) in obstacles { collide(edit bodies[i], solids[solid], dough.shape.leads(i)) }
+    bodies = after_interacting(bodies, pairs)
+    bodies = after_gliding(bodies, dough.blobs, forces, ticks)
+    bodies = after_colliding(bodies, obstacles, solids, dough.shape)
   }
 
+  bodies
+}
+
+fn after_interacting(take bodies: List<Body>, pairs: [Neighbors]) -> List<Body> {
+  for pair in pairs { interact(edit bodies, pair) }
+  bodies
+}
+
+fn after_gliding(
+  take bodies: List<Body>,
+  blobs: [Blob],
+  forces: [Vector],
+  ticks: Int,
+) -> List<Body> {
+  for i in 0..bodies.size {
+    edit body = bodies[i]
+    body.velocity = (body.velocity + forces[i] * substep).limited_to(top_speed)
+    if blobs[i].is_planted { body.velocity.x = 0.0 }
+    body.at += body.velocity * substep
+    body.radius += (breathing_radius(blobs[i], ticks) - body.radius) * 0.04
+  }
+
+  bodies
+}
+
+fn after_colliding(
+  take bodies: List<Body>,
+  obstacles: [(Int, Int)],
+  solids: [Solid],
+  shape: Shape,
+) -> List<Body> {
+  for (i, solid) in obstacles { collide(edit bodies[i], solids[solid], shape.leads(i)) }
   bodies
 }
 
@@ -57,6 +84,11 @@ fn breathing_radius(blob: Blob, ticks: Int) -> F64 {
 }
 
 fn neighbors(dough: Dough) -> List<Neighbors> {
+  claim every pair in result {
+    0 <= pair.a < pair.b < dough.blobs.size
+      and not is_far(dough.shape.bodies[pair.a], dough.shape.bodies[pair.b])
+  }
+
   var pairs = List<Neighbors>()
   bodies = dough.shape.bodies
   for b, second in bodies {
@@ -74,6 +106,8 @@ fn neighbors(dough: Dough) -> List<Neighbors> {
 
 // The position of a blob and of a solid, for each two that could meet in this tick.
 fn nearby_solids(bodies: [Body], solids: [Solid]) -> List<(Int, Int)> {
+  claim every (i, solid) in result { 0 <= i < bodies.size and 0 <= solid < solids.size }
+
   var found = List<(Int, Int)>()
   for s, solid in solids {
     for i, body in bodies {
@@ -120,4 +154,23 @@ fn collide(edit body: Body, solid: Solid, is_led: Bool) {
   if solid.is_hollow and not is_led {
     body.velocity.x += (solid.bounds.center().x - body.at.x) * 0.2
   }
+}
+
+// Whether two lists have just the same items for the blobs in a group.
+pub spec fn agree_on<T>(group: [Bool], a: [T], b: [T]) -> Bool {
+  a.size == group.size
+    and b.size == group.size
+    and every i in 0..group.size { not group[i] or identical(a[i], b[i]) }
+}
+
+// Whether every blob in a group is at least a little way from touching any that's outside it.
+pub spec fn is_out_of_reach(group: [Bool], bodies: [Body]) -> Bool {
+  group.size == bodies.size and every b in 0..bodies.size {
+    every a in 0..b { group[a] == group[b] or is_far(bodies[a], bodies[b]) }
+  }
+}
+
+spec fn is_far(a: Body, b: Body) -> Bool {
+  reach = (a.radius + b.radius) * skin + 3.0
+  (a.at.x - b.at.x).abs() > reach or (a.at.y - b.at.y).abs() > reach
 }

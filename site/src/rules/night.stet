@@ -4,13 +4,18 @@ import ./clock
 import ./dough { Blob, Dough }
 import ./fate
 import ./flour { Heap }
+import ./flow
 import ./kitchen
 import ./lump
+import ./muscle
 import ./ooze { Hold }
 import ./shape { Body }
+import ./solid { Solid }
 import ./spoon { Spoon }
 import ./trail { Trail }
 import ./vector { Vector }
+
+part proofs/night
 
 const starting_gas = 350
 const ticks_between_bites = 4
@@ -95,6 +100,11 @@ pub fn Night.step(edit self, aim: Vector?) -> List<Event> {
     @dough.shape.follows(old @dough.shape.led())
   }
 
+  // Only the physics moves a blob, and it's drawn toward the aim.
+  claim if old @ending is none and @dough.dried == old @dough.dried {
+    @has_moved_from(old self, aim)
+  }
+
   var events = List<Event>()
   if @ending is not none { return events }
   before = copy @dough.shape.bodies
@@ -160,11 +170,21 @@ pub fn Night.is_tearing(self) -> Bool {
 }
 
 fn Night.move(edit self, aim: Vector?, edit events: List<Event>) {
-  before = @dough.lead()
-  heading = (((aim else before.center) - before.center) / full_pull_distance).limited_to(1.0)
+  claim identical(self, Night {
+    ..old self,
+    dough: @dough,
+    hold: @hold,
+    trail: @trail,
+    facing: @facing,
+  })
+
+  claim @dough.blobs == old @dough.blobs and @dough.tally() == old @dough.tally()
+  claim @dough.shape.follows(old @dough.shape.led())
+  claim @has_moved_from(old self, aim)
+
+  (before, heading) = (@dough.lead(), @heading(aim))
   if heading.x.abs() > 0.3 { @facing = heading.x.sign() }
-  solids = kitchen.solids + @spoons.flat_map(it => it.solids())
-  ooze.advance(edit @dough, edit @hold, heading, solids, @ticks)
+  ooze.advance(edit @dough, edit @hold, heading, @solids(), @ticks)
   @trail.pass_through(before.center)
   @trail.smear(@hold.contacts.filter(contact => kitchen.is_fixed(contact.at)))
   size = @dough.shape.lead_size()
@@ -172,6 +192,29 @@ fn Night.move(edit self, aim: Vector?, edit events: List<Event>) {
     events.push(Event { what: if size < before.size { :tore } else { :merged }, at: before.center })
   }
 }
+
+// Whether the blobs of a tick ago are where the physics took them.
+spec fn Night.has_moved_from(self, before: Night, aim: Vector?) -> Bool {
+  size = before.dough.blobs.size
+  size <= @dough.blobs.size
+    and before.solids() returns _
+    and before.heading(aim) returns _
+    and ooze.is_moved_to(
+      before.dough,
+      @dough.shape.bodies[..size],
+      before.heading(aim),
+      @hold.footing,
+      before.solids(),
+      before.ticks,
+    )
+}
+
+fn Night.heading(self, aim: Vector?) -> Vector {
+  center = @dough.lead().center
+  (((aim else center) - center) / full_pull_distance).limited_to(1.0)
+}
+
+fn Night.solids(self) -> List<Solid> { kitchen.solids + @spoons.flat_map(it => it.solids()) }
 
 fn Night.loosen(edit self) {
   if @planted_ticks == 0 { return }
@@ -181,6 +224,8 @@ fn Night.loosen(edit self) {
 }
 
 fn Night.work_spoons(edit self, edit events: List<Event>) {
+  claim identical(self, Night { ..old self, spoons: @spoons })
+
   for edit it in @spoons {
     (was_down, was_latched) = (it.is_down(), it.is_latched)
     it.weigh(@dough.shape)

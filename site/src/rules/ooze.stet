@@ -3,6 +3,7 @@ import ./dough { Dough }
 import ./flow { tick }
 import ./footing { Contact, Footing }
 import ./muscle
+import ./shape { Body }
 import ./solid { Solid }
 import ./vector { Vector, mix }
 
@@ -21,6 +22,8 @@ pub data Hold {
 // Moves the dough on by one tick, drawn along a heading whose length is at most one.
 pub fn advance(edit dough: Dough, edit hold: Hold, heading: Vector, solids: [Solid], ticks: Int) {
   claim dough.blobs == old dough.blobs and dough.tally() == old dough.tally()
+  claim dough.shape.follows(old dough.shape.led())
+  claim is_moved_to(old dough, dough.shape.bodies, heading, hold.footing, solids, ticks)
 
   hold.contacts = footing.contacts(dough.shape, solids)
   hold.footing = Footing(hold.contacts, heading, hold.grip > 0.0)
@@ -31,4 +34,21 @@ pub fn advance(edit dough: Dough, edit hold: Hold, heading: Vector, solids: [Sol
   }
 
   dough.move(flow.next_bodies(dough, muscle.forces(dough, heading, hold.footing), solids, ticks))
+}
+
+// Whether these are the places that the physics takes the blobs to.
+pub spec fn is_moved_to(
+  dough: Dough,
+  bodies: [Body],
+  heading: Vector,
+  footing: Footing,
+  solids: [Solid],
+  ticks: Int,
+) -> Bool {
+  muscle.forces(dough, heading, footing) returns _
+    and flow.next_bodies(dough, muscle.forces(dough, heading, footing), solids, ticks) returns _
+    and identical(
+      bodies,
+      flow.next_bodies(dough, muscle.forces(dough, heading, footing), solids, ticks)[..],
+    )
 }
