@@ -1,5 +1,5 @@
 // A whole night in the real page, played by keys and by what the hints say.
-import test_tabs { BrowserTab, becomes_true, css, open_blank_tab, wait }
+import test_tabs { BrowserTab, TestColor, becomes_true, css, open_blank_tab, wait }
 
 with test_tabs
 
@@ -47,4 +47,60 @@ test "a player who does as the hints say gets to the basket" {
   // Both lumps are still on their spoons, and the flame took two blobs.
   expect tab.texts(css("#ledger"))
     == ["36 blobs from the jar + 41 from flour − 2 dried out − 40 left in lumps = 35 in the loaf"]
+}
+
+const picture = css("canvas.kitchen")
+const cream = TestColor { r: 251, g: 239, b: 208, a: 255 }
+const green = TestColor { r: 191, g: 230, b: 172, a: 255 }
+
+// The left and right of the tag that has this color, looking along its top, where there's no ink.
+fn find_tag(tab: BrowserTab, color: TestColor) -> (Int, Int)? {
+  places =
+    List.filled_by(200, i => i * 4).filter(x => tab.color_at(picture, F64(x), 456.0) == color)
+  (try places.first(), try places.last())
+}
+
+// How wide each word on a tag is. The digits' shapes depend on the machine's fonts, so the tests go
+// by their widths, and the claim on rigging.draw_tag says which digits they are.
+fn word_widths(tab: BrowserTab, color: TestColor) -> List<Int> {
+  (left, right) = find_tag(tab, color) else return []
+  var words = List<(Int, Int)>()
+  for x in left..=right {
+    if not [462.0, 464.0, 466.0, 468.0, 470.0, 472.0].any(
+      y => tab.color_at(picture, F64(x), y).r < 150
+    ) {
+      continue
+    }
+
+    if words.last() is some((_, end)) and x - end <= 4 {
+      words[words.size - 1].1 = x
+    } else {
+      words.push((x, x))
+    }
+  }
+
+  words.map(((start, end)) => end - start + 1)
+}
+
+test "a spoon's tag has its load on the left, and turns green once that's enough" {
+  set_time_limit(180s)
+  tab = open_blank_tab()
+  tab.resize(800, 580)
+  tab.set_frame_rate(10)
+  tab.visit("/")
+  hold_until(tab, ["right"], "cling under the shelf")
+  hold_until(tab, ["right", "up"], "tied to a spoon")
+  wait(2s)
+
+  // It says "0 / 12".
+  [nothing, _, needed] = word_widths(tab, cream) else panic("a cream tag should have three words")
+  expect nothing * 3 < needed * 2 and find_tag(tab, green) is none
+
+  // With most of the dough in the bowl, the load has two digits as well.
+  hold_until(tab, ["right"], "Leave a lump here")
+  wait(2s)
+  [load, _, still_needed] =
+    word_widths(tab, green) else panic("a green tag should have three words")
+  expect load > nothing * 3 / 2 and (still_needed - needed).abs() <= 1
+  expect find_tag(tab, cream) is none
 }

@@ -36,6 +36,11 @@ pub fn draw_in_front(brush: Brush, spoon: Spoon, seconds: F64) {
 
 // The tag says how many blobs are in the bowl, and how many it takes.
 pub fn draw_tag(brush: Brush, spoon: Spoon) {
+  claim Brush.write.calls.size == 1
+  claim before Brush.write(_, text, x, _, _, _) {
+    text == "{spoon.load} / {spoon.needs}" and identical(x, spoon.base.x)
+  }
+
   at = xy(spoon.base.x, spoon.base.y + if spoon.base.y < 700.0 { 42.0 } else { 52.0 })
   brush.box(
     at.x - 40.0,

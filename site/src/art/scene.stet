@@ -15,6 +15,17 @@ import ./walls
 
 // The lamp is a spare canvas, and the density is in canvas pixels to a CSS pixel.
 pub fn draw(brush: Brush, lamp: Brush, night: Night, shot: Shot, density: F64) {
+  // Until morning, every spoon has its tag, and no tag has figures from anywhere else.
+  claim before rigging.draw_tag(_, drawn) {
+    any spoon in night.spoons { identical(spoon, drawn) }
+  }
+
+  claim if night.ending is none {
+    every spoon in night.spoons {
+      any rigging.draw_tag(_, drawn) returned _ { identical(spoon, drawn) }
+    }
+  }
+
   brush.resize(shot.camera.screen * density)
   brush.look_through(shot.camera, density)
   brush.fill(shot.camera.seen(), "#f8e8c6")

@@ -105,6 +105,9 @@ pub fn Night.step(edit self, aim: Vector?) -> List<Event> {
     @has_moved_from(old self, aim)
   }
 
+  // Each spoon's load is the blobs in its bowl. One that's fed or dried counts from the next tick.
+  claim if old @ending is none and @dough.tally() == old @dough.tally() { @are_spoons_weighed() }
+
   var events = List<Event>()
   if @ending is not none { return events }
   before = copy @dough.shape.bodies
@@ -225,12 +228,19 @@ fn Night.loosen(edit self) {
 
 fn Night.work_spoons(edit self, edit events: List<Event>) {
   claim identical(self, Night { ..old self, spoons: @spoons })
+  claim @are_spoons_weighed()
 
   for edit it in @spoons {
     (was_down, was_latched) = (it.is_down(), it.is_latched)
     it.weigh(@dough.shape)
     if it.is_down() and not was_down { events.push(Event { what: :spoon_down, at: it.base }) }
     if it.is_latched and not was_latched { events.push(Event { what: :latched, at: it.ring }) }
+  }
+}
+
+spec fn Night.are_spoons_weighed(self) -> Bool {
+  every it in @spoons {
+    it.load == @dough.shape.bodies.count(body => it.holds(body.at))
   }
 }
 

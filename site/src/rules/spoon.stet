@@ -57,6 +57,23 @@ pub fn Spoon.solids(self) -> List<Solid> {
 }
 
 pub fn Spoon.weigh(edit self, shape: Shape) {
+  claim @load == shape.bodies.count(body => @holds(body.at))
+  claim identical(self, Spoon {
+    ..old self,
+    load: @load,
+    dip: @dip,
+    lift: @lift,
+    is_latched: @is_latched,
+  })
+
+  // Only the player's piece can pull the ring, and nothing undoes that.
+  claim @is_latched
+    == (old @is_latched
+      or any i, body in shape.bodies { shape.leads(i) and body.at.distance_to(@ring) < ring_reach })
+
+  // A gate never rises for less dough than its tag asks for.
+  claim if @lift > old @lift and old @lift >= 0.0 { @load >= @needs or @is_latched }
+
   @load = shape.bodies.count(body => @holds(body.at))
   if shape.members(shape.lead).any(i => shape.bodies[i].at.distance_to(@ring) < ring_reach) {
     @is_latched = true
