@@ -6,7 +6,16 @@ import ./game
 import ./hud
 import ./menus
 import ./morning
+import ./rules/dough { Dough }
+import ./rules/night { Night }
 import ./sounds
+
+// The claims on a tick would mean little if the page could change the dough some other way.
+claim never uses Dough.feed except [Night.step]
+claim never uses Dough.shed_crust except [Night.step]
+claim never uses Dough.expose except [Night.step]
+claim never uses Dough.move except [Night.step, Night.new]
+claim never uses Dough.plant except [Night.step, Night.leave_lump]
 
 type Action = leave_lump | pause
 

@@ -89,7 +89,15 @@ pub fn Loaf.score(self) -> Score {
 // Rosettes count first, and then weight. In a tie, the old loaf stays.
 pub fn better(best: Score?, latest: Score) -> Score {
   claim result == latest or result == best
+
+  // A better night always sets a new record, and one that's only as good never does.
   claim result.rosettes >= latest.rosettes
+  claim result.rosettes > latest.rosettes or result.grams >= latest.grams
+  claim if best is some(before)
+      and before.rosettes == latest.rosettes
+      and before.grams == latest.grams {
+    result == before
+  }
 
   // A worse night never costs the player their record.
   claim if best is some(before) {

@@ -8,6 +8,19 @@ test "blobs touch when their skins overlap" {
   expect Shape(row([0.0, 19.1])).lumps().size == 1
 }
 
+test "each blob's own skin counts, in any direction and whichever is listed first" {
+  // Radii of 2 and 8 reach 19, and (3, 4) is 5 long.
+  (way, is_swapped) = (each(xy(3.0, 4.0), xy(-4.0, 3.0), xy(0.0, -5.0)), each(true, false))
+  for (share, pieces) in [(3.78, 1), (3.82, 2)] {
+    var bodies: List<Body> = [
+      Body { at: Vector {}, radius: 2.0 },
+      Body { at: way * share, radius: 8.0 },
+    ]
+    if is_swapped { bodies.reverse() }
+    expect Shape(bodies).lumps().size + 1 == pieces
+  }
+}
+
 test "a chain is one piece, in whatever order its links are listed" {
   shape = Shape(row([0.0, 60.0, 30.0, 45.0, 15.0]))
   expect shape.lead_size() == 5 and shape.lumps().is_empty()
