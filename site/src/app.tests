@@ -60,6 +60,20 @@ test "the dough follows the pointer only while it's held down" {
   expect figure(tab, "dough") == "39 blobs" and not is_in_jar(tab)
 }
 
+test "the dough follows a pointer that's dragged, and stops when it's let go" {
+  set_time_limit(120s)
+  is_let_go = each(false, true)
+  tab = start_night()
+  tab.point_at(picture, 190.0, 310.0)
+  tab.pointer_down()
+  wait(1s)
+  expect is_in_jar(tab)
+  tab.point_at(picture, 420.0, 250.0)
+  if is_let_go { tab.pointer_up() }
+  wait(3s)
+  expect is_in_jar(tab) == is_let_go
+}
+
 type Interruption = release | blur | pause
 
 test "a key isn't stuck down after it's let go, the window is left, or the night is paused" {

@@ -65,3 +65,15 @@ task let_go_on_blur {
     let_go()
   }
 }
+
+test direction_of {
+  "ArrowLeft"  => xy(-1.0, 0.0)
+  "ArrowRight" => xy(1.0, 0.0)
+  "ArrowUp"    => xy(0.0, -1.0)
+  "ArrowDown"  => xy(0.0, 1.0)
+  "KeyW"       => xy(0.0, -1.0)
+  "KeyA"       => xy(-1.0, 0.0)
+  "KeyS"       => xy(0.0, 1.0)
+  "KeyD"       => xy(1.0, 0.0)
+  "Space"      => none
+}
