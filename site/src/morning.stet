@@ -36,7 +36,9 @@ pub view Morning() {
       on.mount={paint(element, @baked)}
     ></canvas>
     <div class="verdict">
-      <p class="eyebrow" id="ending">{ending_words()}</p>
+      <p class="eyebrow" id="ending">
+        {ending_words(game.night.ending else Ending.caught_out, game.night.ticks)}
+      </p>
       <h2 tabindex="-1" autofocus>{@baked.name()}</h2>
       <Figures baked={@baked}/>
       <Rosettes baked={@baked}/>
@@ -58,13 +60,19 @@ fn paint(canvas: HTMLCanvasElement, baked: Loaf) {
   bread.draw(Brush { pen }, baked, F64(canvas.width) / bread.picture.x)
 }
 
-fn ending_words() -> Text {
-  time = clock.time_of_night(game.night.ticks)
-  match game.night.ending else Ending.caught_out {
+fn ending_words(ending: Ending, ticks: Int) -> Text {
+  time = clock.time_of_night(ticks)
+  match ending {
     :in_basket => "In the basket by {time}"
     :caught_out => "Found loose in the kitchen"
     :dried_out => "Dried out at {time}"
   }
+}
+
+test ending_words {
+  :in_basket, 7200  => "In the basket by 12:00 am"
+  :caught_out, 7200 => "Found loose in the kitchen"
+  :dried_out, 300   => "Dried out at 10:05 pm"
 }
 
 view Figures(baked: Loaf) {

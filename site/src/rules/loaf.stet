@@ -1,6 +1,6 @@
 // The loaf that the player's piece would make. Lumps that were left behind aren't in it.
 import json { Json }
-import ./dough { Grain }
+import ./dough { Dough, Grain }
 import ./night { Night }
 
 const grams_a_blob = 8
@@ -16,6 +16,10 @@ pub data Loaf {
 
 pub fn bake(night: Night) -> Loaf {
   claim result.blobs == night.dough.shape.lead_size()
+  claim result.wholemeal == led_with(night.dough, :wholemeal)
+  claim result.rye == led_with(night.dough, :rye)
+  claim result.seeds == led_with(night.dough, :seeds)
+  claim result.is_from_basket == (night.ending == :in_basket)
 
   dough = night.dough
   grains = dough.shape.members(dough.shape.lead).map(i => dough.blobs[i].grain)
@@ -27,6 +31,11 @@ pub fn bake(night: Night) -> Loaf {
     seeds: grains.count(grain => grain == :seeds),
     is_from_basket: night.ending == :in_basket,
   }
+}
+
+// How many blobs of the player's piece are of one grain.
+spec fn led_with(dough: Dough, grain: Grain) -> Int {
+  dough.shape.members(dough.shape.lead).count(i => dough.blobs[i].grain == grain)
 }
 
 pub fn Loaf.grams(self) -> Int { @blobs * grams_a_blob }

@@ -196,6 +196,30 @@ test "dough that stays in the basket ends the night there, but it can leave agai
   expect restless.ending is none
 }
 
+test "sleeping counts as reaching the basket as soon as the dough has landed in it, and not beside it" {
+  (x, ending) = each((4060.0, Ending.in_basket), (3880.0, Ending.caught_out))
+  var night = night_with(heap_at(x, 720.0))
+  night.rest(0.5)
+  expect night.ending is none
+  night.sleep()
+  expect night.ending == ending
+}
+
+// What happens while the dough is drawn toward a point for three seconds.
+fn Night.happenings_toward(edit self, x: F64) -> List<Happening> {
+  var seen = List<Happening>()
+  for _ in 0..180 { seen.append(@step(xy(x, 700.0)).map(event => event.what)) }
+  seen
+}
+
+test "the page is told when a lump tears off, and when it's collected" {
+  var night = night_with(heap_at(400.0, 720.0))
+  night.rest(1.0)
+  night.leave_lump()
+  expect night.happenings_toward(640.0).filter(it => it is :tore | :merged) == [:tore]
+  expect night.happenings_toward(370.0).filter(it => it is :tore | :merged) == [:merged]
+}
+
 test "dawn catches the dough wherever it is, after eight minutes" {
   var night = night_with(heap_at(420.0, 720.0, size: 2))
   night.rest(479.0)
