@@ -156,13 +156,7 @@ pub fn Dough.plant(edit self, chosen: [Int]) {
   for i in 0..@blobs.size { @blobs[i].is_planted = chosen.has(i) }
   prove every n in 0..@blobs.size + 1 {
     @blobs[..n].count(blob => blob.is_planted) <= chosen.count(i => i < n)
-  } by {
-    if n > 0 { one_more_is_below(chosen, n - 1) }
   }
-}
-
-proof fn one_more_is_below(numbers: [Int], limit: Int) {
-  claim numbers.count(i => i < limit + 1) >= numbers.count(i => i < limit) + Int(numbers.has(limit))
 }
 
 // One piece, added up.
