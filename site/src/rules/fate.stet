@@ -42,3 +42,11 @@ pub spec fn is_weathered(was: Blob, from: Body, now: Blob, to: Body) -> Bool {
       or (now.gas < warmed and climate.has_landed(from.velocity.y, to.velocity.y)))
     and now.thirst <= max(was.thirst + drying, 0)
 }
+
+// Whether no blob of the player's piece has got drier, unless it's in the flame.
+pub spec fn is_lead_kept_moist(before: Dough, after: Dough) -> Bool {
+  before.blobs.size == after.blobs.size and every i, was in before.blobs {
+    is_sheltered = after.shape.leads(i) and not climate.flame.has(after.shape.bodies[i].at)
+    not is_sheltered or after.blobs[i].thirst <= max(was.thirst, 0)
+  }
+}

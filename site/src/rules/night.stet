@@ -95,6 +95,11 @@ pub fn Night.step(edit self, aim: Vector?) -> List<Event> {
     not @dough.blobs.any(blob => blob.is_dry())
   }
 
+  // The player's piece only gets drier in the flame.
+  claim if old @ending is none and @dough.tally() == old @dough.tally() {
+    fate.is_lead_kept_moist(old @dough, @dough)
+  }
+
   // A tie doesn't move the player. Feeding and drying each claim that for themselves.
   claim if old @ending is none and @dough.tally() == old @dough.tally() {
     @dough.shape.follows(old @dough.shape.led())
@@ -251,6 +256,8 @@ fn Night.weather(edit self, before: [Body], edit events: List<Event>) {
   claim every i, was in old @dough.blobs {
     fate.is_weathered(was, before[i], @dough.blobs[i], @dough.shape.bodies[i])
   }
+
+  claim fate.is_lead_kept_moist(old @dough, @dough)
 
   exposures = climate.exposures(@dough, before)
   for i, exposure in exposures {
