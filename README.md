@@ -29,31 +29,61 @@ browser remembers your best loaf, by rosettes and then by weight, and whether yo
 
 ## The rules that it keeps
 
-These are proved for every input. The claims are in site/src/rules.
+These are proved for every input. Most of the claims are in site/src/rules, and `Night.step` has
+those about a whole tick. The page can only change the dough by a tick or by leaving a lump, which
+the compiler checks (app.stet).
 
 - **The dough is a whole number of blobs, which changes only by feeding or drying out.** The count
-  is always what was in the jar, plus what was fed, less what dried. Each blob that's fed uses up
-  one pinch of spilled flour. Only a blob that has dried out is removed, and each leaves a crust.
-- **After a split, the player has the largest piece.** No piece is ever larger than the one that's
-  marked as the player's. That the controls move that piece and no other is only tested.
+  is always what was in the jar, plus what was fed, less what dried.
+  - Each blob that's fed uses up one pinch of spilled flour, and is of that flour. Only the player's
+    piece eats. That it eats whenever it reaches a heap is only tested.
+  - Only a blob that has dried out is removed, and each leaves a crust. Drying out takes from 30 to
+    150 seconds' worth of open air. Away from the flame, a tick dries a lump by at most one tick,
+    and doesn't dry the player's piece.
+- **After a split, the player controls the largest piece.** No piece is ever larger than the
+  player's.
+  - A tie goes to the piece that has the most of the player's blobs. So you're only put in a piece
+    that has none of them if it's larger than every piece that has any. That's judged after each
+    move, each blob that's fed and each that's removed.
+  - Steering pulls on the blobs of the player's piece that aren't planted, and on no others.
+  - A tick takes a lump to just the same place whatever the aim, if the lump is out of reach of the
+    player's piece, which is a few millimeters more than touching. That proof leaves out a tick that
+    removes a blob, and a lump that a third piece links to yours. Over several ticks you can still
+    move a lump by way of a spoon or a gate. That your piece goes the way it's drawn is only tested.
 - **Pieces that touch merge, with all their dough and gas kept.** Blobs that touch are always in one
-  piece, and a piece never spans a gap. Moving, which is how pieces meet and tear, changes no blob's
-  gas or flour. How near counts as touching, and adding up a piece's gas, are only tested.
-- Once morning has come, time passing changes nothing.
-- Of your old best and a new loaf, the one that's chosen is never worse than the old best. Saving
-  it is only tested.
+  piece, and a piece never spans a gap. How near counts as touching is only tested.
+  - A piece's size and gas are the totals of its blobs. When a move makes two pieces one, that has
+    the size and the gas of both.
+  - Through a whole tick, each blob keeps its flour, and its gas changes only if it's somewhere warm
+    or is slowed from a fast fall. A new blob has no gas. Where it's warm, how much a fall costs,
+    and that crawling into a lump doesn't count as a fall, are only tested.
+- Leaving a lump plants only blobs of the player's piece, and fewer than half of them. It changes no
+  blob's gas. Which blobs it picks, and that they tear off, are only tested.
+- A spoon's load is the number of blobs in its bowl, though one that's just been fed or removed
+  counts from the next tick. Weighing a spoon only raises its gate for the load that it needs, or
+  once the player's piece has pulled its ring. That it does rise, and where the bowl ends, are only
+  tested.
+- Until morning, each spoon has a tag that's written with its load and what it needs. That proof
+  stops at the call that writes the text. A test finds the first spoon's tag on the canvas, and
+  reads its color and the widths of its numbers, but not their digits.
+- Morning comes by dawn. After that, time passing, sleeping and leaving a lump change nothing.
+- The loaf has just the blobs and the flours of the player's piece. Of your old best and a new loaf,
+  the better one is chosen. Its rise, its name and saving it are only tested.
 
-These are only tested:
+A proof says nothing about a call that panics. Indexes, overflow and each `require` are checked at
+run time, wherever the compiler can't prove them. The claims about the tags and about what the page
+calls rely on Stet's experimental model of a page.
+
+These are only tested too:
 
 - How the dough moves: crawling, pouring, squeezing, clinging, tearing, and staying out of the
   furniture under random play.
-- Where it gains and loses gas, how fast it dries, and how the spoons and gates work.
 - That the kitchen can be crossed, and all of its flour reached, well before dawn. One test plays a
   whole night in the page by following the hints.
 - The controls, the gauges, the morning's figures, and that the buttons fit on a phone. Tests read
   some pixels of the dough, a lump, the trail and the loaf.
 
-The rest of the picture, including the numbers under the spoons, was only checked by eye. Nobody
+The rest of the picture was only checked by eye. No test sees the lump button disabled, and nobody
 has listened to the sounds.
 
 ## Where the brief was silent
@@ -61,11 +91,12 @@ has listened to the sounds.
 - The night lasts eight minutes, from ten until six. It ends sooner if you stay in the basket, or
   dry out altogether.
 - The player has the largest piece of all. If you shrink below a lump that you left earlier, you
-  become that lump. A tie doesn't move you to another piece.
+  become that lump. In a tie, you stay with whichever piece has the most of your dough.
 - Only the player's piece eats, and only it goes into the loaf. A blob is 8 g. Fresh flour has no
   gas, so eating lowers the rise a little.
 - A lump loses its blobs to the air between half a minute and two and a half minutes after it's
-  left. The player's piece only dries in the flame.
+  left, or sooner if they hadn't recovered from drying before. The player's piece only dries in the
+  flame.
 - A lump is a quarter of your dough. On a spoon it's what the spoon needs and four blobs more, but
   always less than half of you. If you don't pull away within eight seconds, it lets go.
 
@@ -73,7 +104,8 @@ has listened to the sounds.
 
 - site/src/rules has the game, with no vars or views. shape.stet finds the pieces, dough.stet
   counts the blobs, and night.stet runs a tick. The physics in flow.stet and muscle.stet can only
-  propose where blobs go, so it can't make or lose any.
+  propose where blobs go, so it can't make or lose any. fate.stet says what a tick may do to a blob,
+  and proofs/ has the proof that steering leaves lumps alone.
 - site/src/art draws it. Everything is painted in daylight, and light.stet lays the night over that.
 - site/src has the page: the frame loop in game.stet, the controls, the menus and the morning.
 
