@@ -166,6 +166,23 @@ test "a lump holds the spoon down while the rest goes through the gate" {
   expect night.spoons[0].is_down() and night.dough.lead().center.x > 2000.0
 }
 
+// Draws the dough one way for a tick, as the keys do.
+fn Night.push(edit self, x: F64, y: F64) {
+  _ = @step(@dough.lead().center + xy(x, y).unit() * 150.0)
+}
+
+test "a player who's left with the lump can steer it away" {
+  // Pulling down as well as along sheds crumbs, until the planted blobs are the largest piece.
+  var night = night_with(heap_at(3150.0, 454.0, size: 44), gas: 500)
+  night.rest(1.0)
+  night.leave_lump()
+  for _ in 0..200 { night.push(1.0, 1.0) }
+  left_with = night.dough.lead()
+  expect night.is_tearing() and left_with.size < 2 * 21
+  for _ in 0..120 { night.push(1.0, 1.0) }
+  expect night.dough.lead().center.x > left_with.center.x + 80.0
+}
+
 test "a lump that's left at the edge of a spoon stays on it" {
   var night = night_with(heap_at(3150.0, 454.0, size: 64), gas: 600)
   night.rest(1.0)
