@@ -56,6 +56,8 @@ pub type Night {
   claim @dough.fed + flour.pinches_in(@heaps) == flour.pinches_in(flour.spills)
   // Every blob that it has lost lies in the kitchen as a crust.
   claim @dough.dried == @crusts.size
+  // No blob stays planted once its time is up.
+  claim @planted_ticks > 0 or every blob in @dough.blobs { not blob.is_planted }
 
 // Something that happened in a tick, for the page to show or play.
 pub type Happening = ate | landed | dried | tore | merged | spoon_down | latched
@@ -104,6 +106,10 @@ pub fn Night.step(edit self, aim: Vector?) -> List<Event> {
   claim if old @ending is none and @dough.tally() == old @dough.tally() {
     @dough.shape.follows(old @dough.shape.led())
   }
+
+  // However the dough has torn, a player who can't steer most of their piece is soon let go.
+  claim if old @ending is none and old @planted_ticks > 0 { @planted_ticks < old @planted_ticks }
+  claim if old @ending is none and @is_pinned() { @planted_ticks < settling_ticks }
 
   // Only the physics moves a blob, and it's drawn toward the aim.
   claim if old @ending is none and @dough.dried == old @dough.dried {
@@ -175,6 +181,12 @@ pub fn Night.leave_lump(edit self) {
 // Whether some of the player's piece is planted, and hasn't yet torn off.
 pub fn Night.is_tearing(self) -> Bool {
   @dough.shape.members(@dough.shape.lead).any(i => @dough.blobs[i].is_planted)
+}
+
+// Whether most of the player's piece is planted.
+fn Night.is_pinned(self) -> Bool {
+  members = @dough.shape.members(@dough.shape.lead)
+  2 * members.count(i => @dough.blobs[i].is_planted) > members.size
 }
 
 fn Night.move(edit self, aim: Vector?, edit events: List<Event>) {
