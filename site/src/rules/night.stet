@@ -123,7 +123,6 @@ pub fn Night.step(edit self, aim: Vector?) -> List<Event> {
   if @ending is not none { return events }
   before = copy @dough.shape.bodies
   @move(aim, edit events)
-  @loosen()
   @work_spoons(edit events)
   @weather(before, edit events)
   spec weathered = @dough
@@ -134,6 +133,8 @@ pub fn Night.step(edit self, aim: Vector?) -> List<Event> {
   @eat(edit events)
   spec gone = @dough.blobs.find_where(blob => blob.is_dry()) else weathered.blobs.size
   @dry(edit events)
+  prove fate.is_accounted_for(old @dough, @dough, gone)
+  @loosen()
   prove fate.is_accounted_for(old @dough, @dough, gone)
   @ticks += 1
   @look_for_morning()
@@ -236,9 +237,10 @@ fn Night.heading(self, aim: Vector?) -> Vector {
 
 fn Night.solids(self) -> List<Solid> { kitchen.solids + @spoons.flat_map(it => it.solids()) }
 
+// The neck has torn once the planted blobs are either out of the player's piece, or most of it.
 fn Night.loosen(edit self) {
   if @planted_ticks == 0 { return }
-  if not @is_tearing() { @planted_ticks = min(@planted_ticks, settling_ticks) }
+  if not @is_tearing() or @is_pinned() { @planted_ticks = min(@planted_ticks, settling_ticks) }
   @planted_ticks -= 1
   if @planted_ticks == 0 { @dough.plant([]) }
 }
