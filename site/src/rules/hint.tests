@@ -1,4 +1,5 @@
 import ./dough
+import ./spoon
 import ./vector
 import ./night { heap_at, night_with }
 
@@ -41,4 +42,27 @@ test "following the hints works the spoon, latches the gate and gets the lump ba
   expect hint_after(edit staged, 2035.0, 690.0, 150) == :ring
   expect hint_after(edit staged, 2035.0, 540.0, 90) == :fetch
   expect hint_after(edit staged, 1690.0, 670.0, 300) != :fetch
+}
+
+// Dough that has crawled up to a spoon from the left, until its middle is so far past the bowl's.
+fn walk_to_spoon(which: Int, size: Size, past_middle: F64) -> Night {
+  base = spoon.spoons[which].base
+  var staged = night_with(heap_at(base.x - 140.0, base.y, size: size))
+  for _ in 0..30 { _ = staged.step(none) }
+  while staged.dough.lead().center.x < base.x + past_middle { walk_on(edit staged, 1) }
+  staged
+}
+
+fn walk_on(edit staged: Night, ticks: Int) {
+  for _ in 0..ticks {
+    _ = staged.step(staged.dough.lead().center + vector.xy(150.0, 0.0))
+  }
+}
+
+test "a lump that's left as soon as the hint says so holds the spoon down" {
+  var staged = walk_to_spoon(1, 42, -100.0)
+  while hint_for(staged) != :leave_lump { walk_on(edit staged, 1) }
+  staged.leave_lump()
+  walk_on(edit staged, 200)
+  expect staged.spoons[1].is_down() and staged.dough.lead().center.x > 3300.0
 }
