@@ -66,3 +66,18 @@ test "a lump that's left as soon as the hint says so holds the spoon down" {
   walk_on(edit staged, 200)
   expect staged.spoons[1].is_down() and staged.dough.lead().center.x > 3300.0
 }
+
+test "wherever on a spoon the hint asks for a lump, the least that can be spared holds it down" {
+  set_time_limit(120s)
+  (which, past_middle) = (each(0, 1), each(-70.0, -58.0, -46.0, -20.0, 20.0, 46.0, 70.0))
+  var staged = walk_to_spoon(which, 2 * spoon.spoons[which].needs + 1, past_middle)
+  if hint_for(staged) != :leave_lump {
+    expect past_middle.abs() > 20.0 and hint_for(staged) == :find_spoon
+    return
+  }
+
+  staged.leave_lump()
+  walk_on(edit staged, 150)
+  expect staged.spoons[which].is_down()
+  expect not staged.spoons[which].holds(staged.dough.lead().center)
+}

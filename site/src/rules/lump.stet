@@ -37,6 +37,17 @@ pub fn choose(dough: Dough, spoons: [Spoon], facing: F64) -> List<Int> {
   claim result.size == size_for(dough, spoons)
   claim every blob in result { 0 <= blob < dough.blobs.size and dough.shape.leads(blob) }
 
+  // On a spoon, nothing is planted outside the bowl while a blob in the bowl is left free.
+  claim if spoon_under(dough, spoons) is some(spoon) {
+    every chosen in result {
+      every other in dough.shape.members(dough.shape.lead) {
+        spoon.holds(dough.shape.bodies[chosen].at)
+          or result.has(other)
+          or not spoon.holds(dough.shape.bodies[other].at)
+      }
+    }
+  }
+
   (lead, bodies) = (dough.lead(), dough.shape.bodies)
   anchor = if spoon_under(dough, spoons) is some(spoon) {
     spoon.base - xy(facing * 20.0, 0.0)
