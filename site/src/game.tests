@@ -36,7 +36,11 @@ test "a player who does as the hints say gets to the basket" {
   hold_until(tab, [], "cross under the hood")
   hold_for(tab, ["up"], 1500ms)
   hold_until(tab, ["right", "up"], "light enough for the fridge")
-  hold_for(tab, ["right"], 1500ms)
+
+  // A slip back into the flame gives the morning some dried blobs to count.
+  hold_for(tab, ["left"], 600ms)
+  expect becomes_true(3s, () => tab.texts(css("#dough")) != ["44 blobs"])
+  hold_for(tab, ["right"], 2500ms)
   hold_until(tab, ["right", "up"], "A fall knocks the gas out")
   pass_a_gate(tab)
   hold_until(tab, ["right"], "Stay in the basket")
@@ -44,9 +48,9 @@ test "a player who does as the hints say gets to the basket" {
   expect tab.has_text(css("#ending"), "In the basket by 10:")
   expect tab.is_visible(css(".rosettes .won", text: "Won: Reach the basket"))
 
-  // Both lumps are still on their spoons, and the flame took two blobs.
+  // Both lumps are still on their spoons, and the flame took four blobs.
   expect tab.texts(css("#ledger"))
-    == ["36 blobs from the jar + 41 from flour − 2 dried out − 40 left in lumps = 35 in the loaf"]
+    == ["36 blobs from the jar + 41 from flour − 4 dried out − 40 left in lumps = 33 in the loaf"]
 }
 
 const picture = css("canvas.kitchen")
@@ -64,14 +68,10 @@ fn find_tag(tab: BrowserTab, color: TestColor) -> (Int, Int)? {
 // by their widths, and the claim on rigging.draw_tag says which digits they are.
 fn word_widths(tab: BrowserTab, color: TestColor) -> List<Int> {
   (left, right) = find_tag(tab, color) else return []
+  rows = List.filled_by(14, i => F64(462 + i))
   var words = List<(Int, Int)>()
   for x in left..=right {
-    if not [462.0, 464.0, 466.0, 468.0, 470.0, 472.0].any(
-      y => tab.color_at(picture, F64(x), y).r < 150
-    ) {
-      continue
-    }
-
+    if not rows.any(y => tab.color_at(picture, F64(x), y).r < 150) { continue }
     if words.last() is some((_, end)) and x - end <= 4 {
       words[words.size - 1].1 = x
     } else {

@@ -28,6 +28,9 @@ pub table Hint | words: Literal {
 // How risen dough has to be, to be sure of reaching the hood or the top of the fridge.
 const light_enough = 0.85
 
+// A lump that's left farther than this from the middle of a bowl can slide off its rim.
+const well_seated = 48.0
+
 pub fn hint_for(night: Night) -> Hint {
   lead = night.dough.lead()
   x = lead.center.x
@@ -61,7 +64,7 @@ fn near_spoon(night: Night, spoon: Spoon) -> Hint? {
     return if has_lump { :ring } else { none }
   }
 
-  if spoon.holds(lead.center) {
+  if spoon.holds(lead.center) and (lead.center.x - spoon.base.x).abs() < well_seated {
     return if lead.size > 2 * Int(spoon.needs) { :leave_lump } else { :too_small }
   }
 

@@ -49,7 +49,8 @@ pub fn choose(dough: Dough, spoons: [Spoon], facing: F64) -> List<Int> {
   }
 
   (lead, bodies) = (dough.lead(), dough.shape.bodies)
-  anchor = if spoon_under(dough, spoons) is some(spoon) {
+  under = spoon_under(dough, spoons)
+  anchor = if under is some(spoon) {
     spoon.base - xy(facing * 20.0, 0.0)
   } else {
     lead.center + xy(facing * -90.0, 40.0)
@@ -57,6 +58,7 @@ pub fn choose(dough: Dough, spoons: [Spoon], facing: F64) -> List<Int> {
 
   var nearest = dough.shape.members(dough.shape.lead)
   nearest.sort_by(i => bodies[i].at.distance_to(anchor))
+  if under is some(spoon) { nearest.sort_by(i => not spoon.holds(bodies[i].at)) }
   nearest.truncate(size_for(dough, spoons))
   nearest
 }
