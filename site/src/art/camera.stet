@@ -18,19 +18,23 @@ pub fn Camera.on(point: Vector, screen: Vector) -> Camera {
 // In the morning the loaf takes up the rest of the screen, as style.css says.
 const morning_share = 0.48
 
-// How much of the kitchen shows beyond each end of the trail.
+// How much of the kitchen shows beyond each end of the trail, and at least how much above and
+// below.
 const margin = 240.0
+const headroom = 40.0
 
-// A wide view of the kitchen between two distances from its left wall, in the top of the screen. If
-// that's too long to show at once, it shows a stretch that's the given share of the way along.
-pub fn Camera.survey(left: F64, right: F64, along: F64, screen: Vector) -> Camera {
+// A wide view of part of the kitchen, in the top of the screen. It has that part's whole height. If
+// it's too long to show at once, it shows a stretch that's the given share of the way along.
+pub fn Camera.survey(shown: Area, along: F64, screen: Vector) -> Camera {
   height = screen.y * morning_share
   widest = max(height / 880.0, screen.x / room.width())
-  zoom = max(min(screen.x / (right - left + 2.0 * margin), height / 560.0), widest)
+  closest = height / (shown.height() + 2.0 * headroom)
+  zoom = min(max(min(screen.x / (shown.width() + 2.0 * margin), height / 560.0), widest), closest)
   half = screen.x / (2.0 * zoom)
-  spare = max((right - left) / 2.0 + margin - half, 0.0)
-  x = (left + right) / 2.0 + mix(-spare, spare, along)
-  top = min(900.0, 620.0 + 0.3 * height / zoom) - height / zoom
+  spare = max(shown.width() / 2.0 + margin - half, 0.0)
+  x = shown.center().x + mix(-spare, spare, along)
+  bottom = max(min(900.0, 620.0 + 0.3 * height / zoom), shown.bottom + headroom)
+  top = min(bottom - height / zoom, shown.top - headroom)
   center = xy(max(min(x, room.right - half), half), top + screen.y / (2.0 * zoom))
   Camera { center, zoom, screen }
 }
@@ -71,6 +75,7 @@ test "a pixel is mapped to the place that it shows" {
 
 test "the morning shows both ends of the trail on any screen" {
   screen = each(xy(1280.0, 720.0), xy(390.0, 844.0), xy(2560.0, 700.0))
-  expect Camera.survey(190.0, 4090.0, 0.0, screen).seen().has(xy(190.0, 490.0))
-  expect Camera.survey(190.0, 4090.0, 1.0, screen).seen().has(xy(4090.0, 690.0))
+  trail = area(190.0, 490.0, 4090.0, 690.0)
+  expect Camera.survey(trail, 0.0, screen).seen().has(xy(190.0, 490.0))
+  expect Camera.survey(trail, 1.0, screen).seen().has(xy(4090.0, 690.0))
 }

@@ -2,6 +2,7 @@
 import math { pi }
 import ../rules/clock
 import ../rules/night { Event, Night }
+import ../rules/solid { area_around }
 import ../rules/vector { Vector, mix, ramp }
 import ./camera { Camera }
 import ./puffs { Puff }
@@ -53,10 +54,11 @@ pub fn Shot.follow(edit self, night: Night, aim: Vector?, screen: Vector, second
 // If the trail is too long for the screen, the view keeps pace with the tracing, and then drifts
 // back and forth.
 fn Shot.survey(self, night: Night, screen: Vector) -> Camera {
-  (left, right) = night.trail.extent()
+  places = night.trail.points() + night.dough.shape.bodies.map(body => body.at) + night.crusts
+  story = area_around(places) else panic("every blob is still there, or has left a crust")
   since_tracing = max(@morning_seconds - sunrise_seconds - tracing_seconds, 0.0)
   drift = if @is_calm { 0.0 } else { since_tracing / 20.0 }
-  Camera.survey(left, right, @traced() * (0.5 + 0.5 * (drift * pi).cos()), screen)
+  Camera.survey(story, @traced() * (0.5 + 0.5 * (drift * pi).cos()), screen)
 }
 
 pub fn Shot.show(edit self, event: Event, ticks: Int) {

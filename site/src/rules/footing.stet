@@ -1,6 +1,6 @@
 // What the player's piece is standing on or clinging to.
 import ./shape { Shape }
-import ./solid { Area, Solid, area }
+import ./solid { Area, Solid, area_around }
 import ./vector { Vector }
 
 // A blob feels a surface from this far beyond its core.
@@ -54,11 +54,6 @@ pub fn Footing.new(contacts: [Contact], heading: Vector, can_cling: Bool) -> Foo
   Footing {
     is_standing,
     hold: if is_clinging { inward.unit() } else { none },
-    span: span_of(contacts),
+    span: area_around(contacts.map(contact => contact.at)),
   }
-}
-
-fn span_of(contacts: [Contact]) -> Area? {
-  (xs, ys) = (contacts.map(it => it.at.x), contacts.map(it => it.at.y))
-  area(try xs.min(), try ys.min(), try xs.max(), try ys.max())
 }

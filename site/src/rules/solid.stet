@@ -7,6 +7,12 @@ pub fn area(left: F64, top: F64, right: F64, bottom: F64) -> Area {
   Area { left, top, right, bottom }
 }
 
+// The smallest area that has all of some points in it, if there are any.
+pub fn area_around(points: [Vector]) -> Area? {
+  (xs, ys) = (points.map(point => point.x), points.map(point => point.y))
+  area(try xs.min(), try ys.min(), try xs.max(), try ys.max())
+}
+
 pub fn Area.width(self) -> F64 { @right - @left }
 
 pub fn Area.height(self) -> F64 { @bottom - @top }

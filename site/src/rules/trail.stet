@@ -32,11 +32,7 @@ pub fn Trail.pass_through(edit self, center: Vector) {
   }
 }
 
-// The least and the greatest distance from the left wall that the trail has been.
-pub fn Trail.extent(self) -> (F64, F64) {
-  xs = @legs.flat_map(leg => leg.map(point => point.x))
-  (xs.min() else 0.0, xs.max() else 0.0)
-}
+pub fn Trail.points(self) -> List<Vector> { @legs.flat_map(leg => leg) }
 
 // The legs as they were when this share of their points had been passed.
 pub fn Trail.first_part(self, share: F64) -> List<List<Vector>> {
@@ -66,7 +62,7 @@ test "the trail measures what was crawled, but not jiggling or a change of piece
   var trail = Trail()
   for x in [0.0, 5.0, -5.0, 20.0, 50.0, 500.0, 480.0] { trail.pass_through(Vector { x }) }
   expect trail.legs.map(leg => leg.map(point => point.x)) == [[0.0, 20.0, 50.0], [500.0, 480.0]]
-  expect trail.length == 70.0 and trail.extent() == (0.0, 500.0)
+  expect trail.length == 70.0 and trail.points().size == 5
   expect trail.first_part(0.8).map(leg => leg.size) == [3, 1] and trail.first_part(0.0).is_empty()
 }
 
