@@ -98,13 +98,18 @@ test "a key isn't stuck down after it's let go, the window is left, or the night
   expect is_in_jar(tab)
 }
 
-test "a finger steers, and stops when the browser takes the touch away" {
+fn start_by_touch() -> BrowserTab {
   tab = open_blank_tab()
   tab.add_touch_screen()
   tab.resize(800, 580)
   tab.set_frame_rate(10)
   tab.visit("/")
   tab.tap("Push the lid")
+  tab
+}
+
+test "a finger steers, and stops when the browser takes the touch away" {
+  tab = start_by_touch()
   tab.finger_down(picture, 420.0, 250.0)
   tab.cancel_touch()
   wait(3s)
@@ -168,6 +173,22 @@ test "a quarter of the dough is left as a lump, and touching it takes it back" {
   hold(tab, "right", 1200ms)
   expect figure(tab, "dough") == "48 blobs" and figure(tab, "left-behind") == ""
   expect pieces_drawn(tab) == 1
+}
+
+fn tap_with_other_thumb(tab: BrowserTab, button: Str) {
+  tab.finger_down(button, 24.0, 24.0, finger: 2)
+  tab.finger_up(finger: 2)
+}
+
+test "one thumb can leave a lump while the other steers" {
+  set_time_limit(120s)
+  tab = start_by_touch()
+  reach_the_counter(tab)
+  tab.finger_down(picture, 100.0, 400.0)
+  wait(500ms)
+  tap_with_other_thumb(tab, "Leave a lump")
+  wait(1200ms)
+  expect figure(tab, "left-behind") == "+12"
 }
 
 test "Space doesn't press the button that last had the focus" {
