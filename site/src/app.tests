@@ -191,6 +191,23 @@ test "one thumb can leave a lump while the other steers" {
   expect figure(tab, "left-behind") == "+12"
 }
 
+test "every button over the kitchen takes a tap just once, whether or not a finger is steering" {
+  set_time_limit(120s)
+  tab = start_by_touch()
+  if each(false, true) { tab.finger_down(picture, 190.0, 310.0) }
+  expect tab.count(css(".hud button")) == 3
+
+  tap_with_other_thumb(tab, "Mute")
+  wait(500ms)
+  expect tab.attribute("Mute", "aria-pressed") == "true"
+  tap_with_other_thumb(tab, "Leave a lump")
+  wait(500ms)
+  expect tab.has_text(role(:status), "Now pull away")
+  tap_with_other_thumb(tab, "Pause")
+  wait(500ms)
+  expect tab.is_visible(role(:dialog, "Paused"))
+}
+
 test "Space doesn't press the button that last had the focus" {
   tab = start_night()
   tab.click("Pause")
