@@ -208,6 +208,17 @@ test "every button over the kitchen takes a tap just once, whether or not a fing
   expect tab.is_visible(role(:dialog, "Paused"))
 }
 
+test "a finger that slides off a button doesn't press it" {
+  tab = start_by_touch()
+  if each(false, true) { tab.finger_down(picture, 190.0, 310.0) }
+  tap_with_other_thumb(tab, "Mute")
+  tab.finger_down("Mute", 24.0, 24.0, finger: 2)
+  tab.finger_move(picture, 500.0, 250.0, finger: 2)
+  tab.finger_up(finger: 2)
+  wait(500ms)
+  expect tab.attribute("Mute", "aria-pressed") == "true"
+}
+
 test "Space doesn't press the button that last had the focus" {
   tab = start_night()
   tab.click("Pause")

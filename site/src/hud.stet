@@ -10,32 +10,50 @@ pub view Hud() {
   <header class="hud">
     <Gauges/>
     <div class="switches">
-      <button
+      <Button
         class="round"
         aria-label="Mute"
         aria-pressed={sounds.is_muted}
-        on.click={sounds.toggle()}
+        on.press={sounds.toggle()}
       >
         <Icon name={if sounds.is_muted { icons.volume_x } else { icons.volume_2 }}/>
-      </button>
-      <button class="round" aria-label="Pause" on.click={game.pause()}>
+      </Button>
+      <Button class="round" aria-label="Pause" on.press={game.pause()}>
         <Icon name={icons.pause}/>
-      </button>
+      </Button>
     </div>
   </header>
   <footer class="hud">
     <Advice/>
-    <button
+    <Button
       class="lump"
       aria-label="Leave a lump"
       disabled={not game.night.can_leave_lump()}
-      on.click={game.leave_lump()}
+      on.press={game.leave_lump()}
     >
       <Icon name={icons.scissors}/>
       "Leave a lump"
       <span class="key" aria-hidden="true"><shortcuts.KeyCaps keys="space"/></span>
-    </button>
+    </Button>
   </footer>
+}
+
+// A browser sends no click for a tap while another finger is steering. So this takes the end of
+// the touch instead, and prevents any click that would follow it.
+view Button(children: view(), on.press, ...button) {
+  var is_lifted_inside = false
+
+  <button
+    ...
+    on.click={on.press()}
+    on.pointerdown={@is_lifted_inside = false}
+    on.pointerup={
+      @is_lifted_inside = 0.0 <= event.x <= event.width and 0.0 <= event.y <= event.height
+    }
+    on.touchend.prevent={if @is_lifted_inside { on.press() }}
+  >
+    children()
+  </button>
 }
 
 view Gauges() {
