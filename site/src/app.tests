@@ -119,6 +119,15 @@ test "a finger steers, and stops when the browser takes the touch away" {
   expect not is_in_jar(tab)
 }
 
+test "a finger goes on steering after another has brushed the screen" {
+  tab = start_by_touch()
+  tab.finger_down(picture, 420.0, 250.0)
+  tab.finger_down(picture, 100.0, 450.0, finger: 2)
+  tab.finger_up(finger: 2)
+  wait(3s)
+  expect not is_in_jar(tab)
+}
+
 test "pausing stops the clock until the dialog is closed" {
   set_time_limit(120s)
   tab = start_night()
