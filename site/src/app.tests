@@ -128,6 +128,34 @@ test "a finger goes on steering after another has brushed the screen" {
   expect not is_in_jar(tab)
 }
 
+// Each finger has its own spot under the jar, where it pulls the dough nowhere.
+fn spot_of(finger: Int) -> F64 { 130.0 + 30.0 * F64(finger) }
+
+// The fingers that have the ring of the aim drawn round them, on the dark cupboard door.
+fn ringed_fingers(tab: BrowserTab) -> List<Int> {
+  wait(200ms)
+  [1, 2, 3].filter(finger => tab.color_at(picture, spot_of(finger) + 8.5, 470.0).r > 150)
+}
+
+test "the newest finger that's still down steers, in whatever order they're lifted" {
+  set_time_limit(120s)
+  tab = start_by_touch()
+  for order in [[1, 2, 3], [1, 3, 2], [2, 1, 3], [2, 3, 1], [3, 1, 2], [3, 2, 1]] {
+    var down = List<Int>()
+    for finger in 1..=3 {
+      tab.finger_down(picture, spot_of(finger), 470.0, finger: finger)
+      down.push(finger)
+      expect ringed_fingers(tab) == [finger]
+    }
+
+    for finger in order {
+      tab.finger_up(finger: finger)
+      down.retain(other => other != finger)
+      expect ringed_fingers(tab) == down[max(down.size - 1, 0)..]
+    }
+  }
+}
+
 test "pausing stops the clock until the dialog is closed" {
   set_time_limit(120s)
   tab = start_night()
