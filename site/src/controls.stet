@@ -7,7 +7,8 @@ const key_lead = 150.0
 
 data Press { id: Int, pixel: Vector }
 
-var press: Press? = none
+// The newest is last.
+var presses = List<Press>()
 var held_keys = Set<Text>()
 
 // Keys are known by where they are, so WASD works on any layout and with Shift or Caps Lock.
@@ -21,27 +22,27 @@ table direction_of(code: Str) -> Vector? {
 
 // The place in the kitchen that the dough is being drawn toward, if any.
 pub fn aim(camera: Camera, center: Vector) -> Vector? {
-  if @press is some(press) { return camera.to_kitchen(press.pixel) }
+  if @presses.last() is some(press) { return camera.to_kitchen(press.pixel) }
   if @held_keys.size == 0 { return none }
   var way = Vector {}
   for code in @held_keys { way += direction_of(code) else Vector {} }
   center + way.unit() * key_lead
 }
 
-// Returns whether it's a press that steers. The newest finger takes over from any other.
+// Returns whether it's a press that steers. The newest finger takes over until it's lifted.
 pub fn pointer_down(event: PointerEvent) -> Bool {
   if event.button != 0 { return false }
-  @press = Press { id: event.id, pixel: xy(event.x, event.y) }
+  @presses.push(Press { id: event.id, pixel: xy(event.x, event.y) })
   true
 }
 
 pub fn pointer_move(event: PointerEvent) {
-  if @press?.id == event.id { @press = Press { id: event.id, pixel: xy(event.x, event.y) } }
+  for edit press in @presses {
+    if press.id == event.id { press.pixel = xy(event.x, event.y) }
+  }
 }
 
-pub fn pointer_up(event: PointerEvent) {
-  if @press?.id == event.id { @press = none }
-}
+pub fn pointer_up(event: PointerEvent) { @presses.retain(press => press.id != event.id) }
 
 // Returns whether it's a key that steers.
 pub fn key_down(event: KeyEvent) -> Bool {
@@ -54,7 +55,7 @@ pub fn key_down(event: KeyEvent) -> Bool {
 pub fn key_up(event: KeyEvent) { @held_keys.swap_remove(event.code) }
 
 pub fn let_go() {
-  @press = none
+  @presses.clear()
   @held_keys = Set<Text>()
 }
 
