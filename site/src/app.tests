@@ -169,6 +169,13 @@ test "pausing stops the clock until the dialog is closed" {
   expect figure(tab, "time") == "10:02 pm"
 }
 
+test "holding Escape down leaves the night paused" {
+  tab = start_night()
+  tab.key_down("escape")
+  tab.key_repeat("escape")
+  expect tab.is_visible(role(:dialog, "Paused"))
+}
+
 // Pours the dough down to the counter, and along it to the right, eating 12 pinches on the way.
 fn reach_the_counter(tab: BrowserTab) {
   tab.key_down("right")
