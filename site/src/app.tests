@@ -176,6 +176,34 @@ test "holding Escape down leaves the night paused" {
   expect tab.is_visible(role(:dialog, "Paused"))
 }
 
+// Holds a key down, and checks that its repeats change nothing that the first press did.
+fn hold_steadily(tab: BrowserTab, key: Str) {
+  tab.key_down(key)
+  first = tab.screen()
+  for _ in 0..3 {
+    tab.key_repeat(key)
+    expect tab.screen() == first
+  }
+
+  tab.key_up(key)
+}
+
+test "a key that's held down acts only once, in the kitchen or in the pause" {
+  set_time_limit(120s)
+  tab = start_night()
+  for (opens, closes) in [("escape", "escape"), ("p", "enter"), ("enter", "enter")] {
+    tab.focus("Pause")
+    hold_steadily(tab, opens)
+    expect tab.is_visible(role(:dialog, "Paused"))
+    hold_steadily(tab, closes)
+    expect not tab.is_visible(role(:dialog, "Paused"))
+  }
+
+  tab.focus("Mute")
+  hold_steadily(tab, "enter")
+  expect tab.attribute("Mute", "aria-pressed") == "true"
+}
+
 // Pours the dough down to the counter, and along it to the right, eating 12 pinches on the way.
 fn reach_the_counter(tab: BrowserTab) {
   tab.key_down("right")
