@@ -29,6 +29,7 @@ var listener = shortcuts.Listener()
 
 // Steering from the title starts the night, as its words say.
 fn press_key(event: KeyEvent) {
+  controls.ignore_repeats(event)
   if game.phase is :title | :playing and controls.key_down(event) { game.begin() }
   if game.phase != :playing { return }
   action = @listener.press(event, commands) else return

@@ -54,6 +54,11 @@ pub fn key_down(event: KeyEvent) -> Bool {
 
 pub fn key_up(event: KeyEvent) { @held_keys.swap_remove(event.code) }
 
+// A browser presses a button or closes a dialog again each time that a held key repeats.
+pub fn ignore_repeats(event: KeyEvent) {
+  if event.repeat and event.key is "Enter" | "Escape" { event.prevent_default() }
+}
+
 pub fn let_go() {
   @presses.clear()
   @held_keys = Set<Text>()

@@ -1,6 +1,7 @@
 // The title, and the dialog that pauses the night.
 import widgets/dialog
 import widgets/shortcuts
+import ./controls
 import ./game
 
 pub view Title() {
@@ -17,7 +18,7 @@ pub view Title() {
 }
 
 pub view Pause() {
-  <dialog.Dialog aria-label="Paused" class="pause" on.close={game.resume()}>
+  <dialog.Dialog aria-label="Paused" class="pause" on.close={game.resume()} on.keydown={controls.ignore_repeats(event)}>
     <h2>"Resting"</h2>
     <dl class="how">
       <dt>"Ooze"</dt>
