@@ -299,6 +299,14 @@ test "Space doesn't press the button that last had the focus" {
   expect not tab.is_visible(role(:dialog, "Paused"))
 }
 
+test "Space leaves a lump with Shift held too" {
+  tab = start_night()
+  tab.focus("Pause")
+  tab.press("shift+space")
+  wait(500ms)
+  expect not tab.is_visible(role(:dialog, "Paused")) and tab.has_text(role(:status), "pull away")
+}
+
 test "going back to the jar begins the night afresh" {
   tab = start_night()
   hold(tab, "right", 3s)
