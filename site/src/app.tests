@@ -307,6 +307,23 @@ test "Space leaves a lump with Shift held too" {
   expect not tab.is_visible(role(:dialog, "Paused")) and tab.has_text(role(:status), "pull away")
 }
 
+// What the page shows after a key has been held for half a second.
+fn screen_after(key: Str, is_shifted: Bool) -> Text {
+  tab = start_night()
+  tab.focus("Mute")
+  if is_shifted { tab.key_down("shift") }
+  hold(tab, key, 500ms)
+  shown = tab.screen()
+  tab.close()
+  shown
+}
+
+test "Shift changes nothing that a key does" {
+  set_time_limit(120s)
+  key = each("space", "p", "escape")
+  expect screen_after(key, true) == screen_after(key, false)
+}
+
 test "going back to the jar begins the night afresh" {
   tab = start_night()
   hold(tab, "right", 3s)
