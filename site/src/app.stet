@@ -32,7 +32,9 @@ fn press_key(event: KeyEvent) {
   controls.ignore_repeats(event)
   if game.phase is :title | :playing and controls.key_down(event) { game.begin() }
   if game.phase != :playing { return }
-  action = @listener.press(event, commands) else return
+
+  // Steering ignores Shift, so the commands do too.
+  action = @listener.press(KeyEvent { ..event, shift: false }, commands) else return
   if event.repeat { return }
   match action {
     :leave_lump => game.leave_lump()
