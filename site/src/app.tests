@@ -421,6 +421,24 @@ test "the buttons fit on a phone, whichever way up it's held" {
   expect is_on_screen(tab, "Another night", width, height)
 }
 
+// A night in which all four gauges show, since a lump has been left.
+fn night_with_a_lump() -> BrowserTab {
+  tab = start_night()
+  reach_the_counter(tab)
+  hold(tab, "left", 500ms)
+  tab.press("space")
+  hold(tab, "left", 1200ms)
+  expect figure(tab, "left-behind") == "+12"
+  tab
+}
+
+test "the pause button stays on a narrow phone once there's a lump" {
+  set_time_limit(120s)
+  tab = night_with_a_lump()
+  tab.resize(320, 568)
+  expect is_on_screen(tab, "Pause", 320, 568)
+}
+
 // How opaque the loaf's picture is, at a point that's given as shares of its width and height.
 fn loaf_alpha(tab: BrowserTab, x: F64, y: F64) -> Int {
   box = tab.bounding_box(css("canvas.loaf"))
