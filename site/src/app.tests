@@ -439,6 +439,20 @@ test "the pause button stays on a narrow phone once there's a lump" {
   expect is_on_screen(tab, "Pause", 320, 568)
 }
 
+test "at any width, every gauge, hint and button is on the screen, and none covers another" {
+  set_time_limit(120s)
+  tab = night_with_a_lump()
+  for width in 260..760 by 20 {
+    tab.resize(width, 568)
+    boxes = tab.bounding_boxes(css(".gauges > div, .hint, .hud button"))
+    expect boxes.size == 8
+    for i, box in boxes {
+      expect 0.0 <= box.x and box.x + box.width <= F64(width) and box.y + box.height <= 568.0
+      expect not boxes[..i].any(other => other.overlaps(box))
+    }
+  }
+}
+
 // How opaque the loaf's picture is, at a point that's given as shares of its width and height.
 fn loaf_alpha(tab: BrowserTab, x: F64, y: F64) -> Int {
   box = tab.bounding_box(css("canvas.loaf"))
