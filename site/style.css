@@ -98,7 +98,8 @@ footer.hud { bottom: 0.75rem; align-items: end; justify-content: end }
 
 .gauges {
   display: flex;
-  gap: 1.4rem;
+  flex-wrap: wrap;
+  gap: 0.2rem 1.4rem;
   margin: 0 auto 0 0;
   padding: 0.5rem 1.2rem;
   border-radius: 1rem;
@@ -111,7 +112,7 @@ footer.hud { bottom: 0.75rem; align-items: end; justify-content: end }
 .gauges .rise dd { width: 2.7em; background: linear-gradient(#f0b04a 0 0) bottom left no-repeat }
 
 @media (max-width: 34rem) {
-  .gauges { gap: 0.7rem; padding-inline: 0.7rem }
+  .gauges { column-gap: 0.7rem; padding-inline: 0.7rem }
   .gauges dd { font-size: 0.9rem }
   .switches { flex-direction: column-reverse }
 }
