@@ -81,3 +81,19 @@ test "wherever on a spoon the hint asks for a lump, the least that can be spared
   expect staged.spoons[which].is_down()
   expect not staged.spoons[which].holds(staged.dough.lead().center)
 }
+
+// Dough that's under a ring, with the gate held up by a lump.
+fn under_ring(which: Int, size: Size, gas: dough.Gas) -> Night {
+  it = spoon.spoons[which]
+  lump = heap_at(it.base.x, it.base.y - 26.0, size: it.needs)
+  var staged = night_with(heap_at(it.ring.x + 20.0, 720.0, size: size) + lump, gas: gas)
+  for _ in 0..45 { _ = staged.step(none) }
+  staged
+}
+
+test "flat dough isn't told to stretch up to a ring that it can't reach" {
+  var staged = under_ring(0, 38, 0)
+  advice = hint_for(staged)
+  _ = hint_after(edit staged, 2035.0, 540.0, 180)
+  expect not staged.spoons[0].is_latched and advice != :ring
+}
