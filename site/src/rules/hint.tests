@@ -97,3 +97,16 @@ test "flat dough isn't told to stretch up to a ring that it can't reach" {
   _ = hint_after(edit staged, 2035.0, 540.0, 180)
   expect not staged.spoons[0].is_latched and advice != :ring
 }
+
+test "any dough that's told to stretch up to a ring can pull it, and risen dough is told to" {
+  set_time_limit(120s)
+  (which, spare, gas) = (each(0, 1), each(1, 25), each(0, 250, 500, 1000))
+  ring = spoon.spoons[which].ring
+  var staged = under_ring(which, spoon.spoons[which].needs + spare, gas)
+  if hint_for(staged) != :ring {
+    expect gas < 500
+    return
+  }
+
+  expect hint_after(edit staged, ring.x, 540.0, 120) == :fetch
+}
