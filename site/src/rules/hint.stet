@@ -15,6 +15,7 @@ pub table Hint | words: Literal {
   too_small    | "You're too small to spare that much. Find more flour, or fetch an old lump."
   pull_away    | "Now pull away, until the neck tears."
   go_through   | "The gate is up. Go through before your lump dries."
+  too_flat     | "That ring latches the gate. Warm up first, to be tall enough to reach it."
   ring         | "Stretch up to the ring to latch the gate, and you can go back for your lump."
   fetch        | "The gate is latched. Touch your lump to take it back."
   warm_up      | "Wait in the warmth by the kettle or the pot, and you'll rise tall and light."
@@ -27,6 +28,9 @@ pub table Hint | words: Literal {
 
 // How risen dough has to be, to be sure of reaching the hood or the top of the fridge.
 const light_enough = 0.85
+
+// The same, for a ring.
+const tall_enough = 0.5
 
 // A lump that's left farther than this from the middle of a bowl can slide off its rim.
 const well_seated = 48.0
@@ -61,7 +65,8 @@ fn near_spoon(night: Night, spoon: Spoon) -> Hint? {
   }
 
   if lead.center.x > spoon.gate_x {
-    return if has_lump { :ring } else { none }
+    if not has_lump { return none }
+    return if lead.rise() < tall_enough { :too_flat } else { :ring }
   }
 
   if spoon.holds(lead.center) and (lead.center.x - spoon.base.x).abs() < well_seated {

@@ -95,7 +95,7 @@ test "flat dough isn't told to stretch up to a ring that it can't reach" {
   var staged = under_ring(0, 38, 0)
   advice = hint_for(staged)
   _ = hint_after(edit staged, 2035.0, 540.0, 180)
-  expect not staged.spoons[0].is_latched and advice != :ring
+  expect not staged.spoons[0].is_latched and advice == :too_flat
 }
 
 test "any dough that's told to stretch up to a ring can pull it, and risen dough is told to" {
@@ -108,5 +108,6 @@ test "any dough that's told to stretch up to a ring can pull it, and risen dough
     return
   }
 
-  expect hint_after(edit staged, ring.x, 540.0, 120) == :fetch
+  _ = hint_after(edit staged, ring.x, 540.0, 120)
+  expect staged.spoons[which].is_latched
 }
