@@ -16,6 +16,17 @@ fn hold_for(tab: BrowserTab, keys: [Str], time: Duration) {
   for key in keys { tab.key_up(key) }
 }
 
+// Opens the page at a size, and plays as far as the first spoon.
+fn cross_the_sink(width: Int, height: Int) -> BrowserTab {
+  tab = open_blank_tab()
+  tab.resize(width, height)
+  tab.set_frame_rate(10)
+  tab.visit("/")
+  hold_until(tab, ["right"], "cling under the shelf")
+  hold_until(tab, ["right", "up"], "tied to a spoon")
+  tab
+}
+
 fn pass_a_gate(tab: BrowserTab) {
   hold_until(tab, ["right"], "Leave a lump here")
   tab.press("space")
@@ -24,12 +35,7 @@ fn pass_a_gate(tab: BrowserTab) {
 
 test "a player who does as the hints say gets to the basket" {
   set_time_limit(180s)
-  tab = open_blank_tab()
-  tab.resize(480, 360)
-  tab.set_frame_rate(10)
-  tab.visit("/")
-  hold_until(tab, ["right"], "cling under the shelf")
-  hold_until(tab, ["right", "up"], "tied to a spoon")
+  tab = cross_the_sink(480, 360)
   pass_a_gate(tab)
   hold_until(tab, ["right"], "Wait in the warmth")
   hold_for(tab, ["right"], 400ms)
@@ -51,6 +57,37 @@ test "a player who does as the hints say gets to the basket" {
   // Both lumps are still on their spoons, and the flame took four blobs.
   expect tab.texts(css("#ledger"))
     == ["36 blobs from the jar + 41 from flour − 4 dried out − 40 left in lumps = 33 in the loaf"]
+}
+
+test "the lump button is disabled once the flame has left fewer than four blobs" {
+  set_time_limit(180s)
+  tab = cross_the_sink(480, 360)
+  pass_a_gate(tab)
+
+  // The lump has to be fetched, or it would take the lead.
+  hold_until(tab, ["right"], "Warm up first")
+  hold_until(tab, ["right"], "Wait in the warmth")
+  hold_for(tab, ["right"], 400ms)
+  hold_until(tab, [], "cross under the hood")
+  hold_until(tab, ["left"], "Stretch up to the ring")
+  hold_for(tab, ["left"], 400ms)
+  hold_until(tab, ["up"], "The gate is latched")
+  hold_until(tab, ["left"], "Wait in the warmth")
+  hold_until(tab, ["right"], "The flame dries")
+  hold_for(tab, ["right"], 400ms)
+
+  // The last blobs go within a few ticks of each other.
+  tab.set_frame_rate(60)
+  var was_disabled = false
+  for _ in 0..1200 {
+    blobs = tab.texts(css("#dough")).first()?.cut(' ').0.to_int() else break
+    expect tab.is_disabled("Leave a lump") == (blobs < 4)
+    if blobs < 4 { was_disabled = true }
+    wait(if blobs > 12 { 100ms } else { 17ms })
+  }
+
+  expect was_disabled and tab.has_text(css("#ending"), "Dried out at")
+  expect tab.texts(css(".verdict h2")) == ["A scattering of crackers"]
 }
 
 const picture = css("canvas.kitchen")
@@ -84,12 +121,7 @@ fn word_widths(tab: BrowserTab, color: TestColor) -> List<Int> {
 
 test "a spoon's tag has its load on the left, and turns green once that's enough" {
   set_time_limit(180s)
-  tab = open_blank_tab()
-  tab.resize(800, 580)
-  tab.set_frame_rate(10)
-  tab.visit("/")
-  hold_until(tab, ["right"], "cling under the shelf")
-  hold_until(tab, ["right", "up"], "tied to a spoon")
+  tab = cross_the_sink(800, 580)
   wait(2s)
 
   // It says "0 / 12".
