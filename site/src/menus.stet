@@ -18,7 +18,12 @@ pub view Title() {
 }
 
 pub view Pause() {
-  <dialog.Dialog aria-label="Paused" class="pause" on.close={game.resume()} on.keydown={controls.ignore_repeats(event)}>
+  <dialog.Dialog
+    aria-label="Paused"
+    class="pause"
+    on.close={game.resume()}
+    on.keydown={controls.ignore_repeats(event)}
+  >
     <h2>"Resting"</h2>
     <dl class="how">
       <dt>"Ooze"</dt>
