@@ -7,11 +7,13 @@ import ./hud
 import ./menus
 import ./morning
 import ./rules/dough { Dough }
+import ./rules/flour
 import ./rules/night { Night }
 import ./sounds
 
 // The claims on a tick would mean little if the page could change the dough some other way.
 claim never uses Dough.feed except [Night.step]
+claim never uses Dough.feed except [flour.graze]
 claim never uses Dough.shed_crust except [Night.step]
 claim never uses Dough.expose except [Night.step]
 claim never uses Dough.move except [Night.step, Night.new]

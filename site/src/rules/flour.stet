@@ -37,7 +37,11 @@ pub fn graze(edit dough: Dough, edit heaps: List<Heap>) -> Vector? {
   claim dough.fed == old dough.fed + if result is none { 0 } else { 1 }
   claim dough.started == old dough.started and dough.dried == old dough.dried
 
-  // Only the player's piece eats, and the new blob is of the flour that it ate.
+  // The player's piece eats whenever it reaches some flour, and no other heap is touched.
+  claim (result is none) == every heap in old heaps { not can_eat(old dough, heap) }
+  claim every i, heap in old heaps { identical(heaps[i], heap) or can_eat(old dough, heap) }
+
+  // It's one of the player's blobs that eats, and the new blob is of the flour that it ate.
   claim if result is some(mouth) {
     any i, body in old dough.shape.bodies {
       (old dough).shape.leads(i) and identical(body.at, mouth)
@@ -68,12 +72,20 @@ pub fn graze(edit dough: Dough, edit heaps: List<Heap>) -> Vector? {
   none
 }
 
-// Only dough above a heap's base can eat it, so none is eaten through a shelf.
+spec fn can_eat(dough: Dough, heap: Heap) -> Bool {
+  heap.pinches > 0
+    and any i, body in dough.shape.bodies { dough.shape.leads(i) and reaches(body.at, heap.at) }
+}
+
 fn mouth_at(dough: Dough, heap: Vector) -> Vector? {
   for i, body in dough.shape.bodies {
-    is_near = body.at.y < heap.y and body.at.distance_to(heap) < mouth_reach
-    if is_near and dough.shape.leads(i) { return body.at }
+    if reaches(body.at, heap) and dough.shape.leads(i) { return body.at }
   }
 
   none
+}
+
+// Only dough above a heap's base can eat it, so none is eaten through a shelf.
+fn reaches(blob: Vector, heap: Vector) -> Bool {
+  blob.y < heap.y and blob.distance_to(heap) < mouth_reach
 }
