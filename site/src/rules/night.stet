@@ -83,6 +83,12 @@ pub fn Night.step(edit self, aim: Vector?) -> List<Event> {
   claim if old @ending is none { @ticks == old @ticks + 1 }
   claim @ending is not none or (@ticks < clock.dawn and not @dough.blobs.is_empty())
 
+  // It only comes sooner if the dough has all dried out, or has stayed in the basket.
+  claim if old @ending is none { @has_the_right_ending() }
+  claim if old @ending is none and @nestled_ticks != 0 {
+    @nestled_ticks == old @nestled_ticks + 1 and @is_in_basket()
+  }
+
   // A tick feeds at most one blob and dries at most one, and neither is ever undone.
   claim @dough.started == old @dough.started
   claim 0 <= @dough.fed - old @dough.fed <= 1 and 0 <= @dough.dried - old @dough.dried <= 1
@@ -294,10 +300,18 @@ fn Night.dry(edit self, edit events: List<Event>) {
   events.push(Event { what: :dried, at })
 }
 
+spec fn Night.has_the_right_ending(self) -> Bool {
+  if @dough.blobs.is_empty() { return @ending == :dried_out }
+  if @ticks < clock.dawn and @nestled_ticks < nestling_ticks { return @ending is none }
+  @ending == if @nestled_ticks > 0 { Ending.in_basket } else { Ending.caught_out }
+}
+
+fn Night.is_in_basket(self) -> Bool {
+  kitchen.basket_inside.has(@dough.lead().center) and @hold.footing.is_standing
+}
+
 fn Night.look_for_morning(edit self) {
-  center = @dough.lead().center
-  is_nestled = kitchen.basket_inside.has(center) and @hold.footing.is_standing
-  @nestled_ticks = if is_nestled { @nestled_ticks + 1 } else { 0 }
+  @nestled_ticks = if @is_in_basket() { @nestled_ticks + 1 } else { 0 }
   if @dough.blobs.is_empty() {
     @ending = :dried_out
   } else if @nestled_ticks >= nestling_ticks or @ticks >= clock.dawn {

@@ -74,6 +74,14 @@ pub fn Spoon.weigh(edit self, shape: Shape) {
   // A gate never rises for less dough than its tag asks for.
   claim if @lift > old @lift and old @lift >= 0.0 { @load >= @needs or @is_latched }
 
+  // And it always does rise for that much, until it's all the way up.
+  claim if (@load >= @needs or @is_latched) and 0.0 <= old @lift < 1.0 { @lift > old @lift }
+
+  // Otherwise it drops, unless there's dough in the way.
+  claim if @load < @needs and not @is_latched and 0.0 < old @lift <= 1.0 {
+    @lift < old @lift or @is_resting_on_dough(shape)
+  }
+
   @load = shape.bodies.count(body => @holds(body.at))
   if shape.members(shape.lead).any(i => shape.bodies[i].at.distance_to(@ring) < ring_reach) {
     @is_latched = true
