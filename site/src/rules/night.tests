@@ -104,6 +104,22 @@ test "steering takes the largest piece left or right, and a lump does just what 
   expect lump.all(i => steered.dough.shape.bodies[i] == idle.dough.shape.bodies[i])
 }
 
+// The proof about this leaves out the ticks that remove a blob.
+test "a lump dries away in just the same places, however the player steers" {
+  set_time_limit(120s)
+  (large, small) = (heap_at(120.0, 720.0, size: 8), heap_at(1820.0, 720.0, size: 5))
+  var steered = night_with(if each(true, false) { large + small } else { small + large })
+  var idle = copy steered
+  while idle.dough.dried < 3 {
+    steered.push(if idle.ticks / 120 % 2 == 0 { 1.0 } else { -1.0 }, 0.0)
+    _ = idle.step(none)
+    expect steered.dough.shape.bodies.filter(body => body.at.x > 1500.0)
+      == idle.dough.shape.bodies.filter(body => body.at.x > 1500.0)
+  }
+
+  expect steered.crusts == idle.crusts and steered.dough.fed > 0
+}
+
 test "the controls pass to an old lump once the player has dried to less than it" {
   var night = night_with(heap_at(2420.0, 720.0, size: 16) + heap_at(420.0, 720.0, size: 8))
   night.rest(3.0)
