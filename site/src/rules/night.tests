@@ -120,6 +120,13 @@ test "a lump dries away in just the same places, however the player steers" {
   expect steered.crusts == idle.crusts and steered.dough.fed > 0
 }
 
+test "the trail is the player's, and not a lump's" {
+  var night = night_with(heap_at(1820.0, 720.0, size: 8) + heap_at(120.0, 720.0, size: 16))
+  night.draw_to(420.0, 700.0, 3.0)
+  expect night.trail.points().all(point => point.x < 450.0)
+  expect 280.0 < night.trail.length < 330.0
+}
+
 test "the controls pass to an old lump once the player has dried to less than it" {
   var night = night_with(heap_at(2420.0, 720.0, size: 16) + heap_at(420.0, 720.0, size: 8))
   night.rest(3.0)

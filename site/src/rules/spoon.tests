@@ -36,3 +36,12 @@ test "dough under a spoon's shelf doesn't weigh on it" {
   spoon.bear(blobs_at(xy(spoon.base.x, 510.0), 40))
   expect spoon.load == 0
 }
+
+test "a bowl takes in dough that bulges a little over its rim, up to the height of a tall heap" {
+  spoon = spoons[each(0, 1)]
+  for side in [-1.0, 1.0] {
+    expect spoon.holds(spoon.base + xy(side * 73.0, -109.0))
+    expect not spoon.holds(spoon.base + xy(side * 75.0, -30.0))
+    expect not spoon.holds(spoon.base + xy(side * 30.0, -111.0))
+  }
+}
