@@ -339,13 +339,20 @@ fn sleep_until_morning(tab: BrowserTab) {
   wait(100ms)
 }
 
-test "the morning accounts for every blob, and bakes only the player's piece" {
-  set_time_limit(120s)
+// A night in which a lump has been left, so that all four gauges show.
+fn night_with_a_lump() -> BrowserTab {
   tab = start_night()
   reach_the_counter(tab)
   hold(tab, "left", 500ms)
   tab.press("space")
   hold(tab, "left", 1200ms)
+  expect figure(tab, "left-behind") == "+12"
+  tab
+}
+
+test "the morning accounts for every blob, and bakes only the player's piece" {
+  set_time_limit(120s)
+  tab = night_with_a_lump()
   sleep_until_morning(tab)
   expect tab.texts(css(".verdict h2")) == ["A dense white cob"]
   expect figure(tab, "ending") == "Found loose in the kitchen"
@@ -419,17 +426,6 @@ test "the buttons fit on a phone, whichever way up it's held" {
   tab.set_reduced_motion(true)
   sleep_until_morning(tab)
   expect is_on_screen(tab, "Another night", width, height)
-}
-
-// A night in which all four gauges show, since a lump has been left.
-fn night_with_a_lump() -> BrowserTab {
-  tab = start_night()
-  reach_the_counter(tab)
-  hold(tab, "left", 500ms)
-  tab.press("space")
-  hold(tab, "left", 1200ms)
-  expect figure(tab, "left-behind") == "+12"
-  tab
 }
 
 test "the pause button stays on a narrow phone once there's a lump" {

@@ -9,7 +9,7 @@ const spare_blobs = 4
 
 // How many blobs of a piece to plant, when it's on a spoon that needs so many or on none.
 pub fn lump_size(piece: Size, needs: u8?) -> Size {
-  // What walks away is always the larger part, so that the player isn't left with the lump.
+  // What's left free is the larger part, so the player goes with it if it tears off in one piece.
   claim result == 0 or result < piece - result
 
   // A piece that's large enough leaves all that the spoon needs.
