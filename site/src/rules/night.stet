@@ -140,8 +140,11 @@ pub fn Night.step(edit self, aim: Vector?) -> List<Event> {
   spec gone = @dough.blobs.find_where(blob => blob.is_dry()) else weathered.blobs.size
   @dry(edit events)
   prove fate.is_accounted_for(old @dough, @dough, gone)
+
+  // Letting go only changes which blobs are planted, so none of them turns dry.
+  spec shed = @dough
   @loosen()
-  prove fate.is_accounted_for(old @dough, @dough, gone)
+  prove every i, was in shed.blobs { @dough.blobs[i].is_dry() == was.is_dry() }
   @ticks += 1
   @look_for_morning()
   events
