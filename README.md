@@ -12,6 +12,19 @@ only been tried in Chromium.
     stet prove          # proves the claims
     stet release        # writes the site to site/dist
 
+## Open questions
+
+- **Should an old lump ever take the lead?** The brief gives the player the largest piece after a
+  split, and this takes that to mean the largest in the kitchen. So one lost crumb can move you back
+  to a lump on a spoon, which is often too small to get through its gate again. The alternative is
+  the largest of the pieces that have just split.
+- **Should a spoon ask for more dough to spare?** The hint asks for a lump once you have one blob
+  more than twice what the spoon needs. With so little over, pulling away at a slant can shed
+  crumbs and leave you as the lump. The alternative is a margin, which needs more flour.
+- **Should a reload keep the night?** It keeps only the best loaf, and the night starts again.
+- **Should dough weigh on a spoon without resting on it?** All that's up to 110 mm over the bowl
+  counts, even while it falls or hangs. The alternative is only the pieces that touch the bowl.
+
 ## How to play
 
 | To | Do this |
@@ -22,7 +35,8 @@ only been tried in Chromium.
 | Pause, give up or start over | Press Escape, P or the pause button |
 
 Warmth makes you tall and light, and a fall knocks the gas out. Enough dough on a spoon lifts a
-gate. A ring beyond each gate latches it, so that you can go back for your lump.
+gate. A ring beyond each gate latches it, so that you can go back for your lump. Flat dough has to
+warm up to reach it.
 
 There are three rosettes: for reaching the basket, for weighing 720 g, and for rising to 75%. The
 browser remembers your best loaf, by rosettes and then by weight, and whether you muted the sound.
@@ -35,8 +49,9 @@ the compiler checks (app.stet).
 
 - **The dough is a whole number of blobs, which changes only by feeding or drying out.** The count
   is always what was in the jar, plus what was fed, less what dried.
-  - Each blob that's fed uses up one pinch of spilled flour, and is of that flour. Only the player's
-    piece eats. That it eats whenever it reaches a heap is only tested.
+  - Each blob that's fed uses up one pinch of spilled flour, and is of that flour. Each bite is from
+    a heap that the player's piece reaches, and none is refused while there's one. How far it
+    reaches, how often it bites and where the new blob goes are only tested.
   - Only a blob that has dried out is removed, and each leaves a crust. Drying out takes from 30 to
     150 seconds' worth of open air. Away from the flame, a tick dries a lump by at most one tick,
     and doesn't dry the player's piece.
@@ -49,7 +64,8 @@ the compiler checks (app.stet).
   - A tick takes a lump to just the same place whatever the aim, if the lump is out of reach of the
     player's piece, which is a few millimeters more than touching. That proof leaves out a tick that
     removes a blob, and a lump that a third piece links to yours. Over several ticks you can still
-    move a lump by way of a spoon or a gate. That your piece goes the way it's drawn is only tested.
+    move a lump by way of a spoon or a gate. That your piece goes the way it's drawn is only tested,
+    and so is that steering leaves a lump alone as it dries.
 - **Pieces that touch merge, with all their dough and gas kept.** Blobs that touch are always in one
   piece, and a piece never spans a gap. How near counts as touching is only tested.
   - A piece's size and gas are the totals of its blobs. When a move makes two pieces one, that has
@@ -58,15 +74,21 @@ the compiler checks (app.stet).
     or is slowed from a fast fall. A new blob has no gas. Where it's warm, how much a fall costs,
     and that crawling into a lump doesn't count as a fall, are only tested.
 - Leaving a lump plants only blobs of the player's piece, and fewer than half of them. It changes no
-  blob's gas. Which blobs it picks, and that they tear off, are only tested.
+  blob's gas. On a spoon, it takes the blobs in the bowl before any others. That they tear off and
+  stay there is only tested, and doesn't always happen (see the open questions).
+- If most of the player's piece is ever planted, it's let go within three quarters of a second,
+  unless they leave another lump.
 - A spoon's load is the number of blobs in its bowl, though one that's just been fed or removed
-  counts from the next tick. Weighing a spoon only raises its gate for the load that it needs, or
-  once the player's piece has pulled its ring. That it does rise, and where the bowl ends, are only
+  counts from the next tick. Weighing a spoon raises its gate just when it has the load that it
+  needs, or the player's piece has pulled its ring. Otherwise it lowers the gate, unless there's
+  dough under it. What counts as under it, that it blocks the way, and where the bowl ends are only
   tested.
 - Until morning, each spoon has a tag that's written with its load and what it needs. That proof
   stops at the call that writes the text. A test finds the first spoon's tag on the canvas, and
   reads its color and the widths of its numbers, but not their digits.
-- Morning comes by dawn. After that, time passing, sleeping and leaving a lump change nothing.
+- Morning comes by dawn. Unless you go to sleep, it only comes sooner when the last blob has dried
+  or the dough has settled in the basket, and the ending says which. What counts as in the basket is
+  only tested. After morning, time passing, sleeping and leaving a lump change nothing.
 - The loaf has just the blobs and the flours of the player's piece. Of your old best and a new loaf,
   the better one is chosen. Its rise, its name and saving it are only tested.
 
@@ -79,12 +101,14 @@ These are only tested too:
 - How the dough moves: crawling, pouring, squeezing, clinging, tearing, and staying out of the
   furniture under random play.
 - That the kitchen can be crossed, and all of its flour reached, well before dawn. One test plays a
-  whole night in the page by following the hints.
-- The controls, the gauges, the morning's figures, and that the buttons fit on a phone. Tests read
-  some pixels of the dough, a lump, the trail and the loaf.
+  whole night in the page by following the hints, and others try the advice at the spoons and rings.
+- The controls, with several fingers or a held key, the gauges, the morning's figures, and that the
+  buttons fit on a phone. Tests read some pixels of the dough, a lump, the trail and the loaf.
+- That the morning's view takes in the trail and every blob, on any screen. If the trail is too long
+  to fit, it's shown a stretch at a time, and only its ends are tested.
 
-The rest of the picture was only checked by eye. No test sees the lump button disabled, and nobody
-has listened to the sounds.
+The rest of the picture was only checked by eye. No test covers the sounds or that Mute stops them,
+and nobody has listened to them.
 
 ## Where the brief was silent
 
@@ -98,7 +122,8 @@ has listened to the sounds.
   left, or sooner if they hadn't recovered from drying before. The player's piece only dries in the
   flame.
 - A lump is a quarter of your dough. On a spoon it's what the spoon needs and four blobs more, but
-  always less than half of you. If you don't pull away within eight seconds, it lets go.
+  always less than half of you. If you don't pull away within eight seconds, it lets go. It also
+  lets go if so much else tears off that you're left as the lump.
 
 ## The code
 
