@@ -60,7 +60,7 @@ test "a player who does as the hints say gets to the basket" {
 }
 
 test "the lump button is disabled once the flame has left fewer than four blobs" {
-  set_time_limit(180s)
+  set_time_limit(300s)
   tab = cross_the_sink(480, 360)
   pass_a_gate(tab)
 

@@ -140,11 +140,11 @@ pub fn Night.step(edit self, aim: Vector?) -> List<Event> {
   spec gone = @dough.blobs.find_where(blob => blob.is_dry()) else weathered.blobs.size
   @dry(edit events)
   prove fate.is_accounted_for(old @dough, @dough, gone)
-
-  // Letting go only changes which blobs are planted, so none of them turns dry.
-  spec shed = @dough
+  prove @dough.dried > old @dough.dried or not @dough.blobs.any(blob => blob.is_dry())
   @loosen()
-  prove every i, was in shed.blobs { @dough.blobs[i].is_dry() == was.is_dry() }
+
+  // Letting go changes only which blobs are planted, so they're all still accounted for.
+  prove fate.is_accounted_for(old @dough, @dough, gone)
   @ticks += 1
   @look_for_morning()
   events
@@ -248,6 +248,14 @@ fn Night.solids(self) -> List<Solid> { kitchen.solids + @spoons.flat_map(it => i
 
 // The neck has torn once the planted blobs are either out of the player's piece, or most of it.
 fn Night.loosen(edit self) {
+  claim identical(self, Night { ..old self, dough: @dough, planted_ticks: @planted_ticks })
+  claim identical(@dough.shape, old @dough.shape) and @dough.tally() == old @dough.tally()
+  claim every i, was in old @dough.blobs {
+    @dough.blobs[i] == Blob { ..was, is_planted: @dough.blobs[i].is_planted }
+  }
+
+  claim @dough.blobs.any(blob => blob.is_dry()) == (old @dough.blobs).any(blob => blob.is_dry())
+
   if @planted_ticks == 0 { return }
   if not @is_tearing() or @is_pinned() { @planted_ticks = min(@planted_ticks, settling_ticks) }
   @planted_ticks -= 1
@@ -314,6 +322,11 @@ fn Night.is_in_basket(self) -> Bool {
 }
 
 fn Night.look_for_morning(edit self) {
+  claim identical(self, Night { ..old self, ending: @ending, nestled_ticks: @nestled_ticks })
+  claim @nestled_ticks == if @is_in_basket() { old @nestled_ticks + 1 } else { 0 }
+  claim @ending is not none or (@ticks < clock.dawn and not @dough.blobs.is_empty())
+  claim if old @ending is none { @has_the_right_ending() }
+
   @nestled_ticks = if @is_in_basket() { @nestled_ticks + 1 } else { 0 }
   if @dough.blobs.is_empty() {
     @ending = :dried_out
