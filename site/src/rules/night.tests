@@ -1,3 +1,4 @@
+import ./loaf
 import ./vector { xy }
 
 // Draws the dough toward a point for some seconds.
@@ -92,6 +93,20 @@ test "crawling into a lump knocks no gas out of either piece" {
   expect night.dough.lead().size == size + 12 and night.dough.lead().gas == mine.gas + left.gas
 }
 
+test "a small, flat piece that crawls into a large, risen lump has all the dough and gas" {
+  (mine, lump) = (heap_at(190.0, 720.0, size: 10), heap_at(60.0, 720.0, size: 20))
+
+  // The lump's blobs start far apart, so that the ten are the player's.
+  var night = night_with(mine + List.filled_by(20, i => xy(F64(i) * 100.0, 100.0)))
+  night.dough.expose(List.filled_by(30, i => dough.Exposure { gas: if i < 10 { 0 } else { 1000 } }))
+  night.dough.move(Dough(mine + lump, 0).shape.bodies)
+  night.rest(1.0)
+  expect night.dough.lead().size == 10 and night.dough.lead().gas == 0
+  night.draw_to(40.0, 700.0, 2.0)
+  merged = night.dough.lead()
+  expect merged.size == 30 and merged.gas == 20000 and merged.rise_percent() == 67
+}
+
 test "steering takes the largest piece left or right, and a lump does just what it would have" {
   way = each(-1.0, 1.0)
   (large, small) = (heap_at(420.0, 720.0, size: 16), heap_at(1820.0, 720.0, size: 8))
@@ -130,6 +145,20 @@ test "the trail is the player's, and not a lump's" {
 test "the controls pass to an old lump once the player has dried to less than it" {
   var night = night_with(heap_at(2420.0, 720.0, size: 16) + heap_at(420.0, 720.0, size: 8))
   night.rest(3.0)
+  night.draw_to(330.0, 700.0, 1.0)
+  expect night.dough.lead().center.distance_to(xy(330.0, 710.0)) < 30.0
+}
+
+test "the player stays in the flame until their last blob dries, and then has the largest lump" {
+  (eight, five) = (heap_at(420.0, 720.0, size: 8), heap_at(120.0, 720.0, size: 5))
+  lumps = if each(true, false) { eight + five } else { five + eight }
+  var night = night_with(heap_at(2420.0, 720.0, size: 16) + lumps)
+  while night.dough.dried < 16 {
+    expect night.dough.lead().center.x > 2300.0 and night.ticks < 600
+    _ = night.step(none)
+  }
+
+  expect night.dough.lead().size == 8 and night.ending is none
   night.draw_to(330.0, 700.0, 1.0)
   expect night.dough.lead().center.distance_to(xy(330.0, 710.0)) < 30.0
 }
@@ -204,6 +233,34 @@ test "a player who's left with the lump can steer it away" {
   expect night.is_tearing() and left_with.size < 2 * 21
   for _ in 0..120 { night.push(1.0, 1.0) }
   expect night.dough.lead().center.x > left_with.center.x + 80.0
+}
+
+test "crumbs that drop off beyond the gate don't send the player back to their lump" {
+  var night = night_with(heap_at(1690.0, 694.0, size: 33))
+  night.rest(1.0)
+  night.leave_lump()
+  var sizes: List<Int> = [33]
+  for _ in 0..300 {
+    night.push(1.0, -1.0)
+    if night.dough.lead().size != sizes.last() { sizes.push(night.dough.lead().size) }
+  }
+
+  expect sizes[..3] == [33, 17, 15] and night.dough.lead().center.x > night.spoons[0].gate_x
+  expect night.spoons[0].load == 16 and night.spoons[0].lift == 1.0
+}
+
+test "dough that the flame shrinks below its lump is still the player's, and makes the loaf" {
+  var night = night_with(heap_at(2260.0, 720.0, size: 20) + heap_at(1690.0, 694.0, size: 16))
+  for _ in 0..240 {
+    night.push(1.0, 0.0)
+    expect night.dough.lead().center.x > 2200.0
+  }
+
+  mine = night.dough.lead()
+  expect mine.center.x > climate.flame.right and mine.size < 16
+  night.sleep()
+  expect loaf.bake(night).blobs == mine.size and night.spoons[0].load == 16
+  expect night.dough.blobs.size - loaf.bake(night).blobs == 16
 }
 
 test "a lump that's left at the edge of a spoon stays on it" {
