@@ -58,6 +58,20 @@ pub type Dough {
   claim @blobs.size == @shape.bodies.size
   // The number of blobs changes only by feeding or drying out.
   claim @blobs.size == @started + @fed - @dried
+  // Whatever is done to the dough, the player stays with their own.
+  claim every method { @follows(old self) }
+
+// Whether the lead has gone to the right piece in one change to the dough.
+pub spec fn Dough.follows(self, before: Dough) -> Bool {
+  if @dried == before.dried {
+    return identical(@shape, before.shape) or @shape.follows(before.shape.led())
+  }
+
+  any gone in 0..before.blobs.size {
+    identical(@shape.bodies[..], without(before.shape.bodies, gone))
+      and @shape.follows(without(before.shape.led(), gone))
+  }
+}
 
 pub fn Dough.new(places: [Vector], gas: Gas) -> Dough {
   claim result.started == places.size and result.fed == 0 and result.dried == 0

@@ -89,3 +89,59 @@ test "exposure keeps gas within its limits and thirst above nothing, and changes
     Blob { serial: 2, grain: :rye, gas: 3, thirst: 21 },
   ]
 }
+
+// Blobs touch if they're on the same spot of a row, or on spots that are next to each other.
+type Spot = Int where 0 <= it <= 11
+type Change = move(blob: u8, to: Spot) | scatter(by: Spot) | feed(at: Spot) | dry(blob: u8)
+type Spots = List<Spot> where 1 <= it.size <= 12
+
+fn place_of(spot: Int) -> Vector { xy(F64(spot) * 12.0, 0.0) }
+
+fn Dough.undergo(edit self, change: Change) {
+  var bodies = copy @shape.bodies
+  match change {
+    :move(blob, to) => {
+      bodies[Int(blob) % bodies.size].at = place_of(to)
+      @move(bodies)
+    }
+    :scatter(by) => {
+      for i in 0..bodies.size { bodies[i].at = place_of((i * i + i * by) % 12) }
+      @move(bodies)
+    }
+    :feed(at) => @feed(place_of(at), :rye)
+    :dry(blob) => {
+      dried = Int(blob) % bodies.size
+      @expose(List.filled_by(bodies.size, i => Exposure {
+        thirst: if i == dried { 9000 } else { 0 },
+      }))
+
+      _ = @shed_crust()
+    }
+  }
+}
+
+fn Dough.serials_in(self, piece: Int) -> List<Int> {
+  @shape.members(piece).map(i => Int(@blobs[i].serial))
+}
+
+test "whatever moves, is fed or dries, the player has the largest piece with a blob of theirs" (
+  spots: Spots,
+  changes: List<Change>,
+) {
+  var dough = Dough(spots.map(spot => place_of(spot)), 0)
+  dough.move(row(spots.map(spot => place_of(spot).x)))
+  for change in changes {
+    mine = dough.serials_in(dough.shape.lead)
+    dough.undergo(change)
+    if dough.blobs.is_empty() { return }
+
+    pieces = dough.shape.pieces.map(piece => dough.serials_in(piece))
+    own = pieces.filter(piece => piece.any(serial => mine.has(serial)))
+    choices = if own.is_empty() { pieces } else { own }
+    led = dough.serials_in(dough.shape.lead)
+    expect choices.has(led) and choices.all(piece => piece.size <= led.size)
+
+    ties = choices.filter(piece => piece.size == led.size)
+    expect ties.all(piece => piece.count(it => mine.has(it)) <= led.count(it => mine.has(it)))
+  }
+}

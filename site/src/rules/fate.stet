@@ -50,3 +50,19 @@ pub spec fn is_lead_kept_moist(before: Dough, after: Dough) -> Bool {
     not is_sheltered or after.blobs[i].thirst <= max(was.thirst, 0)
   }
 }
+
+// Whether the lead has gone to the right piece at each of a tick's three changes: the move, which
+// gives `moved`, then any feeding, which gives `fed`, and then any drying.
+pub spec fn is_lead_handed_on(before: Dough, moved: Dough, fed: Dough, after: Dough) -> Bool {
+  moved.tally() == before.tally()
+    and moved.shape.follows(before.shape.led())
+    and fed.tally() == (before.started, after.fed, before.dried)
+    and moved.blobs.size <= fed.blobs.size
+    and identical(fed.shape.bodies[..moved.blobs.size], moved.shape.bodies[..])
+    and fed.follows(moved)
+    and if after.dried == fed.dried {
+      identical(after.shape, fed.shape)
+    } else {
+      after.follows(fed)
+    }
+}

@@ -52,6 +52,8 @@ pub fn graze(edit dough: Dough, edit heaps: List<Heap>) -> Vector? {
     heaps[i].pinches == heap.pinches or dough.blobs[dough.blobs.size - 1].grain == heap.grain
   }
 
+  claim dough.follows(old dough)
+
   // Eating only adds fresh dough. The blobs that were there stay as they were, and where they were.
   claim dough.blobs[..(old dough.blobs).size] == old dough.blobs
   claim identical(dough.shape.bodies[..(old dough.blobs).size], old dough.shape.bodies[..])

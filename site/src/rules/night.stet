@@ -108,7 +108,13 @@ pub fn Night.step(edit self, aim: Vector?) -> List<Event> {
     fate.is_lead_kept_moist(old @dough, @dough)
   }
 
-  // A tie doesn't move the player. Feeding and drying each claim that for themselves.
+  // The player stays with their own dough, through the move and through any feeding or drying.
+  claim if old @ending is none {
+    any moved: Dough {
+      any fed: Dough { fate.is_lead_handed_on(old @dough, moved, fed, @dough) }
+    }
+  }
+
   claim if old @ending is none and @dough.tally() == old @dough.tally() {
     @dough.shape.follows(old @dough.shape.led())
   }
@@ -137,6 +143,7 @@ pub fn Night.step(edit self, aim: Vector?) -> List<Event> {
   }
 
   @eat(edit events)
+  spec after_eating = @dough
   spec gone = @dough.blobs.find_where(blob => blob.is_dry()) else weathered.blobs.size
   @dry(edit events)
   prove fate.is_accounted_for(old @dough, @dough, gone)
@@ -145,6 +152,7 @@ pub fn Night.step(edit self, aim: Vector?) -> List<Event> {
 
   // Letting go changes only which blobs are planted, so they're all still accounted for.
   prove fate.is_accounted_for(old @dough, @dough, gone)
+  prove fate.is_lead_handed_on(old @dough, weathered, after_eating, @dough)
   @ticks += 1
   @look_for_morning()
   events

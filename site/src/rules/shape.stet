@@ -52,10 +52,6 @@ pub type Shape {
   // Pieces that touch are one piece, and dough that doesn't touch is not.
   claim keeps_together(@bodies, @pieces)
   claim is_torn_at_every_gap(@bodies, @pieces)
-  // No piece is larger than the player's.
-  claim every piece in @pieces {
-    @pieces.count(it => it == piece) <= @pieces.count(it => it == @lead)
-  }
 
 // `was_led` says which of the blobs were the player's a moment ago. It can leave off newer ones.
 pub fn Shape.new(take bodies: List<Body>, was_led: [Bool] = []) -> Shape {
@@ -70,30 +66,26 @@ pub fn Shape.new(take bodies: List<Body>, was_led: [Bool] = []) -> Shape {
 
 // Whether the lead has gone to the right piece, given which blobs were the player's.
 pub spec fn Shape.follows(self, was_led: [Bool]) -> Bool {
-  @settles_ties_by(was_led) and @stays_with(was_led)
+  @stays_with(was_led) and @leads_the_best_of(was_led)
 }
 
-// Whether, of the pieces that tie for largest, the lead has the most of the player's old blobs.
-spec fn Shape.settles_ties_by(self, was_led: [Bool]) -> Bool {
-  was_led.size <= @pieces.size and every piece in @pieces {
-    if @is_largest(piece) {
-      kept_in(@pieces, piece, was_led) <= kept_in(@pieces, @lead, was_led)
-    }
-  }
-}
-
-// Whether the player has been spared a needless jump. They only land in a piece that has none of
-// their old blobs if it's larger than every piece that has any.
+// Whether the player still has one of their old blobs, if any is left.
 spec fn Shape.stays_with(self, was_led: [Bool]) -> Bool {
   was_led.size <= @pieces.size and every blob in 0..was_led.size {
-    if was_led[blob] and @is_largest(@pieces[blob]) {
+    if was_led[blob] {
       any kept in 0..was_led.size { was_led[kept] and @pieces[kept] == @lead }
     }
   }
 }
 
-spec fn Shape.is_largest(self, piece: Int) -> Bool {
-  @pieces.count(it => it == piece) >= @pieces.count(it => it == @lead)
+// Whether no piece that holds one of the player's old blobs is larger than theirs, or as large with
+// more of those blobs. If none of those blobs is left, that goes for every piece.
+spec fn Shape.leads_the_best_of(self, was_led: [Bool]) -> Bool {
+  was_led.size <= @pieces.size and every piece in @pieces {
+    if kept_in(@pieces, piece, was_led) > 0 or not was_led.has(true) {
+      is_no_better(@pieces, piece, @lead, was_led)
+    }
+  }
 }
 
 spec fn kept_in(pieces: [Int], piece: Int, was_led: [Bool]) -> Int {
