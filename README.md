@@ -12,19 +12,6 @@ only been tried in Chromium.
     stet prove          # proves the claims
     stet release        # writes the site to site/dist
 
-## Open questions
-
-- **Should an old lump ever take the lead?** The brief gives the player the largest piece after a
-  split, and this takes that to mean the largest in the kitchen. So one lost crumb can move you back
-  to a lump on a spoon, which is often too small to get through its gate again. The alternative is
-  the largest of the pieces that have just split.
-- **Should a spoon ask for more dough to spare?** The hint asks for a lump once you have one blob
-  more than twice what the spoon needs. With so little over, pulling away at a slant can shed
-  crumbs and leave you as the lump. The alternative is a margin, which needs more flour.
-- **Should a reload keep the night?** It keeps only the best loaf, and the night starts again.
-- **Should dough weigh on a spoon without resting on it?** All that's up to 110 mm over the bowl
-  counts, even while it falls or hangs. The alternative is only the pieces that touch the bowl.
-
 ## How to play
 
 | To | Do this |
@@ -55,11 +42,12 @@ the compiler checks (app.stet).
   - Only a blob that has dried out is removed, and each leaves a crust. Drying out takes from 30 to
     150 seconds' worth of open air. Away from the flame, a tick dries a lump by at most one tick,
     and doesn't dry the player's piece.
-- **After a split, the player controls the largest piece.** No piece is ever larger than the
-  player's.
-  - A tie goes to the piece that has the most of the player's blobs. So you're only put in a piece
-    that has none of them if it's larger than every piece that has any. That's judged after each
-    move, each blob that's fed and each that's removed.
+- **After a split, the player controls the largest of the pieces that theirs split into.** They're
+  never moved to other dough while any of their piece is left.
+  - After each move, each blob that's fed and each that's removed, you have the largest of the
+    pieces that hold a blob that was yours just before. A tie goes to the one with most of those
+    blobs. A lump that holds none of them never takes control, however large it is.
+  - Only when the last blob of your piece dries does control pass to the largest piece that's left.
   - Steering pulls on the blobs of the player's piece that aren't planted, and on no others.
   - A tick takes a lump to just the same place whatever the aim, if the lump is out of reach of the
     player's piece, which is a few millimeters more than touching. That proof leaves out a tick that
@@ -75,7 +63,7 @@ the compiler checks (app.stet).
     and that crawling into a lump doesn't count as a fall, are only tested.
 - Leaving a lump plants only blobs of the player's piece, and fewer than half of them. It changes no
   blob's gas. On a spoon, it takes the blobs in the bowl before any others. That they tear off and
-  stay there is only tested, and doesn't always happen (see the open questions).
+  stay there is only tested, and doesn't always happen (see below).
 - If most of the player's piece is ever planted, it's let go within three quarters of a second,
   unless they leave another lump.
 - A spoon's load is the number of blobs in its bowl, though one that's just been fed or removed
@@ -114,16 +102,18 @@ and nobody has listened to them.
 
 - The night lasts eight minutes, from ten until six. It ends sooner if you stay in the basket, or
   dry out altogether.
-- The player has the largest piece of all. If you shrink below a lump that you left earlier, you
-  become that lump. In a tie, you stay with whichever piece has the most of your dough.
-- Only the player's piece eats, and only it goes into the loaf. A blob is 8 g. Fresh flour has no
-  gas, so eating lowers the rise a little.
+- A reload starts the night again, and keeps the best loaf.
+- Only the player's piece eats, and only it goes into the loaf, even if a lump is larger. A blob is
+  8 g. Fresh flour has no gas, so eating lowers the rise a little.
 - A lump loses its blobs to the air between half a minute and two and a half minutes after it's
   left, or sooner if they hadn't recovered from drying before. The player's piece only dries in the
   flame.
 - A lump is a quarter of your dough. On a spoon it's what the spoon needs and four blobs more, but
-  always less than half of you. If you don't pull away within eight seconds, it lets go. It also
-  lets go if so much else tears off that you're left as the lump.
+  always less than half of you. If you don't pull away within eight seconds, it lets go.
+- The hint asks for a lump once you have one blob more than twice what the spoon needs, and no more.
+  If the planted blobs are the largest part when your piece splits, you become them, and they let go.
+- Dough weighs on a spoon whenever it's over the bowl, up to 110 mm above the counter or the shelf,
+  whether it's resting, falling or hanging.
 
 ## The code
 

@@ -64,7 +64,7 @@ test "the lump button is disabled once the flame has left fewer than four blobs"
   tab = cross_the_sink(480, 360)
   pass_a_gate(tab)
 
-  // The lump has to be fetched, or it would take the lead.
+  // The lump has to be fetched, or the night would go on with it.
   hold_until(tab, ["right"], "Warm up first")
   hold_until(tab, ["right"], "Wait in the warmth")
   hold_for(tab, ["right"], 400ms)

@@ -35,8 +35,8 @@ pub view Pause() {
       <dt>"Tear"</dt>
       <dd>
         "Leave a lump with its button or " <shortcuts.KeyCaps keys="space"/> ", then pull away. "
-        "You stay the largest piece, and a touch collects the rest. Lumps start to dry after half "
-        "a minute."
+        "You stay the largest of the pieces that you tear into, and a touch collects the rest. "
+        "Lumps start to dry after half a minute."
       </dd>
     </dl>
     <footer class="row">

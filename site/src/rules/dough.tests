@@ -17,18 +17,18 @@ test "pieces that touch merge, with all their dough and gas" {
   expect dough.lead() == Piece { size: 5, gas: 1500, center: xy(100.0, 0.0) }
 }
 
-test "after a split the largest piece leads, even one that was left behind earlier" {
+test "after a split the player has one of their own pieces, even if an old lump is larger" {
   var dough = two_pieces()
   dough.move(row([0.0, 10.0, 100.0, 150.0, 200.0]))
-  expect dough.lead() == Piece { size: 2, gas: 300, center: xy(5.0, 0.0) }
+  expect dough.lead().size == 1 and dough.lead().center.x >= 100.0
 }
 
-test "a lump that's fed until it ties doesn't take the lead, but one more blob does" {
+test "a lump that's fed until it's the largest doesn't take the lead" {
   var dough = two_pieces()
   dough.feed(xy(5.0, 0.0), :rye)
   expect dough.lead().gas == 1200
   dough.feed(xy(5.0, 1.0), :rye)
-  expect dough.lead().size == 4 and dough.lead().gas == 300
+  expect dough.lead().size == 3 and dough.lead().gas == 1200
 }
 
 test "only a dry blob is shed, and a piece that dries to a tie keeps the lead" {
@@ -44,7 +44,7 @@ test "a blob that dries out of a neck splits its piece" {
   var dough = two_pieces()
   dough.expose([0, 0, 0, 9000, 0].map(thirst => Exposure { thirst }))
   _ = dough.shed_crust()
-  expect dough.shape.lumps().size == 2 and dough.lead().gas == 300
+  expect dough.shape.lumps().size == 2 and dough.lead().size == 1
 }
 
 fn Dough.led_blobs(self) -> List<Int> { @shape.members(@shape.lead) }

@@ -107,7 +107,7 @@ test "a small, flat piece that crawls into a large, risen lump has all the dough
   expect merged.size == 30 and merged.gas == 20000 and merged.rise_percent() == 67
 }
 
-test "steering takes the largest piece left or right, and a lump does just what it would have" {
+test "steering takes the player's piece left or right, and a lump does just what it would have" {
   way = each(-1.0, 1.0)
   (large, small) = (heap_at(420.0, 720.0, size: 16), heap_at(1820.0, 720.0, size: 8))
   var steered = night_with(if each(true, false) { large + small } else { small + large })
@@ -140,13 +140,6 @@ test "the trail is the player's, and not a lump's" {
   night.draw_to(420.0, 700.0, 3.0)
   expect night.trail.points().all(point => point.x < 450.0)
   expect 280.0 < night.trail.length < 330.0
-}
-
-test "the controls pass to an old lump once the player has dried to less than it" {
-  var night = night_with(heap_at(2420.0, 720.0, size: 16) + heap_at(420.0, 720.0, size: 8))
-  night.rest(3.0)
-  night.draw_to(330.0, 700.0, 1.0)
-  expect night.dough.lead().center.distance_to(xy(330.0, 710.0)) < 30.0
 }
 
 test "the player stays in the flame until their last blob dries, and then has the largest lump" {
@@ -245,6 +238,7 @@ test "crumbs that drop off beyond the gate don't send the player back to their l
     if night.dough.lead().size != sizes.last() { sizes.push(night.dough.lead().size) }
   }
 
+  // After that it grows again, on the crumbs and the flour beyond the gate.
   expect sizes[..3] == [33, 17, 15] and night.dough.lead().center.x > night.spoons[0].gate_x
   expect night.spoons[0].load == 16 and night.spoons[0].lift == 1.0
 }

@@ -60,7 +60,7 @@ pub fn Shape.new(take bodies: List<Body>, was_led: [Bool] = []) -> Shape {
   claim result.follows(was_led)
 
   pieces = find_pieces(bodies)
-  lead = largest(pieces, was_led)
+  lead = choose_lead(pieces, was_led)
   Shape { bodies, pieces, lead }
 }
 
@@ -179,13 +179,18 @@ fn join(edit pieces: List<Int>, kept: Int, absorbed: Int) {
   }
 }
 
-fn largest(pieces: [Int], was_led: [Bool]) -> Int {
+fn choose_lead(pieces: [Int], was_led: [Bool]) -> Int {
   require was_led.size <= pieces.size
-  claim every piece in pieces { is_no_better(pieces, piece, result, was_led) }
+  claim every piece in pieces {
+    rank(pieces, piece, was_led) <= rank(pieces, result, was_led)
+  }
 
   var best = pieces.first() else return 0
   var best_rank = rank(pieces, best, was_led)
-  for piece in pieces {
+  for at, piece in pieces {
+    invariant best_rank == rank(pieces, best, was_led)
+    invariant every done in pieces[..at] { rank(pieces, done, was_led) <= best_rank }
+
     if piece == best { continue }
     its_rank = rank(pieces, piece, was_led)
     if its_rank > best_rank { (best, best_rank) = (piece, its_rank) }
@@ -202,15 +207,16 @@ spec fn is_no_better(pieces: [Int], piece: Int, best: Int, was_led: [Bool]) -> B
     or (size == best_size and kept_in(pieces, piece, was_led) <= kept_in(pieces, best, was_led))
 }
 
-// A piece's size comes first, and then how many of its blobs were the player's.
-fn rank(pieces: [Int], piece: Int, was_led: [Bool]) -> (Int, Int) {
+// Having any of the player's blobs comes first, then a piece's size, and then how many it has.
+fn rank(pieces: [Int], piece: Int, was_led: [Bool]) -> (Bool, Int, Int) {
   require was_led.size <= pieces.size
-  claim result == (pieces.count(it => it == piece), kept_in(pieces, piece, was_led))
+  claim result.1 == pieces.count(it => it == piece) and result.2 == kept_in(pieces, piece, was_led)
+  claim result.0 == (result.2 > 0)
 
   var kept = 0
   for blob in 0..was_led.size {
     if was_led[blob] and pieces[blob] == piece { kept += 1 }
   }
 
-  (size_of(pieces, piece), kept)
+  (kept > 0, size_of(pieces, piece), kept)
 }

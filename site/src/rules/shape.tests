@@ -26,8 +26,11 @@ test "a chain is one piece, in whatever order its links are listed" {
   expect shape.lead_size() == 5 and shape.lumps().is_empty()
 }
 
-test "the larger side of a gap leads, even if the player was on the other" {
-  shape = Shape(row([0.0, 10.0, 50.0, 60.0, 70.0]), was_led: [true, true, false, false, false])
+test "the larger side of a gap leads only if the player had a blob on it" {
+  bodies = row([0.0, 10.0, 50.0, 60.0, 70.0])
+  apart = Shape(bodies, was_led: [true, true, false, false, false])
+  expect apart.members(apart.lead) == [0, 1]
+  shape = Shape(bodies, was_led: [true, true, true, false, false])
   expect shape.members(shape.lead) == [2, 3, 4]
   expect shape.lumps().map(lump => shape.members(lump)) == [[0, 1]]
 }
