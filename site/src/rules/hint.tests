@@ -111,3 +111,34 @@ test "any dough that's told to stretch up to a ring can pull it, and risen dough
   _ = hint_after(edit staged, ring.x, 540.0, 120)
   expect staged.spoons[which].is_latched
 }
+
+// Dough that has left a lump on the first spoon, and crawled on to the gate.
+fn at_first_gate(size: Size) -> Night {
+  var staged = night_with(heap_at(1690.0, 694.0, size: size))
+  for _ in 0..60 { _ = staged.step(none) }
+  staged.leave_lump()
+  _ = hint_after(edit staged, 1900.0, 700.0, 180)
+  staged
+}
+
+fn says_too_light(hint: Hint) -> Bool {
+  ["lump is too light", "ake it back", "find more flour"].all(words => hint.words.contains(words))
+}
+
+test "at a shut gate, the hint says that the lump is one blob too light" {
+  (short, enough) = (at_first_gate(24), at_first_gate(25))
+  expect short.spoons[0].load == 11 and short.spoons[0].lift == 0.0
+  expect says_too_light(hint_for(short))
+  expect enough.spoons[0].load == 12 and hint_for(enough) == :go_through
+}
+
+test "the hint says that a lump is too light as soon as it has dried to less than enough" {
+  set_time_limit(120s)
+  var staged = at_first_gate(25)
+  while staged.dough.dried == 0 {
+    expect hint_for(staged) == :go_through
+    _ = staged.step(none)
+  }
+
+  expect says_too_light(hint_for(staged))
+}
