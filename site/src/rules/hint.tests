@@ -1,7 +1,7 @@
 import ./dough
 import ./spoon
 import ./vector
-import ./night { heap_at, night_with }
+import ./night { heap_at, latch, night_with }
 
 // The hint for dough that has just been put down on a point.
 fn hint_at(x: F64, y: F64, size: Size, gas: dough.Gas) -> Hint {
@@ -141,4 +141,41 @@ test "the hint says that a lump is too light as soon as it has dried to less tha
   }
 
   expect says_too_light(hint_for(staged))
+}
+
+// Dough that has just been put down on a point, with a lump in a spoon's bowl unless its size is 0.
+fn with_lump(at: vector.Vector, which: Int, lump: Size, is_latched: Bool) -> Night {
+  base = spoon.spoons[which].base
+  var staged =
+    night_with(heap_at(at.x, at.y, size: 32) + heap_at(base.x, base.y - 12.0, size: lump))
+  if is_latched { latch(edit staged, which) }
+  _ = staged.step(none)
+  expect staged.dough.lead().size >= 32
+    and staged.dough.blobs.size - staged.dough.lead().size == lump
+  staged
+}
+
+test "short of a gate that isn't latched, a lump is called too light just when it is" {
+  (which, is_latched) = (each(0, 1), each(false, true))
+  it = spoon.spoons[which]
+
+  // The last hangs over the rim, where some of it adds to the spoon's load.
+  near_side = [
+    it.base - vector.xy(150.0, 0.0),
+    it.base + vector.xy(150.0, 0.0),
+    vector.xy(it.gate_x - 70.0, 720.0),
+    it.base + vector.xy(80.0, -90.0),
+  ]
+
+  for lump in 0..=24 {
+    for at in near_side {
+      hint = hint_for(with_lump(at, which, lump, is_latched))
+      expect says_too_light(hint) == (0 < lump < it.needs and not is_latched)
+      expect (hint == :go_through) == (lump >= it.needs and not is_latched)
+    }
+
+    for at in [it.base - vector.xy(0.0, 80.0), vector.xy(it.gate_x + 70.0, 720.0)] {
+      expect not says_too_light(hint_for(with_lump(at, which, lump, is_latched)))
+    }
+  }
 }

@@ -16,6 +16,8 @@ pub fn night_with(places: [Vector], gas: dough.Gas = 0) -> Night {
   Night { dough: Dough(places, gas), heaps: flour.spills }
 }
 
+pub fn latch(edit night: Night, which: Int) { night.spoons[which].is_latched = true }
+
 fn Night.rest(edit self, seconds: F64) {
   for _ in 0..(seconds * 60.0).to_int_clamped() { _ = @step(none) }
 }
