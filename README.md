@@ -112,6 +112,9 @@ and nobody has listened to them.
   always less than half of you. If you don't pull away within eight seconds, it lets go.
 - The hint asks for a lump once you have one blob more than twice what the spoon needs, and no more.
   If the planted blobs are the largest part when your piece splits, you become them, and they let go.
+- If the lump in a bowl is too light, and its gate isn't latched, the hint says to take it back and
+  find more flour. It says so from the sink or the fridge up to the gate, unless you're sitting in
+  the bowl. Farther back, the hint is about the way ahead.
 - Dough weighs on a spoon whenever it's over the bowl, up to 110 mm above the counter or the shelf,
   whether it's resting, falling or hanging.
 

@@ -2,6 +2,7 @@
 import ./climate
 import ./kitchen
 import ./night { Night }
+import ./shape { Shape }
 import ./spoon { Spoon }
 
 pub table Hint | words: Literal {
@@ -14,6 +15,7 @@ pub table Hint | words: Literal {
   leave_lump   | "Your weight lifts the gate. Leave a lump here to hold it."
   too_small    | "You're too small to spare that much. Find more flour, or fetch an old lump."
   pull_away    | "Now pull away, until the neck tears."
+  too_light    | "Your lump is too light. Take it back, and find more flour."
   go_through   | "The gate is up. Go through before your lump dries."
   too_flat     | "That ring latches the gate. Warm up first, to be tall enough to reach it."
   ring         | "Stretch up to the ring to latch the gate, and you can go back for your lump."
@@ -73,5 +75,11 @@ fn near_spoon(night: Night, spoon: Spoon) -> Hint? {
     return if lead.size > 2 * Int(spoon.needs) { :leave_lump } else { :too_small }
   }
 
-  if has_lump and spoon.is_down() { :go_through } else { :find_spoon }
+  if not has_lump { return :find_spoon }
+  if left_on(spoon, shape) < spoon.needs { :too_light } else { :go_through }
+}
+
+// The spoon's load, without any of the player's piece that still trails over the bowl.
+fn left_on(spoon: Spoon, shape: Shape) -> Int {
+  shape.lumps().sum(lump => Int(shape.members(lump).count(i => spoon.holds(shape.bodies[i].at))))
 }
