@@ -179,3 +179,16 @@ test "short of a gate that isn't latched, a lump is called too light just when i
     }
   }
 }
+
+fn says_climb_back(hint: Hint) -> Bool {
+  hint.words.contains("Warm up on the toaster and stretch to the shelf")
+}
+
+test "below the second spoon, the hint says how to get back up, and that way leads to the bowl" {
+  (size, x) = (each(55, 45, 70), each(3560.0, 3100.0))
+  var staged = night_with(heap_at(x, 720.0, size: size))
+  expect says_climb_back(hint_after(edit staged, x, 700.0, 30))
+  expect says_climb_back(hint_after(edit staged, 3390.0, 570.0, 600))
+  _ = hint_after(edit staged, 3320.0, 400.0, 180)
+  expect hint_after(edit staged, 3190.0, 430.0, 180) == :leave_lump
+}
