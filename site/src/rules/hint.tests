@@ -192,3 +192,39 @@ test "below the second spoon, the hint says how to get back up, and that way lea
   _ = hint_after(edit staged, 3320.0, 400.0, 180)
   expect hint_after(edit staged, 3190.0, 430.0, 180) == :leave_lump
 }
+
+test "the way back up is given just when it's needed, along with any word on a light lump" {
+  (lump, is_latched) = (each(0, 1, 19, 20), each(false, true))
+  is_shut = lump < 20 and not is_latched
+
+  // Under the shelf and hanging from it, on the toaster and over it, and on to the gate.
+  below = [
+    (3040.0, 720.0),
+    (3190.0, 720.0),
+    (3190.0, 560.0),
+    (3385.0, 622.0),
+    (3410.0, 540.0),
+    (3560.0, 720.0),
+    (3635.0, 720.0),
+  ]
+
+  for (x, y) in below {
+    hint = hint_for(with_lump(vector.xy(x, y), 1, lump, is_latched))
+    expect says_climb_back(hint) == is_shut and says_too_light(hint) == (is_shut and lump > 0)
+  }
+
+  // By the first spoon, before the fridge and on it, on the shelf, level with it, and past the
+  // gate.
+  elsewhere = [
+    (1850.0, 720.0),
+    (2660.0, 720.0),
+    (2900.0, 330.0),
+    (3040.0, 480.0),
+    (3410.0, 500.0),
+    (3770.0, 720.0),
+  ]
+
+  for (x, y) in elsewhere {
+    expect not says_climb_back(hint_for(with_lump(vector.xy(x, y), 1, lump, is_latched)))
+  }
+}
