@@ -115,6 +115,9 @@ and nobody has listened to them.
 - If the lump in a bowl is too light, and its gate isn't latched, the hint says to take it back and
   find more flour. It says so from the sink or the fridge up to the gate, unless you're sitting in
   the bowl. Farther back, the hint is about the way ahead.
+- Between the fridge and the second gate, if you're below the spoon's shelf and that gate is neither
+  held up nor latched, the hint says to warm up on the toaster and stretch to the shelf. If the lump
+  is too light as well, it says both.
 - Dough weighs on a spoon whenever it's over the bowl, up to 110 mm above the counter or the shelf,
   whether it's resting, falling or hanging.
 

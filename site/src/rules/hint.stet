@@ -24,6 +24,8 @@ pub table Hint | words: Literal {
   flame        | "The flame dries you out. Reach up, and cross under the hood."
   climb        | "You're light enough for the fridge now. Aim up its side."
   descend      | "A fall knocks the gas out. Warm up again at the toaster."
+  climb_back   | "Warm up on the toaster and stretch to the shelf. Aim just above its end, and then for the spoon."
+  light_above  | "Your lump is too light. Warm up on the toaster and stretch to the shelf, take it back, and find more flour."
   basket       | "There's the basket. Climb in when you're as big and as light as you want."
   nestle       | "Stay in the basket to settle down until morning."
 }
@@ -75,8 +77,15 @@ fn near_spoon(night: Night, spoon: Spoon) -> Hint? {
     return if lead.size > 2 * Int(spoon.needs) { :leave_lump } else { :too_small }
   }
 
-  if not has_lump { return :find_spoon }
-  if left_on(spoon, shape) < spoon.needs { :too_light } else { :go_through }
+  is_too_light = has_lump and left_on(spoon, shape) < spoon.needs
+  is_below_shelf =
+    lead.center.x >= kitchen.fridge.right and lead.center.y > kitchen.spoon_shelf.bottom
+  if is_below_shelf and not spoon.is_down() {
+    return if is_too_light { :light_above } else { :climb_back }
+  }
+
+  if is_too_light { return :too_light }
+  if has_lump { :go_through } else { :find_spoon }
 }
 
 // The spoon's load, without any of the player's piece that still trails over the bowl.
