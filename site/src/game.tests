@@ -33,15 +33,19 @@ fn pass_a_gate(tab: BrowserTab) {
   hold_until(tab, ["right"], "Go through")
 }
 
-test "a player who does as the hints say gets to the basket" {
-  set_time_limit(180s)
-  tab = cross_the_sink(480, 360)
-  pass_a_gate(tab)
+fn cross_the_stove(tab: BrowserTab) {
   hold_until(tab, ["right"], "Wait in the warmth")
   hold_for(tab, ["right"], 400ms)
   hold_until(tab, [], "cross under the hood")
   hold_for(tab, ["up"], 1500ms)
   hold_until(tab, ["right", "up"], "light enough for the fridge")
+}
+
+test "a player who does as the hints say gets to the basket" {
+  set_time_limit(180s)
+  tab = cross_the_sink(480, 360)
+  pass_a_gate(tab)
+  cross_the_stove(tab)
 
   // A slip back into the flame gives the morning some dried blobs to count.
   hold_for(tab, ["left"], 600ms)
@@ -135,4 +139,34 @@ test "a spoon's tag has its load on the left, and turns green once that's enough
     word_widths(tab, green) else panic("a green tag should have three words")
   expect load > nothing * 3 / 2 and (still_needed - needed).abs() <= 1
   expect find_tag(tab, cream) is none
+}
+
+fn reach_the_second_spoon() -> BrowserTab {
+  tab = cross_the_sink(480, 360)
+  pass_a_gate(tab)
+  cross_the_stove(tab)
+  hold_for(tab, ["right"], 1500ms)
+  hold_until(tab, ["right", "up"], "A fall knocks the gas out")
+  hold_until(tab, ["right"], "Leave a lump here")
+  tab
+}
+
+// The tiles behind the counter are blue, and neither flour nor the counter is.
+fn is_tile(tab: BrowserTab, x: Int, y: Int) -> Bool {
+  color = tab.color_at(picture, F64(x), F64(y))
+  color.b > color.r + 10
+}
+
+test "from the second spoon, neither the hint nor the lump button covers the flour on the counter" {
+  set_time_limit(180s)
+  tab = reach_the_second_spoon()
+  tab.resize(1100, 620)
+  wait(2s)
+  counter = List.filled_by(170, i => 450 + i).first_where(y => not is_tile(tab, 340, y))
+    else panic("the counter should be in view")
+
+  // There are two heaps under the shelf, and one past the toaster.
+  expect [425, 565, 960].all(x => not is_tile(tab, x, counter - 8))
+  expect [340, 495, 890].all(x => is_tile(tab, x, counter - 8))
+  for box in tab.bounding_boxes(css(".hint, .lump")) { expect box.y >= F64(counter) }
 }
