@@ -1,5 +1,6 @@
 // A whole night in the real page, played by keys and by what the hints say.
 import test_tabs { BrowserTab, TestColor, becomes_true, css, open_blank_tab, wait }
+import ./art/camera { most_footer_height }
 
 with test_tabs
 
@@ -169,4 +170,24 @@ test "from the second spoon, neither the hint nor the lump button covers the flo
   expect [425, 565, 960].all(x => not is_tile(tab, x, counter - 8))
   expect [340, 495, 890].all(x => is_tile(tab, x, counter - 8))
   for box in tab.bounding_boxes(css(".hint, .lump")) { expect box.y >= F64(counter) }
+}
+
+test "below a lump that's drying out, the hint says all that's wrong, and fits in its bar" {
+  set_time_limit(300s)
+  tab = reach_the_second_spoon()
+  tab.press("space")
+  hold_until(tab, ["right"], "Go through")
+  hold_for(tab, ["right"], 2s)
+  expect becomes_true(90s, () => tab.has_text(css(".hint"), "too light"))
+  expect tab.texts(css(".hint")) == [
+    "Your lump is too light. Warm up on the toaster and stretch to the shelf, take it back, and find more flour.",
+  ]
+
+  // That's the longest hint.
+  for width in [320, 360, 480, 704, 705, 800, 1100] {
+    tab.resize(width, 620)
+    for box in tab.bounding_boxes(css(".hint, .lump")) {
+      expect box.y >= 620.0 - most_footer_height(F64(width))
+    }
+  }
 }
