@@ -118,6 +118,9 @@ and nobody has listened to them.
 - Between the fridge and the second gate, if you're below the spoon's shelf and that gate is neither
   held up nor latched, the hint says to warm up on the toaster and stretch to the shelf. If the lump
   is too light as well, it says both.
+- From the height of the second spoon and below, the view keeps the flour on the counter above the
+  hint's bar, and the flour in the sink when you're by it. In a window that's too small for both,
+  keeping the dough in view comes first.
 - Dough weighs on a spoon whenever it's over the bowl, up to 110 mm above the counter or the shelf,
   whether it's resting, falling or hanging.
 

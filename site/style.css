@@ -50,7 +50,8 @@ main { color: var(--cream); -webkit-user-select: none; user-select: none }
   .title { gap: 0.6rem; padding: 1.25rem; font-size: 0.95rem }
 }
 
-/* What lies over the kitchen. Only its buttons take presses, so the dough can be drawn anywhere. */
+/* What lies over the kitchen. Only its buttons take presses, so the dough can be drawn anywhere.
+   The camera leaves room for it, by the heights in camera.stet. */
 
 .hud {
   position: fixed;

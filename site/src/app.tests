@@ -24,7 +24,7 @@ fn figure(tab: BrowserTab, id: Str) -> Text { tab.texts(css("#{id}")).join("|") 
 
 // Nothing else near the jar is as pale as dough.
 fn is_in_jar(tab: BrowserTab) -> Bool {
-  color = tab.color_at(picture, 170.0, 312.0)
+  color = tab.color_at(picture, 170.0, 242.0)
   color.r > 180 and color.g > 160
 }
 
@@ -51,7 +51,7 @@ test "a key starts the night, and the gauges show the flour eaten and the gas kn
 
 test "the dough follows the pointer only while it's held down" {
   tab = start_night()
-  tab.point_at(picture, 420.0, 250.0)
+  tab.point_at(picture, 420.0, 180.0)
   wait(2s)
   expect is_in_jar(tab) and tab.has_text(role(:status), "Press and hold to the right of the jar")
   tab.pointer_down()
@@ -64,11 +64,11 @@ test "the dough follows a pointer that's dragged, and stops when it's let go" {
   set_time_limit(120s)
   is_let_go = each(false, true)
   tab = start_night()
-  tab.point_at(picture, 190.0, 310.0)
+  tab.point_at(picture, 190.0, 240.0)
   tab.pointer_down()
   wait(1s)
   expect is_in_jar(tab)
-  tab.point_at(picture, 420.0, 250.0)
+  tab.point_at(picture, 420.0, 180.0)
   if is_let_go { tab.pointer_up() }
   wait(3s)
   expect is_in_jar(tab) == is_let_go
@@ -110,19 +110,19 @@ fn start_by_touch() -> BrowserTab {
 
 test "a finger steers, and stops when the browser takes the touch away" {
   tab = start_by_touch()
-  tab.finger_down(picture, 420.0, 250.0)
+  tab.finger_down(picture, 420.0, 180.0)
   tab.cancel_touch()
   wait(3s)
   expect is_in_jar(tab)
-  tab.finger_down(picture, 420.0, 250.0)
+  tab.finger_down(picture, 420.0, 180.0)
   wait(3s)
   expect not is_in_jar(tab)
 }
 
 test "a finger goes on steering after another has brushed the screen" {
   tab = start_by_touch()
-  tab.finger_down(picture, 420.0, 250.0)
-  tab.finger_down(picture, 100.0, 450.0, finger: 2)
+  tab.finger_down(picture, 420.0, 180.0)
+  tab.finger_down(picture, 100.0, 380.0, finger: 2)
   tab.finger_up(finger: 2)
   wait(3s)
   expect not is_in_jar(tab)
@@ -134,7 +134,7 @@ fn spot_of(finger: Int) -> F64 { 130.0 + 30.0 * F64(finger) }
 // The fingers that have the ring of the aim drawn round them, on the dark cupboard door.
 fn ringed_fingers(tab: BrowserTab) -> List<Int> {
   wait(200ms)
-  [1, 2, 3].filter(finger => tab.color_at(picture, spot_of(finger) + 8.5, 470.0).r > 150)
+  [1, 2, 3].filter(finger => tab.color_at(picture, spot_of(finger) + 8.5, 400.0).r > 150)
 }
 
 test "the newest finger that's still down steers, in whatever order they're lifted" {
@@ -143,7 +143,7 @@ test "the newest finger that's still down steers, in whatever order they're lift
   for order in [[1, 2, 3], [1, 3, 2], [2, 1, 3], [2, 3, 1], [3, 1, 2], [3, 2, 1]] {
     var down = List<Int>()
     for finger in 1..=3 {
-      tab.finger_down(picture, spot_of(finger), 470.0, finger: finger)
+      tab.finger_down(picture, spot_of(finger), 400.0, finger: finger)
       down.push(finger)
       expect ringed_fingers(tab) == [finger]
     }
@@ -266,7 +266,7 @@ test "one thumb can leave a lump while the other steers" {
 test "every button over the kitchen takes a tap just once, whether or not a finger is steering" {
   set_time_limit(120s)
   tab = start_by_touch()
-  if each(false, true) { tab.finger_down(picture, 190.0, 310.0) }
+  if each(false, true) { tab.finger_down(picture, 190.0, 240.0) }
   expect tab.count(css(".hud button")) == 3
 
   tap_with_other_thumb(tab, "Mute")
@@ -282,7 +282,7 @@ test "every button over the kitchen takes a tap just once, whether or not a fing
 
 test "a finger that slides off a button doesn't press it" {
   tab = start_by_touch()
-  if each(false, true) { tab.finger_down(picture, 190.0, 310.0) }
+  if each(false, true) { tab.finger_down(picture, 190.0, 240.0) }
   tap_with_other_thumb(tab, "Mute")
   tab.finger_down("Mute", 24.0, 24.0, finger: 2)
   tab.finger_move(picture, 500.0, 250.0, finger: 2)

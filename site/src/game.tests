@@ -99,18 +99,32 @@ const picture = css("canvas.kitchen")
 const cream = TestColor { r: 251, g: 239, b: 208, a: 255 }
 const green = TestColor { r: 191, g: 230, b: 172, a: 255 }
 
-// The left and right of the tag that has this color, looking along its top, where there's no ink.
-fn find_tag(tab: BrowserTab, color: TestColor) -> (Int, Int)? {
-  places =
-    List.filled_by(200, i => i * 4).filter(x => tab.color_at(picture, F64(x), 456.0) == color)
-  (try places.first(), try places.last())
+// The left, top and right of the tag that has this color, looking along its top, where there's no
+// ink.
+fn find_tag(tab: BrowserTab, color: TestColor) -> (Int, Int, Int)? {
+  for y in 390..480 by 5 {
+    x = List.filled_by(20, i => i * 40).first_where(it => is_painted(tab, it, y, color))
+      else continue
+    var top = y
+    while is_painted(tab, x, top - 1, color) { top -= 1 }
+    var left = x, right = x
+    while is_painted(tab, left - 1, top + 4, color) { left -= 1 }
+    while is_painted(tab, right + 1, top + 4, color) { right += 1 }
+    return (left, top, right)
+  }
+
+  none
+}
+
+fn is_painted(tab: BrowserTab, x: Int, y: Int, color: TestColor) -> Bool {
+  tab.color_at(picture, F64(x), F64(y)) == color
 }
 
 // How wide each word on a tag is. The digits' shapes depend on the machine's fonts, so the tests go
 // by their widths, and the claim on rigging.draw_tag says which digits they are.
 fn word_widths(tab: BrowserTab, color: TestColor) -> List<Int> {
-  (left, right) = find_tag(tab, color) else return []
-  rows = List.filled_by(14, i => F64(462 + i))
+  (left, top, right) = find_tag(tab, color) else return []
+  rows = List.filled_by(14, i => F64(top + 8 + i))
   var words = List<(Int, Int)>()
   for x in left..=right {
     if not rows.any(y => tab.color_at(picture, F64(x), y).r < 150) { continue }

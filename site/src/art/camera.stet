@@ -1,17 +1,36 @@
 // Which part of the kitchen is on the screen.
-import ../rules/kitchen { counter_top, room }
+import ../rules/kitchen { counter_top, fridge, room, sink }
 import ../rules/solid { Area, area }
-import ../rules/vector { Vector, mix, xy }
+import ../rules/vector { Vector, mix, ramp, xy }
 
 // The screen's size is in CSS pixels, and the zoom is in those pixels to a kitchen unit.
 pub data Camera { center: Vector, zoom: F64, screen: Vector }
+
+// How many pixels the gauges take up, and the hint with the lump button, as style.css lays them
+// out.
+const header_height = 72.0
+
+fn footer_height(screen: Vector) -> F64 {
+  if screen.x > 704.0 { 112.0 } else { 184.0 }
+}
+
+// How far the dough stands above its middle.
+const dough_height = 60.0
 
 // A close view of a point, which leans toward the counter and never shows past the kitchen's walls.
 pub fn Camera.on(point: Vector, screen: Vector) -> Camera {
   zoom = max(min(screen.y / 580.0, screen.x / 520.0), screen.y / room.height())
   half = screen / (2.0 * zoom)
   x = max(min(point.x, room.right - half.x), half.x)
-  y = max(min(mix(point.y, counter_top, 0.4) - 110.0, room.bottom - half.y), half.y)
+  leaning = mix(point.y, counter_top, 0.4) - 110.0
+
+  // The view drops until the flour below is clear of the hint, but keeps the dough under the
+  // gauges. From as high as the top of the fridge, the counter is too far down to show.
+  floor = mix(counter_top, sink.bottom, ramp((point.x - sink.center().x).abs(), 400.0, 200.0))
+  clear = floor + footer_height(screen) / zoom - half.y
+  lowest = point.y - dough_height - header_height / zoom + half.y
+  drop = max(min(clear, lowest) - leaning, 0.0) * ramp(point.y, fridge.top, fridge.top + 50.0)
+  y = max(min(leaning + drop, room.bottom - half.y), half.y)
   Camera { center: xy(x, y), zoom, screen }
 }
 
