@@ -94,9 +94,10 @@ These are only tested too:
   buttons fit on a phone. Tests read some pixels of the dough, a lump, the trail and the loaf.
 - That the morning's view takes in the trail and every blob, on any screen. If the trail is too long
   to fit, it's shown a stretch at a time, and only its ends are tested.
+- That eating, tearing and the morning start tones, and that none starts once Mute is pressed. The
+  test listens in place of the browser's speaker.
 
-The rest of the picture was only checked by eye. No test covers the sounds or that Mute stops them,
-and nobody has listened to them.
+The rest of the picture was only checked by eye, and nobody has listened to the sounds.
 
 ## Where the brief was silent
 

@@ -9,7 +9,9 @@ import ./morning
 import ./rules/dough { Dough }
 import ./rules/flour
 import ./rules/night { Night }
-import ./sounds
+import ./sounds { BrowserSpeaker, Speaker }
+
+with Speaker = BrowserSpeaker {}
 
 // The claims on a tick would mean little if the page could change the dough some other way.
 claim never uses Dough.feed except [Night.step]
@@ -18,6 +20,9 @@ claim never uses Dough.shed_crust except [Night.step]
 claim never uses Dough.expose except [Night.step]
 claim never uses Dough.move except [Night.step, Night.new]
 claim never uses Dough.plant except [Night.step, Night.leave_lump]
+
+// No sound goes around the one place that heeds Mute.
+claim never uses Speaker.start except [sounds.ring]
 
 type Action = leave_lump | pause
 

@@ -395,6 +395,38 @@ test "the keys do nothing to a night that's over" {
   expect tab.is_visible("Another night") and not tab.is_visible(role(:dialog, "Paused"))
 }
 
+type FakeSpeaker {}
+
+FakeSpeaker is Speaker {
+  fn start(self, _note: sounds.Note, _delay: F64) {}
+}
+
+test "eating, tearing and the morning start tones, and none does once Mute is pressed"
+    with Speaker = FakeSpeaker {} {
+  set_time_limit(120s)
+  is_muted = each(true, false)
+  tab = start_night()
+  hold(tab, "right", 3s)
+  expect figure(tab, "dough") == "39 blobs" and Speaker.start.calls.size > 0
+  if is_muted { tab.click("Mute") }
+  var heard = Speaker.start.calls.size
+
+  hold(tab, "right", 2500ms)
+  wait(500ms)
+  expect figure(tab, "dough") == "48 blobs" and (Speaker.start.calls.size == heard) == is_muted
+  heard = Speaker.start.calls.size
+
+  hold(tab, "left", 500ms)
+  tab.press("space")
+  hold(tab, "left", 1200ms)
+  expect figure(tab, "left-behind") == "+12" and (Speaker.start.calls.size == heard) == is_muted
+  heard = Speaker.start.calls.size
+
+  sleep_until_morning(tab)
+  wait(1s)
+  expect tab.is_visible("Another night") and (Speaker.start.calls.size == heard) == is_muted
+}
+
 test "muting is remembered" {
   tab = start_night()
   expect tab.attribute("Mute", "aria-pressed") == "false"

@@ -12,7 +12,7 @@ var audio: AudioContext? = none
 const shortest_gap = 0.09
 var last_played = Map<Happening, F64>()
 
-data Note { from: F64, to: F64, seconds: F64, volume: F64 }
+pub data Note { from: F64, to: F64, seconds: F64, volume: F64 }
 
 table note_for(what: Happening) -> Note {
   :ate        => Note { from: 320.0, to: 760.0, seconds: 0.09, volume: 0.12 }
@@ -63,6 +63,22 @@ pub fn greet_the_morning() {
 fn ring(note: Note, delay: F64) {
   context = @audio else return
   if @is_muted or context.state != :running { return }
+  Speaker.start(note, delay)
+}
+
+// Every tone starts here, where a test can listen for it.
+pub port Speaker {
+  start(note: Note, delay: F64)
+}
+
+pub data BrowserSpeaker {}
+
+pub BrowserSpeaker is Speaker {
+  fn start(self, note: Note, delay: F64) { start_tone(note, delay) }
+}
+
+fn start_tone(note: Note, delay: F64) {
+  context = @audio else return
   (start, end) = (context.current_time + delay, context.current_time + delay + note.seconds)
   tone = OscillatorNode(context, type: :sine)
   tone.frequency.set_value_at_time(note.from, start)
