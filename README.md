@@ -73,7 +73,7 @@ the compiler checks (app.stet).
   tested.
 - Until morning, each spoon has a tag that's written with its load and what it needs. That proof
   stops at the call that writes the text. A test finds the first spoon's tag on the canvas, and
-  reads its color and the widths of its numbers, but not their digits.
+  reads its color and its digits, when it's empty and with a lump.
 - Morning comes by dawn. Unless you go to sleep, it only comes sooner when the last blob has dried
   or the dough has settled in the basket, and the ending says which. What counts as in the basket is
   only tested. After morning, time passing, sleeping and leaving a lump change nothing.

@@ -1,6 +1,7 @@
 // A whole night in the real page, played by keys and by what the hints say.
 import test_tabs { BrowserTab, TestColor, becomes_true, css, open_blank_tab, wait }
 import ./art/camera { most_footer_height }
+import ./reading { read_tag }
 
 with test_tabs
 
@@ -99,61 +100,20 @@ const picture = css("canvas.kitchen")
 const cream = TestColor { r: 251, g: 239, b: 208, a: 255 }
 const green = TestColor { r: 191, g: 230, b: 172, a: 255 }
 
-// The left, top and right of the tag that has this color, looking along its top, where there's no
-// ink.
-fn find_tag(tab: BrowserTab, color: TestColor) -> (Int, Int, Int)? {
-  for y in 390..480 by 5 {
-    x = List.filled_by(20, i => i * 40).first_where(it => is_painted(tab, it, y, color))
-      else continue
-    var top = y
-    while is_painted(tab, x, top - 1, color) { top -= 1 }
-    var left = x, right = x
-    while is_painted(tab, left - 1, top + 4, color) { left -= 1 }
-    while is_painted(tab, right + 1, top + 4, color) { right += 1 }
-    return (left, top, right)
-  }
-
-  none
-}
-
-fn is_painted(tab: BrowserTab, x: Int, y: Int, color: TestColor) -> Bool {
-  tab.color_at(picture, F64(x), F64(y)) == color
-}
-
-// How wide each word on a tag is. The digits' shapes depend on the machine's fonts, so the tests go
-// by their widths, and the claim on rigging.draw_tag says which digits they are.
-fn word_widths(tab: BrowserTab, color: TestColor) -> List<Int> {
-  (left, top, right) = find_tag(tab, color) else return []
-  rows = List.filled_by(14, i => F64(top + 8 + i))
-  var words = List<(Int, Int)>()
-  for x in left..=right {
-    if not rows.any(y => tab.color_at(picture, F64(x), y).r < 150) { continue }
-    if words.last() is some((_, end)) and x - end <= 4 {
-      words[words.size - 1].1 = x
-    } else {
-      words.push((x, x))
-    }
-  }
-
-  words.map(((start, end)) => end - start + 1)
-}
-
-test "a spoon's tag has its load on the left, and turns green once that's enough" {
+test "a spoon's tag is drawn with its load and what it needs, and turns green once that's enough" {
   set_time_limit(180s)
-  tab = cross_the_sink(800, 580)
-  wait(2s)
+  tab = cross_the_sink(480, 360)
+  expect tag_after_a_rest(tab, cream) == "0/12" and read_tag(tab, green) is none
 
-  // It says "0 / 12".
-  [nothing, _, needed] = word_widths(tab, cream) else panic("a cream tag should have three words")
-  expect nothing * 3 < needed * 2 and find_tag(tab, green) is none
+  pass_a_gate(tab)
+  expect tag_after_a_rest(tab, green) == "16/12" and read_tag(tab, cream) is none
+  expect tab.texts(css("#left-behind")) == ["+16"]
+}
 
-  // With most of the dough in the bowl, the load has two digits as well.
-  hold_until(tab, ["right"], "Leave a lump here")
+fn tag_after_a_rest(tab: BrowserTab, color: TestColor) -> Text? {
+  tab.resize(800, 580, pixel_ratio: 2.0)
   wait(2s)
-  [load, _, still_needed] =
-    word_widths(tab, green) else panic("a green tag should have three words")
-  expect load > nothing * 3 / 2 and (still_needed - needed).abs() <= 1
-  expect find_tag(tab, cream) is none
+  read_tag(tab, color)
 }
 
 fn reach_the_second_spoon() -> BrowserTab {
