@@ -63,7 +63,7 @@ the compiler checks (app.stet).
     and that crawling into a lump doesn't count as a fall, are only tested.
 - Leaving a lump plants only blobs of the player's piece, and fewer than half of them. It changes no
   blob's gas. On a spoon, it takes the blobs in the bowl before any others. That they tear off and
-  stay there is only tested, and doesn't always happen (see below).
+  stay there is only tested, and doesn't always happen, as the rules below say.
 - If most of the player's piece is ever planted, it's let go within three quarters of a second,
   unless they leave another lump.
 - A spoon's load is the number of blobs in its bowl, though one that's just been fed or removed
@@ -92,6 +92,10 @@ These are only tested too:
   whole night in the page by following the hints, and others try the advice at the spoons and rings.
 - The controls, with several fingers or a held key, the gauges, the morning's figures, and that the
   buttons fit on a phone. Tests read some pixels of the dough, a lump, the trail and the loaf.
+- When the hint says that a lump is too light, or how to get back up to the second spoon, and that
+  the way it gives leads to the bowl.
+- That the hint's bar is clear of the flour below, in windows from 705 by 620 up. On upright phones
+  and tablets that's tested for the counter, but not for the sink.
 - That the morning's view takes in the trail and every blob, on any screen. If the trail is too long
   to fit, it's shown a stretch at a time, and only its ends are tested.
 - That eating, tearing and the morning start tones, and that none starts once Mute is pressed. The
@@ -111,8 +115,10 @@ The rest of the picture was only checked by eye, and nobody has listened to the 
   flame.
 - A lump is a quarter of your dough. On a spoon it's what the spoon needs and four blobs more, but
   always less than half of you. If you don't pull away within eight seconds, it lets go.
-- The hint asks for a lump once you have one blob more than twice what the spoon needs, and no more.
-  If the planted blobs are the largest part when your piece splits, you become them, and they let go.
+- The hint asks for a lump once you have one blob more than twice what the spoon needs. If the
+  planted blobs are the largest part when your piece splits, you become them, and they let go.
+- Dough weighs on a spoon whenever it's over the bowl, up to 110 mm above the counter or the shelf,
+  whether it's resting, falling or hanging.
 - If the lump in a bowl is too light, and its gate isn't latched, the hint says to take it back and
   find more flour. It says so from the sink or the fridge up to the gate, unless you're sitting in
   the bowl. Farther back, the hint is about the way ahead.
@@ -120,10 +126,8 @@ The rest of the picture was only checked by eye, and nobody has listened to the 
   held up nor latched, the hint says to warm up on the toaster and stretch to the shelf. If the lump
   is too light as well, it says both.
 - From the height of the second spoon and below, the view keeps the flour on the counter above the
-  hint's bar, and the flour in the sink when you're by it. In a window that's too small for both,
-  keeping the dough in view comes first.
-- Dough weighs on a spoon whenever it's over the bowl, up to 110 mm above the counter or the shelf,
-  whether it's resting, falling or hanging.
+  hint's bar, and the flour in the sink when you're by it. A small window may not have room for
+  that, and there keeping the dough in view comes first.
 
 ## The code
 
