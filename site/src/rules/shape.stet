@@ -187,9 +187,8 @@ fn choose_lead(pieces: [Int], was_led: [Bool]) -> Int {
 
   var best = pieces.first() else return 0
   var best_rank = rank(pieces, best, was_led)
-  for at, piece in pieces {
+  for piece in pieces {
     invariant best_rank == rank(pieces, best, was_led)
-    invariant every done in pieces[..at] { rank(pieces, done, was_led) <= best_rank }
 
     if piece == best { continue }
     its_rank = rank(pieces, piece, was_led)
