@@ -2,7 +2,8 @@
 
 Someone left the lid loose. Ooze a sourdough starter across a night kitchen to the proving basket,
 growing on spilled flour and leaving lumps of yourself behind to get through. Morning shows the
-trail, and the loaf that it would have made.
+trail, and the loaf that it would have made. Each night of the week the baker orders a different
+loaf, and what you leave behind is tomorrow's starter.
 
 It's a web page on a 2D canvas, written in Stet. Stet's pages are experimental, and this one has
 only been tried in Chromium.
@@ -27,6 +28,31 @@ warm up to reach it.
 
 There are three rosettes: for reaching the basket, for weighing 720 g, and for rising to 75%. The
 browser remembers your best loaf, by rosettes and then by weight, and whether you muted the sound.
+
+## The week
+
+| Night | What's different | The baker's order |
+|-|-|-|
+| Monday | Nothing | Any loaf |
+| Tuesday | The spoons need 18 and 28, and not 12 and 20 | At least 400 g, and at least a quarter rye |
+| Wednesday | The kettle is cold | From 160 to 200 g, risen to 75% or more |
+| Thursday | A window is open, and lumps dry twice as fast. The flame is no fiercer | Seeded, which is one blob in 16, and risen less than 20% |
+| Friday | The night starts at 2 am, so it lasts four minutes | At least 720 g |
+
+- Each night has 88 pinches of flour, which lie differently from every other night's, and the same
+  at every try. Every order can be filled before dawn, from a jar of 24 white blobs or of 48.
+- An order is filled when the loaf is from the basket and meets every part, by the rise that the
+  morning shows. While you play, the order marks each part that your piece meets.
+- Monday starts with 36 white blobs. Filling an order from Monday to Thursday opens the next night,
+  and sets its jar in place of any earlier one. Nothing else changes a jar, or shuts a night.
+- The baker scrapes up every lump for that jar, and each blob keeps its flour. The jar holds 48:
+  seeds first, then rye, wholemeal and white. The rest is left to dry out. With fewer than 24, it's
+  fed white flour up to 24. It starts as one piece, fully moist, with Monday's gas.
+- The title and the morning let you choose any open night. The title suggests the latest. The
+  morning suggests the next after a filled order, Monday after Friday's, and otherwise the same.
+  "Back to the jar" restarts the same night from the same jar.
+- The week is saved as morning comes. A reload returns to the title, and keeps the week and the best
+  loaf. A damaged saved week opens only Monday.
 
 ## The rules that it keeps
 
@@ -105,14 +131,13 @@ The rest of the picture was only checked by eye, and nobody has listened to the 
 
 ## Where the brief was silent
 
-- The night lasts eight minutes, from ten until six. It ends sooner if you stay in the basket, or
-  dry out altogether.
-- A reload starts the night again, and keeps the best loaf.
+- A night lasts eight minutes, from ten until six, except on Friday. It ends sooner if you stay in
+  the basket, or dry out altogether.
 - Only the player's piece eats, and only it goes into the loaf, even if a lump is larger. A blob is
   8 g. Fresh flour has no gas, so eating lowers the rise a little.
 - A lump loses its blobs to the air between half a minute and two and a half minutes after it's
-  left, or sooner if they hadn't recovered from drying before. The player's piece only dries in the
-  flame.
+  left, or sooner if they hadn't recovered from drying before. On Thursday it takes half as long.
+  The player's piece only dries in the flame.
 - A lump is a quarter of your dough. On a spoon it's what the spoon needs and four blobs more, but
   always less than half of you. If you don't pull away within eight seconds, it lets go.
 - The hint asks for a lump once you have one blob more than twice what the spoon needs. If the
