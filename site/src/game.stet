@@ -15,7 +15,7 @@ const longest_frame = 0.1
 
 pub type Phase = title | playing | paused | morning
 
-pub var night = Night()
+pub var night = Night(:monday)
 var has_begun = false
 var is_paused = false
 
@@ -40,7 +40,7 @@ pub fn begin() {
 }
 
 pub fn start_over() {
-  @night = Night()
+  @night = Night(:monday)
   @shot = first_shot()
   @is_paused = false
   controls.let_go()

@@ -63,7 +63,7 @@ view Gauges() {
   <dl class="gauges">
     <div>
       <dt>"Time"</dt>
-      <dd id="time">{clock.time_of_night(game.night.ticks)}</dd>
+      <dd id="time">{clock.time_of_night(game.night.day, game.night.ticks)}</dd>
     </div>
     <div>
       <dt>"Dough"</dt>

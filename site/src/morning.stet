@@ -7,6 +7,7 @@ import ./art/bread
 import ./art/brush { Brush }
 import ./game
 import ./rules/clock
+import ./rules/day { Day }
 import ./rules/loaf { Loaf, Rosette, Score }
 import ./rules/night { Ending }
 import ./sounds
@@ -37,7 +38,7 @@ pub view Morning() {
     ></canvas>
     <div class="verdict">
       <p class="eyebrow" id="ending">
-        {ending_words(game.night.ending else Ending.caught_out, game.night.ticks)}
+        {ending_words(game.night.ending else Ending.caught_out, game.night.day, game.night.ticks)}
       </p>
       <h2 tabindex="-1" autofocus>{@baked.name()}</h2>
       <Figures baked={@baked}/>
@@ -60,8 +61,8 @@ fn paint(canvas: HTMLCanvasElement, baked: Loaf) {
   bread.draw(Brush { pen }, baked, F64(canvas.width) / bread.picture.x)
 }
 
-fn ending_words(ending: Ending, ticks: Int) -> Text {
-  time = clock.time_of_night(ticks)
+fn ending_words(ending: Ending, day: Day, ticks: Int) -> Text {
+  time = clock.time_of_night(day, ticks)
   match ending {
     :in_basket => "In the basket by {time}"
     :caught_out => "Found loose in the kitchen"
@@ -70,9 +71,10 @@ fn ending_words(ending: Ending, ticks: Int) -> Text {
 }
 
 test ending_words {
-  :in_basket, 7200  => "In the basket by 12:00 am"
-  :caught_out, 7200 => "Found loose in the kitchen"
-  :dried_out, 300   => "Dried out at 10:05 pm"
+  :in_basket, :monday, 7200  => "In the basket by 12:00 am"
+  :caught_out, :monday, 7200 => "Found loose in the kitchen"
+  :dried_out, :monday, 300   => "Dried out at 10:05 pm"
+  :in_basket, :friday, 7200  => "In the basket by 4:00 am"
 }
 
 view Figures(baked: Loaf) {

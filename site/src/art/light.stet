@@ -35,7 +35,7 @@ pub fn darken(brush: Brush, lamp: Brush, night: Night, camera: Camera, daylight:
 
 fn shine(lamp: Brush, night: Night) {
   for window in walls.windows { shine_through(lamp, window) }
-  for place in climate.warm_places {
+  for place in climate.warm_places(night.day) {
     lamp.glow(xy(place.center().x, place.bottom - 60.0), 210.0, firelight, 0.9)
   }
 

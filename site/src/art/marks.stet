@@ -1,6 +1,7 @@
 // What the dough leaves on the kitchen, and the signs that help the player to steer it.
 import browser
 import ../rules/climate
+import ../rules/day { Day }
 import ../rules/night { Night, nestling_ticks }
 import ../rules/trail { Trail }
 import ../rules/vector { Vector, ramp, xy }
@@ -26,8 +27,8 @@ pub fn draw_crusts(brush: Brush, crusts: [Vector]) {
 }
 
 // Wisps of heat show where it's warm.
-pub fn draw_warmth(brush: Brush, camera: Camera, seconds: F64) {
-  for place in climate.warm_places {
+pub fn draw_warmth(brush: Brush, camera: Camera, day: Day, seconds: F64) {
+  for place in climate.warm_places(day) {
     if not camera.sees(place.left, place.right) { continue }
     for wisp in 0..7 {
       age = (seconds * 0.28 + scatter(wisp, 54)).floor_mod(1.0)

@@ -29,7 +29,7 @@ pub fn Shot.daylight(self) -> F64 { ramp(@morning_seconds, 0.0, sunrise_seconds)
 
 // The clock on the wall spins on to dawn as the sun comes up.
 pub fn Shot.clock_ticks(self, night: Night) -> Int {
-  mix(F64(night.ticks), F64(clock.dawn), @daylight()).to_int_clamped()
+  mix(F64(night.ticks), F64(clock.dawn(night.day)), @daylight()).to_int_clamped()
 }
 
 // The share of the trail that has been traced.

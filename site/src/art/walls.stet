@@ -3,6 +3,7 @@
 import browser
 import math { tau }
 import ../rules/clock
+import ../rules/day { Day }
 import ../rules/kitchen { counter_top, room }
 import ../rules/solid { Area, area }
 import ../rules/vector { xy }
@@ -17,7 +18,7 @@ const tiles_top = 540.0
 const tile = xy(72.0, 36.0)
 
 // Daylight runs from 0 at night to 1 in the morning.
-pub fn draw(brush: Brush, camera: Camera, ticks: Int, daylight: F64, seconds: F64) {
+pub fn draw(brush: Brush, camera: Camera, day: Day, ticks: Int, daylight: F64, seconds: F64) {
   brush.fill(room, "#dcc59c")
   draw_wallpaper(brush, camera)
   draw_tiles(brush, camera)
@@ -28,7 +29,7 @@ pub fn draw(brush: Brush, camera: Camera, ticks: Int, daylight: F64, seconds: F6
     }
   }
 
-  brush.at(xy(1290.0, 380.0), () => draw_clock(brush, clock.minutes(ticks)))
+  brush.at(xy(1290.0, 380.0), () => draw_clock(brush, clock.minutes(day, ticks)))
 }
 
 // The multiples of a spacing that are on the screen, with one to spare at each side.

@@ -1,18 +1,19 @@
 // What one whole tick may do to each blob. Night.step claims this, and none of it ever runs.
 import ./climate
+import ./day { Day }
 import ./dough { Blob, Dough, full_gas }
 import ./shape { Body }
 
 // Whether every blob has come through a tick, in order, except the one at `gone`. That's past the
 // end if none has gone. Any blob that follows them is fresh dough.
-pub spec fn is_accounted_for(before: Dough, after: Dough, gone: Int) -> Bool {
+pub spec fn is_accounted_for(day: Day, before: Dough, after: Dough, gone: Int) -> Bool {
   kept = if gone < before.blobs.size { before.blobs.size - 1 } else { before.blobs.size }
   0 <= gone <= before.blobs.size
     and after.dried - before.dried == before.blobs.size - kept
     and kept <= after.blobs.size
     and (gone == before.blobs.size or is_nearly_dry(before.blobs[gone]))
     and (every i in 0..kept {
-      has_come_through(before, if i < gone { i } else { i + 1 }, after, i)
+      has_come_through(day, before, if i < gone { i } else { i + 1 }, after, i)
     })
     and every i in kept..after.blobs.size { after.blobs[i].is_fresh() }
 }
@@ -20,10 +21,11 @@ pub spec fn is_accounted_for(before: Dough, after: Dough, gone: Int) -> Bool {
 // Whether one more tick in the flame would dry a blob out.
 spec fn is_nearly_dry(blob: Blob) -> Bool { blob.thirst + climate.flame_thirst >= blob.hardiness() }
 
-spec fn has_come_through(before: Dough, from: Int, after: Dough, to: Int) -> Bool {
+spec fn has_come_through(day: Day, before: Dough, from: Int, after: Dough, to: Int) -> Bool {
   require 0 <= from < before.blobs.size and 0 <= to < after.blobs.size
 
   is_weathered(
+    day,
     before.blobs[from],
     before.shape.bodies[from],
     after.blobs[to],
@@ -31,11 +33,11 @@ spec fn has_come_through(before: Dough, from: Int, after: Dough, to: Int) -> Boo
   )
 }
 
-// Whether it's the same blob, with its gas changed only by warmth or a fall, and no more than a
-// tick drier unless it's in the flame.
-pub spec fn is_weathered(was: Blob, from: Body, now: Blob, to: Body) -> Bool {
-  warmed = min(was.gas + climate.warmth_at(to.at), full_gas)
-  drying = if climate.flame.has(to.at) { climate.flame_thirst } else { 1 }
+// Whether it's the same blob, with its gas changed only by warmth or a fall, and no drier than
+// that night's air makes it, unless it's in the flame.
+pub spec fn is_weathered(day: Day, was: Blob, from: Body, now: Blob, to: Body) -> Bool {
+  warmed = min(was.gas + climate.warmth_at(day, to.at), full_gas)
+  drying = if climate.flame.has(to.at) { climate.flame_thirst } else { climate.air_thirst(day) }
   now.serial == was.serial
     and now.grain == was.grain
     and (now.gas == warmed

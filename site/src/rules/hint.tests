@@ -46,7 +46,7 @@ test "following the hints works the spoon, latches the gate and gets the lump ba
 
 // Dough that has crawled up to a spoon from the left, until its middle is so far past the bowl's.
 fn walk_to_spoon(which: Int, size: Size, past_middle: F64) -> Night {
-  base = spoon.spoons[which].base
+  base = spoon.spoons(:monday)[which].base
   var staged = night_with(heap_at(base.x - 140.0, base.y, size: size))
   for _ in 0..30 { _ = staged.step(none) }
   while staged.dough.lead().center.x < base.x + past_middle { walk_on(edit staged, 1) }
@@ -70,7 +70,7 @@ test "a lump that's left as soon as the hint says so holds the spoon down" {
 test "wherever on a spoon the hint asks for a lump, the least that can be spared holds it down" {
   set_time_limit(120s)
   (which, past_middle) = (each(0, 1), each(-70.0, -58.0, -46.0, -20.0, 20.0, 46.0, 70.0))
-  var staged = walk_to_spoon(which, 2 * spoon.spoons[which].needs + 1, past_middle)
+  var staged = walk_to_spoon(which, 2 * spoon.spoons(:monday)[which].needs + 1, past_middle)
   if hint_for(staged) != :leave_lump {
     expect past_middle.abs() > 20.0 and hint_for(staged) == :find_spoon
     return
@@ -84,7 +84,7 @@ test "wherever on a spoon the hint asks for a lump, the least that can be spared
 
 // Dough that's under a ring, with the gate held up by a lump.
 fn under_ring(which: Int, size: Size, gas: dough.Gas) -> Night {
-  it = spoon.spoons[which]
+  it = spoon.spoons(:monday)[which]
   lump = heap_at(it.base.x, it.base.y - 26.0, size: it.needs)
   var staged = night_with(heap_at(it.ring.x + 20.0, 720.0, size: size) + lump, gas: gas)
   for _ in 0..45 { _ = staged.step(none) }
@@ -101,8 +101,8 @@ test "flat dough isn't told to stretch up to a ring that it can't reach" {
 test "any dough that's told to stretch up to a ring can pull it, and risen dough is told to" {
   set_time_limit(120s)
   (which, spare, gas) = (each(0, 1), each(1, 25), each(0, 250, 500, 1000))
-  ring = spoon.spoons[which].ring
-  var staged = under_ring(which, spoon.spoons[which].needs + spare, gas)
+  ring = spoon.spoons(:monday)[which].ring
+  var staged = under_ring(which, spoon.spoons(:monday)[which].needs + spare, gas)
   if hint_for(staged) != :ring {
     expect gas < 500
     return
@@ -145,7 +145,7 @@ test "the hint says that a lump is too light as soon as it has dried to less tha
 
 // Dough that has just been put down on a point, with a lump in a spoon's bowl unless its size is 0.
 fn with_lump(at: vector.Vector, which: Int, lump: Size, is_latched: Bool) -> Night {
-  base = spoon.spoons[which].base
+  base = spoon.spoons(:monday)[which].base
   var staged =
     night_with(heap_at(at.x, at.y, size: 32) + heap_at(base.x, base.y - 12.0, size: lump))
   if is_latched { latch(edit staged, which) }
@@ -157,7 +157,7 @@ fn with_lump(at: vector.Vector, which: Int, lump: Size, is_latched: Bool) -> Nig
 
 test "short of a gate that isn't latched, a lump is called too light just when it is" {
   (which, is_latched) = (each(0, 1), each(false, true))
-  it = spoon.spoons[which]
+  it = spoon.spoons(:monday)[which]
 
   // The last hangs over the rim, where some of it adds to the spoon's load.
   near_side = [

@@ -1,6 +1,7 @@
 // One night in the kitchen, from the jar until morning.
 import ./climate
 import ./clock
+import ./day { Day }
 import ./dough { Blob, Dough }
 import ./fate
 import ./flour { Heap }
@@ -36,10 +37,11 @@ const full_pull_distance = 80.0
 pub type Ending = in_basket | caught_out | dried_out
 
 pub type Night {
+  pub readonly day: Day,
   pub readonly dough: Dough,
   pub readonly hold: Hold = Hold {},
   pub readonly heaps: List<Heap>,
-  pub readonly spoons: List<Spoon> = spoon.spoons,
+  pub readonly spoons: List<Spoon>,
   // Where each blob that dried out has fallen.
   pub readonly crusts: List<Vector> = [],
   pub readonly trail: Trail = Trail(),
@@ -63,7 +65,7 @@ pub type Night {
 pub type Happening = ate | landed | dried | tore | merged | spoon_down | latched
 pub data Event { what: Happening, at: Vector }
 
-pub fn Night.new() -> Night {
+pub fn Night.new(day: Day) -> Night {
   var dough = Dough(kitchen.jar_places(), starting_gas), hold = Hold {}
 
   // The starter has been in its jar all day, so it's given a moment to settle into it.
@@ -71,7 +73,7 @@ pub fn Night.new() -> Night {
     ooze.advance(edit dough, edit hold, Vector {}, kitchen.solids, ticks)
   }
 
-  Night { dough, heaps: flour.spills }
+  Night { day, dough, heaps: flour.spills, spoons: spoon.spoons(day) }
 }
 
 // Moves the night on by one tick, with the dough drawn toward the aim if there is one.
@@ -79,9 +81,12 @@ pub fn Night.step(edit self, aim: Vector?) -> List<Event> {
   // Once morning has come, nothing changes.
   claim if old @ending is not none { identical(self, old self) }
 
+  // It stays the same night.
+  claim @day == old @day
+
   // The clock never stands still before then, and morning comes by dawn.
   claim if old @ending is none { @ticks == old @ticks + 1 }
-  claim @ending is not none or (@ticks < clock.dawn and not @dough.blobs.is_empty())
+  claim @ending is not none or (@ticks < clock.dawn(@day) and not @dough.blobs.is_empty())
 
   // It only comes sooner if the dough has all dried out, or has stayed in the basket.
   claim if old @ending is none { @has_the_right_ending() }
@@ -95,7 +100,9 @@ pub fn Night.step(edit self, aim: Vector?) -> List<Event> {
 
   // Whatever tears or merges, each blob keeps its flour, and only warmth or a fall changes its gas.
   claim if old @ending is none {
-    any gone in 0..=(old @dough.blobs).size { fate.is_accounted_for(old @dough, @dough, gone) }
+    any gone in 0..=(old @dough.blobs).size {
+      fate.is_accounted_for(@day, old @dough, @dough, gone)
+    }
   }
 
   // A tick that removes no blob has left none that's dry.
@@ -139,19 +146,19 @@ pub fn Night.step(edit self, aim: Vector?) -> List<Event> {
   @weather(before, edit events)
   spec weathered = @dough
   prove every i, was in old @dough.blobs {
-    fate.is_weathered(was, before[i], weathered.blobs[i], weathered.shape.bodies[i])
+    fate.is_weathered(@day, was, before[i], weathered.blobs[i], weathered.shape.bodies[i])
   }
 
   @eat(edit events)
   spec after_eating = @dough
   spec gone = @dough.blobs.find_where(blob => blob.is_dry()) else weathered.blobs.size
   @dry(edit events)
-  prove fate.is_accounted_for(old @dough, @dough, gone)
+  prove fate.is_accounted_for(@day, old @dough, @dough, gone)
   prove @dough.dried > old @dough.dried or not @dough.blobs.any(blob => blob.is_dry())
   @loosen()
 
   // Letting go changes only which blobs are planted, so they're all still accounted for.
-  prove fate.is_accounted_for(old @dough, @dough, gone)
+  prove fate.is_accounted_for(@day, old @dough, @dough, gone)
   prove fate.is_lead_handed_on(old @dough, weathered, after_eating, @dough)
   @ticks += 1
   @look_for_morning()
@@ -293,12 +300,12 @@ fn Night.weather(edit self, before: [Body], edit events: List<Event>) {
   claim identical(self, Night { ..old self, dough: @dough })
   claim identical(@dough.shape, old @dough.shape) and @dough.tally() == old @dough.tally()
   claim every i, was in old @dough.blobs {
-    fate.is_weathered(was, before[i], @dough.blobs[i], @dough.shape.bodies[i])
+    fate.is_weathered(@day, was, before[i], @dough.blobs[i], @dough.shape.bodies[i])
   }
 
   claim fate.is_lead_kept_moist(old @dough, @dough)
 
-  exposures = climate.exposures(@dough, before)
+  exposures = climate.exposures(@day, @dough, before)
   for i, exposure in exposures {
     if min(-exposure.gas, @dough.blobs[i].gas) > noticeable_gas {
       events.push(Event { what: :landed, at: before[i].at })
@@ -321,7 +328,7 @@ fn Night.dry(edit self, edit events: List<Event>) {
 
 spec fn Night.has_the_right_ending(self) -> Bool {
   if @dough.blobs.is_empty() { return @ending == :dried_out }
-  if @ticks < clock.dawn and @nestled_ticks < nestling_ticks { return @ending is none }
+  if @ticks < clock.dawn(@day) and @nestled_ticks < nestling_ticks { return @ending is none }
   @ending == if @nestled_ticks > 0 { Ending.in_basket } else { Ending.caught_out }
 }
 
@@ -332,13 +339,13 @@ fn Night.is_in_basket(self) -> Bool {
 fn Night.look_for_morning(edit self) {
   claim identical(self, Night { ..old self, ending: @ending, nestled_ticks: @nestled_ticks })
   claim @nestled_ticks == if @is_in_basket() { old @nestled_ticks + 1 } else { 0 }
-  claim @ending is not none or (@ticks < clock.dawn and not @dough.blobs.is_empty())
+  claim @ending is not none or (@ticks < clock.dawn(@day) and not @dough.blobs.is_empty())
   claim if old @ending is none { @has_the_right_ending() }
 
   @nestled_ticks = if @is_in_basket() { @nestled_ticks + 1 } else { 0 }
   if @dough.blobs.is_empty() {
     @ending = :dried_out
-  } else if @nestled_ticks >= nestling_ticks or @ticks >= clock.dawn {
+  } else if @nestled_ticks >= nestling_ticks or @ticks >= clock.dawn(@day) {
     @sleep()
   }
 }

@@ -12,8 +12,8 @@ pub fn heap_at(x: F64, y: F64, size: Size = 40) -> List<Vector> {
 }
 
 // A night that begins somewhere other than the jar.
-pub fn night_with(places: [Vector], gas: dough.Gas = 0) -> Night {
-  Night { dough: Dough(places, gas), heaps: flour.spills }
+pub fn night_with(places: [Vector], gas: dough.Gas = 0, day: Day = :monday) -> Night {
+  Night { day, dough: Dough(places, gas), heaps: flour.spills, spoons: spoon.spoons(day) }
 }
 
 pub fn latch(edit night: Night, which: Int) { night.spoons[which].is_latched = true }
@@ -23,7 +23,7 @@ fn Night.rest(edit self, seconds: F64) {
 }
 
 test "the starter stays in its jar until it's drawn out" {
-  var night = Night()
+  var night = Night(:monday)
   night.rest(3.0)
   expect night.dough.shape.bodies.all(body => kitchen.jar_inside.has(body.at))
   night.draw_to(520.0, 450.0, 6.0)
@@ -32,7 +32,7 @@ test "the starter stays in its jar until it's drawn out" {
 }
 
 test "the flour on the way down from the jar adds its eight blobs" {
-  var night = Night()
+  var night = Night(:monday)
   night.draw_to(520.0, 450.0, 6.0)
   expect night.dough.lead().size == 36 + 3 + 5
 }
@@ -43,6 +43,17 @@ test "dough rises by the kettle, and not on the cold counter" {
   cold.rest(6.0)
   expect warm.dough.lead().rise() > 0.95 and cold.dough.lead().gas == 0
   expect warm.dough.lead().height > cold.dough.lead().height * 1.5
+}
+
+test "on Wednesday dough stays flat by the kettle and rises by the pot, and Thursday's kettle is hot" {
+  var by_kettle = night_with(heap_at(2260.0, 720.0), day: :wednesday)
+  by_kettle.rest(6.0)
+  expect by_kettle.dough.lead().gas == 0 and by_kettle.dough.lead().size == 40
+
+  (x, day) = each((2590.0, Day.wednesday), (2260.0, Day.thursday))
+  var warm = night_with(heap_at(x, 720.0), day: day)
+  warm.rest(6.0)
+  expect warm.dough.lead().rise() > 0.95
 }
 
 // How risen full dough is after it's dropped from a height.
@@ -65,6 +76,28 @@ test "a lump keeps for half a minute and then dries, while the player's piece st
   night.rest(122.0)
   expect night.dough.blobs.size == 16 and night.dough.lead().size == 16
   expect night.crusts.size == 8 and night.crusts.all(crust => crust.x > 1400.0 and crust.y == 720.0)
+}
+
+test "on Thursday a lump keeps for 14 seconds and is all crust by 76, and the player's piece is moist" {
+  set_time_limit(120s)
+
+  // The lump has the least hardy blob there can be, which is the first, and the hardiest, the 29th.
+  lump = heap_at(1820.0, 720.0, size: 29)
+  var night = night_with(lump + heap_at(90.0, 720.0, size: 30), day: :thursday)
+  night.rest(14.0)
+  expect night.dough.dried == 0
+  night.rest(2.0)
+  expect night.dough.dried > 0
+  night.rest(60.0)
+  expect night.dough.shape.lumps().is_empty() and night.crusts.size == 29
+  expect night.dough.lead().size == 30 and night.dough.blobs.all(blob => blob.thirst == 0)
+}
+
+test "on Friday the window is shut again, and a lump is whole after 29 seconds" {
+  lump = heap_at(1820.0, 720.0, size: 8)
+  var night = night_with(lump + heap_at(90.0, 720.0, size: 16), day: :friday)
+  night.rest(29.0)
+  expect night.dough.dried == 0 and night.dough.blobs.size - night.dough.lead().size == 8
 }
 
 test "a dash through the flame costs some blobs, but not most" {
@@ -321,6 +354,14 @@ test "dawn catches the dough wherever it is, after eight minutes" {
   expect night.ending == :caught_out and night.ticks == 8 * 60 * 60
 }
 
+test "on Friday dawn comes after four minutes" {
+  var night = night_with(heap_at(420.0, 720.0, size: 2), day: :friday)
+  night.rest(239.0)
+  expect night.ending is none
+  night.rest(2.0)
+  expect night.ending == :caught_out and night.ticks == 4 * 60 * 60
+}
+
 test "dough that sits in the flame dries out altogether" {
   var night = night_with(heap_at(2420.0, 720.0, size: 8))
   night.rest(5.0)
@@ -388,7 +429,7 @@ fn Night.pass_the_second_gate(edit self) {
 
 test "the whole kitchen can be crossed in a night, with no blob lost to the flame" {
   set_time_limit(120s)
-  var night = Night()
+  var night = Night(:monday)
   night.draw_to(520.0, 450.0, 6.0)
   night.cross_the_sink()
   night.pass_the_first_gate()
@@ -456,7 +497,7 @@ test "however it's played, no blob is lost, made or pushed into the furniture" (
 
 test "every pinch of flour can be eaten, and both spoons' lumps fetched, well before dawn" {
   set_time_limit(120s)
-  var night = Night()
+  var night = Night(:monday)
   night.draw_to(520.0, 450.0, 6.0)
   night.go(270.0, 700.0)
   night.go(1000.0, 690.0)
@@ -497,7 +538,7 @@ test "every pinch of flour can be eaten, and both spoons' lumps fetched, well be
   night.rest(4.0)
   night.go(4090.0, 660.0)
   night.rest(3.0)
-  expect night.ending == :in_basket and night.ticks < clock.dawn / 2
+  expect night.ending == :in_basket and night.ticks < clock.dawn(:monday) / 2
   expect flour.pinches_in(night.heaps) == 0 and night.dough.lead().size >= 90
 
   // Stretching up from a spoon can tear off a crumb, which is all that may be left on one.

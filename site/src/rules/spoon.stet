@@ -1,6 +1,7 @@
 // A spoon is a lever. Enough dough in its bowl pulls a string, which lifts a gate farther on.
 // Beyond the gate hangs a ring, which latches it open, so that the dough in the bowl can be
 // fetched.
+import ./day { Day }
 import ./flow { tick }
 import ./kitchen { counter_top }
 import ./shape { Shape }
@@ -30,10 +31,16 @@ pub data Spoon {
   is_latched: Bool = false,
 }
 
-pub const spoons: List<Spoon> = [
-  Spoon { base: xy(1690.0, counter_top), needs: 12, gate_x: 1960.0, ring: xy(2035.0, 592.0) },
-  Spoon { base: xy(3190.0, 480.0), needs: 20, gate_x: 3700.0, ring: xy(3768.0, 592.0) },
-]
+pub fn spoons(day: Day) -> List<Spoon> {
+  claim result.size == 2
+  claim (result[0].needs, result[1].needs) == if day == :tuesday { (18, 28) } else { (12, 20) }
+
+  (first, second) = day.spoons_need
+  [
+    Spoon { base: xy(1690.0, counter_top), needs: first, gate_x: 1960.0, ring: xy(2035.0, 592.0) },
+    Spoon { base: xy(3190.0, 480.0), needs: second, gate_x: 3700.0, ring: xy(3768.0, 592.0) },
+  ]
+}
 
 pub fn Spoon.is_down(self) -> Bool { @load >= @needs }
 
