@@ -6,6 +6,7 @@ import ./art/scene
 import ./art/shot { Shot }
 import ./controls
 import ./rules/flow { tick }
+import ./rules/jar
 import ./rules/night { Night }
 import ./rules/vector { Vector, xy }
 import ./sounds
@@ -15,7 +16,7 @@ const longest_frame = 0.1
 
 pub type Phase = title | playing | paused | morning
 
-pub var night = Night(:monday)
+pub var night = Night(:monday, jar.mondays)
 var has_begun = false
 var is_paused = false
 
@@ -40,7 +41,7 @@ pub fn begin() {
 }
 
 pub fn start_over() {
-  @night = Night(:monday)
+  @night = Night(:monday, jar.mondays)
   @shot = first_shot()
   @is_paused = false
   controls.let_go()

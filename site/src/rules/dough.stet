@@ -73,11 +73,19 @@ pub spec fn Dough.follows(self, before: Dough) -> Bool {
   }
 }
 
-pub fn Dough.new(places: [Vector], gas: Gas) -> Dough {
+// Each blob is of the flour that's given for it, or white if no flours are given.
+pub fn Dough.new(places: [Vector], gas: Gas, grains: [Grain] = []) -> Dough {
+  require grains.is_empty() or grains.size == places.size
+  claim grains.is_empty() or result.blobs.map(blob => blob.grain) == grains
   claim result.started == places.size and result.fed == 0 and result.dried == 0
   claim every blob in result.blobs { blob.gas == gas and blob.thirst == 0 }
 
-  blobs = List.filled_by(places.size, serial => Blob { serial, grain: :white, gas })
+  blobs = List.filled_by(places.size, serial => Blob {
+    serial,
+    grain: if grains.is_empty() { :white } else { grains[serial] },
+    gas,
+  })
+
   bodies = List.filled_by(places.size, i => Body { at: places[i], radius: blobs[i].full_radius() })
   Dough { blobs, shape: Shape(bodies), started: places.size }
 }

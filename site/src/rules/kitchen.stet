@@ -56,9 +56,9 @@ expect ground_below(xy(1300.0, 700.0)) == xy(1300.0, 840.0)
 pub fn is_fixed(at: Vector) -> Bool { solids.any(it => it.bounds.has(at, margin: 1.0)) }
 
 // Where the starter's blobs are when the night begins.
-pub fn jar_places() -> List<Vector> {
+pub fn jar_places(blobs: Size) -> List<Vector> {
   List.filled_by(
-    36,
+    blobs,
     i => xy(140.0 + F64(i % 8) * 14.0 + F64(i / 8 % 2) * 3.0, 503.0 - F64(i / 8) * 12.5),
   )
 }

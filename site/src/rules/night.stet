@@ -2,10 +2,11 @@
 import ./climate
 import ./clock
 import ./day { Day }
-import ./dough { Blob, Dough }
+import ./dough { Blob, Dough, Grain }
 import ./fate
 import ./flour { Heap }
 import ./flow
+import ./jar { Jar }
 import ./kitchen
 import ./lump
 import ./muscle
@@ -38,6 +39,8 @@ pub type Ending = in_basket | caught_out | dried_out
 
 pub type Night {
   pub readonly day: Day,
+  // What it began with.
+  pub readonly jar: Jar,
   pub readonly dough: Dough,
   pub readonly hold: Hold = Hold {},
   pub readonly heaps: List<Heap>,
@@ -65,15 +68,26 @@ pub type Night {
 pub type Happening = ate | landed | dried | tore | merged | spoon_down | latched
 pub data Event { what: Happening, at: Vector }
 
-pub fn Night.new(day: Day) -> Night {
-  var dough = Dough(kitchen.jar_places(), starting_gas), hold = Hold {}
+pub fn Night.new(day: Day, jar: Jar) -> Night {
+  claim result.day == day and result.jar == jar and result.ticks == 0 and result.ending is none
+
+  // It has just the blobs of the jar, each with its flour, fully moist and with the same gas.
+  claim result.dough.tally() == (jar.size(), 0, 0)
+  claim every grain: Grain {
+    result.dough.blobs.count(blob => blob.grain == grain) == jar.blobs_of(grain)
+  }
+
+  claim every blob in result.dough.blobs { blob.thirst == 0 and blob.gas == starting_gas }
+
+  grains = jar.grains()
+  var dough = Dough(kitchen.jar_places(grains.size), starting_gas, grains: grains), hold = Hold {}
 
   // The starter has been in its jar all day, so it's given a moment to settle into it.
   for ticks in 0..settling_ticks {
     ooze.advance(edit dough, edit hold, Vector {}, kitchen.solids, ticks)
   }
 
-  Night { day, dough, heaps: flour.spills, spoons: spoon.spoons(day) }
+  Night { day, jar, dough, heaps: flour.spills, spoons: spoon.spoons(day) }
 }
 
 // Moves the night on by one tick, with the dough drawn toward the aim if there is one.
@@ -81,8 +95,8 @@ pub fn Night.step(edit self, aim: Vector?) -> List<Event> {
   // Once morning has come, nothing changes.
   claim if old @ending is not none { identical(self, old self) }
 
-  // It stays the same night.
-  claim @day == old @day
+  // It stays the same night, from the same jar.
+  claim @day == old @day and @jar == old @jar
 
   // The clock never stands still before then, and morning comes by dawn.
   claim if old @ending is none { @ticks == old @ticks + 1 }

@@ -13,7 +13,13 @@ pub fn heap_at(x: F64, y: F64, size: Size = 40) -> List<Vector> {
 
 // A night that begins somewhere other than the jar.
 pub fn night_with(places: [Vector], gas: dough.Gas = 0, day: Day = :monday) -> Night {
-  Night { day, dough: Dough(places, gas), heaps: flour.spills, spoons: spoon.spoons(day) }
+  Night {
+    day,
+    jar: jar.mondays,
+    dough: Dough(places, gas),
+    heaps: flour.spills,
+    spoons: spoon.spoons(day),
+  }
 }
 
 pub fn latch(edit night: Night, which: Int) { night.spoons[which].is_latched = true }
@@ -23,7 +29,7 @@ fn Night.rest(edit self, seconds: F64) {
 }
 
 test "the starter stays in its jar until it's drawn out" {
-  var night = Night(:monday)
+  var night = Night(:monday, jar.mondays)
   night.rest(3.0)
   expect night.dough.shape.bodies.all(body => kitchen.jar_inside.has(body.at))
   night.draw_to(520.0, 450.0, 6.0)
@@ -32,7 +38,7 @@ test "the starter stays in its jar until it's drawn out" {
 }
 
 test "the flour on the way down from the jar adds its eight blobs" {
-  var night = Night(:monday)
+  var night = Night(:monday, jar.mondays)
   night.draw_to(520.0, 450.0, 6.0)
   expect night.dough.lead().size == 36 + 3 + 5
 }
@@ -429,7 +435,7 @@ fn Night.pass_the_second_gate(edit self) {
 
 test "the whole kitchen can be crossed in a night, with no blob lost to the flame" {
   set_time_limit(120s)
-  var night = Night(:monday)
+  var night = Night(:monday, jar.mondays)
   night.draw_to(520.0, 450.0, 6.0)
   night.cross_the_sink()
   night.pass_the_first_gate()
@@ -497,7 +503,7 @@ test "however it's played, no blob is lost, made or pushed into the furniture" (
 
 test "every pinch of flour can be eaten, and both spoons' lumps fetched, well before dawn" {
   set_time_limit(120s)
-  var night = Night(:monday)
+  var night = Night(:monday, jar.mondays)
   night.draw_to(520.0, 450.0, 6.0)
   night.go(270.0, 700.0)
   night.go(1000.0, 690.0)
