@@ -33,6 +33,21 @@ pub fn bake(night: Night) -> Loaf {
   }
 }
 
+// The loaf that the player would get by going to sleep now.
+pub fn bake_now(night: Night) -> Loaf {
+  Loaf { ..bake(night), is_from_basket: night.nestled_ticks > 0 }
+}
+
+// What the order marks as met is what the morning would find. Nothing calls this.
+pub fn sleeping_bakes_what_was_shown(night: Night) -> ProofOnly<Bool> {
+  claim result
+
+  var slept = copy night
+  slept.sleep()
+  (shown, baked) = (bake_now(night), bake(slept))
+  proof_only(night.ending is not none or shown == baked)
+}
+
 // How many blobs of the player's piece are of one grain.
 spec fn led_with(dough: Dough, grain: Grain) -> Int {
   dough.shape.members(dough.shape.lead).count(i => dough.blobs[i].grain == grain)
