@@ -1,3 +1,4 @@
+import ../rules/day { Day }
 import ../rules/flour
 import ../rules/kitchen { sink }
 
@@ -10,7 +11,8 @@ pub fn most_footer_height(width: F64) -> F64 {
 fn hidden_heaps(level: F64, dough: Vector, screen: Vector) -> List<flour.Heap> {
   footer = screen - xy(0.0, most_footer_height(screen.x))
   lowest_seen = Camera.on(dough, screen).to_kitchen(footer).y
-  flour.spills.filter(heap => heap.at.y == level and heap.at.y > lowest_seen + 0.001)
+  spills = Day.all.flat_map(day => flour.spills(day))
+  spills.filter(heap => heap.at.y == level and heap.at.y > lowest_seen + 0.001)
 }
 
 type Along = Int where 0 <= it <= 4400

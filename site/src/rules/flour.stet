@@ -1,4 +1,5 @@
 // The flour that's been spilled about the kitchen. Each pinch of it makes one blob.
+import ./day { Day }
 import ./dough { Dough, Grain }
 import ./vector { Vector, xy }
 
@@ -9,7 +10,17 @@ pub data Heap { at: Vector, grain: Grain, pinches: u8 }
 
 fn heap(x: F64, y: F64, grain: Grain, pinches: u8) -> Heap { Heap { at: xy(x, y), grain, pinches } }
 
-pub const spills: List<Heap> = [
+pub table spills(day: Day) -> List<Heap> {
+  claim pinches_in(result) == 88
+
+  :monday    => mondays
+  :tuesday   => tuesdays
+  :wednesday => wednesdays
+  :thursday  => thursdays
+  :friday    => fridays
+}
+
+const mondays: List<Heap> = [
   heap(345.0, 520.0, :white, 3),
   heap(270.0, 720.0, :white, 7),
   heap(530.0, 720.0, :white, 5),
@@ -26,6 +37,78 @@ pub const spills: List<Heap> = [
   heap(3200.0, 720.0, :wholemeal, 5),
   heap(3315.0, 330.0, :seeds, 8),
   heap(3570.0, 720.0, :white, 6),
+]
+
+// None of the rye is on the way to the basket.
+const tuesdays: List<Heap> = [
+  heap(345.0, 520.0, :white, 4),
+  heap(270.0, 720.0, :rye, 6),
+  heap(560.0, 720.0, :white, 6),
+  heap(885.0, 720.0, :wholemeal, 6),
+  heap(1160.0, 574.0, :seeds, 3),
+  heap(1330.0, 574.0, :rye, 6),
+  heap(1295.0, 840.0, :rye, 7),
+  heap(1470.0, 720.0, :white, 5),
+  heap(2140.0, 720.0, :wholemeal, 7),
+  heap(2850.0, 330.0, :white, 9),
+  heap(3070.0, 720.0, :rye, 8),
+  heap(3200.0, 720.0, :rye, 7),
+  heap(3315.0, 330.0, :rye, 8),
+  heap(3570.0, 720.0, :white, 6),
+]
+
+// There's too much on the way, and the last of it comes after the last warmth. The seeds are for
+// whoever thinks of tomorrow's jar.
+const wednesdays: List<Heap> = [
+  heap(345.0, 520.0, :white, 4),
+  heap(270.0, 720.0, :seeds, 6),
+  heap(600.0, 720.0, :white, 7),
+  heap(885.0, 720.0, :wholemeal, 7),
+  heap(1240.0, 574.0, :rye, 8),
+  heap(1295.0, 840.0, :seeds, 7),
+  heap(1470.0, 720.0, :white, 7),
+  heap(2120.0, 720.0, :white, 6),
+  heap(2810.0, 330.0, :wholemeal, 7),
+  heap(2900.0, 330.0, :white, 7),
+  heap(3130.0, 720.0, :rye, 7),
+  heap(3315.0, 330.0, :seeds, 6),
+  heap(3570.0, 720.0, :white, 9),
+]
+
+// None of the seeds are on the way. The last heaps make a loaf denser, and thin out its seeds.
+const thursdays: List<Heap> = [
+  heap(345.0, 520.0, :white, 4),
+  heap(270.0, 720.0, :rye, 6),
+  heap(540.0, 720.0, :wholemeal, 6),
+  heap(885.0, 720.0, :white, 6),
+  heap(1160.0, 574.0, :rye, 6),
+  heap(1330.0, 574.0, :seeds, 4),
+  heap(1295.0, 840.0, :seeds, 4),
+  heap(1470.0, 720.0, :white, 6),
+  heap(2140.0, 720.0, :white, 7),
+  heap(2810.0, 330.0, :white, 6),
+  heap(2900.0, 330.0, :rye, 6),
+  heap(3070.0, 720.0, :seeds, 4),
+  heap(3315.0, 330.0, :seeds, 5),
+  heap(3570.0, 720.0, :wholemeal, 9),
+  heap(3870.0, 720.0, :white, 9),
+]
+
+// What's on the way is too little for the order, even with a full jar and no lump left behind.
+const fridays: List<Heap> = [
+  heap(345.0, 520.0, :white, 3),
+  heap(270.0, 720.0, :white, 12),
+  heap(620.0, 720.0, :white, 5),
+  heap(885.0, 720.0, :wholemeal, 5),
+  heap(1240.0, 574.0, :rye, 6),
+  heap(1295.0, 840.0, :wholemeal, 11),
+  heap(1470.0, 720.0, :rye, 5),
+  heap(2140.0, 720.0, :white, 6),
+  heap(2860.0, 330.0, :rye, 7),
+  heap(3070.0, 720.0, :white, 9),
+  heap(3200.0, 720.0, :wholemeal, 8),
+  heap(3315.0, 330.0, :seeds, 6),
+  heap(3570.0, 720.0, :white, 5),
 ]
 
 pub fn pinches_in(heaps: [Heap]) -> Int { heaps.sum(heap => Int(heap.pinches)) }

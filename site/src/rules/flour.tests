@@ -19,9 +19,14 @@ test "nothing is eaten from afar, from under a shelf or by a lump" {
 }
 
 test "every spill lies on top of something" {
-  for spill in spills {
+  for spill in Day.all.flat_map(day => spills(day)) {
     expect kitchen.solids.any(
       solid => solid.bounds.top == spill.at.y and solid.bounds.has(spill.at)
     )
   }
+}
+
+test "no two nights have their flour in the same places" {
+  places = Day.all.map(day => spills(day).map(it => it.at))
+  for i, layout in places { expect not places[..i].has(layout) }
 }

@@ -58,7 +58,7 @@ pub type Night {
   facing: F64 = 1.0,
 }
   // Every blob that the dough has gained was a pinch of the flour that was spilled.
-  claim @dough.fed + flour.pinches_in(@heaps) == flour.pinches_in(flour.spills)
+  claim @dough.fed + flour.pinches_in(@heaps) == flour.pinches_in(flour.spills(@day))
   // Every blob that it has lost lies in the kitchen as a crust.
   claim @dough.dried == @crusts.size
   // No blob stays planted once its time is up.
@@ -87,7 +87,7 @@ pub fn Night.new(day: Day, jar: Jar) -> Night {
     ooze.advance(edit dough, edit hold, Vector {}, kitchen.solids, ticks)
   }
 
-  Night { day, jar, dough, heaps: flour.spills, spoons: spoon.spoons(day) }
+  Night { day, jar, dough, heaps: flour.spills(day), spoons: spoon.spoons(day) }
 }
 
 // Moves the night on by one tick, with the dough drawn toward the aim if there is one.

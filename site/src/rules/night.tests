@@ -1,4 +1,5 @@
 import ./loaf
+import ./order
 import ./vector { xy }
 
 // Draws the dough toward a point for some seconds.
@@ -17,7 +18,7 @@ pub fn night_with(places: [Vector], gas: dough.Gas = 0, day: Day = :monday) -> N
     day,
     jar: jar.mondays,
     dough: Dough(places, gas),
-    heaps: flour.spills,
+    heaps: flour.spills(day),
     spoons: spoon.spoons(day),
   }
 }
@@ -479,12 +480,13 @@ const places_to_start = [
 ]
 
 test "however it's played, no blob is lost, made or pushed into the furniture" (
+  day: Day,
   place: u8,
   gas: dough.Gas,
   moves: Moves,
 ) {
   start = places_to_start[place % 6]
-  var night = night_with(heap_at(start.x, start.y, size: 32), gas: gas)
+  var night = night_with(heap_at(start.x, start.y, size: 32), gas: gas, day: day)
   for move in moves {
     center = night.dough.lead().center
     match move {
@@ -549,4 +551,129 @@ test "every pinch of flour can be eaten, and both spoons' lumps fetched, well be
 
   // Stretching up from a spoon can tear off a crumb, which is all that may be left on one.
   expect night.spoons.all(it => it.load <= 1)
+}
+
+fn Night.eat_by_the_sack_and_in_the_sink(edit self) {
+  @go(270.0, 700.0)
+  @rest(1.0)
+  @go(1000.0, 690.0)
+  @go(1100.0, 620.0)
+  @go(1290.0, 820.0)
+  @rest(1.0)
+  @go(1130.0, 600.0)
+}
+
+// With no warmth before the stove, Wednesday's dough has to dash through the flame.
+fn Night.go_to_the_second_spoon(edit self, fetches_lump: Bool) {
+  @cross_the_sink()
+  @pass_the_first_gate()
+  if @day == :wednesday {
+    @go(2620.0, 700.0)
+    @rest(6.0)
+  } else {
+    if fetches_lump { @fetch_the_first_lump() } else { @rest(3.0) }
+    @cross_the_stove_under_the_hood()
+  }
+
+  @climb_the_fridge()
+}
+
+// What's under the spoon is eaten after the lump is left, so none of it stays in the bowl.
+fn Night.pass_the_second_gate_by_way_of_the_counter(edit self) {
+  @go(3200.0, 430.0)
+  @rest(0.5)
+  @leave_lump()
+  @go(3400.0, 580.0)
+  @go(3500.0, 690.0)
+  @go(3060.0, 690.0)
+  @go(3850.0, 690.0)
+}
+
+// A small jar needs its first lump back for the second spoon. A large one has too much white in it.
+fn Night.gather_rye(edit self) {
+  @eat_by_the_sack_and_in_the_sink()
+  @go_to_the_second_spoon(@jar.size() < 40)
+  @pass_the_second_gate_by_way_of_the_counter()
+}
+
+// It goes back to the toaster after the last flour, and then sheds lumps until it's small enough.
+fn Night.slim_down(edit self) {
+  @go_to_the_second_spoon(false)
+  @pass_the_second_gate()
+  @go(3400.0, 570.0)
+  @rest(4.0)
+  @go(3540.0, 690.0)
+  while @dough.lead().size > 25 and @ending is none {
+    @rest(0.5)
+    @leave_lump()
+    while @is_tearing() and @ending is none { @push(1.0, 0.0) }
+    @draw_to(@dough.lead().center.x + 30.0, 690.0, 1.0)
+  }
+}
+
+// Climbs the bread bin, and leaps back off it into the basket, as the keys would.
+pub fn leap_off_the_bread_bin(edit night: Night) {
+  while night.dough.lead().center.x < 4290.0 and night.ending is none { night.push(1.0, -1.0) }
+  while night.dough.lead().center.x > 4090.0 and night.ending is none { night.push(-1.0, -1.0) }
+}
+
+fn Night.gather_seeds_and_lose_gas(edit self) {
+  @eat_by_the_sack_and_in_the_sink()
+  @go_to_the_second_spoon(false)
+  @pass_the_second_gate_by_way_of_the_counter()
+  for _ in 0..4 { leap_off_the_bread_bin(edit self) }
+}
+
+// It latches both gates, takes both lumps back, and ends with the seeds on the top shelf.
+fn Night.gather_everything(edit self) {
+  @eat_by_the_sack_and_in_the_sink()
+  @go_to_the_second_spoon(true)
+  @pass_the_second_gate()
+  @go(3768.0, 680.0)
+  @draw_to(3768.0, 540.0, 1.5)
+  @go(3060.0, 690.0)
+  @go(3390.0, 570.0)
+  @rest(4.0)
+  @go(3360.0, 370.0)
+  @go(3180.0, 410.0)
+  @go(3215.0, 230.0)
+  @go(3315.0, 280.0)
+  @rest(1.0)
+  @go(3460.0, 560.0)
+}
+
+fn Night.go_straight(edit self) {
+  @go_to_the_second_spoon(true)
+  @pass_the_second_gate()
+}
+
+// A whole night from a jar of white flour, which takes the way to fill its order or the straight
+// one.
+fn played(day: Day, blobs: u8, is_straight: Bool = false) -> Night {
+  var night = Night(day, jar.all_white(blobs))
+  night.draw_to(520.0, 450.0, 6.0)
+  match if is_straight { Day.monday } else { day } {
+    :monday => night.go_straight()
+    :tuesday => night.gather_rye()
+    :wednesday => night.slim_down()
+    :thursday => night.gather_seeds_and_lose_gas()
+    :friday => night.gather_everything()
+  }
+
+  night.go(4090.0, 660.0)
+  night.rest(3.0)
+  night
+}
+
+test "every order can be filled with a minute to spare, from a jar of 24 white blobs or of 48" {
+  set_time_limit(120s)
+  night = played(each(Day.all), each(24, 48))
+  expect order.missed(night.day, loaf.bake(night)) == []
+  expect night.ticks < clock.dawn(night.day) - 60 * 60
+}
+
+test "after Monday, going straight to the basket misses the order" {
+  set_time_limit(120s)
+  night = played(each(Day.tuesday, :wednesday, :thursday, :friday), each(24, 48), is_straight: true)
+  expect night.ending == :in_basket and not order.is_filled(night.day, loaf.bake(night))
 }
