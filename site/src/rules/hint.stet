@@ -1,33 +1,42 @@
 // A line of advice about whatever the dough has come to.
 import ./climate
 import ./kitchen
+import ./loaf
 import ./night { Night }
+import ./order
 import ./shape { Shape }
 import ./spoon { Spoon }
 
-pub table Hint | words: Literal {
-  steer        | "Press and hold to the right of the jar, and you'll pour out over the rim."
-  eat          | "Flour makes you bigger. The basket is at the far end of the kitchen."
-  squeeze      | "No bones, no problem. Push on through the rack."
-  cling        | "Aim up and ahead to cling under the shelf, and cross before your grip runs out."
-  soap         | "That side is soapy. Climb back up the left, and cross under the shelf."
-  find_spoon   | "The gate is tied to a spoon. Go and sit in its bowl."
-  leave_lump   | "Your weight lifts the gate. Leave a lump here to hold it."
-  too_small    | "You're too small to spare that much. Find more flour, or fetch an old lump."
-  pull_away    | "Now pull away, until the neck tears."
-  too_light    | "Your lump is too light. Take it back, and find more flour."
-  go_through   | "The gate is up. Go through before your lump dries."
-  too_flat     | "That ring latches the gate. Warm up first, to be tall enough to reach it."
-  ring         | "Stretch up to the ring to latch the gate, and you can go back for your lump."
-  fetch        | "The gate is latched. Touch your lump to take it back."
-  warm_up      | "Wait in the warmth by the kettle or the pot, and you'll rise tall and light."
-  flame        | "The flame dries you out. Reach up, and cross under the hood."
-  climb        | "You're light enough for the fridge now. Aim up its side."
-  descend      | "A fall knocks the gas out. Warm up again at the toaster."
-  climb_back   | "Warm up on the toaster and stretch to the shelf. Aim just above its end, and then for the spoon."
-  light_above  | "Your lump is too light. Warm up on the toaster and stretch to the shelf, take it back, and find more flour."
-  basket       | "There's the basket. Climb in when you're as big and as light as you want."
-  nestle       | "Stay in the basket to settle down until morning."
+pub table Hint   | words: Literal {
+  steer          | "Press and hold to the right of the jar, and you'll pour out over the rim."
+  eat            | "Flour makes you bigger. The basket is at the far end of the kitchen."
+  squeeze        | "No bones, no problem. Push on through the rack."
+  cling          | "Aim up and ahead to cling under the shelf, and cross before your grip runs out."
+  soap           | "That side is soapy. Climb back up the left, and cross under the shelf."
+  find_spoon     | "The gate is tied to a spoon. Go and sit in its bowl."
+  leave_lump     | "Your weight lifts the gate. Leave a lump here to hold it."
+  too_small      | "You're too small to spare that much. Find more flour, or fetch an old lump."
+  pull_away      | "Now pull away, until the neck tears."
+  too_light      | "Your lump is too light. Take it back, and find more flour."
+  go_through     | "The gate is up. Go through before your lump dries."
+  too_flat       | "That ring latches the gate. Warm up first, to be tall enough to reach it."
+  flat_and_cold  | "That ring latches the gate. Warm up first by the pot, past the flame, to be tall enough to reach it."
+  ring           | "Stretch up to the ring to latch the gate, and you can go back for your lump."
+  fetch          | "The gate is latched. Touch your lump to take it back."
+  warm_up        | "Wait in the warmth by the kettle or the pot, and you'll rise tall and light."
+  dash           | "The kettle is cold. Dash through the flame, which will cost some blobs, and warm up by the pot."
+  by_the_pot     | "Wait in the warmth by the pot, and you'll rise tall and light."
+  flame          | "The flame dries you out. Reach up, and cross under the hood."
+  climb          | "You're light enough for the fridge now. Aim up its side."
+  descend        | "A fall knocks the gas out. Warm up again at the toaster."
+  stay_dense     | "A fall knocks the gas out, as the order asks. You can leap off the bread bin later for more."
+  climb_back     | "Warm up on the toaster and stretch to the shelf. Aim just above its end, and then for the spoon."
+  light_above    | "Your lump is too light. Warm up on the toaster and stretch to the shelf, take it back, and find more flour."
+  basket         | "There's the basket. Climb in when you're as big and as light as you want."
+  check_order    | "There's the basket. Climb in when you meet the rest of the order."
+  leap           | "You're too risen. Climb the bread bin, and leap back off it, aiming high, until you're dense."
+  nestle         | "Stay in the basket to settle down until morning."
+  not_as_ordered | "This loaf would miss the order. Climb out, or stay to settle down until morning."
 }
 
 // How risen dough has to be, to be sure of reaching the hood or the top of the fridge.
@@ -39,25 +48,55 @@ const tall_enough = 0.5
 // A lump that's left farther than this from the middle of a bowl can slide off its rim.
 const well_seated = 48.0
 
+// Dough whose middle is this near the flame may have its edge in it.
+const flame_margin = 50.0
+
+const past_the_last_ring = 3830.0
+
 pub fn hint_for(night: Night) -> Hint {
+  // Only one hint sends the player to the kettle, and never when it's cold.
+  claim night.day != :wednesday or result != :warm_up
+
+  // The player is never told to settle down in a loaf that would miss the order.
+  claim result != :nestle or order.is_filled(night.day, loaf.bake_now(night))
+
   lead = night.dough.lead()
   x = lead.center.x
-  if night.nestled_ticks > 0 { return :nestle }
+  missed = order.missed(night.day, loaf.bake_now(night))
+  if missed.has(:dense) and x > past_the_last_ring and not night.is_tearing() { return :leap }
+  if night.nestled_ticks > 0 {
+    return if missed.is_empty() { :nestle } else { :not_as_ordered }
+  }
+
   if night.is_tearing() { return :pull_away }
   if kitchen.jar.has(lead.center) { return :steer }
   if x < kitchen.rack.left - 80.0 { return :eat }
   if x < kitchen.rack.right { return :squeeze }
   if kitchen.sink.has(lead.center) { return :soap }
   if x < kitchen.sink.right { return :cling }
-  if x < kitchen.hood.left - 40.0 { return near_spoon(night, night.spoons[0]) else :warm_up }
-  if x < kitchen.fridge.left {
-    if climate.flame.has(lead.center, margin: 50.0) { return :flame }
-    if lead.rise() < light_enough { return :warm_up }
-    return if x < kitchen.hood.right - 60.0 { :flame } else { :climb }
+  if x < kitchen.hood.left - 40.0 {
+    onward = if night.day.is_kettle_hot { Hint.warm_up } else { near_stove(night) }
+    return near_spoon(night, night.spoons[0]) else onward
   }
 
-  if x < kitchen.fridge.right { return :descend }
-  near_spoon(night, night.spoons[1]) else :basket
+  if x < kitchen.fridge.left { return near_stove(night) }
+  if x < kitchen.fridge.right {
+    return if order.parts(night.day).has(:dense) { :stay_dense } else { :descend }
+  }
+
+  near_spoon(night, night.spoons[1])
+    else (if night.day == :monday { :basket } else { :check_order })
+}
+
+fn near_stove(night: Night) -> Hint {
+  lead = night.dough.lead()
+  if lead.rise() < light_enough and not night.day.is_kettle_hot {
+    return if lead.center.x <= climate.flame.right + flame_margin { :dash } else { :by_the_pot }
+  }
+
+  if climate.flame.has(lead.center, margin: flame_margin) { return :flame }
+  if lead.rise() < light_enough { return :warm_up }
+  if lead.center.x < kitchen.hood.right - 60.0 { :flame } else { :climb }
 }
 
 // This is none once there's nothing left to do with the spoon.
@@ -70,7 +109,13 @@ fn near_spoon(night: Night, spoon: Spoon) -> Hint? {
 
   if lead.center.x > spoon.gate_x {
     if not has_lump { return none }
-    return if lead.rise() < tall_enough { :too_flat } else { :ring }
+    if lead.rise() >= tall_enough { return :ring }
+    is_before_the_stove = spoon.gate_x < kitchen.hood.left
+    return if is_before_the_stove and not night.day.is_kettle_hot {
+      :flat_and_cold
+    } else {
+      :too_flat
+    }
   }
 
   if spoon.holds(lead.center) and (lead.center.x - spoon.base.x).abs() < well_seated {

@@ -1,14 +1,17 @@
+import ./day { Day }
 import ./dough
 import ./spoon
 import ./vector
-import ./night { heap_at, latch, night_with }
+import ./night { heap_at, latch, leap_off_the_bread_bin, night_with }
 
 // The hint for dough that has just been put down on a point.
-fn hint_at(x: F64, y: F64, size: Size, gas: dough.Gas) -> Hint {
-  var staged = night_with(heap_at(x, y, size: size), gas: gas)
+fn hint_on(day: Day, x: F64, y: F64, size: Size, gas: dough.Gas) -> Hint {
+  var staged = night_with(heap_at(x, y, size: size), gas: gas, day: day)
   for _ in 0..10 { _ = staged.step(none) }
   hint_for(staged)
 }
+
+fn hint_at(x: F64, y: F64, size: Size, gas: dough.Gas) -> Hint { hint_on(:monday, x, y, size, gas) }
 
 test hint_at {
   190.0, 510.0, 32, 0     => :steer
@@ -28,6 +31,30 @@ test hint_at {
   4090.0, 720.0, 32, 0    => :nestle
 }
 
+test hint_on {
+  :tuesday, 1690.0, 694.0, 36, 0      => :too_small
+  :tuesday, 1690.0, 694.0, 37, 0      => :leave_lump
+  :tuesday, 3190.0, 454.0, 56, 0      => :too_small
+  :tuesday, 3190.0, 454.0, 57, 0      => :leave_lump
+  :tuesday, 3860.0, 720.0, 32, 0      => :check_order
+  :tuesday, 4090.0, 720.0, 32, 0      => :not_as_ordered
+  :wednesday, 2050.0, 720.0, 32, 0    => :dash
+  :wednesday, 2260.0, 720.0, 32, 0    => :dash
+  :wednesday, 2420.0, 720.0, 32, 0    => :dash
+  :wednesday, 2260.0, 720.0, 32, 1000 => :flame
+  :wednesday, 2600.0, 720.0, 32, 0    => :by_the_pot
+  :wednesday, 2600.0, 720.0, 32, 1000 => :climb
+  :wednesday, 2860.0, 330.0, 32, 1000 => :descend
+  :wednesday, 4090.0, 720.0, 24, 1000 => :nestle
+  :thursday, 2260.0, 720.0, 32, 0     => :warm_up
+  :thursday, 2860.0, 330.0, 32, 1000  => :stay_dense
+  :thursday, 3860.0, 720.0, 32, 500   => :leap
+  :thursday, 3860.0, 720.0, 32, 0     => :check_order
+  :thursday, 4090.0, 720.0, 32, 200   => :leap
+  :thursday, 4090.0, 720.0, 32, 190   => :not_as_ordered
+  :friday, 3860.0, 720.0, 32, 500     => :check_order
+}
+
 fn hint_after(edit staged: Night, x: F64, y: F64, ticks: Int) -> Hint {
   for _ in 0..ticks { _ = staged.step(vector.xy(x, y)) }
   hint_for(staged)
@@ -45,9 +72,9 @@ test "following the hints works the spoon, latches the gate and gets the lump ba
 }
 
 // Dough that has crawled up to a spoon from the left, until its middle is so far past the bowl's.
-fn walk_to_spoon(which: Int, size: Size, past_middle: F64) -> Night {
-  base = spoon.spoons(:monday)[which].base
-  var staged = night_with(heap_at(base.x - 140.0, base.y, size: size))
+fn walk_to_spoon(which: Int, size: Size, past_middle: F64, day: Day = :monday) -> Night {
+  base = spoon.spoons(day)[which].base
+  var staged = night_with(heap_at(base.x - 140.0, base.y, size: size), day: day)
   for _ in 0..30 { _ = staged.step(none) }
   while staged.dough.lead().center.x < base.x + past_middle { walk_on(edit staged, 1) }
   staged
@@ -70,7 +97,8 @@ test "a lump that's left as soon as the hint says so holds the spoon down" {
 test "wherever on a spoon the hint asks for a lump, the least that can be spared holds it down" {
   set_time_limit(120s)
   (which, past_middle) = (each(0, 1), each(-70.0, -58.0, -46.0, -20.0, 20.0, 46.0, 70.0))
-  var staged = walk_to_spoon(which, 2 * spoon.spoons(:monday)[which].needs + 1, past_middle)
+  day = each(Day.monday, :tuesday)
+  var staged = walk_to_spoon(which, 2 * spoon.spoons(day)[which].needs + 1, past_middle, day: day)
   if hint_for(staged) != :leave_lump {
     expect past_middle.abs() > 20.0 and hint_for(staged) == :find_spoon
     return
@@ -83,10 +111,10 @@ test "wherever on a spoon the hint asks for a lump, the least that can be spared
 }
 
 // Dough that's under a ring, with the gate held up by a lump.
-fn under_ring(which: Int, size: Size, gas: dough.Gas) -> Night {
-  it = spoon.spoons(:monday)[which]
+fn under_ring(which: Int, size: Size, gas: dough.Gas, day: Day = :monday) -> Night {
+  it = spoon.spoons(day)[which]
   lump = heap_at(it.base.x, it.base.y - 26.0, size: it.needs)
-  var staged = night_with(heap_at(it.ring.x + 20.0, 720.0, size: size) + lump, gas: gas)
+  var staged = night_with(heap_at(it.ring.x + 20.0, 720.0, size: size) + lump, gas: gas, day: day)
   for _ in 0..45 { _ = staged.step(none) }
   staged
 }
@@ -227,4 +255,34 @@ test "the way back up is given just when it's needed, along with any word on a l
   for (x, y) in elsewhere {
     expect not says_climb_back(hint_for(with_lump(vector.xy(x, y), 1, lump, is_latched)))
   }
+}
+
+test "only one hint sends the player to the kettle, and the other that names it says it's cold" {
+  expect Hint.all.filter(hint => hint.words.contains("kettle")) == [:warm_up, :dash]
+  expect Hint.dash.words.starts_with("The kettle is cold")
+}
+
+test "on Wednesday the hints lead flat dough to the pot, and it can come back for the ring" {
+  expect hint_for(under_ring(1, 38, 0, day: :wednesday)) == :too_flat
+  var staged = under_ring(0, each(24, 50), 0, day: :wednesday)
+  expect hint_for(staged) == :flat_and_cold
+  expect hint_after(edit staged, 2260.0, 700.0, 120) == :dash
+  expect hint_after(edit staged, 2600.0, 700.0, 210) == :by_the_pot
+  expect hint_after(edit staged, 2600.0, 700.0, 300) == :climb
+
+  // Back under the hood.
+  _ = hint_after(edit staged, 2515.0, 700.0, 90)
+  _ = hint_after(edit staged, 2515.0, 480.0, 90)
+  _ = hint_after(edit staged, 2210.0, 570.0, 150)
+  expect hint_after(edit staged, 2035.0, 690.0, 150) == :ring
+  expect hint_after(edit staged, 2035.0, 540.0, 120) == :fetch
+}
+
+test "on Thursday, a few leaps off the bread bin make dough of any size dense" {
+  set_time_limit(120s)
+  var staged = night_with(heap_at(3900.0, 720.0, size: each(16, 40, 90)), gas: 1000, day: :thursday)
+  expect hint_after(edit staged, 3900.0, 700.0, 60) == :leap
+  for _ in 0..5 { leap_off_the_bread_bin(edit staged) }
+  expect staged.ending is none and staged.dough.lead().rise_percent() < 20
+  expect hint_after(edit staged, 4090.0, 700.0, 60) == :not_as_ordered
 }
