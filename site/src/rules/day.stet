@@ -12,3 +12,6 @@ pub table Day | title: Literal | spoons_need: (u8, u8) | is_kettle_hot: Bool | d
 }
 
 pub fn Day.is_window_open(self) -> Bool { @draft > 1 }
+
+// Friday has no night after it.
+pub fn Day.next(self) -> Day? { Day.all.get(Int(self) + 1) }
