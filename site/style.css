@@ -17,6 +17,28 @@ main { color: var(--cream); -webkit-user-select: none; user-select: none }
 
 .eyebrow { color: #f0b04a; font-size: 0.85rem; letter-spacing: 0.14em; text-transform: uppercase }
 
+/* The row of nights, on the title and in the morning */
+
+.nights { display: flex; gap: 0.3rem }
+
+.nights button {
+  flex: 1;
+  flex-direction: column;
+  gap: 0.1rem;
+  min-width: 0;
+  height: 2.75rem;
+  padding: 0;
+  border: 1px solid color-mix(in srgb, currentColor 35%, transparent);
+  border-radius: 0.7rem;
+  background: none;
+  color: inherit;
+  font-size: 0.85rem;
+  line-height: 1;
+}
+
+.nights .filled { border-color: #2c6563; background: #2c6563; color: #fff }
+.nights [aria-pressed="true"] { border: 3px solid #e89b1c; font-weight: 700 }
+
 /* The title */
 
 .title {
@@ -25,12 +47,12 @@ main { color: var(--cream); -webkit-user-select: none; user-select: none }
   right: 5vw;
   translate: 0 -50%;
   display: grid;
-  gap: 1.1rem;
+  gap: 0.9rem;
   justify-items: start;
   width: min(27rem, 52vw);
   max-height: 96dvh;
   overflow: auto;
-  padding: 2.25rem;
+  padding: 1.75rem 2rem;
   border-radius: 1.5rem;
   background: var(--night);
   font-size: 1.05rem;
@@ -40,14 +62,27 @@ main { color: var(--cream); -webkit-user-select: none; user-select: none }
 .title > * { margin: 0 }
 .title h1 { font-size: clamp(2rem, 4.4vw, 3.6rem); line-height: 1.02 }
 .title .small { font-size: 0.9rem; opacity: 0.8 }
-.title button { height: 3rem; padding-inline: 1.75rem; font-size: 1.1rem }
+.title .nights { justify-self: stretch }
+.title .brief { min-height: 4.5em }
+.brief strong:first-child { color: #f0b04a }
+.title .primary { height: 3rem; padding-inline: 1.75rem; font-size: 1.1rem }
 
 @media (orientation: portrait) {
   .title { inset: auto 0.75rem 0.75rem; translate: none; width: auto; gap: 0.7rem; padding: 1.4rem }
 }
 
-@media (max-height: 30rem) {
-  .title { gap: 0.6rem; padding: 1.25rem; font-size: 0.95rem }
+@media (max-height: 40rem), (max-width: 30rem) {
+  .title { gap: 0.5rem; padding: 1rem 1.25rem; font-size: 0.9rem; line-height: 1.35 }
+  .title h1 { font-size: 1.7rem }
+  .title .brief { min-height: 4.05em }
+  .title .small { font-size: 0.8rem }
+}
+
+@media (max-height: 30rem) and (orientation: landscape) {
+  .title { right: 0.75rem; gap: 0.35rem; width: min(30rem, 60vw); padding-block: 0.6rem }
+  .title .eyebrow { font-size: 0.7rem }
+  .title .brief { min-height: 2.7em }
+  .title .primary { height: 2.5rem }
 }
 
 /* What lies over the kitchen. Only its buttons take presses, so the dough can be drawn anywhere.
@@ -133,11 +168,7 @@ dialog.pause { width: min(34rem, 100vw - 1.5rem); background: #1a2040; color: va
   position: fixed;
   inset: 48% 0 0;
   display: flex;
-  gap: 1rem 3.5rem;
-  align-items: safe center;
-  justify-content: center;
-  overflow: auto;
-  padding: 1rem 1.5rem;
+  flex-direction: column;
   border-top: 0.5rem solid #c98c4e;
   background: linear-gradient(#fff8e8, #f8e8c6);
   color: #3b2616;
@@ -145,13 +176,38 @@ dialog.pause { width: min(34rem, 100vw - 1.5rem); background: #1a2040; color: va
   user-select: text;
 }
 
-.morning .loaf { flex: none; width: min(36vw, 72dvh); height: auto }
+/* If there's too little room, this scrolls, and the choice of the next night stays in reach. */
+.findings {
+  flex: 1;
+  display: flex;
+  gap: 1rem 2.5rem;
+  align-items: safe center;
+  justify-content: safe center;
+  min-height: 0;
+  overflow: auto;
+  padding: 0.75rem 1.5rem;
+}
+
+.morning > footer {
+  display: grid;
+  grid-template-columns: 17rem minmax(0, 34rem) auto;
+  gap: 0.4rem 1.25rem;
+  align-items: center;
+  justify-content: center;
+  padding: 0.6rem 1.5rem;
+  border-top: 1px solid #dcc59c;
+  background: #f3dfb4;
+}
+
+.morning .brief { margin: 0; line-height: 1.3 }
+.morning .brief strong:first-child { color: #9a5210 }
+.morning .primary { height: 2.75rem; padding-inline: 1.5rem; font-size: 1rem }
+.morning .loaf { flex: none; width: min(24vw, 56dvh); height: auto }
 .verdict { display: grid; gap: 0.7rem; max-width: 40rem }
 .verdict > *, .verdict p, .figures dd { margin: 0 }
 .verdict .eyebrow { color: #9a5210; font-weight: 600 }
 .verdict h2 { font: bold clamp(1.6rem, 3vw, 2.6rem) / 1.05 var(--font-heading) }
 .verdict h2:focus { outline: none }
-.verdict button { height: 2.75rem; padding-inline: 1.5rem; font-size: 1rem }
 #ledger, #best, .figures dt { color: #6f5638 }
 
 .figures { display: flex; gap: 0.5rem 2rem }
@@ -175,18 +231,25 @@ dialog.pause { width: min(34rem, 100vw - 1.5rem); background: #1a2040; color: va
 .rosettes .won { border: 1px solid #2c6563; background: #2c6563; color: #fff }
 
 @media (max-width: 44rem) and (orientation: portrait) {
-  .morning { flex-direction: column; justify-content: start; gap: 0.5rem; padding: 0.5rem 1rem 1rem }
+  .findings { flex-direction: column; justify-content: start; gap: 0.5rem; padding: 0.5rem 1rem }
+  .morning > footer { grid-template-columns: 1fr auto; gap: 0.4rem 0.6rem; padding: 0.4rem 0.75rem }
+  .morning .nights { grid-column: 1 / -1 }
+  .morning .brief { min-height: 3.9em; align-content: center; font-size: 0.8rem }
+  .morning .primary { padding-inline: 0.8rem; font-size: 0.9rem }
   .morning .loaf { width: 20dvh }
   .verdict { gap: 0.5rem; font-size: 0.85rem }
 }
 
-@media (max-height: 32rem) {
-  .morning { gap: 1.5rem; padding: 0.4rem 1rem }
+@media (max-height: 32rem) and (orientation: landscape) {
+  .morning { flex-direction: row }
+  .findings { gap: 0.75rem; min-width: 0; padding: 0.4rem 0.75rem }
+  .morning > footer { grid-template-columns: 14rem; align-content: safe center; padding: 0.3rem 0.6rem }
+  .morning .brief { min-height: 3.9em; font-size: 0.75rem }
   .morning .loaf { width: min(26vw, 60dvh) }
   .verdict { gap: 0.25rem; font-size: 0.75rem }
   .verdict .eyebrow { font-size: 0.7rem }
   .verdict h2, .figures dd { font-size: 1.15rem }
-  .verdict button { height: 2rem; font-size: 0.85rem }
+  .morning .primary { height: 2.25rem; font-size: 0.85rem }
   .rosettes li { padding-block: 0.1rem }
 }
 

@@ -5,8 +5,9 @@ import ./art/camera { Camera }
 import ./art/scene
 import ./art/shot { Shot }
 import ./controls
+import ./progress
+import ./rules/day { Day }
 import ./rules/flow { tick }
-import ./rules/jar
 import ./rules/night { Night }
 import ./rules/vector { Vector, xy }
 import ./sounds
@@ -16,7 +17,7 @@ const longest_frame = 0.1
 
 pub type Phase = title | playing | paused | morning
 
-pub var night = Night(:monday, jar.mondays)
+pub var night = progress.night_for(progress.week.latest())
 var has_begun = false
 var is_paused = false
 
@@ -40,8 +41,21 @@ pub fn begin() {
   sounds.wake()
 }
 
-pub fn start_over() {
-  @night = Night(:monday, jar.mondays)
+// From the title this sets the scene, and from the morning it starts the night.
+pub fn choose(day: Day) { enter(progress.night_for(day)) }
+
+pub fn start_over() { enter(Night(@night.day, @night.jar)) }
+
+// Another tab may set the jar that's waiting behind the title.
+task keep_the_jar_current {
+  run while @phase == :title
+  restart on progress.week
+
+  if progress.week.jar_for(@night.day) != @night.jar { choose(@night.day) }
+}
+
+fn enter(take fresh: Night) {
+  @night = fresh
   @shot = first_shot()
   @is_paused = false
   controls.let_go()

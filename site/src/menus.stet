@@ -3,15 +3,18 @@ import widgets/dialog
 import widgets/shortcuts
 import ./controls
 import ./game
+import ./nights
 
 pub view Title() {
   <section class="title">
     <p class="eyebrow">"Someone left the lid loose"</p>
     <h1>"The Starter Gets Out"</h1>
-    <p>
+    <p class="story">
       "You are a jar of sourdough, and the baker is asleep. Ooze across the kitchen to the proving "
       "basket before six, and morning will show what loaf you'd make."
     </p>
+    <nights.Chooser chosen={game.night.day} on.choose={game.choose(value)}/>
+    <nights.Brief day={game.night.day}/>
     <button class="primary" autofocus on.click={game.begin()}>"Push the lid"</button>
     <p class="small">"Press and hold where you want to go, or use the arrow keys."</p>
   </section>
@@ -25,6 +28,7 @@ pub view Pause() {
     on.keydown={controls.ignore_repeats(event)}
   >
     <h2>"Resting"</h2>
+    <nights.Brief day={game.night.day}/>
     <dl class="how">
       <dt>"Ooze"</dt>
       <dd>"Press and hold where you want to go, or use the arrow keys or WASD."</dd>
@@ -36,7 +40,18 @@ pub view Pause() {
       <dd>
         "Leave a lump with its button or " <shortcuts.KeyCaps keys="space"/> ", then pull away. "
         "You stay the largest of the pieces that you tear into, and a touch collects the rest. "
-        "Lumps start to dry after half a minute."
+        if game.night.day.is_window_open() {
+          "Tonight, lumps start to dry after 15 seconds."
+        } else {
+          "Lumps start to dry after half a minute."
+        }
+      </dd>
+      <dt>"Bake"</dt>
+      <dd>
+        "Only your own piece goes into the loaf, at 8 g a blob, and an order needs the basket."
+        if game.night.day.next() is some(next) {
+          " Fill it, and your lumps become {next.title}'s jar."
+        }
       </dd>
     </dl>
     <footer class="row">

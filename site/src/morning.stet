@@ -6,10 +6,13 @@ import storage
 import ./art/bread
 import ./art/brush { Brush }
 import ./game
+import ./nights
+import ./progress
 import ./rules/clock
 import ./rules/day { Day }
 import ./rules/loaf { Loaf, Rosette, Score }
 import ./rules/night { Ending }
+import ./rules/week
 import ./sounds
 
 data Records { best: Score? = none }
@@ -19,32 +22,34 @@ live records = storage.slot("records", Records {})
 
 pub view Morning() {
   live baked = loaf.bake(game.night)
+  var wanted = week.suggestion(game.night)
+  live chosen = progress.open_or_latest(@wanted)
 
   task greet { sounds.greet_the_morning() }
 
   task remember {
     latest = @baked.score()
     @records.change(it => it.best = loaf.better(it.best, latest))
+    progress.record(game.night)
   }
 
   <section class="morning light" aria-label="Morning">
-    <canvas
-      class="loaf"
-      width="880"
-      height="520"
-      role="img"
-      aria-label="The loaf, cut open on a board"
-      on.mount={paint(element, @baked)}
-    ></canvas>
-    <div class="verdict">
-      <p class="eyebrow" id="ending">
-        {ending_words(game.night.ending else Ending.caught_out, game.night.day, game.night.ticks)}
-      </p>
-      <h2 tabindex="-1" autofocus>{@baked.name()}</h2>
-      <Figures baked={@baked}/>
-      <Rosettes baked={@baked}/>
-      <div class="row">
-        <button class="primary" on.click={game.start_over()}>"Another night"</button>
+    <div class="findings">
+      <canvas
+        class="loaf"
+        width="880"
+        height="520"
+        role="img"
+        aria-label="The loaf, cut open on a board"
+        on.mount={paint(element, @baked)}
+      ></canvas>
+      <div class="verdict">
+        <p class="eyebrow" id="ending">
+          {ending_words(game.night.ending else Ending.caught_out, game.night.day, game.night.ticks)}
+        </p>
+        <h2 tabindex="-1" autofocus>{@baked.name()}</h2>
+        <Figures baked={@baked}/>
+        <Rosettes baked={@baked}/>
         if @records.value.best is some(best) {
           <p id="best">
             "Your best: {best.name.lower_ascii()}, {best.grams} g, "
@@ -53,6 +58,11 @@ pub view Morning() {
         }
       </div>
     </div>
+    <footer>
+      <nights.Chooser chosen={@chosen} on.choose={@wanted = value}/>
+      <nights.Brief day={@chosen}/>
+      <button class="primary" on.click={game.choose(@chosen)}>"Another night"</button>
+    </footer>
   </section>
 }
 

@@ -15,3 +15,14 @@ pub fn Day.is_window_open(self) -> Bool { @draft > 1 }
 
 // Friday has no night after it.
 pub fn Day.next(self) -> Day? { Day.all.get(Int(self) + 1) }
+
+// What the player is told is different.
+pub fn Day.news(self) -> Str? {
+  match self {
+    :monday => none
+    :tuesday => "The spoons need 18 and 28 blobs."
+    :wednesday => "The kettle is cold."
+    :thursday => "A window is open, so lumps dry twice as fast."
+    :friday => "It starts at 2 am, so you have four minutes."
+  }
+}

@@ -1,4 +1,3 @@
-import ./day { Day }
 import ./dough { Exposure }
 import ./kitchen
 import ./night { Night }

@@ -13,7 +13,12 @@ pub fn heap_at(x: F64, y: F64, size: Size = 40) -> List<Vector> {
 }
 
 // A night that begins somewhere other than the jar.
-pub fn night_with(places: [Vector], gas: dough.Gas = 0, day: Day = :monday, grains: [Grain] = []) -> Night {
+pub fn night_with(
+  places: [Vector],
+  gas: dough.Gas = 0,
+  day: Day = :monday,
+  grains: [Grain] = [],
+) -> Night {
   Night {
     day,
     jar: jar.mondays,

@@ -21,6 +21,14 @@ pub table parts(day: Day) -> List<Part> {
   :friday    => [:hefty, :from_basket]
 }
 
+pub table words(day: Day) -> Str {
+  :monday    => "any loaf"
+  :tuesday   => "at least 400 g, and at least a quarter rye"
+  :wednesday => "from 160 to 200 g, risen to 75% or more"
+  :thursday  => "a seeded loaf, risen less than 20%"
+  :friday    => "at least 720 g"
+}
+
 pub fn Part.is_met_by(self, loaf: Loaf) -> Bool {
   match self {
     :large => loaf.grams() >= 400
