@@ -132,11 +132,15 @@ footer.hud { bottom: 0.75rem; align-items: end; justify-content: end }
   .hint { margin: 0; align-self: stretch; font-size: 1rem }
 }
 
+.readouts { flex: 1; display: flex; gap: 0.25rem 0.4rem; align-items: start; min-width: 0 }
+
 .gauges {
+  flex: none;
   display: flex;
   flex-wrap: wrap;
   gap: 0.2rem 1.4rem;
-  margin: 0 auto 0 0;
+  max-width: 100%;
+  margin: 0;
   padding: 0.5rem 1.2rem;
   border-radius: 1rem;
   background: var(--night);
@@ -147,8 +151,46 @@ footer.hud { bottom: 0.75rem; align-items: end; justify-content: end }
 .gauges dd { margin: 0; font-size: 1.15rem; font-weight: 600; font-variant-numeric: tabular-nums }
 .gauges .rise dd { width: 2.7em; background: linear-gradient(#f0b04a 0 0) bottom left no-repeat }
 
+.order {
+  display: flex;
+  flex-wrap: wrap;
+  gap: 0 1rem;
+  align-content: center;
+  margin: 0;
+  padding: 0.3rem 1rem;
+  border-radius: 1rem;
+  background: var(--night);
+  font-size: 0.95rem;
+  line-height: 1.25;
+  list-style: none;
+  white-space: nowrap;
+}
+
+.order li { display: flex; gap: 0.3em; align-items: center; margin: 0 }
+.order small { color: #c9c3d8; font-size: 1em; font-variant-numeric: tabular-nums }
+.order .met { color: #a6e394 }
+
+@media (min-width: 44.01rem) {
+  .order { align-self: stretch }
+}
+
+@media (min-width: 72rem) {
+  .order::before { content: "Order"; color: #f0b04a; font-weight: 600 }
+}
+
+@media (max-width: 64rem) {
+  .gauges { column-gap: 0.8rem; padding-inline: 0.8rem }
+  .order { column-gap: 0.6rem; padding-inline: 0.6rem; font-size: 0.75rem }
+}
+
+@media (max-width: 44rem) {
+  .readouts { flex-direction: column }
+  .gauges { padding-block: 0.25rem }
+}
+
 @media (max-width: 34rem) {
-  .gauges { column-gap: 0.7rem; padding-inline: 0.7rem }
+  .gauges { column-gap: 0.6rem; padding-inline: 0.6rem }
+  .gauges dt { letter-spacing: 0 }
   .gauges dd { font-size: 0.9rem }
   .switches { flex-direction: column-reverse }
 }
@@ -161,6 +203,11 @@ dialog.pause { width: min(34rem, 100vw - 1.5rem); background: #1a2040; color: va
 .how { display: grid; grid-template-columns: auto 1fr; gap: 0.7rem 1.1rem; margin-block: 1rem }
 .how dt { color: #f0b04a; font-weight: 600 }
 .how dd { margin: 0 }
+
+@media (max-width: 30rem), (max-height: 30rem) {
+  dialog.pause { padding: 1rem; font-size: 0.85rem; line-height: 1.35 }
+  .how { gap: 0.4rem 0.7rem; margin-block: 0.5rem }
+}
 
 /* The morning. The camera keeps the kitchen in the share of the screen that's above this. */
 

@@ -472,8 +472,8 @@ test "at any width, every gauge, hint and button is on the screen, and none cove
   tab = night_with_a_lump()
   for width in 260..760 by 20 {
     tab.resize(width, 568)
-    boxes = tab.bounding_boxes(css(".gauges > div, .hint, .hud button"))
-    expect boxes.size == 8
+    boxes = tab.bounding_boxes(css(".gauges > div, .order, .hint, .hud button"))
+    expect boxes.size == 9
     for i, box in boxes {
       expect 0.0 <= box.x and box.x + box.width <= F64(width) and box.y + box.height <= 568.0
       expect not boxes[..i].any(other => other.overlaps(box))

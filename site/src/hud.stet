@@ -4,11 +4,13 @@ import widgets/shortcuts
 import ./game
 import ./rules/clock
 import ./rules/hint
+import ./rules/loaf
+import ./rules/order
 import ./sounds
 
 pub view Hud() {
   <header class="hud">
-    <Gauges/>
+    <div class="readouts"><Gauges/><Order/></div>
     <div class="switches">
       <Button
         class="round"
@@ -62,7 +64,7 @@ view Gauges() {
 
   <dl class="gauges">
     <div>
-      <dt>"Time"</dt>
+      <dt id="day">{game.night.day.title}</dt>
       <dd id="time">{clock.time_of_night(game.night.day, game.night.ticks)}</dd>
     </div>
     <div>
@@ -84,6 +86,24 @@ view Gauges() {
   </dl>
 }
 
+view Order() {
+  live so_far = loaf.bake_now(game.night)
+
+  <ul class="order" aria-label="The baker's order">
+    for part in order.parts(game.night.day) {
+      is_met = part.is_met_by(@so_far)
+      <li class.met={is_met}>
+        <Icon name={if is_met { icons.circle_check } else { icons.circle }}/>
+        <span class="sr-only">
+          if is_met { "Met: " } else { "Not yet: " }
+        </span>
+        {part.goal}
+        if part.reading(@so_far) is some(reading) { " " <small>"({reading})"</small> }
+      </li>
+    }
+  </ul>
+}
+
 // A new hint has to hold for a moment before it's shown, so that the line doesn't flicker.
 view Advice() {
   live current = hint.hint_for(game.night)
@@ -96,5 +116,8 @@ view Advice() {
     @shown = @current
   }
 
-  <p class="hint" role="status">{@shown.words}</p>
+  <p class="hint" role="status">
+    if @shown == :steer and game.night.day.news() is some(news) { "{news} " }
+    {@shown.words}
+  </p>
 }

@@ -6,9 +6,11 @@ import ../rules/vector { Vector, mix, ramp, xy }
 // The screen's size is in CSS pixels, and the zoom is in those pixels to a kitchen unit.
 pub data Camera { center: Vector, zoom: F64, screen: Vector }
 
-// How many pixels the gauges take up, and the hint with the lump button, as style.css lays them
-// out.
-const header_height = 72.0
+// How many pixels the gauges take up with the order, and the hint with the lump button, as
+// style.css lays them out.
+fn header_height(screen: Vector) -> F64 {
+  if screen.x > 704.0 { 72.0 } else { 108.0 }
+}
 
 fn footer_height(screen: Vector) -> F64 {
   if screen.x > 704.0 { 112.0 } else { 184.0 }
@@ -28,9 +30,11 @@ pub fn Camera.on(point: Vector, screen: Vector) -> Camera {
   // gauges. From as high as the top of the fridge, the counter is too far down to show.
   floor = mix(counter_top, sink.bottom, ramp((point.x - sink.center().x).abs(), 400.0, 200.0))
   clear = floor + footer_height(screen) / zoom - half.y
-  lowest = point.y - dough_height - header_height / zoom + half.y
+  lowest = point.y - dough_height - header_height(screen) / zoom + half.y
   drop = max(min(clear, lowest) - leaning, 0.0) * ramp(point.y, fridge.top, fridge.top + 50.0)
-  y = max(min(leaning + drop, room.bottom - half.y), half.y)
+
+  // In a small window, even leaning could put the dough behind the order.
+  y = max(min(min(leaning + drop, lowest + dough_height / 2.0), room.bottom - half.y), half.y)
   Camera { center: xy(x, y), zoom, screen }
 }
 

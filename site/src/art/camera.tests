@@ -7,6 +7,11 @@ pub fn most_footer_height(width: F64) -> F64 {
   if width > 704.0 { 112.0 } else { 184.0 }
 }
 
+// How far down the gauges and the order may reach. hud.tests holds the page to this.
+pub fn most_header_height(width: F64) -> F64 {
+  if width > 704.0 { 72.0 } else { 108.0 }
+}
+
 // The heaps on one level that are behind the hint's bar or out of the picture below it.
 fn hidden_heaps(level: F64, dough: Vector, screen: Vector) -> List<flour.Heap> {
   footer = screen - xy(0.0, most_footer_height(screen.x))
@@ -56,5 +61,13 @@ test "on any screen, the dough stays in view, below the gauges unless it's at th
   dough = xy(F64(x), F64(y))
   camera = Camera.on(dough, xy(F64(width), F64(height)))
   expect camera.seen().has(dough, margin: 0.001)
-  expect camera.seen().top < 0.001 or dough.y - camera.to_kitchen(xy(0.0, 72.0)).y > 20.0
+  header = xy(0.0, most_header_height(F64(width)))
+  expect camera.seen().top < 0.001 or dough.y - camera.to_kitchen(header).y > 20.0
+}
+
+test "in the smallest window, the view rises to keep dough clear of the order, up to the ceiling" {
+  screen = xy(320.0, 320.0)
+  header = xy(0.0, most_header_height(320.0))
+  expect Camera.on(xy(0.0, 240.0), screen).to_kitchen(header).y < 240.0 - 20.0
+  expect Camera.on(xy(0.0, 187.0), screen).seen().top < 0.001
 }
