@@ -250,12 +250,20 @@ dialog.pause { width: min(34rem, 100vw - 1.5rem); background: #1a2040; color: va
 .morning .brief strong:first-child { color: #9a5210 }
 .morning .primary { height: 2.75rem; padding-inline: 1.5rem; font-size: 1rem }
 .morning .loaf { flex: none; width: min(24vw, 56dvh); height: auto }
-.verdict { display: grid; gap: 0.7rem; max-width: 40rem }
+.verdict { display: grid; gap: 0.45rem; max-width: 44rem }
 .verdict > *, .verdict p, .figures dd { margin: 0 }
 .verdict .eyebrow { color: #9a5210; font-weight: 600 }
 .verdict h2 { font: bold clamp(1.6rem, 3vw, 2.6rem) / 1.05 var(--font-heading) }
 .verdict h2:focus { outline: none }
 #ledger, #best, .figures dt { color: #6f5638 }
+
+.outcome, .outcome ul { display: flex; flex-wrap: wrap; gap: 0 0.8em; margin: 0; padding: 0 }
+.outcome li, .outcome strong { display: flex; gap: 0.3em; align-items: center; margin: 0 }
+.outcome { color: #a3361c }
+.outcome .filled { color: #2c6563; font-size: 1.15em }
+.new-jar { color: inherit }
+.new-jar p { color: #6f5638 }
+.flour { width: 0.8em; height: 0.8em; border: 1px solid #6f5638; border-radius: 50% }
 
 .figures { display: flex; gap: 0.5rem 2rem }
 .figures div { display: flex; flex-wrap: wrap; gap: 0 0.5rem; align-items: baseline }
@@ -278,13 +286,18 @@ dialog.pause { width: min(34rem, 100vw - 1.5rem); background: #1a2040; color: va
 .rosettes .won { border: 1px solid #2c6563; background: #2c6563; color: #fff }
 
 @media (max-width: 44rem) and (orientation: portrait) {
-  .findings { flex-direction: column; justify-content: start; gap: 0.5rem; padding: 0.5rem 1rem }
+  .findings { display: block; padding: 0.5rem 1rem }
   .morning > footer { grid-template-columns: 1fr auto; gap: 0.4rem 0.6rem; padding: 0.4rem 0.75rem }
   .morning .nights { grid-column: 1 / -1 }
   .morning .brief { min-height: 3.9em; align-content: center; font-size: 0.8rem }
   .morning .primary { padding-inline: 0.8rem; font-size: 0.9rem }
-  .morning .loaf { width: 20dvh }
-  .verdict { gap: 0.5rem; font-size: 0.85rem }
+  .morning .loaf { float: right; width: 28vw }
+  .verdict { display: block; font-size: 0.85rem }
+  .verdict > * + * { margin-top: 0.3rem }
+  .verdict .eyebrow { font-size: 0.7rem; letter-spacing: 0.08em }
+  .verdict h2, .figures dd { font-size: 1.2rem }
+  .outcome { clear: both }
+  .figures { column-gap: 1rem }
 }
 
 @media (max-height: 32rem) and (orientation: landscape) {
@@ -292,7 +305,8 @@ dialog.pause { width: min(34rem, 100vw - 1.5rem); background: #1a2040; color: va
   .findings { gap: 0.75rem; min-width: 0; padding: 0.4rem 0.75rem }
   .morning > footer { grid-template-columns: 14rem; align-content: safe center; padding: 0.3rem 0.6rem }
   .morning .brief { min-height: 3.9em; font-size: 0.75rem }
-  .morning .loaf { width: min(26vw, 60dvh) }
+  .morning .loaf { width: min(16vw, 60dvh) }
+  .figures { column-gap: 1rem }
   .verdict { gap: 0.25rem; font-size: 0.75rem }
   .verdict .eyebrow { font-size: 0.7rem }
   .verdict h2, .figures dd { font-size: 1.15rem }

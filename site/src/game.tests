@@ -1,7 +1,9 @@
 // A whole night in the real page, played by keys and by what the hints say.
 import test_tabs { BrowserTab, TestColor, becomes_true, css, open_blank_tab, wait }
 import ./art/camera { most_footer_height }
+import ./progress { mixed, night_button, offer, open_week, saved_week, sleep_in, text_of }
 import ./reading { read_tag }
+import ./rules/jar
 
 with test_tabs
 
@@ -24,9 +26,13 @@ fn cross_the_sink(width: Int, height: Int) -> BrowserTab {
   tab.resize(width, height)
   tab.set_frame_rate(10)
   tab.visit("/")
+  reach_the_first_spoon(tab)
+  tab
+}
+
+fn reach_the_first_spoon(tab: BrowserTab) {
   hold_until(tab, ["right"], "cling under the shelf")
   hold_until(tab, ["right", "up"], "tied to a spoon")
-  tab
 }
 
 fn pass_a_gate(tab: BrowserTab) {
@@ -118,12 +124,16 @@ fn tag_after_a_rest(tab: BrowserTab, color: TestColor) -> Text? {
 
 fn reach_the_second_spoon() -> BrowserTab {
   tab = cross_the_sink(480, 360)
+  go_on_to_the_second_spoon(tab)
+  tab
+}
+
+fn go_on_to_the_second_spoon(tab: BrowserTab) {
   pass_a_gate(tab)
   cross_the_stove(tab)
   hold_for(tab, ["right"], 1500ms)
   hold_until(tab, ["right", "up"], "A fall knocks the gas out")
   hold_until(tab, ["right"], "Leave a lump here")
-  tab
 }
 
 // The tiles behind the counter are blue, and neither flour nor the counter is.
@@ -164,4 +174,41 @@ test "below a lump that's drying out, the hint says all that's wrong, and fits i
       expect box.y >= 620.0 - most_footer_height(F64(width))
     }
   }
+}
+
+fn go_on_to_the_basket(tab: BrowserTab) {
+  go_on_to_the_second_spoon(tab)
+  pass_a_gate(tab)
+  hold_until(tab, ["right"], "Stay in the basket")
+  expect text_of(tab, ".order li") == "Met: In the basket"
+  hold_until(tab, [], "Another night")
+}
+
+// This way leaves all the rye from the top of the fridge in the second lump.
+test "Monday's two lumps become Tuesday's jar, which is there after a reload" {
+  set_time_limit(240s)
+  tab = cross_the_sink(480, 360)
+  go_on_to_the_basket(tab)
+  expect text_of(tab, "#ledger").ends_with("40 left in lumps = 37 in the loaf")
+  expect text_of(tab, ".outcome strong") == "Monday's order is filled.|Tuesday's jar:"
+  expect text_of(tab, ".new-jar li") == "22 white|7 wholemeal|11 rye"
+  expect text_of(tab, ".new-jar p") == "40 scraped up, 0 fed and 0 left to dry"
+  expect offer(tab) == ["Mon Tue", "Mon", "Tue"]
+
+  tab.reload()
+  expect offer(tab) == ["Mon Tue", "Mon", "Tue"]
+  expect tab.stored(:local, "week") == saved_week([jar.Jar { ..mixed, white: 22, rye: 11 }])
+  tab.click("Push the lid")
+  expect text_of(tab, "#day, #time, #dough") == "Tuesday|10:00 pm|40 blobs"
+  expect text_of(tab, ".order li").contains("A quarter rye (11 of 40)")
+  reach_the_first_spoon(tab)
+  expect tag_after_a_rest(tab, cream) == "0/18"
+}
+
+test "the morning names each part of the order that was missed, and shows no jar" {
+  tab = open_week(saved_week([jar.Jar { ..mixed, rye: 11 }]))
+  tab.click("Push the lid")
+  sleep_in(tab)
+  expect text_of(tab, ".outcome strong") == "Tuesday's order is missed:"
+  expect text_of(tab, ".outcome li") == "At least 400 g (yours: 352 g)|In the basket"
 }

@@ -7,6 +7,7 @@ import ./art/bread
 import ./art/brush { Brush }
 import ./game
 import ./nights
+import ./outcome
 import ./progress
 import ./rules/clock
 import ./rules/day { Day }
@@ -48,6 +49,10 @@ pub view Morning() {
           {ending_words(game.night.ending else Ending.caught_out, game.night.day, game.night.ticks)}
         </p>
         <h2 tabindex="-1" autofocus>{@baked.name()}</h2>
+        <outcome.Verdict day={game.night.day} baked={@baked}/>
+        if week.scraping_after(game.night) is some(scraping) {
+          <outcome.NewJar day={week.suggestion(game.night)} scraping={scraping}/>
+        }
         <Figures baked={@baked}/>
         <Rosettes baked={@baked}/>
         if @records.value.best is some(best) {

@@ -44,6 +44,25 @@ test "each filled order opens the next night, and Friday's leads back to Monday 
 
 const mixed = Jar { white: 26, wholemeal: 7, rye: 7, seeds: 0 }
 
+test "two lumps on Monday make a jar of both, which Tuesday starts with" {
+  first = List.filled(12, Grain.white) + List.filled(4, Grain.wholemeal)
+  second =
+    List.filled(14, Grain.white) + List.filled(3, Grain.wholemeal) + List.filled(7, Grain.rye)
+  places = heap_at(4090.0, 720.0, size: 37)
+    + heap_at(1690.0, 694.0, size: 16)
+    + heap_at(3190.0, 454.0, size: 24)
+  var monday = night_with(places, grains: List.filled(37, Grain.white) + first + second)
+  while monday.ending is none { _ = monday.step(none) }
+  expect scraping_after(monday) == Scraping { jar: mixed, scraped: 40, fed: 0, left_to_dry: 0 }
+
+  var week = Week()
+  week.record(monday)
+  expect week.latest() == :tuesday and week.jar_for(:tuesday) == mixed
+  tuesday = Night(:tuesday, mixed)
+  expect tuesday.dough.lead().size == 40
+  expect tuesday.spoons.map(it => "{it.load} / {it.needs}") == ["0 / 18", "0 / 28"]
+}
+
 test "sleeping beside the basket on Tuesday leaves Wednesday shut, and Tuesday's jar as it was" {
   var week = Week { jars: [mixed], is_finished: false }
   ended = as_ordered(:tuesday, 30, is_in_basket: false)
