@@ -212,3 +212,45 @@ test "the morning names each part of the order that was missed, and shows no jar
   expect text_of(tab, ".outcome strong") == "Tuesday's order is missed:"
   expect text_of(tab, ".outcome li") == "At least 400 g (yours: 352 g)|In the basket"
 }
+
+fn start_on(name: Str) -> BrowserTab {
+  tab = open_week(saved_week([jar.all_white(48); 4]), width: 480, height: 360)
+  tab.click(night_button(name))
+  tab.click("Push the lid")
+  tab
+}
+
+test "the window is drawn open on Thursday alone" {
+  tab = open_week(saved_week([mixed; 4]), width: 1400)
+  for name in ["Mon", "Tue", "Wed", "Thu", "Fri"] {
+    tab.click(night_button(name))
+    wait(200ms)
+
+    // A shut window has a white bar down its middle, where an open one has the sky.
+    expect (tab.color_at(picture, 580.0, 200.0).r < 100) == (name == "Thu")
+  }
+}
+
+test "the kettle steams on Thursday, and not on Wednesday" {
+  set_time_limit(240s)
+  name = each("Wed", "Thu")
+  tab = start_on(name)
+  reach_the_first_spoon(tab)
+  pass_a_gate(tab)
+  hold_until(tab, ["right"], "latches the gate")
+  hold_for(tab, ["right"], 1300ms)
+  tab.resize(800, 580)
+  wait(1s)
+  expect tab.has_text(
+    css(".hint"),
+    if name == "Wed" { "The kettle is cold" } else { "by the kettle" },
+  )
+  var steam = 0
+  for x in 530..590 by 5 {
+    for y in 295..325 by 5 {
+      if tab.color_at(picture, F64(x), F64(y)).r > 150 { steam += 1 }
+    }
+  }
+
+  expect if name == "Wed" { steam == 0 } else { steam > 3 }
+}

@@ -11,7 +11,9 @@ pub view Verdict(day: Day, baked: Loaf) {
 
   <div class="outcome">
     if @missed.is_empty() {
-      <strong class="filled"><Icon name={icons.circle_check}/>"{day.title}'s order is filled."</strong>
+      <strong class="filled">
+        <Icon name={icons.circle_check}/>"{day.title}'s order is filled."
+      </strong>
     } else {
       <strong>"{day.title}'s order is missed:"</strong>
       <ul>
@@ -34,9 +36,13 @@ pub view NewJar(day: Day, scraping: Scraping) {
       for grain in Grain.all {
         blobs = scraping.jar.blobs_of(grain)
         if blobs == 0 { continue }
-        <li><span class="flour" style.background-color={grain.color}></span>"{blobs} {grain.label}"</li>
+        <li>
+          <span class="flour" style.background-color={grain.color}></span>"{blobs} {grain.label}"
+        </li>
       }
     </ul>
-    <p>"{scraping.scraped} scraped up, {scraping.fed} fed and {scraping.left_to_dry} left to dry"</p>
+    <p>
+      "{scraping.scraped} scraped up, {scraping.fed} fed and {scraping.left_to_dry} left to dry"
+    </p>
   </div>
 }

@@ -1,18 +1,23 @@
 // The things that stand about the kitchen. Those behind the dough are only scenery, and those in
 // front of it are solid.
+import ../rules/day { Day }
 import ../rules/kitchen { counter_top }
 import ../rules/solid { area }
 import ../rules/vector { Vector, ramp, xy }
 import ./brush { Brush, scatter }
 import ./camera { Camera }
 
-pub fn draw_behind(brush: Brush, camera: Camera, seconds: F64) {
+pub fn draw_behind(brush: Brush, camera: Camera, day: Day, seconds: F64) {
   place(brush, camera, xy(150.0, counter_top), () => draw_sack(brush))
   place(brush, camera, xy(kitchen.rack.center().x, counter_top), () => draw_plates(brush))
   place(brush, camera, xy(1285.0, counter_top), () => draw_tap(brush, seconds))
   place(brush, camera, xy(1415.0, kitchen.sink_shelf.top), () => draw_basil(brush))
   place(brush, camera, xy(1640.0, 330.0), () => draw_pans(brush))
-  place(brush, camera, xy(2262.0, counter_top), () => draw_kettle(brush))
+  place(brush, camera, xy(2262.0, counter_top), () => {
+    draw_kettle(brush)
+    if day.is_kettle_hot { draw_steam(brush, seconds) }
+  })
+
   place(brush, camera, xy(2585.0, counter_top), () => draw_stockpot(brush))
   place(brush, camera, xy(3540.0, 300.0), () => draw_garlic(brush))
   place(brush, camera, xy(kitchen.basket.center().x, counter_top), () => draw_cloth(brush))
@@ -100,6 +105,17 @@ fn draw_kettle(brush: Brush) {
   brush.shape("M-50 0 C-60 -44 -36 -78 0 -78 C36 -78 60 -44 50 0 Z", "#d8604a")
   brush.stroke("M-38 -26 C-38 -46 -28 -60 -16 -65", "#f0a08c", 5.0)
   brush.disc(0.0, -82.0, 7.0, "#4a4038")
+}
+
+fn draw_steam(brush: Brush, seconds: F64) {
+  for puff in 0..6 {
+    age = (seconds * 0.45 + F64(puff) / 6.0).floor_mod(1.0)
+    x = 74.0 + age * 22.0 + (age * 7.0 + F64(puff)).sin() * 4.0
+    brush.faded(
+      0.8 * (1.0 - age),
+      () => brush.disc(x, -74.0 - age * 64.0, 4.0 + age * 14.0, "#fff"),
+    )
+  }
 }
 
 fn draw_stockpot(brush: Brush) {

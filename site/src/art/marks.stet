@@ -7,6 +7,7 @@ import ../rules/trail { Trail }
 import ../rules/vector { Vector, ramp, xy }
 import ./brush { Brush, scatter }
 import ./camera { Camera }
+import ./walls
 
 pub fn draw_smears(brush: Brush, trail: Trail, camera: Camera) {
   seen = camera.seen()
@@ -40,6 +41,23 @@ pub fn draw_warmth(brush: Brush, camera: Camera, day: Day, seconds: F64) {
         brush.at(at, () => brush.stroke("M0 14 C-8 6 8 -4 0 -14", "#ffc27d", 2.5))
       })
     }
+  }
+}
+
+// Cold air streams from the open window, to both ends of the kitchen.
+pub fn draw_draft(brush: Brush, camera: Camera, seconds: F64) {
+  source = walls.windows[0].center().x
+  (first, last) = walls.visible_steps(camera, 110.0)
+  for gust in first - 2..=last + 2 {
+    age = (seconds * 0.5 + scatter(gust, 55)).floor_mod(1.0)
+    way = if F64(gust) * 110.0 < source { -1.0 } else { 1.0 }
+    at = xy(F64(gust) * 110.0 + way * age * 220.0, 400.0 + scatter(gust, 56) * 270.0)
+    brush.faded(2.4 * age * (1.0 - age), () => {
+      brush.at(at, () => {
+        brush.pen.scale(way, 1.0)
+        brush.stroke("M-50 0 C-20 -8 0 6 26 0 C42 -4 38 -20 27 -15", "#cfe2ff", 2.0)
+      })
+    })
   }
 }
 

@@ -38,7 +38,7 @@ pub fn draw(brush: Brush, lamp: Brush, night: Night, shot: Shot, density: F64) {
 
 fn draw_background(brush: Brush, night: Night, shot: Shot) {
   walls.draw(brush, shot.camera, night.day, shot.clock_ticks(night), shot.daylight(), shot.seconds)
-  clutter.draw_behind(brush, shot.camera, shot.seconds)
+  clutter.draw_behind(brush, shot.camera, night.day, shot.seconds)
   for spoon in night.spoons { rigging.draw_behind(brush, spoon) }
   marks.draw_smears(brush, night.trail, shot.camera)
   marks.draw_crusts(brush, night.crusts)
@@ -65,6 +65,7 @@ fn draw_unshaded(brush: Brush, night: Night, shot: Shot) {
   }
 
   marks.draw_warmth(brush, shot.camera, night.day, shot.seconds)
+  if night.day.is_window_open() { marks.draw_draft(brush, shot.camera, shot.seconds) }
   for spoon in night.spoons { rigging.draw_tag(brush, spoon) }
   if shot.aim is some(aim) {
     marks.draw_pull(brush, night.dough.lead().center, aim, shot.seconds)

@@ -23,9 +23,11 @@ pub fn draw(brush: Brush, camera: Camera, day: Day, ticks: Int, daylight: F64, s
   draw_wallpaper(brush, camera)
   draw_tiles(brush, camera)
   for i, window in windows {
-    if camera.sees(window.left - 70.0, window.right + 70.0) {
+    if camera.sees(window.left - 100.0, window.right + 100.0) {
       draw_sky(brush, window, i == 0, daylight, seconds)
-      draw_frame(brush, window)
+      is_open = i == 0 and day.is_window_open()
+      draw_frame(brush, window, is_open)
+      draw_curtains(brush, window, if is_open { 0.13 + 0.06 * (seconds * 2.6).sin() } else { 0.0 })
     }
   }
 
@@ -109,17 +111,34 @@ fn draw_rooftops(brush: Brush, window: Area, daylight: F64) {
   }
 }
 
-fn draw_frame(brush: Brush, window: Area) {
+fn draw_frame(brush: Brush, window: Area, is_open: Bool) {
   (width, height) = (window.width(), window.height())
   brush.at(xy(window.left, window.top), () => {
     brush.stroke("M0 0 h{width} v{height} H0 Z", "#f8f3e6", 14.0)
-    brush.stroke("M{width / 2.0} 0 v{height} M0 {height / 2.0} h{width}", "#f8f3e6", 6.0)
+    if is_open {
+      draw_casements(brush, width, height)
+    } else {
+      brush.stroke("M{width / 2.0} 0 v{height} M0 {height / 2.0} h{width}", "#f8f3e6", 6.0)
+    }
+
     brush.stroke("M-40 -24 h{width + 80.0}", "#8a6238", 6.0)
   })
+}
 
+// Both halves have swung outward, so their far edges look shorter.
+fn draw_casements(brush: Brush, width: F64, height: F64) {
+  for (hinge, reach) in [(0.0, 56.0), (width, -56.0)] {
+    pane = "M{hinge} 0 l{reach} 30 v{height - 60.0} l{-reach} 30 Z"
+    brush.shape(pane, "rgb(190 215 255 / 0.3)")
+    brush.stroke("{pane} M{hinge} {height / 2.0} h{reach}", "#f8f3e6", 6.0)
+  }
+}
+
+// A draft blows their hems outward, by this share of their length.
+fn draw_curtains(brush: Brush, window: Area, billow: F64) {
   for (x, side) in [(window.left, 1.0), (window.right, -1.0)] {
     brush.at(xy(x, window.top - 28.0), () => {
-      brush.pen.scale(side, 1.0)
+      brush.pen.transform(side, 0.0, -side * billow, 1.0, 0.0, 0.0)
       brush.shape("M-32 0 H44 C42 90 20 160 -10 196 C2 230 8 260 8 290 H-32 Z", "#d98b6e")
       brush.stroke(
         "M22 6 C20 80 6 150 -18 194 M-6 6 C-6 80 -14 150 -24 194 M-16 204 L-10 284",
