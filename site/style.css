@@ -285,6 +285,15 @@ dialog.pause { width: min(34rem, 100vw - 1.5rem); background: #1a2040; color: va
 
 .rosettes .won { border: 1px solid #2c6563; background: #2c6563; color: #fff }
 
+@media (max-height: 43rem), (max-width: 44rem) {
+  .verdict, .morning .brief { font-size: 0.85rem }
+  .verdict { gap: 0.2rem; line-height: 1.35 }
+  .verdict h2 { font-size: 1.5rem }
+  .figures dd { font-size: 1.15rem }
+  .rosettes { gap: 0.25rem }
+  .rosettes li { gap: 0.15rem; padding: 0.1rem 0.4rem; font-size: 0.75rem }
+}
+
 @media (max-width: 44rem) and (orientation: portrait) {
   .findings { display: block; padding: 0.5rem 1rem }
   .morning > footer { grid-template-columns: 1fr auto; gap: 0.4rem 0.6rem; padding: 0.4rem 0.75rem }
@@ -292,7 +301,7 @@ dialog.pause { width: min(34rem, 100vw - 1.5rem); background: #1a2040; color: va
   .morning .brief { min-height: 3.9em; align-content: center; font-size: 0.8rem }
   .morning .primary { padding-inline: 0.8rem; font-size: 0.9rem }
   .morning .loaf { float: right; width: 28vw }
-  .verdict { display: block; font-size: 0.85rem }
+  .verdict { display: block }
   .verdict > * + * { margin-top: 0.3rem }
   .verdict .eyebrow { font-size: 0.7rem; letter-spacing: 0.08em }
   .verdict h2, .figures dd { font-size: 1.2rem }
@@ -311,11 +320,48 @@ dialog.pause { width: min(34rem, 100vw - 1.5rem); background: #1a2040; color: va
   .verdict .eyebrow { font-size: 0.7rem }
   .verdict h2, .figures dd { font-size: 1.15rem }
   .morning .primary { height: 2.25rem; font-size: 0.85rem }
-  .rosettes li { padding-block: 0.1rem }
 }
+
+/* The end of the week, which lies over the kitchen */
+
+.party { position: absolute; inset: auto 0 100%; height: 48dvh; overflow: hidden; pointer-events: none }
+.party span { background: #d1604a }
+.party span:nth-child(3n) { background: #f0b04a }
+.party span:nth-child(3n + 1) { background: #7fb4e6 }
+.bunting { display: flex; gap: 0.3rem }
+.bunting span { flex: 1 0 2rem; height: min(3rem, 7dvh); clip-path: polygon(0 0, 100% 0, 50% 100%) }
+.confetti { position: absolute; top: -1rem; width: 0.5rem; height: 0.8rem }
+
+.send-off {
+  position: absolute;
+  inset: -44dvh 0.75rem auto;
+  width: fit-content;
+  margin-inline: auto;
+  padding: 0.4em 1.2em;
+  border-radius: 1rem;
+  border: 2px solid var(--cream);
+  background: #2c6563;
+  color: #fff;
+  font-size: clamp(0.75rem, 2.4dvh, 1rem);
+  text-align: center;
+}
+
+.send-off > * { margin: 0 }
+.send-off h3 { font: bold clamp(1.1rem, 2.4vw, 1.9rem) / 1.3 var(--font-heading) }
+.send-off svg { display: inline; margin-right: 0.3em; color: #ffd45e }
 
 @media (prefers-reduced-motion: no-preference) {
   .morning { animation: slide-up 0.9s 1.2s ease-out backwards }
+  .party, .send-off { animation: appear 0.6s 2.1s backwards }
+  .confetti { animation: flutter 3s linear 4 }
+}
+
+@keyframes appear {
+  from { opacity: 0 }
+}
+
+@keyframes flutter {
+  to { translate: 2rem 52dvh; rotate: 1 1 1 900deg }
 }
 
 @keyframes slide-up {

@@ -71,12 +71,7 @@ test "a player who does as the hints say gets to the basket" {
     == ["36 blobs from the jar + 41 from flour − 4 dried out − 40 left in lumps = 33 in the loaf"]
 }
 
-test "the lump button is disabled once the flame has left fewer than four blobs" {
-  set_time_limit(300s)
-  tab = cross_the_sink(480, 360)
-  pass_a_gate(tab)
-
-  // The lump has to be fetched, or the night would go on with it.
+fn fetch_the_first_lump(tab: BrowserTab) {
   hold_until(tab, ["right"], "Warm up first")
   hold_until(tab, ["right"], "Wait in the warmth")
   hold_for(tab, ["right"], 400ms)
@@ -85,6 +80,15 @@ test "the lump button is disabled once the flame has left fewer than four blobs"
   hold_for(tab, ["left"], 400ms)
   hold_until(tab, ["up"], "The gate is latched")
   hold_until(tab, ["left"], "Wait in the warmth")
+}
+
+test "the lump button is disabled once the flame has left fewer than four blobs" {
+  set_time_limit(300s)
+  tab = cross_the_sink(480, 360)
+  pass_a_gate(tab)
+
+  // The lump has to be fetched, or the night would go on with it.
+  fetch_the_first_lump(tab)
   hold_until(tab, ["right"], "The flame dries")
   hold_for(tab, ["right"], 400ms)
 
@@ -193,7 +197,7 @@ test "Monday's two lumps become Tuesday's jar, which is there after a reload" {
   expect text_of(tab, ".outcome strong") == "Monday's order is filled.|Tuesday's jar:"
   expect text_of(tab, ".new-jar li") == "22 white|7 wholemeal|11 rye"
   expect text_of(tab, ".new-jar p") == "40 scraped up, 0 fed and 0 left to dry"
-  expect offer(tab) == ["Mon Tue", "Mon", "Tue"]
+  expect offer(tab) == ["Mon Tue", "Mon", "Tue"] and text_of(tab, ".send-off h3") == ""
 
   tab.reload()
   expect offer(tab) == ["Mon Tue", "Mon", "Tue"]
@@ -253,4 +257,57 @@ test "the kettle steams on Thursday, and not on Wednesday" {
   }
 
   expect if name == "Wed" { steam == 0 } else { steam > 3 }
+}
+
+// By the sack, and down into the sink and back.
+fn eat_the_first_detours(tab: BrowserTab) {
+  hold_for(tab, ["right"], 5s)
+  hold_for(tab, ["left"], 2500ms)
+  hold_until(tab, ["right"], "That side is soapy")
+  hold_for(tab, ["right"], 1s)
+  hold_until(tab, ["left", "up"], "cling under the shelf")
+  hold_for(tab, ["left"], 1500ms)
+}
+
+fn fill_fridays_order(tab: BrowserTab) {
+  eat_the_first_detours(tab)
+  reach_the_first_spoon(tab)
+  pass_a_gate(tab)
+  fetch_the_first_lump(tab)
+  hold_until(tab, ["right"], "cross under the hood")
+  hold_for(tab, ["up"], 1500ms)
+  hold_until(tab, ["right", "up"], "light enough for the fridge")
+
+  // So much dough would go on up the side of the hood, unless it's drawn down to the pot.
+  hold_for(tab, ["down"], 3s)
+  hold_for(tab, ["right"], 1500ms)
+  hold_until(tab, ["right", "up"], "A fall knocks the gas out")
+  pass_a_gate(tab)
+
+  // The last flour that's needed is under the second spoon.
+  hold_for(tab, ["right"], 2s)
+  hold_until(tab, ["left"], "Met:")
+  hold_until(tab, ["right"], "Stay in the basket")
+  hold_until(tab, [], "Another night")
+}
+
+test "filling Friday's order celebrates the week, makes no jar, and leads back to Monday" {
+  set_time_limit(400s)
+  tab = start_on("Fri")
+  expect text_of(tab, "#time") == "2:00 am"
+  fill_fridays_order(tab)
+  expect text_of(tab, ".outcome") == "Friday's order is filled."
+  expect text_of(tab, ".send-off h3") == "You baked the whole week!"
+  expect offer(tab) == ["Mon Tue Wed Thu Fri", "Mon Tue Wed Thu Fri", "Mon"]
+  expect tab.stored(:local, "week") == saved_week([jar.all_white(48); 4], is_finished: true)
+  tab.click("Another night")
+  expect text_of(tab, "#day, #time, #dough") == "Monday|10:00 pm|36 blobs"
+
+  // A Friday that's missed gets no send-off, and takes nothing away.
+  tab.reload()
+  tab.click("Push the lid")
+  sleep_in(tab)
+  expect text_of(tab, ".outcome strong") == "Friday's order is missed:"
+  expect text_of(tab, ".send-off h3") == ""
+  expect offer(tab) == ["Mon Tue Wed Thu Fri", "Mon Tue Wed Thu Fri", "Fri"]
 }

@@ -26,7 +26,12 @@ pub view Morning() {
   var wanted = week.suggestion(game.night)
   live chosen = progress.open_or_latest(@wanted)
 
-  task greet { sounds.greet_the_morning() }
+  live ends_the_week = game.night.day == :friday and week.is_filled(game.night)
+
+  task greet {
+    sounds.greet_the_morning()
+    if @ends_the_week { sounds.cheer() }
+  }
 
   task remember {
     latest = @baked.score()
@@ -35,6 +40,7 @@ pub view Morning() {
   }
 
   <section class="morning light" aria-label="Morning">
+    if @ends_the_week { <outcome.SendOff/> }
     <div class="findings">
       <canvas
         class="loaf"

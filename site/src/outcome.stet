@@ -46,3 +46,23 @@ pub view NewJar(day: Day, scraping: Scraping) {
     </p>
   </div>
 }
+
+// Friday's order ends the week. The bunting and the confetti hang over the kitchen.
+pub view SendOff() {
+  <div class="party" aria-hidden="true">
+    <div class="bunting">
+      for _ in 0..24 { <span></span> }
+    </div>
+    for scrap in 0..40 {
+      <span
+        class="confetti"
+        style.left="{scrap * 37 % 100}%"
+        style.animation-delay="{scrap * 173 % 3000}ms"
+      ></span>
+    }
+  </div>
+  <aside class="send-off" aria-label="The end of the week">
+    <h3><Icon name={icons.party_popper}/>"You baked the whole week!"</h3>
+    <p>"Five nights, and five orders filled. The baker leaves the lid loose on purpose now."</p>
+  </aside>
+}

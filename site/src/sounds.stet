@@ -60,6 +60,15 @@ pub fn greet_the_morning() {
   }
 }
 
+// A fanfare, which follows the morning's greeting.
+pub fn cheer() {
+  for (pitch, delay, seconds) in [
+    (784.0, 1.6, 0.2), (784.0, 1.8, 0.2), (988.0, 2.0, 0.2), (1175.0, 2.2, 0.5), (1568.0, 2.6, 1.8),
+  ] {
+    ring(Note { from: pitch, to: pitch, seconds, volume: 0.08 }, delay)
+  }
+}
+
 fn ring(note: Note, delay: F64) {
   context = @audio else return
   if @is_muted or context.state != :running { return }
