@@ -46,9 +46,26 @@ pub fn Jar.grains(self) -> List<Grain> {
 // Tomorrow's jar, and how many blobs went into the making of it.
 pub data Scraping { jar: Jar, scraped: Int, fed: Int, left_to_dry: Int }
 
-pub fn scrape(dough: Dough) -> Scraping {
-  // Every blob that isn't in the loaf is scraped up, and is then either kept or left to dry.
-  claim result.scraped == dough.blobs.size - dough.shape.lead_size()
+pub fn scrape(dough: Dough) -> Scraping { Scraping(lump_grains(dough)) }
+
+// The flour of every blob that's outside the player's piece.
+fn lump_grains(dough: Dough) -> List<Grain> {
+  claim result.size == dough.blobs.size - dough.shape.lead_size()
+  claim result == range_list(0, dough.blobs.size)
+    .filter(i => not dough.shape.leads(i))
+    .map(i => dough.blobs[i].grain)
+
+  var grains = List<Grain>()
+  for i, blob in dough.blobs {
+    if not dough.shape.leads(i) { grains.push(blob.grain) }
+  }
+
+  grains
+}
+
+fn Scraping.new(lumps: [Grain]) -> Scraping {
+  // Every blob is scraped up, and is then either kept or left to dry.
+  claim result.scraped == lumps.size
   claim result.jar.size() == result.scraped - result.left_to_dry + result.fed
 
   // The baker only feeds up to 24, and only leaves what won't fit in 48.
@@ -56,17 +73,16 @@ pub fn scrape(dough: Dough) -> Scraping {
   claim result.left_to_dry == max(result.scraped - 48, 0)
 
   // No blob changes its flour, and the only new ones are white.
-  claim every grain: Grain { 0 <= result.kept(grain) <= in_lumps(dough, grain) }
+  claim every grain: Grain { 0 <= result.kept(grain) <= lumps.count(it => it == grain) }
 
   // A blob is only left to dry if the jar is full, and has none of a flour that comes after it.
   claim every grain: Grain {
-    result.kept(grain) == in_lumps(dough, grain)
+    result.kept(grain) == lumps.count(it => it == grain)
       or (result.jar.size() == 48 and every other: Grain {
         place_of(other) <= place_of(grain) or result.kept(other) == 0
       })
   }
 
-  lumps = lump_grains(dough)
   seeds = min(lumps.count(it => it == :seeds), most)
   rye = min(lumps.count(it => it == :rye), most - seeds)
   wholemeal = min(lumps.count(it => it == :wholemeal), most - seeds - rye)
@@ -79,21 +95,6 @@ pub fn scrape(dough: Dough) -> Scraping {
     fed,
     left_to_dry: lumps.size - kept,
   }
-}
-
-fn lump_grains(dough: Dough) -> List<Grain> {
-  var grains = List<Grain>()
-  for i, blob in dough.blobs {
-    if not dough.shape.leads(i) { grains.push(blob.grain) }
-  }
-
-  grains
-}
-
-// How many blobs of one flour are outside the player's piece.
-spec fn in_lumps(dough: Dough, grain: Grain) -> Int {
-  range_list(0, dough.blobs.size)
-    .count(i => not dough.shape.leads(i) and dough.blobs[i].grain == grain)
 }
 
 // How many of the jar's blobs of one flour came from the lumps.
