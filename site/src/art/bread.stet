@@ -26,7 +26,9 @@ pub fn draw(brush: Brush, loaf: Loaf, density: F64) {
   if loaf.blobs == 0 { return draw_crackers(brush) }
 
   rise = F64(loaf.rise_percent) / 100.0
-  bulk = mix(0.3, 1.0, (F64(loaf.blobs) / 124.0).sqrt())
+
+  // A loaf of 124 blobs fills the board, so a full jar's few more can't make it larger.
+  bulk = mix(0.3, 1.0, min(F64(loaf.blobs) / 124.0, 1.0).sqrt())
   size = xy(mix(150.0, 132.0, rise), mix(70.0, 190.0, rise)) * bulk
   colors = colors_of(loaf.flour())
   brush.at(xy(220.0 - size.x * 0.42, 216.0), () => draw_whole(brush, loaf, size, colors))

@@ -366,12 +366,14 @@ test "dawn catches the dough wherever it is, after eight minutes" {
   expect night.ending == :caught_out and night.ticks == 8 * 60 * 60
 }
 
-test "on Friday dawn comes after four minutes" {
-  var night = night_with(heap_at(420.0, 720.0, size: 2), day: :friday)
+test "on Friday dawn comes after four minutes, and a starter that stays in its jar misses the order" {
+  set_time_limit(120s)
+  var night = Night(:friday, jar.all_white(24))
   night.rest(239.0)
   expect night.ending is none
   night.rest(2.0)
   expect night.ending == :caught_out and night.ticks == 4 * 60 * 60
+  expect order.missed(:friday, loaf.bake(night)) == [:hefty, :from_basket]
 }
 
 test "dough that sits in the flame dries out altogether" {
