@@ -21,13 +21,15 @@ only been tried in Chromium.
 | Cling | Aim up at a wall or a shelf. You hold on until the ring over you runs out |
 | Leave a lump | Press Space or the button, and then pull away until the neck tears |
 | Pause, give up or start over | Press Escape, P or the pause button |
+| Choose a night | On the title or in the morning, press its button, or Tab to it and press Enter |
 
 Warmth makes you tall and light, and a fall knocks the gas out. Enough dough on a spoon lifts a
 gate. A ring beyond each gate latches it, so that you can go back for your lump. Flat dough has to
 warm up to reach it.
 
 There are three rosettes: for reaching the basket, for weighing 720 g, and for rising to 75%. The
-browser remembers your best loaf, by rosettes and then by weight, and whether you muted the sound.
+browser remembers your best loaf of any night, by rosettes and then by weight, the week, and whether
+you muted the sound.
 
 ## The week
 
@@ -56,9 +58,9 @@ browser remembers your best loaf, by rosettes and then by weight, and whether yo
 
 ## The rules that it keeps
 
-These are proved for every input. Most of the claims are in site/src/rules, and `Night.step` has
-those about a whole tick. The page can only change the dough by a tick or by leaving a lump, which
-the compiler checks (app.stet).
+These are proved for every input, and on every night. Most of the claims are in site/src/rules,
+and `Night.step` has those about a whole tick. The page can only change the dough by a tick or by
+leaving a lump, which the compiler checks (app.stet).
 
 - **The dough is a whole number of blobs, which changes only by feeding or drying out.** The count
   is always what was in the jar, plus what was fed, less what dried.
@@ -66,8 +68,8 @@ the compiler checks (app.stet).
     a heap that the player's piece reaches, and none is refused while there's one. How far it
     reaches, how often it bites and where the new blob goes are only tested.
   - Only a blob that has dried out is removed, and each leaves a crust. Drying out takes from 30 to
-    150 seconds' worth of open air. Away from the flame, a tick dries a lump by at most one tick,
-    and doesn't dry the player's piece.
+    150 seconds' worth of still air. Away from the flame, a tick dries a lump by at most one tick,
+    or two on Thursday, and doesn't dry the player's piece.
 - **After a split, the player controls the largest of the pieces that theirs split into.** They're
   never moved to other dough while any of their piece is left.
   - After each move, each blob that's fed and each that's removed, you have the largest of the
@@ -105,6 +107,24 @@ the compiler checks (app.stet).
   only tested. After morning, time passing, sleeping and leaving a lump change nothing.
 - The loaf has just the blobs and the flours of the player's piece. Of your old best and a new loaf,
   the better one is chosen. Its rise, its name and saving it are only tested.
+- **Between nights every blob is baked, kept with its flour, or dried. The only new ones are the
+  baker's feeding.**
+  - Just the blobs outside the player's piece are scraped up. The jar keeps them in the baker's
+    order, leaves some to dry only if there are more than 48, and is fed white only up to 24.
+  - A night starts with just the blobs and flours of the jar that it's given, fully moist and with
+    the same gas on every night. That they're one piece, rest in the glass and can pour out is only
+    tested, for every size of jar.
+- A loaf fills an order just when it's from the basket and has the figures in the table above. The
+  figures that you play by are the ones that you'd get by going to sleep at that moment.
+- Filling an open night's order marks it as filled, and sets the next night's jar from its lumps.
+  No other jar or mark changes, no night is ever shut, and Monday's jar is always 36 white. A week
+  reads back from its saved text just as it was. That the page saves it, and starts each night from
+  its own jar, is only tested.
+- Each night has 88 pinches. Tuesday's spoons, Wednesday's kettle, Thursday's air and Friday's
+  length are as the table says, and on the other nights they're as on Monday. That a night is set up
+  with its own spoons is only tested.
+- The hint that sends you to the kettle isn't given on Wednesday, and the one that says to stay in
+  the basket is only given for a loaf that fills the order.
 
 A proof says nothing about a call that panics. Indexes, overflow and each `require` are checked at
 run time, wherever the compiler can't prove them. The claims about the tags and about what the page
@@ -116,6 +136,15 @@ These are only tested too:
   furniture under random play.
 - That the kitchen can be crossed, and all of its flour reached, well before dawn. One test plays a
   whole night in the page by following the hints, and others try the advice at the spoons and rings.
+  That's on Monday.
+- That every order can be filled, from a jar of 24 white blobs and from one of 48. A script plays
+  each, with a minute or more to spare. Another goes straight to the basket, and misses every order
+  after Monday's. Monday's and Friday's are also filled in the page, by keys.
+- The advice on Tuesday's spoons, Wednesday's stove and Thursday's bread bin.
+- What the title, the pause and the morning say about each night, which night they suggest, and
+  choosing one by keys or by touch. So are a damaged week, and a second tab that changes a jar.
+- That the order is marked as you play, and stays in view at widths from 320 px.
+- That the window is drawn open only on Thursday, and that the kettle doesn't steam on Wednesday.
 - The controls, with several fingers or a held key, the gauges, the morning's figures, and that the
   buttons fit on a phone. Tests read some pixels of the dough, a lump, the trail and the loaf.
 - When the hint says that a lump is too light, or how to get back up to the second spoon, and that
@@ -153,16 +182,33 @@ The rest of the picture was only checked by eye, and nobody has listened to the 
 - From the height of the second spoon and below, the view keeps the flour on the counter above the
   hint's bar, and the flour in the sink when you're by it. A small window may not have room for
   that, and there keeping the dough in view comes first.
+- "Scraped up" counts every blob in a lump, including those that are then left to dry.
+- The basket is shown as a part of every order. It's marked once you've landed in it. Dough that has
+  all dried out counts as neither rye nor seeded.
+- Tuesday's rye and Thursday's seeds all lie off the way to the basket. Wednesday has too much flour
+  on the way, and Friday too little. Wednesday's detours have seeds, for Thursday's jar.
+- On Wednesday the hint says to dash through the flame, since nothing before it is warm. On
+  Thursday, past the last ring, it tells dough that's too risen to leap off the bread bin. In the
+  basket, it says if the loaf would miss the order.
+- "Another night" starts the chosen night at once. Its difference and its order are beside that
+  button, and the first hint says the difference again.
+- Friday gets its send-off each time that its order is filled.
+- A night keeps the jar that it began with, even if another tab replaces it. If the saved week is
+  wiped while a later night is played, that night counts for nothing but the best loaf.
+- On a small phone, the morning's lower figures have to be scrolled to.
 
 ## The code
 
 - site/src/rules has the game, with no vars or views. shape.stet finds the pieces, dough.stet
   counts the blobs, and night.stet runs a tick. The physics in flow.stet and muscle.stet can only
   propose where blobs go, so it can't make or lose any. fate.stet says what a tick may do to a blob,
-  and proofs/ has the proof that steering leaves lumps alone.
+  and proofs/ has the proof that steering leaves lumps alone. day.stet has what differs each night,
+  order.stet judges a loaf, jar.stet makes the next jar, and week.stet opens the nights.
 - site/src/art draws it. Everything is painted in daylight, and light.stet lays the night over that.
 - site/src has the page: the frame loop in game.stet, the controls, the menus and the morning.
+  progress.stet saves the week.
 
 It uses Stet's look, dialog, shortcuts and icons. It leaves out toasts, because a hint belongs to a
 place and has to stay for as long as the dough is there, where a toast goes by a timer. It leaves
-out the shortcuts' help sheet, because most of the controls are held and not pressed.
+out the shortcuts' help sheet, because most of the controls are held and not pressed. It leaves out
+tabs for the row of nights, because they take the arrow keys, which on the title start the night.
