@@ -20,6 +20,7 @@ only been tried in Chromium.
 | Ooze | Press and hold where you want to go, or use the arrow keys or WASD |
 | Cling | Aim up at a wall or a shelf. You hold on until the ring over you runs out |
 | Leave a lump | Press Space or the button, and then pull away until the neck tears |
+| Leave more | Press again before you pull away. Each press plants four more blobs, and the button counts them |
 | Pause, give up or start over | Press Escape, P or the pause button |
 | Choose a night | On the title or in the morning, press its button, or Tab to it and press Enter |
 
@@ -169,6 +170,14 @@ The rest of the picture was only checked by eye, and nobody has listened to the 
   The player's piece only dries in the flame.
 - A lump is a quarter of your dough. On a spoon it's what the spoon needs and four blobs more, but
   always less than half of you. If you don't pull away within eight seconds, it lets go.
+- While a lump is attached, each further press plants four more blobs beside it, and starts the
+  eight seconds again. If any of the lump is in a spoon's bowl, they come from that bowl first.
+- Pressing again still leaves less than half of you planted, or you'd become the lump when it tore.
+  So the last press may add fewer than four: 60 blobs plant 15, 19, 23, 27 and then 29. After that
+  the button keeps its count but is disabled, and a press doesn't start the eight seconds again.
+- A lump has torn off once most of its blobs have parted from you, or they've become most of you.
+  From then on a press starts a new lump, even if you've touched the old one again. If only a crumb
+  of it drops off, the crumb stays planted, and the button counts the rest.
 - The hint asks for a lump once you have one blob more than twice what the spoon needs. If the
   planted blobs are the largest part when your piece splits, you become them, and they let go.
 - Dough weighs on a spoon whenever it's over the bowl, up to 110 mm above the counter or the shelf,
