@@ -20,6 +20,7 @@ claim never uses Dough.shed_crust except [Night.step]
 claim never uses Dough.expose except [Night.step]
 claim never uses Dough.move except [Night.step, Night.new]
 claim never uses Dough.plant except [Night.step, Night.leave_lump]
+claim never uses Dough.plant_also except [Night.leave_lump]
 
 // No sound goes around the one place that heeds Mute.
 claim never uses Speaker.start except [sounds.ring]

@@ -181,6 +181,17 @@ pub fn Dough.plant(edit self, chosen: [Int]) {
   }
 }
 
+// Plants one blob, and leaves the others as they are.
+pub fn Dough.plant_also(edit self, chosen: Int) {
+  require 0 <= chosen < @blobs.size
+  claim identical(self, Dough { ..old self, blobs: @blobs })
+  claim every i, was in old @blobs {
+    @blobs[i] == Blob { ..was, is_planted: was.is_planted or i == chosen }
+  }
+
+  @blobs[chosen].is_planted = true
+}
+
 // One piece, added up.
 pub data Piece { size: Int, gas: Int, center: Vector, height: F64 = 0.0 }
 

@@ -1,11 +1,14 @@
 // Leaving a lump on purpose. Some blobs plant themselves, and the neck tears when the rest moves
 // on.
 import ./dough { Dough }
+import ./shape { touches }
 import ./spoon { Spoon }
 import ./vector { Vector, xy }
 
 // A lump on a spoon has some blobs to spare, since it'll start to dry.
 const spare_blobs = 4
+
+const blobs_a_further_press = 4
 
 // How many blobs of a piece to plant, when it's on a spoon that needs so many or on none.
 pub fn lump_size(piece: Size, needs: u8?) -> Size {
@@ -61,6 +64,46 @@ pub fn choose(dough: Dough, spoons: [Spoon], facing: F64) -> List<Int> {
   if under is some(spoon) { nearest.sort_by(i => not spoon.holds(bodies[i].at)) }
   nearest.truncate(size_for(dough, spoons))
   nearest
+}
+
+// The planted blobs of the player's piece.
+pub fn planted(dough: Dough) -> List<Int> {
+  dough.shape.members(dough.shape.lead).filter(i => dough.blobs[i].is_planted)
+}
+
+// How many blobs a further press would plant. What's left free has to stay the larger part.
+pub fn growth(dough: Dough) -> Size {
+  room = max(dough.shape.lead_size() - 1, 0) / 2 - planted(dough).size
+  room.clamp(0, blobs_a_further_press)
+}
+
+// Plants more blobs. They're chosen one at a time, so that each can lie beside the last.
+pub fn enlarge(edit dough: Dough, spoons: [Spoon]) {
+  under = spoon_under_lump(dough, spoons)
+  for _ in 0..growth(dough) { dough.plant_also(next_blob(dough, under)) }
+}
+
+// The player's middle may have left the bowl by now, so this goes by the planted blobs.
+fn spoon_under_lump(dough: Dough, spoons: [Spoon]) -> Spoon? {
+  spoons.first_where(spoon => planted(dough).any(i => spoon.holds(dough.shape.bodies[i].at)))
+}
+
+// Being in the bowl comes first, and then touching the lump. After that it's the side that's away
+// from the rest, since a free blob that was stranded there would tear off with the lump.
+fn next_blob(dough: Dough, under: Spoon?) -> Int {
+  (lump, bodies) = (planted(dough), dough.shape.bodies)
+  free = dough.shape.members(dough.shape.lead).filter(i => not dough.blobs[i].is_planted)
+  middle = dough.total(lump).center
+  far_side = middle + (middle - dough.total(free).center).unit() * 60.0
+  best = free.min_by(
+    i => (
+      under is some(spoon) and not spoon.holds(bodies[i].at),
+      not lump.any(other => touches(bodies[other], bodies[i])),
+      bodies[i].at.distance_to(far_side),
+    )
+  )
+
+  best else panic("most of the piece is free")
 }
 
 test lump_size {

@@ -54,6 +54,8 @@ pub type Night {
   pub readonly nestled_ticks: Int = 0,
   // How much longer the planted blobs will hold their ground.
   planted_ticks: Int = 0,
+  // Whether the latest lump has torn off. It stays planted for a moment, and may be touched again.
+  has_torn: Bool = false,
   // This is 1 if the dough was last drawn to the right, and -1 if to the left.
   facing: F64 = 1.0,
 }
@@ -189,32 +191,59 @@ pub fn Night.sleep(edit self) {
   }
 }
 
-pub fn Night.can_leave_lump(self) -> Bool { @ending is none and lump.size_for(@dough, @spoons) > 0 }
+// How many of the player's blobs are planted, in a lump that's still attached.
+pub fn Night.attached_blobs(self) -> Size {
+  if @has_torn { 0 } else { lump.planted(@dough).size }
+}
 
-// Plants part of the dough, to be left behind when the rest is drawn away.
+pub fn Night.can_leave_lump(self) -> Bool {
+  if @ending is not none { return false }
+  if @attached_blobs() > 0 { lump.growth(@dough) > 0 } else { lump.size_for(@dough, @spoons) > 0 }
+}
+
+// Plants part of the dough, to be left behind when the rest is drawn away. If a lump is still
+// attached, this adds to it.
 pub fn Night.leave_lump(edit self) {
   claim if old @ending is not none { identical(self, old self) }
   claim if not old @can_leave_lump() { identical(self, old self) }
 
   // It only marks blobs, and takes nothing from any of them.
-  claim identical(self, Night { ..old self, dough: @dough, planted_ticks: @planted_ticks })
+  claim identical(self, Night {
+    ..old self,
+    dough: @dough,
+    planted_ticks: @planted_ticks,
+    has_torn: @has_torn,
+  })
+
   claim identical(@dough.shape, old @dough.shape) and @dough.tally() == old @dough.tally()
   claim every i, was in old @dough.blobs {
     @dough.blobs[i] == Blob { ..was, is_planted: @dough.blobs[i].is_planted }
   }
 
-  // What's planted is some of the player's piece, and less than half of it.
-  claim if old @can_leave_lump() {
-    0 < 2 * @dough.blobs.count(blob => blob.is_planted) < @dough.shape.lead_size()
+  // Some of the player's piece is planted, and less than half of it, however often they press.
+  claim if old @can_leave_lump() { 0 < 2 * @attached_blobs() < @dough.shape.lead_size() }
+  claim if old @can_leave_lump() { @planted_ticks == planting_ticks }
+
+  // No other piece has a blob planted by it.
+  claim every i, was in old @dough.blobs {
+    was.is_planted or not @dough.blobs[i].is_planted or @dough.shape.leads(i)
   }
 
-  claim if old @can_leave_lump() {
-    every i, blob in @dough.blobs { not blob.is_planted or @dough.shape.leads(i) }
+  // A first press plants a lump of the usual size, and lets go of any earlier one.
+  claim if old @can_leave_lump() and old @attached_blobs() == 0 {
+    0 < 2 * @dough.blobs.count(blob => blob.is_planted) < @dough.shape.lead_size()
+      and every i, blob in @dough.blobs { not blob.is_planted or @dough.shape.leads(i) }
   }
 
   if not @can_leave_lump() { return }
-  @dough.plant(lump.choose(@dough, @spoons, @facing))
+  if @attached_blobs() > 0 {
+    lump.enlarge(edit @dough, @spoons)
+  } else {
+    @dough.plant(lump.choose(@dough, @spoons, @facing))
+  }
+
   @planted_ticks = planting_ticks
+  @has_torn = false
 }
 
 // Whether some of the player's piece is planted, and hasn't yet torn off.
@@ -226,6 +255,11 @@ pub fn Night.is_tearing(self) -> Bool {
 fn Night.is_pinned(self) -> Bool {
   members = @dough.shape.members(@dough.shape.lead)
   2 * members.count(i => @dough.blobs[i].is_planted) > members.size
+}
+
+// Whether most of the planted blobs are out of the player's piece.
+fn Night.is_mostly_parted(self) -> Bool {
+  2 * lump.planted(@dough).size < @dough.blobs.count(blob => blob.is_planted)
 }
 
 fn Night.move(edit self, aim: Vector?, edit events: List<Event>) {
@@ -277,7 +311,13 @@ fn Night.solids(self) -> List<Solid> { kitchen.solids + @spoons.flat_map(it => i
 
 // The neck has torn once the planted blobs are either out of the player's piece, or most of it.
 fn Night.loosen(edit self) {
-  claim identical(self, Night { ..old self, dough: @dough, planted_ticks: @planted_ticks })
+  claim identical(self, Night {
+    ..old self,
+    dough: @dough,
+    planted_ticks: @planted_ticks,
+    has_torn: @has_torn,
+  })
+
   claim identical(@dough.shape, old @dough.shape) and @dough.tally() == old @dough.tally()
   claim every i, was in old @dough.blobs {
     @dough.blobs[i] == Blob { ..was, is_planted: @dough.blobs[i].is_planted }
@@ -286,6 +326,7 @@ fn Night.loosen(edit self) {
   claim @dough.blobs.any(blob => blob.is_dry()) == (old @dough.blobs).any(blob => blob.is_dry())
 
   if @planted_ticks == 0 { return }
+  if @is_mostly_parted() or @is_pinned() { @has_torn = true }
   if not @is_tearing() or @is_pinned() { @planted_ticks = min(@planted_ticks, settling_ticks) }
   @planted_ticks -= 1
   if @planted_ticks == 0 { @dough.plant([]) }

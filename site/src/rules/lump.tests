@@ -1,0 +1,189 @@
+// Pressing again for a bigger lump.
+import ./day { Day }
+import ./dough { Gas }
+import ./loaf
+import ./night { Night, heap_at, night_with }
+import ./order
+
+const counter = xy(400.0, 720.0)
+const far_from_flour = xy(100.0, 720.0)
+const first_bowl = xy(1690.0, 694.0)
+const second_bowl = xy(3190.0, 454.0)
+
+fn rest(edit night: Night, ticks: Int) {
+  for _ in 0..ticks { _ = night.step(none) }
+}
+
+// Draws the dough along, as the keys do.
+fn pull(edit night: Night, way: F64, ticks: Int) {
+  for _ in 0..ticks {
+    _ = night.step(night.dough.lead().center + xy(150.0 * way, 0.0))
+  }
+}
+
+// Pulls until the very tick in which the lump tears off.
+fn tear(edit night: Night, way: F64 = 1.0) {
+  start = night.ticks
+  while night.attached_blobs() > 0 { pull(edit night, way, 1) }
+  expect night.ticks - start < 300
+}
+
+fn settled(at: Vector, size: Size, day: Day = :monday, gas: Gas = 0) -> Night {
+  var night = night_with(heap_at(at.x, at.y, size: size), gas: gas, day: day)
+  rest(edit night, 90)
+  expect night.dough.lead().size == size
+  night
+}
+
+// Every planted blob, whether or not it's the player's.
+fn all_planted(night: Night) -> List<Int> {
+  List.filled_by(night.dough.blobs.size, i => Int(i)).filter(i => night.dough.blobs[i].is_planted)
+}
+
+// Presses four times a second, and returns how many blobs are planted after each press.
+fn press(edit night: Night, times: Int) -> List<Int> {
+  var counts = List<Int>()
+  for _ in 0..times {
+    night.leave_lump()
+    expect night.attached_blobs() == all_planted(night).size
+    counts.push(night.attached_blobs())
+    rest(edit night, 15)
+  }
+
+  counts
+}
+
+fn lump_sizes(night: Night) -> List<Int> {
+  night.dough.shape.lumps().map(piece => night.dough.piece(piece).size)
+}
+
+fn is_one_piece(night: Night, blobs: [Int]) -> Bool {
+  shape.Shape(blobs.map(i => night.dough.shape.bodies[i])).lumps().is_empty()
+}
+
+test "on any night, three presses plant 15, 19 and 23 of 60, each beside those before" {
+  var night = settled(far_from_flour, 60, day: each(Day.all))
+  for count in [15, 19, 23] {
+    before = all_planted(night)
+    expect press(edit night, 1) == [count] and night.dough.lead().size == 60
+    expect before.all(i => all_planted(night).has(i)) and is_one_piece(night, all_planted(night))
+  }
+}
+
+test "on Thursday three presses hold the first gate up for 40 seconds, and one press doesn't" {
+  set_time_limit(120s)
+  presses = each(1, 3)
+  var night = settled(first_bowl, 60, day: :thursday)
+  expect press(edit night, presses) == [16, 20, 24][..presses]
+  pull(edit night, 1.0, 120)
+  expect night.attached_blobs() == 0 and not night.spoons[0].holds(night.dough.lead().center)
+  rest(edit night, 40 * 60)
+  expect night.spoons[0].is_down() == (presses == 3)
+  expect (night.spoons[0].lift == 1.0) == (presses == 3)
+}
+
+test "on Tuesday's first spoon, two presses plant 22 and 26 of 72, all in the bowl" {
+  var night = settled(first_bowl, 72, day: :tuesday)
+  expect press(edit night, 2) == [22, 26]
+  expect all_planted(night).all(i => night.spoons[0].holds(night.dough.shape.bodies[i].at))
+}
+
+test "on Wednesday two presses and one tear take 36 blobs down to the order's weight" {
+  var night = settled(xy(3830.0, 720.0), 36, day: :wednesday)
+  expect press(edit night, 2) == [9, 13]
+  expect not order.Part.small.is_met_by(loaf.bake_now(night))
+  tear(edit night)
+  expect lump_sizes(night) == [13] and order.Part.small.is_met_by(loaf.bake_now(night))
+}
+
+test "a further press starts the eight seconds again, even at their last tick, and then all lets go" {
+  var night = settled(counter, 60)
+  night.leave_lump()
+  rest(edit night, each(6 * 60, 8 * 60 - 1))
+  night.leave_lump()
+  rest(edit night, 8 * 60 - 1)
+  expect night.attached_blobs() == 19 and all_planted(night).size == 19
+  rest(edit night, 1)
+  expect night.attached_blobs() == 0 and all_planted(night) == []
+  rest(edit night, 60)
+  expect night.dough.lead().size == 60 and press(edit night, 1) == [15]
+}
+
+test "the last press stops short of half, and one after it doesn't start the eight seconds again" {
+  var night = settled(counter, 60)
+  expect press(edit night, 6) == [15, 19, 23, 27, 29, 29] and not night.can_leave_lump()
+  rest(edit night, 8 * 60 - 30)
+  expect all_planted(night) == [] and night.can_leave_lump()
+}
+
+test "a press just after a tear starts a new lump, and adds nothing to the old one" {
+  var night = settled(far_from_flour, 58)
+  expect press(edit night, 1) == [14]
+  tear(edit night)
+  pull(edit night, 1.0, each(0, 10))
+  expect night.dough.lead().size == 44 and all_planted(night).size == 14
+  night.leave_lump()
+  expect night.attached_blobs() == 11 and all_planted(night).size == 11
+  expect lump_sizes(night) == [14] and press(edit night, 1) == [15]
+}
+
+test "a lump that has torn off isn't added to, even if it's touched while it's still planted" {
+  var night = settled(counter, 40)
+  expect press(edit night, 2) == [10, 14]
+  tear(edit night)
+  while night.dough.lead().size < 40 { pull(edit night, -1.0, 1) }
+  expect all_planted(night).size == 14 and night.attached_blobs() == 0
+  expect press(edit night, 1) == [10]
+}
+
+test "a player who's left with the lump starts a new one" {
+  var night = settled(xy(3150.0, 454.0), 44)
+  night.leave_lump()
+  while night.attached_blobs() > 0 { _ = night.step(night.dough.lead().center + xy(106.0, 106.0)) }
+  expect night.is_tearing() and all_planted(night).size == 21
+  usual = (night.dough.lead().size - 1) / 2
+  expect press(edit night, 1) == [usual]
+}
+
+test "a lump that has torn off but for one blob isn't added to" {
+  // That blob is caught on top of the bowls.
+  var night = night_with(heap_at(1110.0, 636.0, size: 72), gas: 900)
+  rest(edit night, 90)
+  night.leave_lump()
+  tear(edit night, way: -1.0)
+  expect planted(night.dough).size == 1 and all_planted(night).size > 10
+  usual = night.dough.lead().size / 4
+  expect press(edit night, 1) == [usual]
+}
+
+test "after turning round, the new blobs still lie beside the lump" {
+  var night = settled(counter, 60)
+  night.leave_lump()
+  pull(edit night, -1.0, each(5, 40, 70))
+  night.leave_lump()
+  expect night.attached_blobs() == 19 and is_one_piece(night, all_planted(night))
+}
+
+test "once the player's middle has left the bowl, the new blobs still come from it first" {
+  var night = settled(first_bowl, 60, day: :thursday)
+  night.leave_lump()
+  (bowl, before) = (night.spoons[0], all_planted(night))
+  while bowl.holds(night.dough.lead().center) { pull(edit night, -1.0, 1) }
+  night.leave_lump()
+  added = all_planted(night).filter(i => not before.has(i))
+  expect added.size == 4 and added.all(i => bowl.holds(night.dough.shape.bodies[i].at))
+}
+
+test "even the largest lump stays where it's planted, and the player carries on with the rest" {
+  set_time_limit(120s)
+  (at, size, way) = (each(counter, first_bowl, second_bowl), each(41, 60, 72), each(1.0, -1.0))
+  var night = settled(at, size, day: :tuesday, gas: each(0, 900))
+  most = (size - 1) / 2
+  expect press(edit night, 6)[5] == most
+  lump = all_planted(night)
+  tear(edit night, way: way)
+  pull(edit night, way, 40)
+  expect lump.all(i => not night.dough.shape.leads(i))
+  expect (night.dough.lead().center.x - at.x) * way > 90.0
+  expect at == counter or night.spoons.any(it => it.load >= most)
+}
