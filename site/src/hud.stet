@@ -27,17 +27,24 @@ pub view Hud() {
   </header>
   <footer class="hud">
     <Advice/>
-    <Button
-      class="lump"
-      aria-label="Leave a lump"
-      disabled={not game.night.can_leave_lump()}
-      on.press={game.leave_lump()}
-    >
-      <Icon name={icons.scissors}/>
-      "Leave a lump"
-      <span class="key" aria-hidden="true"><shortcuts.KeyCaps keys="space"/></span>
-    </Button>
+    <LumpButton/>
   </footer>
+}
+
+view LumpButton() {
+  live planted = game.night.attached_blobs()
+  live words: Text = if @planted > 0 { "Leave more ({@planted})" } else { "Leave a lump" }
+
+  <Button
+    class="lump"
+    aria-label={@words}
+    disabled={not game.night.can_leave_lump()}
+    on.press={game.leave_lump()}
+  >
+    <Icon name={icons.scissors}/>
+    <span class="words">{@words}</span>
+    <span class="key" aria-hidden="true"><shortcuts.KeyCaps keys="space"/></span>
+  </Button>
 }
 
 // A browser sends no click for a tap while another finger is steering. So this takes the end of
