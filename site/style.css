@@ -112,7 +112,11 @@ footer.hud { bottom: 0.75rem; align-items: end; justify-content: end }
 .hud button:hover:enabled { border-color: #f0b04a }
 .switches { display: flex; gap: 0.5rem }
 .hud .round { width: 3rem; padding: 0 }
-.hud .lump { padding-inline: 1.2rem }
+.hud .lump { padding-inline: 1.2rem; touch-action: manipulation }
+
+/* The button is pressed again and again, so it always has the room for its longest words. */
+.lump .words { font-variant-numeric: tabular-nums }
+.lump .words::after { content: "Leave more (00)"; display: block; height: 0; visibility: hidden }
 
 @media (hover: none) {
   .hud .key { display: none }
@@ -127,9 +131,17 @@ footer.hud { bottom: 0.75rem; align-items: end; justify-content: end }
   text-align: center;
 }
 
+/* The hint stays beside the button. Under it, a change of hint would move the button, and over it,
+   the hint would hide dough that's in the sink. */
 @media (max-width: 44rem) {
-  footer.hud { flex-direction: column-reverse }
-  .hint { margin: 0; align-self: stretch; font-size: 1rem }
+  .hint { flex: 1; margin: 0; font-size: 1rem }
+}
+
+@media (max-width: 30rem) {
+  .hint { padding: 0.5rem 0.6rem }
+  .hud .lump { flex-direction: column; gap: 0.1rem; width: 5.75rem; height: 4.5rem; padding: 0 0.4rem }
+  .lump .words { font-size: 0.9rem; line-height: 1.15; white-space: normal }
+  .lump .key { display: none }
 }
 
 .readouts { flex: 1; display: flex; gap: 0.25rem 0.4rem; align-items: start; min-width: 0 }

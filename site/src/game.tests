@@ -172,7 +172,7 @@ test "below a lump that's drying out, the hint says all that's wrong, and fits i
   ]
 
   // That's the longest hint.
-  for width in [320, 360, 480, 704, 705, 800, 1100] {
+  for width in [320, 360, 480, 481, 704, 705, 800, 1100] {
     tab.resize(width, 620)
     for box in tab.bounding_boxes(css(".hint, .lump")) {
       expect box.y >= 620.0 - most_footer_height(F64(width))

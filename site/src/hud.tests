@@ -89,7 +89,7 @@ test "the order stays in view at any width, within the room that the camera leav
 
 test "the first hint fits in its bar, with the longest news in front of it" {
   tab = start("Thu", mixed)
-  for width in [320, 360, 480, 704, 705, 800, 1100] {
+  for width in [320, 360, 480, 481, 704, 705, 800, 1100] {
     tab.resize(width, 620)
     for box in tab.bounding_boxes(css(".hint, .lump")) {
       expect box.y >= 620.0 - most_footer_height(F64(width))

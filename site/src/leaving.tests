@@ -1,6 +1,6 @@
 // Pressing the lump button again, in the page.
-import test_tabs { BrowserTab, becomes_true, css, role, wait }
-import ./progress { open_week, saved_week, text_of }
+import test_tabs { BoundingBox, BrowserTab, becomes_true, css, open_blank_tab, role, wait }
+import ./progress { is_inside, open_week, saved_week, text_of }
 import ./rules/jar { all_white }
 
 with test_tabs
@@ -110,9 +110,59 @@ test "the button is disabled just short of half, and the keys still pull away fr
   expect words(tab) == "Leave a lump" and tab.is_enabled(button)
 }
 
+// Taps a point of the screen, which has to be on the button.
+fn tap_at(tab: BrowserTab, x: F64, y: F64) {
+  box = tab.bounding_box(button)
+  expect box.x < x < box.x + box.width and box.y < y < box.y + box.height
+  tab.finger_down(button, x - box.x, y - box.y)
+  tab.finger_up()
+}
+
+test "on a phone, two taps on any one spot of the button plant 11 and then 15" {
+  set_time_limit(180s)
+  tab = on_the_counter(44)
+  tab.resize(320, 568)
+  box = tab.bounding_box(button)
+  (across, down) = each((0.02, 0.5), (0.98, 0.5), (0.5, 0.05), (0.5, 0.95))
+  for count in [11, 15] {
+    tap_at(tab, box.x + box.width * across, box.y + box.height * down)
+
+    // That's long enough for the hint to change too.
+    wait(500ms)
+    expect words(tab) == "Leave more ({count})" and tab.has_text(css(".hint"), "Now pull away")
+    expect is_inside(tab, button, 320, 568)
+    expect not tab.bounding_box(button).overlaps(tab.bounding_box(css(".hint")))
+  }
+}
+
+// Where the button is at each width, having checked that it fits there.
+fn places(tab: BrowserTab) -> List<BoundingBox> {
+  [260, 320, 390, 480, 481, 704, 705, 800, 1280].map(width => {
+    tab.resize(width, 568)
+    expect is_inside(tab, button, width, 568) and not tab.overflows_horizontally(button)
+    expect not tab.bounding_box(button).overlaps(tab.bounding_box(css(".hint")))
+    tab.bounding_box(button)
+  })
+}
+
+test "at any width, the button stays just where it is when its words and the hint change" {
+  set_time_limit(120s)
+  tab = open_blank_tab()
+  if each(true, false) { tab.add_touch_screen() }
+  tab.set_frame_rate(10)
+  tab.visit("/")
+  tab.click("Push the lid")
+  before = places(tab)
+  for count in [9, 13] {
+    tab.press("space")
+    wait(500ms)
+    expect words(tab) == "Leave more ({count})" and places(tab) == before
+  }
+}
+
 test "the pause says to press again" {
   tab = open_week(saved_week([]))
   tab.click("Push the lid")
   tab.click("Pause")
-  expect tab.has_text(role(:dialog, "Paused"), "Press again first to leave four more blobs")
+  expect tab.has_text(role(:dialog, "Paused"), "press again for more, then pull away")
 }

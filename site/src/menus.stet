@@ -38,8 +38,8 @@ pub view Pause() {
       <dd>"Flour adds bulk. Warmth makes you tall and light, and a fall knocks the gas out."</dd>
       <dt>"Tear"</dt>
       <dd>
-        "Leave a lump with its button or " <shortcuts.KeyCaps keys="space"/> ", then pull away. "
-        "Press again first to leave four more blobs, up to just under half of you. "
+        "Leave a lump with its button or " <shortcuts.KeyCaps keys="space"/> ", press again for "
+        "more, then pull away. "
         "You stay the largest of the pieces that you tear into, and a touch collects the rest. "
         if game.night.day.is_window_open() {
           "Tonight, lumps start to dry after 15 seconds."
