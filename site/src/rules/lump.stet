@@ -1,6 +1,6 @@
 // Leaving a lump on purpose. Some blobs plant themselves, and the neck tears when the rest moves
 // on.
-import ./dough { Dough }
+import ./dough { Blob, Dough }
 import ./shape { touches }
 import ./spoon { Spoon }
 import ./vector { Vector, xy }
@@ -68,7 +68,39 @@ pub fn choose(dough: Dough, spoons: [Spoon], facing: F64) -> List<Int> {
 
 // The planted blobs of the player's piece.
 pub fn planted(dough: Dough) -> List<Int> {
+  claim result.size == planted_among(dough, dough.blobs.size)
+  claim result.size <= dough.blobs.count(blob => blob.is_planted)
+  claim every i: Int {
+    result.has(i) == (0 <= i < dough.blobs.size and is_in_lump(dough, i))
+  }
+
+  prove every n in 0..dough.blobs.size + 1 {
+    range_list(0, n)
+        .filter(i => dough.shape.pieces[i] == dough.shape.lead)
+        .filter(i => dough.blobs[i].is_planted).size
+      == planted_among(dough, n)
+  }
+
+  prove every n in 0..dough.blobs.size + 1 {
+    planted_among(dough, n) <= dough.blobs[..n].count(blob => blob.is_planted)
+  }
+
   dough.shape.members(dough.shape.lead).filter(i => dough.blobs[i].is_planted)
+}
+
+// How many of the first `count` blobs are the player's, and planted.
+spec fn planted_among(dough: Dough, count: Int) -> Int {
+  require 0 <= count <= dough.blobs.size
+
+  range_list(0, count).count(i => is_in_lump(dough, i))
+}
+
+spec fn is_in_lump(dough: Dough, i: Int) -> Bool {
+  0 <= i < dough.blobs.size and dough.shape.leads(i) and dough.blobs[i].is_planted
+}
+
+spec fn is_free(dough: Dough, i: Int) -> Bool {
+  0 <= i < dough.blobs.size and dough.shape.leads(i) and not dough.blobs[i].is_planted
 }
 
 // How many blobs a further press would plant. What's left free has to stay the larger part.
@@ -79,8 +111,51 @@ pub fn growth(dough: Dough) -> Size {
 
 // Plants more blobs. They're chosen one at a time, so that each can lie beside the last.
 pub fn enlarge(edit dough: Dough, spoons: [Spoon]) {
+  claim identical(dough.shape, old dough.shape) and dough.tally() == old dough.tally()
+  claim is_added_to(old dough, dough)
+  claim planted(dough).size == planted(old dough).size + growth(old dough)
+  claim is_bowl_first(old dough, dough, spoons)
+
   under = spoon_under_lump(dough, spoons)
-  for _ in 0..growth(dough) { dough.plant_also(next_blob(dough, under)) }
+  for done in 0..growth(dough) {
+    invariant identical(dough.shape, old dough.shape) and dough.tally() == old dough.tally()
+    invariant is_added_to(old dough, dough)
+    invariant planted_among(dough, dough.blobs.size) == planted(old dough).size + done
+    invariant if under is some(spoon) { is_taken_from(spoon, old dough, dough) }
+
+    chosen = next_blob(dough, under)
+    spec before = dough
+    dough.plant_also(chosen)
+    prove every n in 0..dough.blobs.size + 1 {
+      planted_among(dough, n) == planted_among(before, n) + if chosen < n { 1 } else { 0 }
+    }
+  }
+}
+
+// Whether the blobs are as they were, except that more of the player's may be planted.
+pub spec fn is_added_to(before: Dough, after: Dough) -> Bool {
+  after.blobs.size == before.blobs.size and every i, was in before.blobs {
+    after.blobs[i] == was
+      or (before.shape.leads(i) and after.blobs[i] == Blob { ..was, is_planted: true })
+  }
+}
+
+// Whether a lump that's on a spoon has grown outside the bowl only once all that's in it is
+// planted.
+pub spec fn is_bowl_first(before: Dough, after: Dough, spoons: [Spoon]) -> Bool {
+  spoon = spoon_under_lump(before, spoons) else return true
+  is_taken_from(spoon, before, after)
+}
+
+spec fn is_taken_from(spoon: Spoon, before: Dough, after: Dough) -> Bool {
+  every i, body in after.shape.bodies {
+    is_new = is_free(before, i) and is_in_lump(after, i)
+    not is_new or spoon.holds(body.at) or not has_free_blob_in(spoon, after)
+  }
+}
+
+spec fn has_free_blob_in(spoon: Spoon, dough: Dough) -> Bool {
+  any i, body in dough.shape.bodies { is_free(dough, i) and spoon.holds(body.at) }
 }
 
 // The player's middle may have left the bowl by now, so this goes by the planted blobs.
@@ -91,19 +166,34 @@ fn spoon_under_lump(dough: Dough, spoons: [Spoon]) -> Spoon? {
 // Being in the bowl comes first, and then touching the lump. After that it's the side that's away
 // from the rest, since a free blob that was stranded there would tear off with the lump.
 fn next_blob(dough: Dough, under: Spoon?) -> Int {
+  claim is_free(dough, result)
+  claim if under is some(spoon) and has_free_blob_in(spoon, dough) {
+    spoon.holds(dough.shape.bodies[result].at)
+  }
+
   (lump, bodies) = (planted(dough), dough.shape.bodies)
   free = dough.shape.members(dough.shape.lead).filter(i => not dough.blobs[i].is_planted)
+  prove every i: Int { free.has(i) == is_free(dough, i) }
+  in_bowl = preferring(free, i => under is some(spoon) and spoon.holds(bodies[i].at))
+  prove every i in in_bowl { is_free(dough, i) }
+  prove if under is some(spoon) and has_free_blob_in(spoon, dough) {
+    every i in in_bowl { spoon.holds(bodies[i].at) }
+  }
+
+  beside = preferring(in_bowl, i => lump.any(other => touches(bodies[other], bodies[i])))
+  prove every i in beside { in_bowl.has(i) }
   middle = dough.total(lump).center
   far_side = middle + (middle - dough.total(free).center).unit() * 60.0
-  best = free.min_by(
-    i => (
-      under is some(spoon) and not spoon.holds(bodies[i].at),
-      not lump.any(other => touches(bodies[other], bodies[i])),
-      bodies[i].at.distance_to(far_side),
-    )
-  )
+  beside.min_by(i => bodies[i].at.distance_to(far_side)) else panic("most of the piece is free")
+}
 
-  best else panic("most of the piece is free")
+// The blobs that pass a test, or all of them if none does.
+fn preferring(blobs: [Int], is_better: fn(Int) -> Bool) -> List<Int> {
+  claim every i in result { blobs.has(i) }
+  claim if blobs.any(is_better) { result.all(is_better) } else { result == blobs }
+
+  better = blobs.filter(is_better)
+  if better.is_empty() { blobs } else { better }
 }
 
 test lump_size {

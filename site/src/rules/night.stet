@@ -146,6 +146,15 @@ pub fn Night.step(edit self, aim: Vector?) -> List<Event> {
   claim if old @ending is none and old @planted_ticks > 0 { @planted_ticks < old @planted_ticks }
   claim if old @ending is none and @is_pinned() { @planted_ticks < settling_ticks }
 
+  // A lump that has torn off can't be added to, whatever touches it afterward.
+  claim if old @ending is none and (@is_mostly_parted() or @is_pinned()) { @has_torn }
+  claim if old @has_torn { @has_torn and @attached_blobs() == 0 }
+
+  // Any other can, until its time is up.
+  claim if @has_torn and not old @has_torn and @planted_ticks > 0 {
+    @is_mostly_parted() or @is_pinned()
+  }
+
   // Only the physics moves a blob, and it's drawn toward the aim.
   claim if old @ending is none and @dough.dried == old @dough.dried {
     @has_moved_from(old self, aim)
@@ -222,7 +231,9 @@ pub fn Night.leave_lump(edit self) {
 
   // Some of the player's piece is planted, and less than half of it, however often they press.
   claim if old @can_leave_lump() { 0 < 2 * @attached_blobs() < @dough.shape.lead_size() }
-  claim if old @can_leave_lump() { @planted_ticks == planting_ticks }
+
+  // Each press that plants anything starts the eight seconds again.
+  claim if old @can_leave_lump() { @planted_ticks == 8 * flow.ticks_a_second }
 
   // No other piece has a blob planted by it.
   claim every i, was in old @dough.blobs {
@@ -233,6 +244,24 @@ pub fn Night.leave_lump(edit self) {
   claim if old @can_leave_lump() and old @attached_blobs() == 0 {
     0 < 2 * @dough.blobs.count(blob => blob.is_planted) < @dough.shape.lead_size()
       and every i, blob in @dough.blobs { not blob.is_planted or @dough.shape.leads(i) }
+  }
+
+  claim if old @can_leave_lump() and old @attached_blobs() == 0 {
+    every i, blob in @dough.blobs {
+      blob.is_planted == lump.choose(old @dough, @spoons, @facing).has(i)
+    }
+  }
+
+  // A further press keeps what's planted, and adds four, or as many as leave the larger part free.
+  claim if @ending is none and old @attached_blobs() > 0 {
+    most = (@dough.shape.lead_size() - 1) / 2
+    old @can_leave_lump() == (old @attached_blobs() < most)
+      and @attached_blobs() == max(old @attached_blobs(), min(old @attached_blobs() + 4, most))
+  }
+
+  claim if old @attached_blobs() > 0 { lump.is_added_to(old @dough, @dough) }
+  claim if old @can_leave_lump() and old @attached_blobs() > 0 {
+    lump.is_bowl_first(old @dough, @dough, @spoons)
   }
 
   if not @can_leave_lump() { return }
