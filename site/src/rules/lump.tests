@@ -187,3 +187,87 @@ test "even the largest lump stays where it's planted, and the player carries on 
   expect (night.dough.lead().center.x - at.x) * way > 90.0
   expect at == counter or night.spoons.any(it => it.load >= most)
 }
+
+// A plain account of a lump, which goes by the blobs' serial numbers.
+data Model { serials: List<Int> = [], is_attached: Bool = false, ticks_left: Int = 0 }
+
+fn serials_of(night: Night, blobs: [Int]) -> List<Int> {
+  blobs.map(i => Int(night.dough.blobs[i].serial))
+}
+
+// How many of the model's blobs are the player's.
+fn Model.mine(self, night: Night) -> Int {
+  serials_of(night, night.dough.shape.members(night.dough.shape.lead)).count(it => @serials.has(it))
+}
+
+fn Model.watch(edit self, night: Night) {
+  mine = @mine(night)
+  elsewhere = night.dough.blobs.count(blob => @serials.has(blob.serial)) - mine
+  @ticks_left -= 1
+  if @ticks_left <= 0 or mine == 0 or elsewhere > mine or 2 * mine > night.dough.lead().size {
+    @is_attached = false
+  }
+
+  expect night.attached_blobs() == if @is_attached { mine } else { 0 }
+}
+
+fn Model.press(edit self, edit night: Night) {
+  before = copy night
+  (size, under) = (night.dough.lead().size, spoon_under(night.dough, night.spoons))
+  var wanted = if under is some(spoon) { Int(spoon.needs) + 4 } else { size / 4 }
+  if @is_attached { wanted = @mine(night) + 4 }
+  while wanted > 0 and wanted >= size - wanted { wanted -= 1 }
+  night.leave_lump()
+  if night.ending is not none or wanted <= if @is_attached { @mine(night) } else { 0 } {
+    expect night == before
+    return
+  }
+
+  expect night.attached_blobs() == wanted
+  expect night.dough.blobs.map(it => (it.grain, it.gas))
+    == before.dough.blobs.map(it => (it.grain, it.gas))
+  if @is_attached {
+    expect all_planted(before).all(i => all_planted(night).has(i))
+
+    // Each new blob is joined to the old ones by planted dough.
+    now = all_planted(night)
+    joined = shape.Shape(now.map(i => night.dough.shape.bodies[i]))
+    for piece in joined.pieces {
+      expect joined.members(piece).any(i => before.dough.blobs[now[i]].is_planted)
+    }
+  }
+
+  self = Model {
+    serials: serials_of(night, all_planted(night)),
+    is_attached: true,
+    ticks_left: 480,
+  }
+}
+
+type Lean = Int where -1 <= it <= 1
+type Ticks = Int where 0 <= it <= 40
+type Presses = Int where 0 <= it <= 2
+data Turn { presses: Presses, x: Lean, y: Lean, ticks: Ticks }
+type Turns = List<Turn> where it.size <= 8
+
+const places = [counter, first_bowl, second_bowl, xy(1110.0, 636.0), xy(2330.0, 720.0)]
+
+test "however it's played, each press plants what a plain account of the lump says" (
+  day: Day,
+  place: u8,
+  extra: Ticks,
+  gas: Gas,
+  turns: Turns,
+) {
+  set_time_limit(120s)
+  start = places[place % 5]
+  var night = night_with(heap_at(start.x, start.y, size: 16 + extra), gas: gas, day: day)
+  var model = Model {}
+  for turn in turns {
+    for _ in 0..turn.presses { model.press(edit night) }
+    for _ in 0..turn.ticks {
+      _ = night.step(night.dough.lead().center + xy(F64(turn.x), F64(turn.y)) * 150.0)
+      model.watch(night)
+    }
+  }
+}
