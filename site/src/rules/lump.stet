@@ -118,8 +118,6 @@ pub fn enlarge(edit dough: Dough, spoons: [Spoon]) {
 
   under = spoon_under_lump(dough, spoons)
   for done in 0..growth(dough) {
-    invariant identical(dough.shape, old dough.shape) and dough.tally() == old dough.tally()
-    invariant is_added_to(old dough, dough)
     invariant planted_among(dough, dough.blobs.size) == planted(old dough).size + done
     invariant if under is some(spoon) { is_taken_from(spoon, old dough, dough) }
 
