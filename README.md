@@ -90,9 +90,15 @@ leaving a lump, which the compiler checks (app.stet).
   - Through a whole tick, each blob keeps its flour, and its gas changes only if it's somewhere warm
     or is slowed from a fast fall. A new blob has no gas. Where it's warm, how much a fall costs,
     and that crawling into a lump doesn't count as a fall, are only tested.
-- Leaving a lump plants only blobs of the player's piece, and fewer than half of them. It changes no
-  blob's gas. On a spoon, it takes the blobs in the bowl before any others. That they tear off and
-  stay there is only tested, and doesn't always happen, as the rules below say.
+- Leaving a lump plants only blobs of the player's piece, and fewer than half of them, however often
+  they press. It changes no blob's flour or gas. On a spoon, it takes the blobs in the bowl before
+  any others. Finding that spoon is only tested. That they tear off and stay there is only tested
+  too, and doesn't always happen, as the rules below say.
+  - With no lump attached, a press plants a new lump of the usual size, and lets go of any old one.
+  - With one attached, it keeps what's planted and adds four, or as many as stay under half. That
+    they lie beside the lump is only tested.
+  - A press that plants anything starts the eight seconds again, and any other changes nothing.
+  - Once a lump has torn off, no press adds to it, whatever has touched it since.
 - If most of the player's piece is ever planted, it's let go within three quarters of a second,
   unless they leave another lump.
 - A spoon's load is the number of blobs in its bowl, though one that's just been fed or removed
@@ -148,6 +154,9 @@ These are only tested too:
 - That the window is drawn open only on Thursday, and that the kettle doesn't steam on Wednesday.
 - The controls, with several fingers or a held key, the gauges, the morning's figures, and that the
   buttons fit on a phone. Tests read some pixels of the dough, a lump, the trail and the loaf.
+- That the lump button counts the planted blobs, takes each key, click or tap once, and stays where
+  it is when its words change, at widths from 260 px. In random play, each press is compared with a
+  plain account of the lump.
 - When the hint says that a lump is too light, or how to get back up to the second spoon, and that
   the way it gives leads to the bowl.
 - That the hint's bar is clear of the flour below, in windows from 705 by 620 up. On upright phones
@@ -178,6 +187,8 @@ The rest of the picture was only checked by eye, and nobody has listened to the 
 - A lump has torn off once most of its blobs have parted from you, or they've become most of you.
   From then on a press starts a new lump, even if you've touched the old one again. If only a crumb
   of it drops off, the crumb stays planted, and the button counts the rest.
+- The lump button is beside the hint at any width, so that neither's words move it. Up to 480 px it's
+  a small tile, without the picture of the Space key.
 - The hint asks for a lump once you have one blob more than twice what the spoon needs. If the
   planted blobs are the largest part when your piece splits, you become them, and they let go.
 - Dough weighs on a spoon whenever it's over the bowl, up to 110 mm above the counter or the shelf,
