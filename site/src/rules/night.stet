@@ -275,7 +275,7 @@ pub fn Night.leave_lump(edit self) {
   @has_torn = false
 }
 
-// Whether some of the player's piece is planted, and hasn't yet torn off.
+// Whether any of the player's piece is planted, even in what's left of a lump that has torn off.
 pub fn Night.is_tearing(self) -> Bool {
   @dough.shape.members(@dough.shape.lead).any(i => @dough.blobs[i].is_planted)
 }
