@@ -59,18 +59,22 @@ you muted the sound.
 
 ## The rules that it keeps
 
-These are proved for every input, and on every night. Most of the claims are in site/src/rules,
-and `Night.step` has those about a whole tick. The page can only change the dough by a tick or by
-leaving a lump, which the compiler checks (app.stet).
+These are proved for every input, and on every night, apart from what's called only tested. A tick
+is a sixtieth of a second. Your piece is the dough that you steer, and any other piece is a lump.
+Blobs that you plant hold their ground, so that you can tear away from them.
+
+Most of the claims are in site/src/rules, and `Night.step` has those about a whole tick. During a
+night, the page can only change the dough by a tick or by planting, which the compiler checks
+(app.stet).
 
 - **The dough is a whole number of blobs, which changes only by feeding or drying out.** The count
   is always what was in the jar, plus what was fed, less what dried.
   - Each blob that's fed uses up one pinch of spilled flour, and is of that flour. Each bite is from
     a heap that the player's piece reaches, and none is refused while there's one. How far it
     reaches, how often it bites and where the new blob goes are only tested.
-  - Only a blob that has dried out is removed, and each leaves a crust. Drying out takes from 30 to
-    150 seconds' worth of still air. Away from the flame, a tick dries a lump by at most one tick,
-    or two on Thursday, and doesn't dry the player's piece.
+  - Only a blob that has dried out is removed, and each leaves a crust. Away from the flame, your
+    piece doesn't dry, and a fresh blob in a lump lasts at least 30 seconds, or 15 on Thursday. That
+    a lump is all gone by 150 seconds, or 75 on Thursday, is only tested.
 - **After a split, the player controls the largest of the pieces that theirs split into.** They're
   never moved to other dough while any of their piece is left.
   - After each move, each blob that's fed and each that's removed, you have the largest of the
@@ -78,11 +82,10 @@ leaving a lump, which the compiler checks (app.stet).
     blobs. A lump that holds none of them never takes control, however large it is.
   - Only when the last blob of your piece dries does control pass to the largest piece that's left.
   - Steering pulls on the blobs of the player's piece that aren't planted, and on no others.
-  - A tick takes a lump to just the same place whatever the aim, if the lump is out of reach of the
-    player's piece, which is a few millimeters more than touching. That proof leaves out a tick that
-    removes a blob, and a lump that a third piece links to yours. Over several ticks you can still
-    move a lump by way of a spoon or a gate. That your piece goes the way it's drawn is only tested,
-    and so is that steering leaves a lump alone as it dries.
+  - Your steering doesn't move a lump that's more than a few millimeters from touching you, though
+    you can still move it with a spoon or a gate. The proof leaves out a lump that a third piece
+    links to yours, and any tick in which a blob dries out. That steering leaves a drying lump alone
+    is only tested, and so is that your piece goes the way it's drawn.
 - **Pieces that touch merge, with all their dough and gas kept.** Blobs that touch are always in one
   piece, and a piece never spans a gap. How near counts as touching is only tested.
   - A piece's size and gas are the totals of its blobs. When a move makes two pieces one, that has
@@ -90,22 +93,25 @@ leaving a lump, which the compiler checks (app.stet).
   - Through a whole tick, each blob keeps its flour, and its gas changes only if it's somewhere warm
     or is slowed from a fast fall. A new blob has no gas. Where it's warm, how much a fall costs,
     and that crawling into a lump doesn't count as a fall, are only tested.
-- Leaving a lump plants only blobs of the player's piece, and fewer than half of them, however often
-  they press. It changes no blob's flour or gas. On a spoon, it takes the blobs in the bowl before
-  any others. Finding that spoon is only tested. That they tear off and stay there is only tested
-  too, and doesn't always happen, as the rules below say.
-  - With no lump attached, a press plants a new lump of the usual size, and lets go of any old one.
-  - With one attached, it keeps what's planted and adds four, or as many as stay under half. That
-    they lie beside the lump is only tested.
-  - A press that plants anything starts the eight seconds again, and any other changes nothing.
-  - Once a lump has torn off, no press adds to it, whatever has touched it since.
-- If most of the player's piece is ever planted, it's let go within three quarters of a second,
-  unless they leave another lump.
+- A press of the lump button plants only blobs of your piece, and leaves fewer than half of them
+  planted, however often you press. It changes no blob's flour or gas. On a spoon, it takes the
+  blobs in the bowl before any others. Finding that spoon is only tested.
+  - With no lump attached, a press that plants a new one lets go of any old one. That it does plant
+    one, of a quarter of you or four more than the spoon needs, is only tested.
+  - With one attached, a press keeps what's planted and adds four, or as many as stay under half.
+    That they lie beside the lump is only tested.
+  - Planted blobs let go within eight seconds of the last press that planted any. Any other press
+    changes nothing. That they hold on for the whole eight seconds is only tested.
+  - Once most of a lump has torn off, no press adds to it, whatever has touched it since.
+  - If most of your piece is ever planted, it lets go early, unless you press again. How soon is
+    only tested.
+  - That a lump tears off when you pull away, and not before, is only tested, and isn't always so.
+    REVIEWS.md has the cases.
 - A spoon's load is the number of blobs in its bowl, though one that's just been fed or removed
-  counts from the next tick. Weighing a spoon raises its gate just when it has the load that it
-  needs, or the player's piece has pulled its ring. Otherwise it lowers the gate, unless there's
-  dough under it. What counts as under it, that it blocks the way, and where the bowl ends are only
-  tested.
+  counts from the next tick. Its gate rises just when it has the load that it needs, or your piece
+  has pulled its ring. Otherwise the gate drops, unless there's dough under it. Where the bowl ends,
+  how near the ring you have to be, what counts as under the gate, and that the gate blocks the way
+  are only tested.
 - Until morning, each spoon has a tag that's written with its load and what it needs. That proof
   stops at the call that writes the text. A test finds the first spoon's tag on the canvas, and
   reads its color and its digits, when it's empty and with a lump.
@@ -113,7 +119,8 @@ leaving a lump, which the compiler checks (app.stet).
   or the dough has settled in the basket, and the ending says which. What counts as in the basket is
   only tested. After morning, time passing, sleeping and leaving a lump change nothing.
 - The loaf has just the blobs and the flours of the player's piece. Of your old best and a new loaf,
-  the better one is chosen. Its rise, its name and saving it are only tested.
+  the better one is chosen. Working out its rise, its name and its rosettes is only tested, and so
+  is saving it.
 - **Between nights every blob is baked, kept with its flour, or dried. The only new ones are the
   baker's feeding.**
   - Just the blobs outside the player's piece are scraped up. The jar keeps them in the baker's
