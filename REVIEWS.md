@@ -49,3 +49,71 @@ README.md gives both of these as rules, but each falls short of the ticket.
   letting go of the mouse over it, a full storage, and a second tab that plays a worse night. I looked
   at the morning and the pause on small screens.
 - I didn't listen to the sounds, or try any browser but Chromium.
+
+## 2027-01-09, a second look, at c486c20
+
+The phones here are Chromium's emulation, and not real ones.
+
+### Bug 1: on a phone, a pinch before the night puts the buttons out of reach for all of it
+
+**Input.** On a touch screen of 390 by 844, spread two fingers on the title's panel, just above "Push
+the lid", until the page is zoomed 1.6 times. Tap "Push the lid". Then try to zoom back out.
+
+**The right answer.** The night can be played, either because its buttons are in view or because the
+zoom can be undone. README.md has the player press the lump button and the pause button, and the
+week's ticket says "It all works by keys, and by touch on a phone".
+
+**What it did.** The night starts, still zoomed. The lump button, Pause, Mute, the gauges and the
+order are wholly off the screen, and so is half of the hint. Pinching back at four heights, dragging
+and a double tap all left the view just as it was, and the clock ran on. So the player can't leave a
+lump for the first gate, pause, or start over. A reload gets back to the title, where a pinch works.
+
+- Zooming in on the morning's small print, and then tapping "Another night", sticks in the same way.
+  That time a part of the lump button was still in view, but Pause and the gauges weren't.
+
+### Bug 2: in a low window, "Another night" is below the screen, and can't be scrolled to
+
+**Input.** Set the browser's default font size to 20 px, in a window of 740 by 280, which is about a
+phone on its side with the browser's bars showing. Start Thursday, pause, and sleep until morning.
+
+**The right answer.** The button is in view, or can be scrolled to. It's the morning's only way on,
+and README.md says that on a small phone just the lower figures have to be scrolled to.
+
+**What it did.** The nights and the order show, but none of the button does, and the wheel doesn't
+bring it up. The player has to turn the phone or reload.
+
+- With a font of 24 px, 1 px of it shows at 844 by 340. Upright, at 360 by 640, the button fits, but
+  the loaf and the whole verdict get a strip that's 25 px high.
+- With the usual 16 px it's only cut short: 28 of its 44 px show at a height of 280, and 13 at 250.
+  A swipe doesn't move it.
+
+### For the owner to decide
+
+1. **Should dough that's left alone stay in a spoon's bowl?** The hint says "Go and sit in its bowl",
+   but it creeps out, with no press and no steering. On Monday, follow the hints by keys to the second
+   spoon. At "Leave a lump here", hold Right for 0.2 seconds more, and let go. After five seconds the
+   hint sends you back to the bowl, and after 23 you've dripped off the shelf, down to the counter.
+   In 210 simulated waits of 20 seconds, each begun at that hint, 157 ended with the spoon up. On the
+   second spoon, 27 of 105 fell off the shelf. Dough stays put on the counter and in the jar. The
+   last review's bug was in the same places, but needed a press.
+2. **Should the basket end the night while you're steering across it?** On Thursday, "Climb the bread
+   bin" leads through the basket, which takes up to two of the 2.5 seconds that end the night. In
+   simulation, 29, 39 and 59 blobs that stopped there for one second, and then went on, were baked too
+   risen before they got out. The green ring fills, but that hint doesn't warn of it, as the basket's
+   other hints do.
+3. **Should all of the basket count as the basket?** README.md calls this only tested. In simulation,
+   two, three or five blobs that had just come over its left rim lay wholly inside it until dawn, and
+   the night ended as one that's found loose, which misses Monday's "any loaf". With six or more it
+   counted.
+
+### What I tried, and found nothing else in
+
+- In the page: storage that the browser blocks, and a damaged week, best loaf and Mute together, each
+  through a filled Monday and into Tuesday. Eight minutes of random keys until dawn, which didn't slow
+  down. The clock at 24 to 240 frames a second. Opposite keys, two mouse buttons, letting go outside
+  the window, and Escape again and again. The title, the buttons and the pause at 18 sizes, in two
+  sizes of font. The sink and the first tag on phones either way up.
+- That real tones start after a key, a click or a tap. I still haven't heard them, or tried any
+  browser but Chromium.
+- On the rules: Thursday's leaps with late turns, getting out of the sink with 1 to 90 blobs, hanging
+  between walls, large lumps staying on their spoons, and a lump merging through the basket's side.
