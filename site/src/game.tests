@@ -224,6 +224,35 @@ fn start_on(name: Str) -> BrowserTab {
   tab
 }
 
+test "with a loaf that misses the order, the night goes on while a key, pointer or finger is held" {
+  set_time_limit(300s)
+  tab = start_on("Thu")
+  reach_the_first_spoon(tab)
+  go_on_to_the_second_spoon(tab)
+  pass_a_gate(tab)
+  tab.key_down("right")
+  expect becomes_true(15s, () => text_of(tab, ".order li").ends_with("Met: In the basket"))
+  wait(500ms)
+  tab.key_up("right")
+  hold_for(tab, ["down"], 4s)
+  expect not tab.is_visible("Another night")
+  tab.point_at(picture, 240.0, 260.0)
+  tab.pointer_down()
+  wait(4s)
+  tab.pointer_up()
+  tab.finger_down(picture, 240.0, 260.0)
+  wait(4s)
+  expect text_of(tab, ".order li").ends_with("Met: In the basket")
+  expect tab.has_text(css(".hint"), "let go to settle")
+
+  tab.finger_up()
+  wait(2300ms)
+  expect tab.has_text(css(".hint"), "will miss the order")
+  wait(400ms)
+  expect tab.has_text(css("#ending"), "In the basket by")
+  expect text_of(tab, ".outcome strong") == "Thursday's order is missed:"
+}
+
 test "the window is drawn open on Thursday alone" {
   tab = open_week(saved_week([mixed; 4]), width: 1400)
   for name in ["Mon", "Tue", "Wed", "Thu", "Fri"] {

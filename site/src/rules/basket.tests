@@ -1,0 +1,88 @@
+// Settling in the basket, and steering through it.
+import ./dough { Grain }
+import ./hint { hint_for }
+import ./kitchen
+import ./loaf
+import ./night { Night, heap_at, night_with }
+import ./order
+import ./vector { xy }
+
+// Seeded dough that's about 70% risen, once it has eaten the nine pinches before the basket.
+fn before_the_basket(size: Size) -> Night {
+  grains = List.filled(4, Grain.seeds) + List.filled(size - 13, Grain.white)
+  gas = min(700 * size / grains.size, 1000)
+  places = heap_at(3880.0, 720.0, size: grains.size)
+  var night = night_with(places, gas: gas, day: :thursday, grains: grains)
+  rest(edit night, 60)
+  expect night.dough.lead().size == size and 69 <= night.dough.lead().rise_percent() <= 70
+  night
+}
+
+fn rest(edit night: Night, ticks: Int) {
+  for _ in 0..ticks { _ = night.step(none) }
+}
+
+fn steer_up_and_right(edit night: Night) {
+  _ = night.step(night.dough.lead().center + xy(106.0, -106.0))
+  expect night.ending is none and night.ticks < 1200
+}
+
+fn is_marked(night: Night) -> Bool { order.Part.from_basket.is_met_by(loaf.bake_now(night)) }
+
+// It goes on until it has dropped off the basket's side, and landed.
+fn climb_in(edit night: Night) {
+  while night.dough.lead().center.x < 4080.0 { steer_up_and_right(edit night) }
+  expect is_marked(night)
+}
+
+test "on Thursday, dough that stops in the basket for up to two seconds still gets up the bread bin" {
+  var night = before_the_basket(each(29, 39, 59))
+  climb_in(edit night)
+  rest(edit night, each(30, 60, 120))
+  while night.dough.lead().center.x < 4290.0 { steer_up_and_right(edit night) }
+  expect night.dough.lead().center.y < kitchen.bread_bin.top
+}
+
+test "too risen dough that's let go in the basket is warned, and is baked 2.5 seconds later" {
+  var night = before_the_basket(39)
+  climb_in(edit night)
+  for _ in 0..150 {
+    expect night.ending is none and hint_for(night).words.contains("will miss the order")
+    _ = night.step(none)
+  }
+
+  expect night.ending == :in_basket and order.missed(:thursday, loaf.bake(night)) == [:dense]
+}
+
+test "with a finger held on it, it stays marked as in the basket, and is told to let go to settle" {
+  var night = before_the_basket(39)
+  climb_in(edit night)
+  finger = night.dough.lead().center
+  for _ in 0..600 {
+    _ = night.step(finger)
+    expect night.ending is none and is_marked(night)
+    expect hint_for(night).words.contains("let go to settle")
+  }
+
+  night.sleep()
+  expect night.ending == :in_basket
+}
+
+test "a loaf that fills the order is baked 2.5 seconds after it lands, with the pointer still held" {
+  var night = night_with(heap_at(3880.0, 720.0))
+  middle = kitchen.basket.center()
+  while not is_marked(night) { _ = night.step(middle) }
+  for _ in 1..150 {
+    expect night.ending is none
+    _ = night.step(middle)
+  }
+
+  expect night.ending == :in_basket and order.is_filled(:monday, loaf.bake(night))
+}
+
+test "dawn finds dough in the basket, even while it's steered with a loaf that misses the order" {
+  set_time_limit(120s)
+  var night = night_with(heap_at(4090.0, 720.0, size: 8), day: :friday)
+  while night.ending is none { _ = night.step(xy(4090.0, 710.0)) }
+  expect night.ending == :in_basket and night.ticks == 4 * 60 * 60
+}
