@@ -60,6 +60,12 @@ pub fn hint_for(night: Night) -> Hint {
   // The player is never told to settle down in a loaf that would miss the order.
   claim result != :nestle or order.is_filled(night.day, loaf.bake_now(night))
 
+  // In the basket with such a loaf, they're always warned, and told how to settle all the same.
+  claim if loaf.bake_now(night).is_from_basket
+      and not order.is_filled(night.day, loaf.bake_now(night)) {
+    result.words.contains("miss the order") and result.words.contains("let go to settle")
+  }
+
   lead = night.dough.lead()
   x = lead.center.x
   missed = order.missed(night.day, loaf.bake_now(night))

@@ -8,9 +8,11 @@ import ./flour { Heap }
 import ./flow
 import ./jar { Jar }
 import ./kitchen
+import ./loaf
 import ./lump
 import ./muscle
 import ./ooze { Hold }
+import ./order
 import ./shape { Body }
 import ./solid { Solid }
 import ./spoon { Spoon }
@@ -108,6 +110,11 @@ pub fn Night.step(edit self, aim: Vector?) -> List<Event> {
   claim if old @ending is none { @has_the_right_ending() }
   claim if old @ending is none and @nestled_ticks != 0 {
     @nestled_ticks == old @nestled_ticks + 1 and @is_in_basket()
+  }
+
+  // Before dawn, the basket never bakes a loaf that misses the order while the player is steering.
+  claim if old @ending is none and aim is not none and @ticks < clock.dawn(@day) {
+    @ending != :in_basket or order.is_filled(@day, loaf.bake(self))
   }
 
   // A tick feeds at most one blob and dries at most one, and neither is ever undone.
