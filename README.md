@@ -118,6 +118,9 @@ night, the page can only change the dough by a tick or by planting, which the co
 - Morning comes by dawn. Unless you go to sleep, it only comes sooner when the last blob has dried
   or the dough has settled in the basket, and the ending says which. What counts as in the basket is
   only tested. After morning, time passing, sleeping and leaving a lump change nothing.
+  - **Before dawn, the basket never bakes a loaf that misses the order while you're steering.** Each
+    tick in the basket counts toward settling, except that one in which such a loaf is steered
+    starts the count again. That a held key, pointer or finger is steering is only tested.
 - The loaf has just the blobs and the flours of the player's piece. Of your old best and a new loaf,
   the better one is chosen. Working out its rise, its name and its rosettes is only tested, and so
   is saving it.
@@ -138,7 +141,8 @@ night, the page can only change the dough by a tick or by planting, which the co
   length are as the table says, and on the other nights they're as on Monday. That a night is set up
   with its own spoons is only tested.
 - The hint that sends you to the kettle isn't given on Wednesday, and the one that says to stay in
-  the basket is only given for a loaf that fills the order.
+  the basket is only given for a loaf that fills the order. In the basket with any other, the hint
+  always speaks of missing the order, and of letting go to settle.
 
 A proof says nothing about a call that panics. Indexes, overflow and each `require` are checked at
 run time, wherever the compiler can't prove them. The claims about the tags and about what the page
@@ -177,8 +181,10 @@ The rest of the picture was only checked by eye, and nobody has listened to the 
 
 ## Where the brief was silent
 
-- A night lasts eight minutes, from ten until six, except on Friday. It ends sooner if you stay in
+- A night lasts eight minutes, from ten until six, except on Friday. It ends sooner if you settle in
   the basket, or dry out altogether.
+- Settling takes 2.5 seconds. While your loaf would miss the order, a held key, pointer or finger
+  starts them again. You're still in the basket meanwhile, for the order's mark, sleeping and dawn.
 - Only the player's piece eats, and only it goes into the loaf, even if a lump is larger. A blob is
   8 g. Fresh flour has no gas, so eating lowers the rise a little.
 - A lump loses its blobs to the air between half a minute and two and a half minutes after it's
@@ -216,7 +222,7 @@ The rest of the picture was only checked by eye, and nobody has listened to the 
   on the way, and Friday too little. Wednesday's detours have seeds, for Thursday's jar.
 - On Wednesday the hint says to dash through the flame, since nothing before it is warm. On
   Thursday, past the last ring, it tells dough that's too risen to leap off the bread bin. In the
-  basket, it says if the loaf would miss the order.
+  basket, steered or not, it warns if staying will miss the order, and says to let go to settle.
 - "Another night" starts the chosen night at once. Its difference and its order are beside that
   button, and the first hint says the difference again.
 - Friday gets its send-off each time that its order is filled.

@@ -172,6 +172,10 @@ test "below a lump that's drying out, the hint says all that's wrong, and fits i
   ]
 
   // That's the longest hint.
+  expect_the_hint_to_fit(tab)
+}
+
+fn expect_the_hint_to_fit(tab: BrowserTab) {
   for width in [320, 360, 480, 481, 704, 705, 800, 1100] {
     tab.resize(width, 620)
     for box in tab.bounding_boxes(css(".hint, .lump")) {
@@ -234,8 +238,13 @@ test "with a loaf that misses the order, the night goes on while a key, pointer 
   expect becomes_true(15s, () => text_of(tab, ".order li").ends_with("Met: In the basket"))
   wait(500ms)
   tab.key_up("right")
-  hold_for(tab, ["down"], 4s)
-  expect not tab.is_visible("Another night")
+  tab.key_down("down")
+  wait(4s)
+  expect tab.has_text(css(".hint"), "so staying will miss the order")
+  expect_the_hint_to_fit(tab)
+  tab.resize(480, 360)
+  wait(500ms)
+  tab.key_up("down")
   tab.point_at(picture, 240.0, 260.0)
   tab.pointer_down()
   wait(4s)

@@ -36,7 +36,8 @@ pub table Hint   | words: Literal {
   check_order    | "There's the basket. Climb in when you meet the rest of the order."
   leap           | "You're too risen. Climb the bread bin, and leap back off it, aiming high, until you're dense."
   nestle         | "Stay in the basket to settle down until morning."
-  not_as_ordered | "This loaf would miss the order. Climb out, or stay to settle down until morning."
+  not_as_ordered | "Staying here will miss the order. Climb out, or let go to settle down until morning."
+  too_risen      | "You're too risen, so staying will miss the order. Climb the bread bin and leap off, or let go to settle."
 }
 
 // How risen dough has to be, to be sure of reaching the hood or the top of the fridge.
@@ -69,11 +70,12 @@ pub fn hint_for(night: Night) -> Hint {
   lead = night.dough.lead()
   x = lead.center.x
   missed = order.missed(night.day, loaf.bake_now(night))
-  if missed.has(:dense) and x > past_the_last_ring and not night.is_tearing() { return :leap }
-  if night.nestled_ticks > 0 {
-    return if missed.is_empty() { :nestle } else { :not_as_ordered }
+  if night.is_in_basket() {
+    if missed.is_empty() { return :nestle }
+    return if missed.has(:dense) { :too_risen } else { :not_as_ordered }
   }
 
+  if missed.has(:dense) and x > past_the_last_ring and not night.is_tearing() { return :leap }
   if night.is_tearing() { return :pull_away }
   if kitchen.jar.has(lead.center) { return :steer }
   if x < kitchen.rack.left - 80.0 { return :eat }

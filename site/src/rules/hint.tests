@@ -50,7 +50,7 @@ test hint_on {
   :thursday, 2860.0, 330.0, 32, 1000  => :stay_dense
   :thursday, 3860.0, 720.0, 32, 500   => :leap
   :thursday, 3860.0, 720.0, 32, 0     => :check_order
-  :thursday, 4090.0, 720.0, 32, 200   => :leap
+  :thursday, 4090.0, 720.0, 32, 200   => :too_risen
   :thursday, 4090.0, 720.0, 32, 190   => :not_as_ordered
   :friday, 3860.0, 720.0, 32, 500     => :check_order
 }

@@ -21,7 +21,13 @@ pub fn bake(night: Night) -> Loaf {
   claim result.seeds == led_with(night.dough, :seeds)
   claim result.is_from_basket == (night.ending == :in_basket)
 
-  dough = night.dough
+  made_of(night.dough, night.ending == :in_basket)
+}
+
+// The loaf that the player would get by going to sleep now.
+pub fn bake_now(night: Night) -> Loaf { made_of(night.dough, night.is_in_basket()) }
+
+pub fn made_of(dough: Dough, is_from_basket: Bool) -> Loaf {
   grains = dough.shape.members(dough.shape.lead).map(i => dough.blobs[i].grain)
   Loaf {
     blobs: dough.shape.lead_size(),
@@ -29,13 +35,8 @@ pub fn bake(night: Night) -> Loaf {
     wholemeal: grains.count(grain => grain == :wholemeal),
     rye: grains.count(grain => grain == :rye),
     seeds: grains.count(grain => grain == :seeds),
-    is_from_basket: night.ending == :in_basket,
+    is_from_basket,
   }
-}
-
-// The loaf that the player would get by going to sleep now.
-pub fn bake_now(night: Night) -> Loaf {
-  Loaf { ..bake(night), is_from_basket: night.nestled_ticks > 0 }
 }
 
 // What the order marks as met is what the morning would find. Nothing calls this.

@@ -31,7 +31,7 @@ const noticeable_gas = 90
 const planting_ticks = 480
 const settling_ticks = 45
 
-// The night ends once the dough has stayed in the basket for this long.
+// The night ends once the dough has been settling in the basket for this long.
 pub const nestling_ticks = 150
 
 // The dough hurries toward a pointer that's this far away, and slows as it gets nearer.
@@ -52,7 +52,7 @@ pub type Night {
   pub readonly trail: Trail = Trail(),
   pub readonly ticks: Int = 0,
   pub readonly ending: Ending? = none,
-  // How long the dough has been in the basket.
+  // How long the dough has been settling in the basket.
   pub readonly nestled_ticks: Int = 0,
   // How much longer the planted blobs will hold their ground.
   planted_ticks: Int = 0,
@@ -106,10 +106,11 @@ pub fn Night.step(edit self, aim: Vector?) -> List<Event> {
   claim if old @ending is none { @ticks == old @ticks + 1 }
   claim @ending is not none or (@ticks < clock.dawn(@day) and not @dough.blobs.is_empty())
 
-  // It only comes sooner if the dough has all dried out, or has stayed in the basket.
+  // It only comes sooner if the dough has all dried out, or has settled in the basket. Steering
+  // starts that again, unless the loaf fills the order.
   claim if old @ending is none { @has_the_right_ending() }
-  claim if old @ending is none and @nestled_ticks != 0 {
-    @nestled_ticks == old @nestled_ticks + 1 and @is_in_basket()
+  claim if old @ending is none {
+    @nestled_ticks == if @is_settling(aim) { old @nestled_ticks + 1 } else { 0 }
   }
 
   // Before dawn, the basket never bakes a loaf that misses the order while the player is steering.
@@ -193,7 +194,7 @@ pub fn Night.step(edit self, aim: Vector?) -> List<Event> {
   prove fate.is_accounted_for(@day, old @dough, @dough, gone)
   prove fate.is_lead_handed_on(old @dough, weathered, after_eating, @dough)
   @ticks += 1
-  @look_for_morning()
+  @look_for_morning(aim)
   events
 }
 
@@ -203,7 +204,7 @@ pub fn Night.sleep(edit self) {
   claim if old @ending is not none { identical(self, old self) }
 
   if @ending is none {
-    @ending = if @nestled_ticks > 0 { :in_basket } else { :caught_out }
+    @ending = if @is_in_basket() { :in_basket } else { :caught_out }
   }
 }
 
@@ -420,20 +421,24 @@ fn Night.dry(edit self, edit events: List<Event>) {
 spec fn Night.has_the_right_ending(self) -> Bool {
   if @dough.blobs.is_empty() { return @ending == :dried_out }
   if @ticks < clock.dawn(@day) and @nestled_ticks < nestling_ticks { return @ending is none }
-  @ending == if @nestled_ticks > 0 { Ending.in_basket } else { Ending.caught_out }
+  @ending == if @is_in_basket() { Ending.in_basket } else { Ending.caught_out }
 }
 
-fn Night.is_in_basket(self) -> Bool {
+pub fn Night.is_in_basket(self) -> Bool {
   kitchen.basket_inside.has(@dough.lead().center) and @hold.footing.is_standing
 }
 
-fn Night.look_for_morning(edit self) {
+fn Night.is_settling(self, aim: Vector?) -> Bool {
+  @is_in_basket() and (aim is none or order.is_filled(@day, loaf.made_of(@dough, true)))
+}
+
+fn Night.look_for_morning(edit self, aim: Vector?) {
   claim identical(self, Night { ..old self, ending: @ending, nestled_ticks: @nestled_ticks })
-  claim @nestled_ticks == if @is_in_basket() { old @nestled_ticks + 1 } else { 0 }
+  claim @nestled_ticks == if @is_settling(aim) { old @nestled_ticks + 1 } else { 0 }
   claim @ending is not none or (@ticks < clock.dawn(@day) and not @dough.blobs.is_empty())
   claim if old @ending is none { @has_the_right_ending() }
 
-  @nestled_ticks = if @is_in_basket() { @nestled_ticks + 1 } else { 0 }
+  @nestled_ticks = if @is_settling(aim) { @nestled_ticks + 1 } else { 0 }
   if @dough.blobs.is_empty() {
     @ending = :dried_out
   } else if @nestled_ticks >= nestling_ticks or @ticks >= clock.dawn(@day) {
