@@ -57,3 +57,58 @@ test "flat dough that's set down near the second bowl's rim doesn't drip off the
   expect_to_stay(edit night, 1, 20)
   expect_to_leave(night, 1)
 }
+
+type Which = Int where 0 <= it <= 1
+type Offset = Int where -74 <= it <= 74
+type Approach = from_left | from_right | from_above
+
+// The most dough there can be is a full jar and every pinch.
+type Shortfall = Int where 0 <= it <= 133
+const most_blobs = 48 + 88
+
+// Any way of coming to a stop on a spoon.
+data Arrival {
+  day: Day,
+  which: Which,
+  right: Offset,
+  approach: Approach,
+  shortfall: Shortfall,
+  gas: Gas,
+}
+
+// This is none if the dough has stopped outside the bowl, or has come apart on its way there.
+fn Arrival.played(self) -> Night? {
+  it = spoon.spoons(@day)[@which]
+  (start, way) = match @approach {
+    :from_left => (-100.0, 1.0)
+    :from_right => (100.0, -1.0)
+    :from_above => (F64(@right), 0.0)
+  }
+
+  // The heap is low enough to fit under the seeds' shelf.
+  size = most_blobs - @shortfall
+  across = max(size / 8, 6)
+  places = List.filled_by(size, i => {
+    it.base + xy(start + F64(i % across - across / 2) * 11.0, -34.0 - F64(i / across) * 10.5)
+  })
+
+  var night = night_with(places, gas: @gas, day: @day)
+  while (it.base.x + F64(@right) - night.dough.lead().center.x) * way > 0.0 {
+    pull(edit night, way, 1)
+  }
+
+  rest(edit night, 45)
+  if it.holds(night.dough.lead().center) and night.dough.shape.lumps().is_empty() {
+    night
+  } else {
+    none
+  }
+}
+
+test "wherever any dough comes to rest and is told to leave a lump, it stays until it's steered" (
+  arrival: Arrival,
+) {
+  set_time_limit(120s)
+  var night = arrival.played() else return
+  if hint_for(night) == :leave_lump { expect_to_stay(edit night, arrival.which, 15) }
+}
