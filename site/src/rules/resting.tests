@@ -58,6 +58,47 @@ test "flat dough that's set down near the second bowl's rim doesn't drip off the
   expect_to_leave(night, 1)
 }
 
+// Presses five times a second, but not once the button is disabled.
+fn press(edit night: Night, times: Int) {
+  for _ in 0..times {
+    if not night.can_leave_lump() { return }
+    rest(edit night, 12)
+    night.leave_lump()
+  }
+}
+
+// The last press has just planted something.
+fn expect_to_hold_and_let_go(edit night: Night) {
+  planted = night.attached_blobs()
+  for tick in 0..10 * 60 {
+    expect night.attached_blobs() == if tick < 8 * 60 { planted } else { 0 }
+    expect night.dough.shape.lumps().is_empty()
+    _ = night.step(none)
+  }
+}
+
+test "a lump that's planted in a bowl stays attached for eight seconds, and then lets go" {
+  set_time_limit(120s)
+  (day, which, size, right, presses, planted) =
+    each((Day.thursday, 0, 60, 0.0, 3, 24), (Day.monday, 0, 54, 30.0, 1, 16))
+
+  var night = set_down(which, right, size, day: day)
+  press(edit night, presses)
+  expect night.attached_blobs() == planted
+  expect_to_hold_and_let_go(edit night)
+  expect night.dough.lead().size == size and night.spoons[which].is_down()
+}
+
+test "a lump that has waited in the bowl still tears off when it's pulled, and holds the gate up" {
+  var night = set_down(0, 0.0, 60, day: :thursday)
+  press(edit night, 3)
+  rest(edit night, each(0, 5 * 60))
+  pull(edit night, 1.0, 120)
+  rest(edit night, 120)
+  expect night.dough.lead().size == 36 and night.spoons[0].load == 24
+  expect night.spoons[0].lift == 1.0
+}
+
 type Which = Int where 0 <= it <= 1
 type Offset = Int where -74 <= it <= 74
 type Approach = from_left | from_right | from_above
