@@ -153,3 +153,16 @@ test "wherever any dough comes to rest and is told to leave a lump, it stays unt
   var night = arrival.played() else return
   if hint_for(night) == :leave_lump { expect_to_stay(edit night, arrival.which, 15) }
 }
+
+type Presses = Int where 1 <= it <= 12
+
+test "any lump that's planted by dough at rest in a bowl holds for its eight seconds, and lets go" (
+  arrival: Arrival,
+  presses: Presses,
+) {
+  set_time_limit(120s)
+  var night = arrival.played() else return
+  if not night.can_leave_lump() { return }
+  press(edit night, presses)
+  expect_to_hold_and_let_go(edit night)
+}
