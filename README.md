@@ -152,6 +152,8 @@ These are only tested too:
 
 - How the dough moves: crawling, pouring, squeezing, clinging, tearing, and staying out of the
   furniture under random play.
+- That dough which comes to rest at the hint "Leave a lump here" stays in the bowl, in one piece and
+  with the spoon down, until it's steered. That's tried for random sizes, places and approaches.
 - That the kitchen can be crossed, and all of its flour reached, well before dawn. One test plays a
   whole night in the page by following the hints, and others try the advice at the spoons and rings.
   That's on Monday.
@@ -206,6 +208,8 @@ The rest of the picture was only checked by eye, and nobody has listened to the 
   planted blobs are the largest part when your piece splits, you become them, and they let go.
 - Dough weighs on a spoon whenever it's over the bowl, up to 110 mm above the counter or the shelf,
   whether it's resting, falling or hanging.
+- While you don't steer, dough whose middle is in a bowl settles into the middle of it. No dough is
+  too large for that: it holds for 136 blobs, which is a full jar and every pinch.
 - If the lump in a bowl is too light, and its gate isn't latched, the hint says to take it back and
   find more flour. It says so from the sink or the fridge up to the gate, unless you're sitting in
   the bowl. Farther back, the hint is about the way ahead.

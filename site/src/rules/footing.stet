@@ -39,9 +39,11 @@ pub data Footing {
   hold: Vector? = none,
   // The smallest area that has all of its contacts in it, if it has any.
   span: Area? = none,
+  // The spoon's bowl that it has been left to rest in.
+  seat: Area? = none,
 }
 
-pub fn Footing.new(contacts: [Contact], heading: Vector, can_cling: Bool) -> Footing {
+pub fn Footing.new(contacts: [Contact], heading: Vector, can_cling: Bool, seat: Area?) -> Footing {
   var inward = Vector {}
   for contact in contacts {
     if contact.is_hold(heading) { inward -= contact.normal }
@@ -55,5 +57,6 @@ pub fn Footing.new(contacts: [Contact], heading: Vector, can_cling: Bool) -> Foo
     is_standing,
     hold: if is_clinging { inward.unit() } else { none },
     span: area_around(contacts.map(contact => contact.at)),
+    seat,
   }
 }

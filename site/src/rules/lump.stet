@@ -29,7 +29,8 @@ pub fn size_for(dough: Dough, spoons: [Spoon]) -> Size {
   lump_size(dough.shape.lead_size(), spoon_under(dough, spoons)?.needs)
 }
 
-fn spoon_under(dough: Dough, spoons: [Spoon]) -> Spoon? {
+// The spoon whose bowl the middle of the player's piece is in.
+pub fn spoon_under(dough: Dough, spoons: [Spoon]) -> Spoon? {
   center = dough.lead().center
   spoons.first_where(spoon => spoon.holds(center))
 }

@@ -2,7 +2,7 @@
 import ./day { Day }
 import ./dough { Gas }
 import ./loaf
-import ./night { Night, heap_at, night_with }
+import ./night { Night, heap_at, hold_still, night_with }
 import ./order
 
 const counter = xy(400.0, 720.0)
@@ -137,7 +137,8 @@ test "a lump that has torn off isn't added to, even if it's touched while it's s
 }
 
 test "a player who's left with the lump starts a new one" {
-  var night = settled(xy(3150.0, 454.0), 44)
+  var night = night_with(heap_at(3150.0, 454.0, size: 44))
+  hold_still(edit night, 90)
   night.leave_lump()
   while night.attached_blobs() > 0 { _ = night.step(night.dough.lead().center + xy(106.0, 106.0)) }
   expect night.is_tearing() and all_planted(night).size == 21

@@ -3,6 +3,7 @@
 import ./dough { Blob, Dough, Piece }
 import ./footing { Footing }
 import ./shape { Body }
+import ./solid { Area }
 import ./vector { Vector, mix, ramp, xy }
 
 const crawl_speed = 125.0
@@ -93,6 +94,7 @@ fn led(body: Body, piece: Piece, heading: Vector, footing: Footing) -> Vector {
       clinging(body, piece, heading, hold)
     }
   } else if footing.is_standing {
+    if footing.seat is some(bowl) { return seated(body, piece, bowl) }
     crawling(body, piece, heading)
   } else {
     return falling(body, piece, heading)
@@ -114,6 +116,13 @@ fn at_rest(body: Body, piece: Piece, strain: F64) -> Vector {
   squeeze = (piece.center.x - body.at.x).clamp(-90.0, 90.0) * firmness
   stretch = ((body.at.y - piece.center.y) / (piece.height + 1.0) * 2.0) * 1300.0 * strain
   xy(squeeze, gravity(piece.rise()) * (1.0 - 0.3 * strain) + stretch)
+}
+
+// A bowl is a flat step to the physics, which dough would creep off. So the dough gathers about the
+// bowl's middle in place of its own, and draws up whatever has slopped over the rim.
+fn seated(body: Body, piece: Piece, bowl: Area) -> Vector {
+  lift = ramp(body.at.y, bowl.top - 6.0, bowl.top + 6.0) * 3000.0
+  crawling(body, Piece { ..piece, center: bowl.center() }, Vector {}) - xy(0.0, lift)
 }
 
 fn falling(body: Body, piece: Piece, heading: Vector) -> Vector {

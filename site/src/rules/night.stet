@@ -314,7 +314,8 @@ fn Night.move(edit self, aim: Vector?, edit events: List<Event>) {
 
   (before, heading) = (@dough.lead(), @heading(aim))
   if heading.x.abs() > 0.3 { @facing = heading.x.sign() }
-  ooze.advance(edit @dough, edit @hold, heading, @solids(), @ticks)
+  seat = if aim is none { lump.spoon_under(@dough, @spoons)?.bowl() } else { none }
+  ooze.advance(edit @dough, edit @hold, heading, @solids(), @ticks, seat: seat)
   @trail.pass_through(before.center)
   @trail.smear(@hold.contacts.filter(contact => kitchen.is_fixed(contact.at)))
   size = @dough.shape.lead_size()

@@ -263,10 +263,15 @@ fn Night.push(edit self, x: F64, y: F64) {
   _ = @step(@dough.lead().center + xy(x, y).unit() * 150.0)
 }
 
+// Holds the pointer on the dough's middle, which keeps it from settling into a spoon's bowl.
+pub fn hold_still(edit night: Night, ticks: Int) {
+  for _ in 0..ticks { _ = night.step(night.dough.lead().center) }
+}
+
 test "a player who's left with the lump can steer it away" {
   // Pulling down as well as along sheds crumbs, until the planted blobs are the largest piece.
   var night = night_with(heap_at(3150.0, 454.0, size: 44), gas: 500)
-  night.rest(1.0)
+  hold_still(edit night, 60)
   night.leave_lump()
   for _ in 0..200 { night.push(1.0, 1.0) }
   left_with = night.dough.lead()

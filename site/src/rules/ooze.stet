@@ -4,7 +4,7 @@ import ./flow { tick }
 import ./footing { Contact, Footing }
 import ./muscle
 import ./shape { Body }
-import ./solid { Solid }
+import ./solid { Area, Solid }
 import ./vector { Vector, mix }
 
 // How long dough can hang from a wall or a shelf. Light dough holds on for longer.
@@ -20,13 +20,20 @@ pub data Hold {
 }
 
 // Moves the dough on by one tick, drawn along a heading whose length is at most one.
-pub fn advance(edit dough: Dough, edit hold: Hold, heading: Vector, solids: [Solid], ticks: Int) {
+pub fn advance(
+  edit dough: Dough,
+  edit hold: Hold,
+  heading: Vector,
+  solids: [Solid],
+  ticks: Int,
+  seat: Area? = none,
+) {
   claim dough.blobs == old dough.blobs and dough.tally() == old dough.tally()
   claim dough.shape.follows(old dough.shape.led())
   claim is_moved_to(old dough, dough.shape.bodies, heading, hold.footing, solids, ticks)
 
   hold.contacts = footing.contacts(dough.shape, solids)
-  hold.footing = Footing(hold.contacts, heading, hold.grip > 0.0)
+  hold.footing = Footing(hold.contacts, heading, hold.grip > 0.0, seat)
   if hold.footing.is_standing {
     hold.grip = min(hold.grip + tick / recovery_seconds, 1.0)
   } else if hold.footing.hold is not none {
