@@ -105,8 +105,8 @@ night, the page can only change the dough by a tick or by planting, which the co
   - Once most of a lump has torn off, no press adds to it, whatever has touched it since.
   - If most of your piece is ever planted, it lets go early, unless you press again. How soon is
     only tested.
-  - That a lump tears off when you pull away, and not before, is only tested, and isn't always so.
-    REVIEWS.md has the cases.
+  - That a lump tears off when you pull away is only tested. So is that it stays attached if you
+    rest in a bowl or on the counter, and don't steer.
 - A spoon's load is the number of blobs in its bowl, though one that's just been fed or removed
   counts from the next tick. Its gate rises just when it has the load that it needs, or your piece
   has pulled its ring. Otherwise the gate drops, unless there's dough under it. Where the bowl ends,
@@ -194,6 +194,8 @@ The rest of the picture was only checked by eye, and nobody has listened to the 
   The player's piece only dries in the flame.
 - A lump is a quarter of your dough. On a spoon it's what the spoon needs and four blobs more, but
   always less than half of you. If you don't pull away within eight seconds, it lets go.
+- If you're at rest in a bowl and don't steer, the lump stays attached for all eight seconds. Dough
+  that overhangs the toaster, or another edge, may still pour off it and leave the lump behind.
 - While a lump is attached, each further press plants four more blobs beside it, and starts the
   eight seconds again. If any of the lump is in a spoon's bowl, they come from that bowl first.
 - Pressing again still leaves less than half of you planted, or you'd become the lump when it tore.

@@ -1,7 +1,7 @@
 // How blobs push, pull and slide on one another and on the kitchen. This only proposes where they
 // go next. It's given the dough to read, so it can't make or lose any.
 import ./dough { Blob, Dough }
-import ./shape { Body, Shape, skin }
+import ./shape { Body, skin }
 import ./solid { Solid }
 import ./vector { Vector, xy }
 
@@ -37,7 +37,7 @@ pub fn next_bodies(dough: Dough, forces: [Vector], solids: [Solid], ticks: Int) 
   for _ in 0..substeps {
     bodies = after_interacting(bodies, pairs)
     bodies = after_gliding(bodies, dough.blobs, forces, ticks)
-    bodies = after_colliding(bodies, obstacles, solids, dough.shape)
+    bodies = after_colliding(bodies, obstacles, solids, dough)
   }
 
   bodies
@@ -69,9 +69,12 @@ fn after_colliding(
   take bodies: List<Body>,
   obstacles: [(Int, Int)],
   solids: [Solid],
-  shape: Shape,
+  dough: Dough,
 ) -> List<Body> {
-  for (i, solid) in obstacles { collide(edit bodies[i], solids[solid], shape.leads(i)) }
+  for (i, solid) in obstacles {
+    collide(edit bodies[i], solids[solid], dough.shape.leads(i), dough.blobs[i].is_planted)
+  }
+
   bodies
 }
 
@@ -143,12 +146,15 @@ fn interact(edit bodies: [Body], pair: Neighbors) {
 
 // Dough doesn't bounce. It loses all its speed into a surface. The player's piece slides easily
 // along a floor, and a lump hardly at all.
-fn collide(edit body: Body, solid: Solid, is_led: Bool) {
+fn collide(edit body: Body, solid: Solid, is_led: Bool, is_planted: Bool) {
   clearance = solid.clearance(body.at)
   if clearance.distance >= body.radius { return }
 
-  body.at += clearance.normal * (body.radius - clearance.distance)
-  body.velocity -= clearance.normal * min(body.velocity.along(clearance.normal), 0.0)
+  // A bowl's rounded rim would edge a planted blob out and over, so it only holds that one up.
+  is_on_bowl = solid.is_hollow and clearance.normal.y < 0.0
+  way_out = if is_planted and is_on_bowl { xy(0.0, -1.0) } else { clearance.normal }
+  body.at += way_out * (body.radius - clearance.distance)
+  body.velocity -= way_out * min(body.velocity.along(way_out), 0.0)
   if clearance.normal.y >= -0.7 { return }
   body.velocity *= if is_led { 0.98 } else { 0.5 }
   if solid.is_hollow and not is_led {

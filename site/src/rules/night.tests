@@ -273,7 +273,7 @@ test "a player who's left with the lump can steer it away" {
   var night = night_with(heap_at(3150.0, 454.0, size: 44), gas: 500)
   hold_still(edit night, 60)
   night.leave_lump()
-  for _ in 0..200 { night.push(1.0, 1.0) }
+  while night.attached_blobs() > 0 { night.push(1.0, 1.0) }
   left_with = night.dough.lead()
   expect night.is_tearing() and left_with.size < 2 * 21
   for _ in 0..120 { night.push(1.0, 1.0) }

@@ -56,7 +56,7 @@ proof fn substeps_agree(
   others_moved = after_gliding(others_pushed, dough.blobs, other_forces, ticks)
 
   obstacles = nearby_solids(dough.shape.bodies, solids)
-  colliding_agrees(group, moved, others_moved, obstacles, solids, dough.shape)
+  colliding_agrees(group, moved, others_moved, obstacles, solids, dough)
 }
 
 proof fn interacting_agrees(group: [Bool], a: List<Body>, b: List<Body>, pairs: [Neighbors]) {
@@ -98,21 +98,21 @@ proof fn colliding_agrees(
   b: List<Body>,
   obstacles: [(Int, Int)],
   solids: [Solid],
-  shape: Shape,
+  dough: Dough,
 ) {
-  require agree_on(group, a, b), shape.pieces.size == group.size
+  require agree_on(group, a, b), dough.blobs.size == group.size
   require every (i, solid) in obstacles { 0 <= i < group.size and 0 <= solid < solids.size }
   claim agree_on(
     group,
-    after_colliding(a, obstacles, solids, shape),
-    after_colliding(b, obstacles, solids, shape),
+    after_colliding(a, obstacles, solids, dough),
+    after_colliding(b, obstacles, solids, dough),
   )
 
   prove every n in 0..obstacles.size + 1 {
     agree_on(
       group,
-      after_colliding.given(a, obstacles, solids, shape).after(n).bodies,
-      after_colliding.given(b, obstacles, solids, shape).after(n).bodies,
+      after_colliding.given(a, obstacles, solids, dough).after(n).bodies,
+      after_colliding.given(b, obstacles, solids, dough).after(n).bodies,
     )
   }
 }
