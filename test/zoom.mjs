@@ -34,7 +34,7 @@ async function steerAndTapTheLumpButton(tab) {
   await tab.touch("touchEnd", [])
 }
 
-await withTab(async tab => {
+async function zoomEachScreenAndPlay(tab) {
   for (const [name, { reach, button }] of Object.entries(screens)) {
     await tab.open(phone)
     await reach(tab)
@@ -52,4 +52,43 @@ await withTab(async tab => {
     await pinch(tab, [195, 300], 120, 230)
     assert.equal(await tab.scale(), 1, `after the ${name}, two fingers in the night don't zoom`)
   }
+}
+
+// The same numbers at every run.
+let seed = 1
+const between = (low, high) => low + (high - low) * (seed = seed * 48271 % 2147483647) / 2147483647
+
+// Whatever is zoomed, wherever and however far, pinching back anywhere in the night undoes it.
+async function zoomAtRandomAndPinchBack(tab) {
+  for (const [width, height] of [[320, 568], [844, 390], [768, 1024]]) {
+    const anywhere = () => [between(140, width - 140), between(10, height - 10)]
+    for (const [name, { reach, button }] of Object.entries(screens)) {
+      await tab.open({ width, height, isPhone: true })
+      await reach(tab)
+      for (let count = between(0, 3); count > 0; count--) {
+        await pinch(tab, anywhere(), 130, between(160, 270))
+      }
+
+      await tab.press(button, "main:not(:has(dialog)) .hud")
+      const zoom = await tab.scale()
+      for (let count = 0; count < 4; count++) await pinch(tab, anywhere(), 270, 130)
+      assert(await isAllInView(tab), `the ${name} at ${width} by ${height}, zoomed ${zoom} times`)
+    }
+  }
+}
+
+// In the night itself, a pinch only zooms if both fingers are on buttons.
+async function zoomOnTheButtonsAndPinchBack(tab) {
+  await tab.open(phone)
+  await tab.press(".title .primary", ".hud")
+  const [mute, lump] = [await tab.middle("[aria-label=Mute]"), await tab.middle(".lump")]
+  await tab.slide([mute, lump], [[380, 5], [10, 840]])
+  await pinch(tab, [195, 300], 230, 120)
+  assert(await isAllInView(tab), "a zoom that began on the night's buttons")
+}
+
+await withTab(async tab => {
+  await zoomAtRandomAndPinchBack(tab)
+  await zoomOnTheButtonsAndPinchBack(tab)
+  await zoomEachScreenAndPlay(tab)
 })
