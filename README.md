@@ -10,6 +10,7 @@ only been tried in Chromium.
 
     stet run --watch    # serves it, and prints the address
     stet test           # runs the tests, some of them in Chromium
+    stet test --scripts # also runs test/, which pinches the built site and changes its font size
     stet prove          # proves the claims
     stet release        # writes the site to site/dist
 
@@ -22,6 +23,7 @@ only been tried in Chromium.
 | Leave a lump | Press Space or the button, and then pull away until the neck tears |
 | Leave more | Press again before you pull away. Each press plants four more blobs, and the button counts them |
 | Pause, give up or start over | Press Escape, P or the pause button |
+| Undo a zoom in the night | Pinch back on the kitchen |
 | Choose a night | On the title or in the morning, press its button, or Tab to it and press Enter |
 
 Warmth makes you tall and light, and a fall knocks the gas out. Enough dough on a spoon lifts a
@@ -167,6 +169,8 @@ These are only tested too:
 - That the window is drawn open only on Thursday, and that the kettle doesn't steam on Wednesday.
 - The controls, with several fingers or a held key, the gauges, the morning's figures, and that the
   buttons fit on a phone. Tests read some pixels of the dough, a lump, the trail and the loaf.
+- That a zoom can be undone in the night, and that two fingers on the kitchen don't start one. That's
+  in Chromium's emulation of a phone, and no real one has been tried.
 - That the lump button counts the planted blobs, takes each key, click or tap once, and stays where
   it is when its words change, at widths from 260 px. In random play, each press is compared with a
   plain account of the lump.
@@ -234,6 +238,8 @@ The rest of the picture was only checked by eye, and nobody has listened to the 
 - Friday gets its send-off each time that its order is filled.
 - A night keeps the jar that it began with, even if another tab replaces it. If the saved week is
   wiped while a later night is played, that night counts for nothing but the best loaf.
+- The title, the pause and the morning can be zoomed by a pinch, and the zoom lasts into the night.
+  The kitchen takes a pinch until the zoom is undone, and after that its fingers only steer.
 - On a small phone, the morning's lower figures have to be scrolled to.
 
 ## The code

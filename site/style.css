@@ -15,6 +15,9 @@ main { color: var(--cream); -webkit-user-select: none; user-select: none }
 .kitchen { position: fixed; inset: 0; width: 100%; height: 100%; touch-action: none; cursor: grab }
 .kitchen:active { cursor: grabbing }
 
+/* Two fingers on the kitchen are only a pinch while there's a zoom to undo. */
+.kitchen.zoomed { touch-action: pinch-zoom }
+
 .eyebrow { color: #f0b04a; font-size: 0.85rem; letter-spacing: 0.14em; text-transform: uppercase }
 
 /* The row of nights, on the title and in the morning */

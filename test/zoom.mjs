@@ -4,6 +4,7 @@ import assert from "node:assert/strict"
 import { withTab } from "./support/chromium.mjs"
 
 const phone = { width: 390, height: 844, isPhone: true }
+const playing = "main:not(:has(dialog)) .hud"
 
 // The screens that lead to a night, and the button on each that does.
 const screens = {
@@ -43,7 +44,7 @@ async function zoomEachScreenAndPlay(tab) {
     assert(await tab.scale() > 1.4, `the ${name} can be zoomed`)
 
     await tab.tap(button)
-    await tab.waitFor("main:not(:has(dialog)) .hud")
+    await tab.waitFor(playing)
     await tab.frames(3)
     await pinch(tab, [195, 300], 230, 120)
     assert(await isAllInView(tab), `after zooming the ${name}, one pinch back shows every button`)
@@ -69,9 +70,13 @@ async function zoomAtRandomAndPinchBack(tab) {
         await pinch(tab, anywhere(), 130, between(160, 270))
       }
 
-      await tab.press(button, "main:not(:has(dialog)) .hud")
+      // A finger that landed on the kitchen has started the night already.
+      if ((await tab.boxes(button)).length > 0) await tab.press(button, playing)
       const zoom = await tab.scale()
-      for (let count = 0; count < 4; count++) await pinch(tab, anywhere(), 270, 130)
+      for (const point of Array.from({ length: 4 }, anywhere)) {
+        if (await tab.scale() > 1) await pinch(tab, point, 270, 130)
+      }
+
       assert(await isAllInView(tab), `the ${name} at ${width} by ${height}, zoomed ${zoom} times`)
     }
   }

@@ -58,6 +58,7 @@ view Page() {
   <main class="dark" on.keydown={press_key(event)} on.keyup={controls.key_up(event)}>
     <canvas
       class="kitchen"
+      class.zoomed={controls.is_zoomed}
       role="img"
       aria-label="The kitchen"
       on.mount={await game.run(element)}

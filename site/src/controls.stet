@@ -1,4 +1,5 @@
 // What the player is holding down: a pointer on the picture, or the keys.
+import browser
 import ./art/camera { Camera }
 import ./rules/vector { Vector, xy }
 
@@ -10,6 +11,9 @@ data Press { id: Int, pixel: Vector }
 // The newest is last.
 var presses = List<Press>()
 var held_keys = Set<Text>()
+
+// Whether the page has been pinched open, by enough to push anything off the screen.
+pub var is_zoomed = false
 
 // Keys are known by where they are, so WASD works on any layout and with Shift or Caps Lock.
 table direction_of(code: Str) -> Vector? {
@@ -69,6 +73,14 @@ task let_go_on_blur {
   loop {
     await Window.wait_for(["blur"])
     let_go()
+  }
+}
+
+task follow_the_zoom {
+  viewport = window.visual_viewport else return
+  loop {
+    @is_zoomed = viewport.scale > 1.005
+    _ = await viewport.next_resize()
   }
 }
 

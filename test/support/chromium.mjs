@@ -51,10 +51,7 @@ export async function withTab(use) {
 
   const send = connect(browser)
   try {
-    const { targetId } = await send("Target.createTarget", { url: "about:blank" })
-    const { sessionId } = await send("Target.attachToTarget", { targetId, flatten: true })
-    const address = `http://127.0.0.1:${server.address().port}/`
-    await use(new Tab((method, params) => send(method, params, sessionId), address))
+    await use(new Tab(send, `http://127.0.0.1:${server.address().port}/`))
   } finally {
     send("Browser.close")
     await once(browser, "exit")
@@ -65,7 +62,9 @@ export async function withTab(use) {
 
 // Points are [x, y], in the screen's pixels.
 class Tab {
-  constructor(send, address) { Object.assign(this, { send, address }) }
+  constructor(sendToBrowser, address) { Object.assign(this, { sendToBrowser, address }) }
+
+  send(method, params) { return this.sendToBrowser(method, params, this.sessionId) }
 
   // Runs a function in the page.
   async run(code, ...values) {
@@ -93,21 +92,25 @@ class Tab {
   async open({ width, height, font = 16, isPhone = false, laterNights = 0 }) {
     const jars = Array(laterNights).fill({ white: 36, wholemeal: 0, rye: 0, seeds: 0 })
     const week = JSON.stringify({ jars, is_finished: false })
+
+    // A tab that has been touched loses the touches of the next page that it loads, so this is new.
+    if (this.target) await this.sendToBrowser("Target.closeTarget", this.target)
+    this.target = await this.sendToBrowser("Target.createTarget", { url: "about:blank" })
+    const attached = await this.sendToBrowser("Target.attachToTarget", { ...this.target, flatten: true })
+    this.sessionId = attached.sessionId
     await this.send("Page.enable")
-    await this.send("Page.navigate", { url: "about:blank" })
     await this.send("Emulation.setTouchEmulationEnabled", { enabled: isPhone, maxTouchPoints: 5 })
     await this.send("Emulation.setEmulatedMedia", {
       features: [{ name: "prefers-reduced-motion", value: "reduce" }],
     })
 
     await this.resize({ width, height, font, isPhone })
-    const { identifier } = await this.send("Page.addScriptToEvaluateOnNewDocument", {
+    await this.send("Page.addScriptToEvaluateOnNewDocument", {
       source: `localStorage.week = ${JSON.stringify(week)}`,
     })
 
     await this.send("Page.navigate", { url: this.address })
     await this.waitFor(".title")
-    await this.send("Page.removeScriptToEvaluateOnNewDocument", { identifier })
     await this.frames(3)
   }
 
