@@ -164,16 +164,23 @@ class Tab {
   }
 
   // Slides a finger from each point to another. They come to a stop, so that nothing is flung.
-  async slide(from, to) {
+  async slide(from, to, steps = 8) {
     await this.touch("touchStart", from)
-    for (let step = 1; step <= 8; step++) {
-      const along = (start, end) => start.map((it, axis) => it + (end[axis] - it) * step / 8)
+    for (let step = 1; step <= steps; step++) {
+      const along = (start, end) => start.map((it, axis) => it + (end[axis] - it) * step / steps)
       await this.touch("touchMove", from.map((start, finger) => along(start, to[finger])))
     }
 
     await new Promise(resolve => setTimeout(resolve, 120))
     await this.touch("touchEnd", [])
     await this.frames(3)
+  }
+
+  async click(selector) {
+    const [x, y] = await this.middle(selector)
+    for (const type of ["mousePressed", "mouseReleased"]) {
+      await this.send("Input.dispatchMouseEvent", { type, x, y, button: "left", clickCount: 1 })
+    }
   }
 
   async tap(selector) {
