@@ -1,5 +1,6 @@
 #!/usr/bin/env node
-// In a low window or with a large font, all of the morning can be scrolled to, and read.
+// In a low window or with a large font, all of the morning can be scrolled to, and read. So can the
+// title and the pause.
 import assert from "node:assert/strict"
 import { withTab } from "./support/chromium.mjs"
 
@@ -43,6 +44,21 @@ function startReading(panel) {
     for (const part of shown) if (lines >= 3 || !isVerdict(part)) unseen.delete(part)
     return [...unseen].map(part => part.name)
   }
+
+  // This moves only what a player could, and only up and down, to put each part in its middle.
+  window.lookAtEach = () => {
+    const middle = box => (box.top + box.bottom) / 2
+    for (const part of unseen) {
+      for (let it = part.element; it != document.body; it = it.parentElement) {
+        if (getComputedStyle(it).overflowY != "auto") continue
+        it.scrollTop += middle(part.box()) - middle(it.getBoundingClientRect())
+      }
+
+      look()
+    }
+
+    return look()
+  }
 }
 
 // Scrolls up to the top and then down, until it has all been seen. Returns whatever hasn't.
@@ -75,7 +91,30 @@ async function readThursdaysMorning(tab, screen) {
   await tab.waitFor(".hud")
 }
 
+// These lie on both sides of the sizes at which the style sheet changes the layout.
+const widths = [320, 390, 568, 667, 740, 844, 1100, 1400]
+const heights = [250, 280, 320, 360, 420, 520, 568, 640, 700, 844]
+
+async function readAtEverySize(tab, panel, reach) {
+  const unread = []
+  for (const isPhone of [false, true]) {
+    await tab.open({ width: 800, height: 600, isPhone, laterNights: 3 })
+    await reach()
+    for (const font of [16, 20, 24]) for (const width of widths) for (const height of heights) {
+      await tab.resize({ width, height, font, isPhone })
+      await tab.run(startReading, panel)
+      const [missed] = await tab.run(() => lookAtEach())
+      if (missed) unread.push(`${width} by ${height} at ${font} px: ${missed}`)
+    }
+  }
+
+  assert(unread.length == 0, `${panel} is out of reach at ${unread.length} sizes:\n${unread.join("\n")}`)
+}
+
 await withTab(async tab => {
+  await readAtEverySize(tab, ".morning", () => tab.sleepUntilMorning())
+  await readAtEverySize(tab, ".title", () => {})
+  await readAtEverySize(tab, ".pause", () => tab.pause())
   for (const [width, height, font] of [[740, 250, 16], [740, 280, 20], [844, 340, 24], [360, 640, 24]]) {
     for (const isPhone of [false, true]) await readThursdaysMorning(tab, { width, height, font, isPhone })
   }
