@@ -171,6 +171,8 @@ These are only tested too:
   buttons fit on a phone. Tests read some pixels of the dough, a lump, the trail and the loaf.
 - That a zoom can be undone in the night, and that two fingers on the kitchen don't start one. That's
   in Chromium's emulation of a phone, and no real one has been tried.
+- That each line and button of Thursday's morning, the title and the pause can be scrolled to, with
+  three lines of the verdict showing at once, in windows from 320 by 250 and fonts up to 24 px.
 - That the lump button counts the planted blobs, takes each key, click or tap once, and stays where
   it is when its words change, at widths from 260 px. In random play, each press is compared with a
   plain account of the lump.
@@ -240,7 +242,8 @@ The rest of the picture was only checked by eye, and nobody has listened to the 
   wiped while a later night is played, that night counts for nothing but the best loaf.
 - The title, the pause and the morning can be zoomed by a pinch, and the zoom lasts into the night.
   The kitchen takes a pinch until the zoom is undone, and after that its fingers only steer.
-- On a small phone, the morning's lower figures have to be scrolled to.
+- On a small phone, the morning's lower figures have to be scrolled to. In a lower window, or with a
+  large font, its whole panel scrolls up over the kitchen, and "Another night" is at the end.
 
 ## The code
 

@@ -83,6 +83,7 @@ main { color: var(--cream); -webkit-user-select: none; user-select: none }
 
 @media (max-height: 30rem) and (orientation: landscape) {
   .title { right: 0.75rem; gap: 0.35rem; width: min(30rem, 60vw); padding-block: 0.6rem }
+  .title { min-width: min(13.5rem, 100vw - 1.5rem) }
   .title .eyebrow { font-size: 0.7rem }
   .title .brief { min-height: 2.7em }
   .title .primary { height: 2.5rem }
@@ -224,13 +225,16 @@ dialog.pause { width: min(34rem, 100vw - 1.5rem); background: #1a2040; color: va
   .how { gap: 0.4rem 0.7rem; margin-block: 0.5rem }
 }
 
-/* The morning. The camera keeps the kitchen in the share of the screen that's above this. */
+/* The morning. The camera keeps the kitchen in the share of the screen that's outside the panel. A
+   panel that needs more than the rest can be scrolled up over the kitchen. */
+
+.daybreak { position: fixed; inset: 0; overflow: hidden auto }
+.outside { position: relative; min-height: 48%; padding: 4dvh 0.75rem 0.25rem }
 
 .morning {
-  position: fixed;
-  inset: 48% 0 0;
   display: flex;
   flex-direction: column;
+  min-height: 52%;
   border-top: 0.5rem solid #c98c4e;
   background: linear-gradient(#fff8e8, #f8e8c6);
   color: #3b2616;
@@ -238,14 +242,16 @@ dialog.pause { width: min(34rem, 100vw - 1.5rem); background: #1a2040; color: va
   user-select: text;
 }
 
-/* If there's too little room, this scrolls, and the choice of the next night stays in reach. */
+/* This takes the room that's left, whatever is in it. If that's too little it scrolls, and the
+   choice of the next night stays in reach. */
 .findings {
   flex: 1;
   display: flex;
   gap: 1rem 2.5rem;
   align-items: safe center;
   justify-content: safe center;
-  min-height: 0;
+  min-height: 6rem;
+  contain: size;
   overflow: auto;
   padding: 0.75rem 1.5rem;
 }
@@ -337,9 +343,23 @@ dialog.pause { width: min(34rem, 100vw - 1.5rem); background: #1a2040; color: va
   .morning .primary { height: 2.25rem; font-size: 0.85rem }
 }
 
+/* With no room to keep the next night in reach, the whole panel scrolls as one. */
+@media (height < 20rem), (width < 20rem), (width < 34rem) and (orientation: landscape) {
+  .findings { contain: none; overflow: visible }
+  .morning > footer { align-content: end }
+}
+
+@media (width < 20rem), (width < 34rem) and (orientation: landscape) {
+  .morning { flex-direction: column }
+  .morning > footer { grid-template-columns: minmax(0, 1fr) }
+  .morning .brief { min-height: 0 }
+  .verdict h2 { text-wrap: wrap }
+  .figures { flex-wrap: wrap }
+}
+
 /* The end of the week, which lies over the kitchen */
 
-.party { position: absolute; inset: auto 0 100%; height: 48dvh; overflow: hidden; pointer-events: none }
+.party { position: absolute; inset: 0; overflow: hidden; pointer-events: none }
 .party span { background: #d1604a }
 .party span:nth-child(3n) { background: #f0b04a }
 .party span:nth-child(3n + 1) { background: #7fb4e6 }
@@ -348,8 +368,7 @@ dialog.pause { width: min(34rem, 100vw - 1.5rem); background: #1a2040; color: va
 .confetti { position: absolute; top: -1rem; width: 0.5rem; height: 0.8rem }
 
 .send-off {
-  position: absolute;
-  inset: -44dvh 0.75rem auto;
+  position: relative;
   width: fit-content;
   margin-inline: auto;
   padding: 0.4em 1.2em;
@@ -366,7 +385,7 @@ dialog.pause { width: min(34rem, 100vw - 1.5rem); background: #1a2040; color: va
 .send-off svg { display: inline; margin-right: 0.3em; color: #ffd45e }
 
 @media (prefers-reduced-motion: no-preference) {
-  .morning { animation: slide-up 0.9s 1.2s ease-out backwards }
+  .daybreak { animation: slide-up 0.9s 1.2s ease-out backwards }
   .party, .send-off { animation: appear 0.6s 2.1s backwards }
   .confetti { animation: flutter 3s linear 4 }
 }
@@ -380,5 +399,5 @@ dialog.pause { width: min(34rem, 100vw - 1.5rem); background: #1a2040; color: va
 }
 
 @keyframes slide-up {
-  from { translate: 0 100% }
+  from { translate: 0 52% }
 }

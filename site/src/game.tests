@@ -1,7 +1,9 @@
 // A whole night in the real page, played by keys and by what the hints say.
 import test_tabs { BrowserTab, TestColor, becomes_true, css, open_blank_tab, wait }
 import ./art/camera { most_footer_height }
-import ./progress { mixed, night_button, offer, open_week, saved_week, sleep_in, text_of }
+import ./progress {
+  is_inside, mixed, night_button, offer, open_week, saved_week, sleep_in, text_of,
+}
 import ./reading { read_tag }
 import ./rules/jar
 
@@ -338,6 +340,13 @@ test "filling Friday's order celebrates the week, makes no jar, and leads back t
   expect text_of(tab, ".send-off h3") == "You baked the whole week!"
   expect offer(tab) == ["Mon Tue Wed Thu Fri", "Mon Tue Wed Thu Fri", "Mon"]
   expect tab.stored(:local, "week") == saved_week([jar.all_white(48); 4], is_finished: true)
+
+  // In the smallest window the send-off covers nothing, and the wheel still reaches the way on.
+  tab.resize(320, 250)
+  expect is_inside(tab, css(".send-off"), 320, 250)
+  expect not tab.bounding_box(css(".send-off")).overlaps(tab.bounding_box(css(".morning")))
+  tab.scroll_by(css(".send-off"), 0.0, 1000.0)
+  expect is_inside(tab, "Another night", 320, 250)
   tab.click("Another night")
   expect text_of(tab, "#day, #time, #dough") == "Monday|10:00 pm|36 blobs"
 

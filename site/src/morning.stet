@@ -39,42 +39,50 @@ pub view Morning() {
     progress.record(game.night)
   }
 
-  <section class="morning light" aria-label="Morning">
-    if @ends_the_week { <outcome.SendOff/> }
-    <div class="findings">
-      <canvas
-        class="loaf"
-        width="880"
-        height="520"
-        role="img"
-        aria-label="The loaf, cut open on a board"
-        on.mount={paint(element, @baked)}
-      ></canvas>
-      <div class="verdict">
-        <p class="eyebrow" id="ending">
-          {ending_words(game.night.ending else Ending.caught_out, game.night.day, game.night.ticks)}
-        </p>
-        <h2 tabindex="-1" autofocus>{@baked.name()}</h2>
-        <outcome.Verdict day={game.night.day} baked={@baked}/>
-        if week.scraping_after(game.night) is some(scraping) {
-          <outcome.NewJar day={week.suggestion(game.night)} scraping={scraping}/>
-        }
-        <Figures baked={@baked}/>
-        <Rosettes baked={@baked}/>
-        if @records.value.best is some(best) {
-          <p id="best">
-            "Your best: {best.name.lower_ascii()}, {best.grams} g, "
-            {best.rosettes.with_noun("rosette", "rosettes")}
-          </p>
-        }
-      </div>
+  <div class="daybreak">
+    <div class="outside">
+      if @ends_the_week { <outcome.SendOff/> }
     </div>
-    <footer>
-      <nights.Chooser chosen={@chosen} on.choose={@wanted = value}/>
-      <nights.Brief day={@chosen}/>
-      <button class="primary" on.click={game.choose(@chosen)}>"Another night"</button>
-    </footer>
-  </section>
+    <section class="morning light" aria-label="Morning">
+      <div class="findings">
+        <canvas
+          class="loaf"
+          width="880"
+          height="520"
+          role="img"
+          aria-label="The loaf, cut open on a board"
+          on.mount={paint(element, @baked)}
+        ></canvas>
+        <div class="verdict">
+          <p class="eyebrow" id="ending">
+            {ending_words(
+              game.night.ending else Ending.caught_out,
+              game.night.day,
+              game.night.ticks,
+            )}
+          </p>
+          <h2 tabindex="-1" autofocus>{@baked.name()}</h2>
+          <outcome.Verdict day={game.night.day} baked={@baked}/>
+          if week.scraping_after(game.night) is some(scraping) {
+            <outcome.NewJar day={week.suggestion(game.night)} scraping={scraping}/>
+          }
+          <Figures baked={@baked}/>
+          <Rosettes baked={@baked}/>
+          if @records.value.best is some(best) {
+            <p id="best">
+              "Your best: {best.name.lower_ascii()}, {best.grams} g, "
+              {best.rosettes.with_noun("rosette", "rosettes")}
+            </p>
+          }
+        </div>
+      </div>
+      <footer>
+        <nights.Chooser chosen={@chosen} on.choose={@wanted = value}/>
+        <nights.Brief day={@chosen}/>
+        <button class="primary" on.click={game.choose(@chosen)}>"Another night"</button>
+      </footer>
+    </section>
+  </div>
 }
 
 fn paint(canvas: HTMLCanvasElement, baked: Loaf) {
