@@ -108,6 +108,22 @@ test "the lump button is disabled once the flame has left fewer than four blobs"
   expect tab.texts(css(".verdict h2")) == ["A scattering of crackers"]
 }
 
+test "a player who stops at the hint can wait in the bowl, plant a lump, and call it off by waiting" {
+  set_time_limit(240s)
+  tab = cross_the_sink(480, 360)
+  hold_until(tab, ["right"], "Leave a lump here")
+  hold_for(tab, ["right"], 200ms)
+  wait(20s)
+  expect tab.has_text(css(".hint"), "Leave a lump here")
+  tab.press("space")
+  tab.press("space")
+  wait(7s)
+  expect text_of(tab, "#dough, #left-behind, .lump .words") == "54 blobs|Leave more (20)"
+  wait(2s)
+  expect text_of(tab, "#dough, #left-behind, .lump .words") == "54 blobs|Leave a lump"
+  expect tag_after_a_rest(tab, green) == "54/12"
+}
+
 const picture = css("canvas.kitchen")
 const cream = TestColor { r: 251, g: 239, b: 208, a: 255 }
 const green = TestColor { r: 191, g: 230, b: 172, a: 255 }
