@@ -110,7 +110,8 @@ pub fn Night.step(edit self, aim: Vector?) -> List<Event> {
   // starts that again, unless the loaf fills the order.
   claim if old @ending is none { @has_the_right_ending() }
   claim if old @ending is none {
-    @nestled_ticks == if @is_settling(aim) { old @nestled_ticks + 1 } else { 0 }
+    is_put_off = aim is not none and not order.is_filled(@day, loaf.bake_now(self))
+    @nestled_ticks == if @is_in_basket() and not is_put_off { old @nestled_ticks + 1 } else { 0 }
   }
 
   // Before dawn, the basket never bakes a loaf that misses the order while the player is steering.
