@@ -1,5 +1,8 @@
 # Reviews
 
+The three bugs below have since been fixed, as have the second look's first two questions. The owner
+chose to leave the other three questions as they are.
+
 ## 2027-01-09, at 3cf9afa
 
 ### Bug: on a spoon, a lump can tear off without any pulling away
