@@ -245,6 +245,12 @@ The rest of the picture was only checked by eye, and nobody has listened to the 
 - On a small phone, the morning's lower figures have to be scrolled to. In a lower window, or with a
   large font, its whole panel scrolls up over the kitchen, and "Another night" is at the end.
 
+## Known limits
+
+- A crumb that drops off during a pull may make the biggest lump let go.
+- A few blobs that rest against the basket's left side don't count as in it.
+- Dough that's let go on a spoon just as its lump tears off may slide back into it.
+
 ## The code
 
 - site/src/rules has the game, with no vars or views. shape.stet finds the pieces, dough.stet
