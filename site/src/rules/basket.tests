@@ -1,11 +1,14 @@
 // Settling in the basket, and steering through it.
+import ./day { Day }
 import ./dough { Grain }
 import ./hint { hint_for }
+import ./jar
 import ./kitchen
 import ./loaf
 import ./night { Night, heap_at, night_with }
 import ./order
 import ./vector { xy }
+import ./week
 
 // Seeded dough that's about 70% risen, once it has eaten the nine pinches before the basket.
 fn before_the_basket(size: Size) -> Night {
@@ -78,6 +81,28 @@ test "a loaf that fills the order is baked 2.5 seconds after it lands, with the 
   }
 
   expect night.ending == :in_basket and order.is_filled(:monday, loaf.bake(night))
+}
+
+test "a nudge in the basket starts the 2.5 seconds again on Friday, and not on Monday" {
+  day = each(Day.monday, :friday)
+  var night = night_with(heap_at(4090.0, 720.0), day: day)
+  rest(edit night, 120)
+  for _ in 0..6 { _ = night.step(night.dough.lead().center + xy(150.0, 0.0)) }
+  let_go_at = night.ticks
+  while night.ending is none { _ = night.step(none) }
+  expect night.ticks == if day == :monday { 150 } else { let_go_at + 150 }
+  expect loaf.bake(night).is_from_basket and loaf.bake(night).grams() == 320
+}
+
+test "blobs that are planted in the basket don't put off the morning, and are baked with the rest" {
+  var night = night_with(heap_at(4090.0, 720.0))
+  rest(edit night, 60)
+  night.leave_lump()
+  expect night.attached_blobs() == 10
+  while night.ending is none { _ = night.step(none) }
+  expect night.ticks == 150 and loaf.bake(night).grams() == 320
+  expect week.scraping_after(night)
+    == jar.Scraping { jar: jar.all_white(24), scraped: 0, fed: 24, left_to_dry: 0 }
 }
 
 test "dawn finds dough in the basket, even while it's steered with a loaf that misses the order" {

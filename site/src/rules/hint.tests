@@ -286,3 +286,21 @@ test "on Thursday, a few leaps off the bread bin make dough of any size dense" {
   expect staged.ending is none and staged.dough.lead().rise_percent() < 20
   expect hint_after(edit staged, 4090.0, 700.0, 60) == :not_as_ordered
 }
+
+test "before the basket, the hint to pull away wins over the hint to leap" {
+  var staged = night_with(heap_at(3880.0, 720.0), gas: 700, day: :thursday)
+  for _ in 0..60 { _ = staged.step(none) }
+  expect staged.dough.fed == 9 and hint_for(staged) == :leap
+  expect Hint.leap.words.contains("Climb the bread bin, and leap")
+  staged.leave_lump()
+  expect hint_for(staged).words.starts_with("Now pull away")
+}
+
+test "in the basket, the warning about the order wins over the hint to pull away" {
+  var staged = night_with(heap_at(4090.0, 720.0), gas: 700, day: :thursday)
+  for _ in 0..60 { _ = staged.step(none) }
+  expect hint_for(staged).words.contains("too risen, so staying will miss the order")
+  staged.leave_lump()
+  for _ in 0..30 { _ = staged.step(none) }
+  expect staged.is_tearing() and hint_for(staged) == :too_risen
+}

@@ -8,7 +8,10 @@ test name_of {
   0, 0, 0, 0, 0     => "A scattering of crackers"
   24, 19, 0, 0, 0   => "A dense white roll"
   25, 20, 3, 0, 1   => "A chewy white cob"
+  59, 49, 8, 8, 4   => "A chewy seeded rye cob"
+  60, 74, 7, 7, 3   => "A springy white boule"
   64, 50, 8, 7, 4   => "A springy seeded wholemeal boule"
+  89, 75, 12, 11, 0 => "A lofty wholemeal boule"
   90, 75, 18, 23, 5 => "A lofty rye miche"
 }
 

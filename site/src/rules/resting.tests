@@ -58,6 +58,16 @@ test "flat dough that's set down near the second bowl's rim doesn't drip off the
   expect_to_leave(night, 1)
 }
 
+test "dough that's too small to leave a lump settles into the middle too, and 12 blobs lift the gate" {
+  set_time_limit(120s)
+  (size, lift) = each((11, 0.0), (12, 1.0), (24, 1.0))
+  var night = set_down(0, 30.0, size)
+  rest(edit night, 19 * 60)
+  expect night.dough.lead().size == size and night.dough.shape.lumps().is_empty()
+  expect (night.dough.lead().center.x - night.spoons[0].base.x).abs() < 1.0
+  expect hint_for(night) == :too_small and night.spoons[0].lift == lift
+}
+
 // Presses five times a second, but not once the button is disabled.
 fn press(edit night: Night, times: Int) {
   for _ in 0..times {
