@@ -49,6 +49,42 @@ test "a key starts the night, and the gauges show the flour eaten and the gas kn
   expect figure(tab, "rise") == "0%"
 }
 
+test "on the title, Right starts the night with Shift, but not with Ctrl, Alt or Meta" {
+  tab = open_kitchen()
+  for key in ["ctrl+right", "alt+right", "meta+right"] {
+    tab.press(key)
+    expect tab.is_visible("Push the lid") and figure(tab, "time") == ""
+  }
+
+  tab.press("shift+right")
+  expect not tab.is_visible("Push the lid") and figure(tab, "time") == "10:00 pm"
+}
+
+test "on the title, a left click on the kitchen starts the night, and a right click doesn't" {
+  tab = open_kitchen()
+
+  // The title leaves the middle of so wide a kitchen uncovered.
+  tab.resize(1280, 580)
+  tab.right_click(picture)
+  expect tab.is_visible("Push the lid") and figure(tab, "time") == ""
+  tab.click(picture)
+  expect not tab.is_visible("Push the lid") and figure(tab, "time") == "10:00 pm"
+}
+
+test "a pointer on the dough, or Left, holds it against Right until that alone is left down" {
+  set_time_limit(120s)
+  is_by_pointer = each(true, false)
+  tab = start_night()
+  tab.point_at(picture, 190.0, 240.0)
+  if is_by_pointer { tab.pointer_down() } else { tab.key_down("left") }
+  tab.key_down("right")
+  wait(3s)
+  expect is_in_jar(tab) and figure(tab, "dough") == "36 blobs"
+  if is_by_pointer { tab.pointer_up() } else { tab.key_up("left") }
+  wait(3s)
+  expect not is_in_jar(tab) and figure(tab, "dough") == "39 blobs"
+}
+
 test "the dough follows the pointer only while it's held down" {
   tab = start_night()
   tab.point_at(picture, 420.0, 180.0)

@@ -99,6 +99,21 @@ test "the button offers a new lump once the eight seconds have run out, or the l
   expect words(tab) == "Leave more (11)"
 }
 
+test "the pause stops the lump's eight seconds" {
+  set_time_limit(120s)
+  tab = open_week(saved_week([]))
+  tab.click("Push the lid")
+  tab.press("space")
+  wait(3s)
+  tab.click("Pause")
+  wait(20s)
+  tab.click("Keep oozing")
+  wait(4s)
+  expect words(tab) == "Leave more (9)"
+  wait(2s)
+  expect words(tab) == "Leave a lump" and text_of(tab, "#dough, #left-behind") == "36 blobs"
+}
+
 test "the button is disabled just short of half, and the keys still pull away from that lump" {
   set_time_limit(120s)
   tab = on_the_counter(44)
