@@ -1,5 +1,5 @@
-// Leaving a lump on purpose. Some blobs plant themselves, and the neck tears when the rest moves
-// on.
+// Which blobs a press of the lump button plants. They hold their ground, so the neck tears when the
+// rest moves on. planting.stet has the stages that they go through.
 import ./dough { Blob, Dough }
 import ./shape { touches }
 import ./spoon { Spoon }
@@ -10,6 +10,9 @@ const spare_blobs = 4
 
 const blobs_a_further_press = 4
 
+// The most blobs of a piece that may be planted, since what's left free has to be the larger part.
+fn under_half(piece: Size) -> Size { max(piece - 1, 0) / 2 }
+
 // How many blobs of a piece to plant, when it's on a spoon that needs so many or on none.
 pub fn lump_size(piece: Size, needs: u8?) -> Size {
   // What's left free is the larger part, so the player goes with it if it tears off in one piece.
@@ -19,7 +22,7 @@ pub fn lump_size(piece: Size, needs: u8?) -> Size {
   claim if needs is some(least) and piece > 2 * least { result >= least }
 
   wanted = if needs is some(least) { Int(least) + spare_blobs } else { piece / 4 }
-  min(wanted, max(piece - 1, 0) / 2)
+  min(wanted, under_half(piece))
 }
 
 // How many blobs the player's piece would plant where it is.
@@ -104,9 +107,9 @@ spec fn is_free(dough: Dough, i: Int) -> Bool {
   0 <= i < dough.blobs.size and dough.shape.leads(i) and not dough.blobs[i].is_planted
 }
 
-// How many blobs a further press would plant. What's left free has to stay the larger part.
+// How many blobs a further press would plant.
 pub fn growth(dough: Dough) -> Size {
-  room = max(dough.shape.lead_size() - 1, 0) / 2 - planted(dough).size
+  room = under_half(dough.shape.lead_size()) - planted(dough).size
   room.clamp(0, blobs_a_further_press)
 }
 

@@ -13,6 +13,7 @@ import ./lump
 import ./muscle
 import ./ooze { Hold }
 import ./order
+import ./planting { Planting }
 import ./shape { Body }
 import ./solid { Solid }
 import ./spoon { Spoon }
@@ -27,9 +28,8 @@ const ticks_between_bites = 4
 // A blob that loses this much gas at once lets out a puff.
 const noticeable_gas = 90
 
-// Planted blobs wait this long for the rest to tear away, and hold on a little after it has.
-const planting_ticks = 480
-const settling_ticks = 45
+// The starter has been in its jar all day, so it's given this long to settle into it.
+const jar_settling_ticks = 45
 
 // The night ends once the dough has been settling in the basket for this long.
 pub const nestling_ticks = 150
@@ -54,10 +54,8 @@ pub type Night {
   pub readonly ending: Ending? = none,
   // How long the dough has been settling in the basket.
   pub readonly nestled_ticks: Int = 0,
-  // How much longer the planted blobs will hold their ground.
-  planted_ticks: Int = 0,
-  // Whether the latest lump has torn off. It stays planted for a moment, and may be touched again.
-  has_torn: Bool = false,
+  // The stage that the latest lump is at.
+  planting: Planting = :idle,
   // This is 1 if the dough was last drawn to the right, and -1 if to the left.
   facing: F64 = 1.0,
 }
@@ -66,7 +64,7 @@ pub type Night {
   // Every blob that it has lost lies in the kitchen as a crust.
   claim @dough.dried == @crusts.size
   // No blob stays planted once its time is up.
-  claim @planted_ticks > 0 or every blob in @dough.blobs { not blob.is_planted }
+  claim @planting is not :idle or every blob in @dough.blobs { not blob.is_planted }
 
 // Something that happened in a tick, for the page to show or play.
 pub type Happening = ate | landed | dried | tore | merged | spoon_down | latched
@@ -86,8 +84,7 @@ pub fn Night.new(day: Day, jar: Jar) -> Night {
   grains = jar.grains()
   var dough = Dough(kitchen.jar_places(grains.size), starting_gas, grains: grains), hold = Hold {}
 
-  // The starter has been in its jar all day, so it's given a moment to settle into it.
-  for ticks in 0..settling_ticks {
+  for ticks in 0..jar_settling_ticks {
     ooze.advance(edit dough, edit hold, Vector {}, kitchen.solids, ticks)
   }
 
@@ -152,17 +149,22 @@ pub fn Night.step(edit self, aim: Vector?) -> List<Event> {
   }
 
   // However the dough has torn, a player who can't steer most of their piece is soon let go.
-  claim if old @ending is none and old @planted_ticks > 0 { @planted_ticks < old @planted_ticks }
-  claim if old @ending is none and @is_pinned() { @planted_ticks < settling_ticks }
+  claim if old @ending is none and old @planting is not :idle {
+    @planting.ticks_left() < old @planting.ticks_left()
+  }
+
+  claim if old @ending is none and planting.is_pinned(@dough) {
+    @planting.ticks_left() < planting.lingering_ticks
+  }
 
   // A lump that has torn off can't be added to, whatever touches it afterward.
-  claim if old @ending is none and (@is_mostly_parted() or @is_pinned()) { @has_torn }
-  claim if old @has_torn { @has_torn and @attached_blobs() == 0 }
+  claim if old @ending is none and planting.has_torn_off(@dough) { @planting is :torn(_) }
+  claim if old @planting is not :attached(_) {
+    @planting is not :attached(_) and @attached_blobs() == 0
+  }
 
   // Any other can, until its time is up.
-  claim if @has_torn and not old @has_torn and @planted_ticks > 0 {
-    @is_mostly_parted() or @is_pinned()
-  }
+  claim if @planting is :torn(_) and old @planting is not :torn(_) { planting.has_torn_off(@dough) }
 
   // Only the physics moves a blob, and it's drawn toward the aim.
   claim if old @ending is none and @dough.dried == old @dough.dried {
@@ -189,7 +191,7 @@ pub fn Night.step(edit self, aim: Vector?) -> List<Event> {
   @dry(edit events)
   prove fate.is_accounted_for(@day, old @dough, @dough, gone)
   prove @dough.dried > old @dough.dried or not @dough.blobs.any(blob => blob.is_dry())
-  @loosen()
+  @planting.tick(edit @dough)
 
   // Letting go changes only which blobs are planted, so they're all still accounted for.
   prove fate.is_accounted_for(@day, old @dough, @dough, gone)
@@ -209,14 +211,10 @@ pub fn Night.sleep(edit self) {
   }
 }
 
-// How many of the player's blobs are planted, in a lump that's still attached.
-pub fn Night.attached_blobs(self) -> Size {
-  if @has_torn { 0 } else { lump.planted(@dough).size }
-}
+pub fn Night.attached_blobs(self) -> Size { @planting.attached_blobs(@dough) }
 
 pub fn Night.can_leave_lump(self) -> Bool {
-  if @ending is not none { return false }
-  if @attached_blobs() > 0 { lump.growth(@dough) > 0 } else { lump.size_for(@dough, @spoons) > 0 }
+  @ending is none and @planting.has_room(@dough, @spoons)
 }
 
 // Plants part of the dough, to be left behind when the rest is drawn away. If a lump is still
@@ -226,13 +224,7 @@ pub fn Night.leave_lump(edit self) {
   claim if not old @can_leave_lump() { identical(self, old self) }
 
   // It only marks blobs, and takes nothing from any of them.
-  claim identical(self, Night {
-    ..old self,
-    dough: @dough,
-    planted_ticks: @planted_ticks,
-    has_torn: @has_torn,
-  })
-
+  claim identical(self, Night { ..old self, dough: @dough, planting: @planting })
   claim identical(@dough.shape, old @dough.shape) and @dough.tally() == old @dough.tally()
   claim every i, was in old @dough.blobs {
     @dough.blobs[i] == Blob { ..was, is_planted: @dough.blobs[i].is_planted }
@@ -242,7 +234,7 @@ pub fn Night.leave_lump(edit self) {
   claim if old @can_leave_lump() { 0 < 2 * @attached_blobs() < @dough.shape.lead_size() }
 
   // Each press that plants anything starts the eight seconds again.
-  claim if old @can_leave_lump() { @planted_ticks == 8 * flow.ticks_a_second }
+  claim if old @can_leave_lump() { @planting.ticks_left() == 8 * flow.ticks_a_second }
 
   // No other piece has a blob planted by it.
   claim every i, was in old @dough.blobs {
@@ -273,32 +265,11 @@ pub fn Night.leave_lump(edit self) {
     lump.is_bowl_first(old @dough, @dough, @spoons)
   }
 
-  if not @can_leave_lump() { return }
-  if @attached_blobs() > 0 {
-    lump.enlarge(edit @dough, @spoons)
-  } else {
-    @dough.plant(lump.choose(@dough, @spoons, @facing))
-  }
-
-  @planted_ticks = planting_ticks
-  @has_torn = false
+  if @can_leave_lump() { @planting.press(edit @dough, @spoons, @facing) }
 }
 
 // Whether any of the player's piece is planted, even in what's left of a lump that has torn off.
-pub fn Night.is_tearing(self) -> Bool {
-  @dough.shape.members(@dough.shape.lead).any(i => @dough.blobs[i].is_planted)
-}
-
-// Whether most of the player's piece is planted.
-fn Night.is_pinned(self) -> Bool {
-  members = @dough.shape.members(@dough.shape.lead)
-  2 * members.count(i => @dough.blobs[i].is_planted) > members.size
-}
-
-// Whether most of the planted blobs are out of the player's piece.
-fn Night.is_mostly_parted(self) -> Bool {
-  2 * lump.planted(@dough).size < @dough.blobs.count(blob => blob.is_planted)
-}
+pub fn Night.is_tearing(self) -> Bool { not lump.planted(@dough).is_empty() }
 
 fn Night.move(edit self, aim: Vector?, edit events: List<Event>) {
   claim identical(self, Night {
@@ -347,29 +318,6 @@ fn Night.heading(self, aim: Vector?) -> Vector {
 }
 
 fn Night.solids(self) -> List<Solid> { kitchen.solids + @spoons.flat_map(it => it.solids()) }
-
-// The neck has torn once the planted blobs are either out of the player's piece, or most of it.
-fn Night.loosen(edit self) {
-  claim identical(self, Night {
-    ..old self,
-    dough: @dough,
-    planted_ticks: @planted_ticks,
-    has_torn: @has_torn,
-  })
-
-  claim identical(@dough.shape, old @dough.shape) and @dough.tally() == old @dough.tally()
-  claim every i, was in old @dough.blobs {
-    @dough.blobs[i] == Blob { ..was, is_planted: @dough.blobs[i].is_planted }
-  }
-
-  claim @dough.blobs.any(blob => blob.is_dry()) == (old @dough.blobs).any(blob => blob.is_dry())
-
-  if @planted_ticks == 0 { return }
-  if @is_mostly_parted() or @is_pinned() { @has_torn = true }
-  if not @is_tearing() or @is_pinned() { @planted_ticks = min(@planted_ticks, settling_ticks) }
-  @planted_ticks -= 1
-  if @planted_ticks == 0 { @dough.plant([]) }
-}
 
 fn Night.work_spoons(edit self, edit events: List<Event>) {
   claim identical(self, Night { ..old self, spoons: @spoons })
@@ -430,17 +378,18 @@ pub fn Night.is_in_basket(self) -> Bool {
   kitchen.basket_inside.has(@dough.lead().center) and @hold.footing.is_standing
 }
 
-fn Night.is_settling(self, aim: Vector?) -> Bool {
+// Whether this tick counts toward `nestled_ticks`.
+fn Night.is_nestling(self, aim: Vector?) -> Bool {
   @is_in_basket() and (aim is none or order.is_filled(@day, loaf.made_of(@dough, true)))
 }
 
 fn Night.look_for_morning(edit self, aim: Vector?) {
   claim identical(self, Night { ..old self, ending: @ending, nestled_ticks: @nestled_ticks })
-  claim @nestled_ticks == if @is_settling(aim) { old @nestled_ticks + 1 } else { 0 }
+  claim @nestled_ticks == if @is_nestling(aim) { old @nestled_ticks + 1 } else { 0 }
   claim @ending is not none or (@ticks < clock.dawn(@day) and not @dough.blobs.is_empty())
   claim if old @ending is none { @has_the_right_ending() }
 
-  @nestled_ticks = if @is_settling(aim) { @nestled_ticks + 1 } else { 0 }
+  @nestled_ticks = if @is_nestling(aim) { @nestled_ticks + 1 } else { 0 }
   if @dough.blobs.is_empty() {
     @ending = :dried_out
   } else if @nestled_ticks >= nestling_ticks or @ticks >= clock.dawn(@day) {
