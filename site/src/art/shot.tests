@@ -1,10 +1,11 @@
-import ../rules/night { heap_at, night_with }
+import ../rules/night { night_with }
+import ../rules/support/play { heap_at, rest }
 import ../rules/vector { xy }
 
 // The night of some dough that's dropped, and sleeps where it lands.
 fn dropped(places: [Vector]) -> Night {
   var staged = night_with(places)
-  for _ in 0..90 { _ = staged.step(none) }
+  rest(edit staged, 90)
   staged.sleep()
   staged
 }
@@ -23,7 +24,7 @@ fn missed_by_morning(staged: Night, screen: Vector, take points: List<Vector>) -
 }
 
 test "the morning shows dough that fell in the sink" {
-  staged = dropped(heap_at(1250.0, 680.0, size: 8))
+  staged = dropped(heap_at(xy(1250.0, 680.0), size: 8))
   expect missed_by_morning(staged, xy(1280.0, 720.0), [staged.dough.lead().center]) == []
 }
 
@@ -45,8 +46,8 @@ test "on any screen, the morning shows all of the trail and every blob" (
   has_lump_in_sink: Bool,
 ) {
   from = drops[drop % 5]
-  lump = heap_at(1340.0, 840.0, size: if has_lump_in_sink and from.x == 1250.0 { 2 } else { 0 })
-  staged = dropped(heap_at(from.x, from.y, size: 4) + lump)
+  lump = heap_at(xy(1340.0, 840.0), size: if has_lump_in_sink and from.x == 1250.0 { 2 } else { 0 })
+  staged = dropped(heap_at(from, size: 4) + lump)
   points = staged.trail.legs.flat_map(leg => leg) + staged.dough.shape.bodies.map(body => body.at)
   expect missed_by_morning(staged, xy(F64(width), F64(height)), points) == []
 }

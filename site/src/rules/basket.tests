@@ -5,8 +5,9 @@ import ./hint { hint_for }
 import ./jar
 import ./kitchen
 import ./loaf
-import ./night { Night, heap_at, night_with }
+import ./night { Night, night_with }
 import ./order
+import ./support/play { heap_at, push, rest, rest_until_morning, right, up }
 import ./vector { xy }
 import ./week
 
@@ -14,27 +15,26 @@ import ./week
 fn before_the_basket(size: Size) -> Night {
   grains = List.filled(4, Grain.seeds) + List.filled(size - 13, Grain.white)
   gas = min(700 * size / grains.size, 1000)
-  places = heap_at(3880.0, 720.0, size: grains.size)
+  places = heap_at(xy(3880.0, 720.0), size: grains.size)
   var night = night_with(places, gas: gas, day: :thursday, grains: grains)
   rest(edit night, 60)
   expect night.dough.lead().size == size and 69 <= night.dough.lead().rise_percent() <= 70
   night
 }
 
-fn rest(edit night: Night, ticks: Int) {
-  for _ in 0..ticks { _ = night.step(none) }
-}
-
-fn steer_up_and_right(edit night: Night) {
-  _ = night.step(night.dough.lead().center + xy(106.0, -106.0))
-  expect night.ending is none and night.ticks < 1200
+// Steers up and to the right until the dough's middle is so far along. The night has to go on.
+fn climb_to(edit night: Night, x: F64) {
+  while night.dough.lead().center.x < x {
+    push(edit night, up + right, 1)
+    expect night.ending is none and night.ticks < 1200
+  }
 }
 
 fn is_marked(night: Night) -> Bool { order.Part.from_basket.is_met_by(loaf.bake_now(night)) }
 
 // It goes on until it has dropped off the basket's side, and landed.
 fn climb_in(edit night: Night) {
-  while night.dough.lead().center.x < 4080.0 { steer_up_and_right(edit night) }
+  climb_to(edit night, 4080.0)
   expect is_marked(night)
 }
 
@@ -42,7 +42,7 @@ test "on Thursday, dough that stops in the basket for up to two seconds still ge
   var night = before_the_basket(each(29, 39, 59))
   climb_in(edit night)
   rest(edit night, each(30, 60, 120))
-  while night.dough.lead().center.x < 4290.0 { steer_up_and_right(edit night) }
+  climb_to(edit night, 4290.0)
   expect night.dough.lead().center.y < kitchen.bread_bin.top
 }
 
@@ -51,7 +51,7 @@ test "too risen dough that's let go in the basket is warned, and is baked 2.5 se
   climb_in(edit night)
   for _ in 0..150 {
     expect night.ending is none and hint_for(night).words.contains("will miss the order")
-    _ = night.step(none)
+    rest(edit night, 1)
   }
 
   expect night.ending == :in_basket and order.missed(:thursday, loaf.bake(night)) == [:dense]
@@ -72,7 +72,7 @@ test "with a finger held on it, it stays marked as in the basket, and is told to
 }
 
 test "a loaf that fills the order is baked 2.5 seconds after it lands, with the pointer still held" {
-  var night = night_with(heap_at(3880.0, 720.0))
+  var night = night_with(heap_at(xy(3880.0, 720.0)))
   middle = kitchen.basket.center()
   while not is_marked(night) { _ = night.step(middle) }
   for _ in 1..150 {
@@ -85,21 +85,21 @@ test "a loaf that fills the order is baked 2.5 seconds after it lands, with the 
 
 test "a nudge in the basket starts the 2.5 seconds again on Friday, and not on Monday" {
   day = each(Day.monday, :friday)
-  var night = night_with(heap_at(4090.0, 720.0), day: day)
+  var night = night_with(heap_at(xy(4090.0, 720.0)), day: day)
   rest(edit night, 120)
-  for _ in 0..6 { _ = night.step(night.dough.lead().center + xy(150.0, 0.0)) }
+  push(edit night, right, 6)
   let_go_at = night.ticks
-  while night.ending is none { _ = night.step(none) }
+  rest_until_morning(edit night)
   expect night.ticks == if day == :monday { 150 } else { let_go_at + 150 }
   expect loaf.bake(night).is_from_basket and loaf.bake(night).grams() == 320
 }
 
 test "blobs that are planted in the basket don't put off the morning, and are baked with the rest" {
-  var night = night_with(heap_at(4090.0, 720.0))
+  var night = night_with(heap_at(xy(4090.0, 720.0)))
   rest(edit night, 60)
   night.leave_lump()
   expect night.attached_blobs() == 10
-  while night.ending is none { _ = night.step(none) }
+  rest_until_morning(edit night)
   expect night.ticks == 150 and loaf.bake(night).grams() == 320
   expect week.scraping_after(night)
     == jar.Scraping { jar: jar.all_white(24), scraped: 0, fed: 24, left_to_dry: 0 }
@@ -107,7 +107,7 @@ test "blobs that are planted in the basket don't put off the morning, and are ba
 
 test "dawn finds dough in the basket, even while it's steered with a loaf that misses the order" {
   set_time_limit(120s)
-  var night = night_with(heap_at(4090.0, 720.0, size: 8), day: :friday)
+  var night = night_with(heap_at(xy(4090.0, 720.0), size: 8), day: :friday)
   while night.ending is none { _ = night.step(xy(4090.0, 710.0)) }
   expect night.ending == :in_basket and night.ticks == 4 * 60 * 60
 }

@@ -1,96 +1,93 @@
 import ./day { Day }
 import ./dough
+import ./night { latch, night_with }
 import ./spoon
-import ./vector
-import ./night { heap_at, latch, leap_off_the_bread_bin, night_with }
+import ./support/play {
+  bowls, draw_to, first_bowl, heap_at, leap_off_the_bread_bin, push, rest, right, second_bowl,
+}
+import ./vector { Vector, xy }
 
 // The hint for dough that has just been put down on a point.
-fn hint_on(day: Day, x: F64, y: F64, size: Size, gas: dough.Gas) -> Hint {
-  var staged = night_with(heap_at(x, y, size: size), gas: gas, day: day)
-  for _ in 0..10 { _ = staged.step(none) }
+fn hint_on(day: Day, at: Vector, size: Size, gas: dough.Gas) -> Hint {
+  var staged = night_with(heap_at(at, size: size), gas: gas, day: day)
+  rest(edit staged, 10)
   hint_for(staged)
 }
 
-fn hint_at(x: F64, y: F64, size: Size, gas: dough.Gas) -> Hint { hint_on(:monday, x, y, size, gas) }
+fn hint_at(at: Vector, size: Size, gas: dough.Gas) -> Hint { hint_on(:monday, at, size, gas) }
 
 test hint_at {
-  190.0, 510.0, 32, 0     => :steer
-  420.0, 720.0, 32, 0     => :eat
-  840.0, 720.0, 32, 0     => :squeeze
-  1115.0, 636.0, 16, 0    => :cling
-  1250.0, 840.0, 32, 0    => :soap
-  1850.0, 720.0, 32, 0    => :find_spoon
-  1690.0, 694.0, 25, 0    => :leave_lump
-  1690.0, 694.0, 24, 0    => :too_small
-  2260.0, 720.0, 32, 0    => :warm_up
-  2260.0, 720.0, 32, 1000 => :flame
-  2420.0, 720.0, 32, 0    => :flame
-  2600.0, 720.0, 32, 1000 => :climb
-  3190.0, 454.0, 40, 0    => :too_small
-  3860.0, 720.0, 32, 0    => :basket
-  4090.0, 720.0, 32, 0    => :nestle
+  xy(190.0, 510.0), 32, 0     => :steer
+  xy(420.0, 720.0), 32, 0     => :eat
+  xy(840.0, 720.0), 32, 0     => :squeeze
+  xy(1115.0, 636.0), 16, 0    => :cling
+  xy(1250.0, 840.0), 32, 0    => :soap
+  xy(1850.0, 720.0), 32, 0    => :find_spoon
+  first_bowl, 25, 0           => :leave_lump
+  first_bowl, 24, 0           => :too_small
+  xy(2260.0, 720.0), 32, 0    => :warm_up
+  xy(2260.0, 720.0), 32, 1000 => :flame
+  xy(2420.0, 720.0), 32, 0    => :flame
+  xy(2600.0, 720.0), 32, 1000 => :climb
+  second_bowl, 40, 0          => :too_small
+  xy(3860.0, 720.0), 32, 0    => :basket
+  xy(4090.0, 720.0), 32, 0    => :nestle
 }
 
 test hint_on {
-  :tuesday, 1690.0, 694.0, 36, 0      => :too_small
-  :tuesday, 1690.0, 694.0, 37, 0      => :leave_lump
-  :tuesday, 3190.0, 454.0, 56, 0      => :too_small
-  :tuesday, 3190.0, 454.0, 57, 0      => :leave_lump
-  :tuesday, 3860.0, 720.0, 32, 0      => :check_order
-  :tuesday, 4090.0, 720.0, 32, 0      => :not_as_ordered
-  :wednesday, 2050.0, 720.0, 32, 0    => :dash
-  :wednesday, 2260.0, 720.0, 32, 0    => :dash
-  :wednesday, 2420.0, 720.0, 32, 0    => :dash
-  :wednesday, 2260.0, 720.0, 32, 1000 => :flame
-  :wednesday, 2600.0, 720.0, 32, 0    => :by_the_pot
-  :wednesday, 2600.0, 720.0, 32, 1000 => :climb
-  :wednesday, 2860.0, 330.0, 32, 1000 => :descend
-  :wednesday, 4090.0, 720.0, 24, 1000 => :nestle
-  :thursday, 2260.0, 720.0, 32, 0     => :warm_up
-  :thursday, 2860.0, 330.0, 32, 1000  => :stay_dense
-  :thursday, 3860.0, 720.0, 32, 500   => :leap
-  :thursday, 3860.0, 720.0, 32, 0     => :check_order
-  :thursday, 4090.0, 720.0, 32, 200   => :too_risen
-  :thursday, 4090.0, 720.0, 32, 190   => :not_as_ordered
-  :friday, 3860.0, 720.0, 32, 500     => :check_order
+  :tuesday, first_bowl, 36, 0             => :too_small
+  :tuesday, first_bowl, 37, 0             => :leave_lump
+  :tuesday, second_bowl, 56, 0            => :too_small
+  :tuesday, second_bowl, 57, 0            => :leave_lump
+  :tuesday, xy(3860.0, 720.0), 32, 0      => :check_order
+  :tuesday, xy(4090.0, 720.0), 32, 0      => :not_as_ordered
+  :wednesday, xy(2050.0, 720.0), 32, 0    => :dash
+  :wednesday, xy(2260.0, 720.0), 32, 0    => :dash
+  :wednesday, xy(2420.0, 720.0), 32, 0    => :dash
+  :wednesday, xy(2260.0, 720.0), 32, 1000 => :flame
+  :wednesday, xy(2600.0, 720.0), 32, 0    => :by_the_pot
+  :wednesday, xy(2600.0, 720.0), 32, 1000 => :climb
+  :wednesday, xy(2860.0, 330.0), 32, 1000 => :descend
+  :wednesday, xy(4090.0, 720.0), 24, 1000 => :nestle
+  :thursday, xy(2260.0, 720.0), 32, 0     => :warm_up
+  :thursday, xy(2860.0, 330.0), 32, 1000  => :stay_dense
+  :thursday, xy(3860.0, 720.0), 32, 500   => :leap
+  :thursday, xy(3860.0, 720.0), 32, 0     => :check_order
+  :thursday, xy(4090.0, 720.0), 32, 200   => :too_risen
+  :thursday, xy(4090.0, 720.0), 32, 190   => :not_as_ordered
+  :friday, xy(3860.0, 720.0), 32, 500     => :check_order
 }
 
 fn hint_after(edit staged: Night, x: F64, y: F64, ticks: Int) -> Hint {
-  for _ in 0..ticks { _ = staged.step(vector.xy(x, y)) }
+  draw_to(edit staged, x, y, ticks)
   hint_for(staged)
 }
 
 test "following the hints works the spoon, latches the gate and gets the lump back" {
-  var staged = night_with(heap_at(1690.0, 694.0, size: 48), gas: 700)
-  expect hint_after(edit staged, 1690.0, 670.0, 30) == :leave_lump
+  var staged = night_with(heap_at(first_bowl, size: 48), gas: 700)
+  expect hint_after(edit staged, first_bowl.x, 670.0, 30) == :leave_lump
   staged.leave_lump()
   expect hint_for(staged) == :pull_away
   expect hint_after(edit staged, 1870.0, 690.0, 120) == :go_through
   expect hint_after(edit staged, 2035.0, 690.0, 150) == :ring
   expect hint_after(edit staged, 2035.0, 540.0, 90) == :fetch
-  expect hint_after(edit staged, 1690.0, 670.0, 300) != :fetch
+  expect hint_after(edit staged, first_bowl.x, 670.0, 300) != :fetch
 }
 
 // Dough that has crawled up to a spoon from the left, until its middle is so far past the bowl's.
 fn walk_to_spoon(which: Int, size: Size, past_middle: F64, day: Day = :monday) -> Night {
   base = spoon.spoons(day)[which].base
-  var staged = night_with(heap_at(base.x - 140.0, base.y, size: size), day: day)
-  for _ in 0..30 { _ = staged.step(none) }
-  while staged.dough.lead().center.x < base.x + past_middle { walk_on(edit staged, 1) }
+  var staged = night_with(heap_at(base - xy(140.0, 0.0), size: size), day: day)
+  rest(edit staged, 30)
+  while staged.dough.lead().center.x < base.x + past_middle { push(edit staged, right, 1) }
   staged
-}
-
-fn walk_on(edit staged: Night, ticks: Int) {
-  for _ in 0..ticks {
-    _ = staged.step(staged.dough.lead().center + vector.xy(150.0, 0.0))
-  }
 }
 
 test "a lump that's left as soon as the hint says so holds the spoon down" {
   var staged = walk_to_spoon(1, 42, -100.0)
-  while hint_for(staged) != :leave_lump { walk_on(edit staged, 1) }
+  while hint_for(staged) != :leave_lump { push(edit staged, right, 1) }
   staged.leave_lump()
-  walk_on(edit staged, 200)
+  push(edit staged, right, 200)
   expect staged.spoons[1].is_down() and staged.dough.lead().center.x > 3300.0
 }
 
@@ -105,7 +102,7 @@ test "wherever on a spoon the hint asks for a lump, the least that can be spared
   }
 
   staged.leave_lump()
-  walk_on(edit staged, 150)
+  push(edit staged, right, 150)
   expect staged.spoons[which].is_down()
   expect not staged.spoons[which].holds(staged.dough.lead().center)
 }
@@ -113,9 +110,10 @@ test "wherever on a spoon the hint asks for a lump, the least that can be spared
 // Dough that's under a ring, with the gate held up by a lump.
 fn under_ring(which: Int, size: Size, gas: dough.Gas, day: Day = :monday) -> Night {
   it = spoon.spoons(day)[which]
-  lump = heap_at(it.base.x, it.base.y - 26.0, size: it.needs)
-  var staged = night_with(heap_at(it.ring.x + 20.0, 720.0, size: size) + lump, gas: gas, day: day)
-  for _ in 0..45 { _ = staged.step(none) }
+  lump = heap_at(bowls[which], size: it.needs)
+  var staged =
+    night_with(heap_at(xy(it.ring.x + 20.0, 720.0), size: size) + lump, gas: gas, day: day)
+  rest(edit staged, 45)
   staged
 }
 
@@ -142,8 +140,8 @@ test "any dough that's told to stretch up to a ring can pull it, and risen dough
 
 // Dough that has left a lump on the first spoon, and crawled on to the gate.
 fn at_first_gate(size: Size) -> Night {
-  var staged = night_with(heap_at(1690.0, 694.0, size: size))
-  for _ in 0..60 { _ = staged.step(none) }
+  var staged = night_with(heap_at(first_bowl, size: size))
+  rest(edit staged, 60)
   staged.leave_lump()
   _ = hint_after(edit staged, 1900.0, 700.0, 180)
   staged
@@ -165,19 +163,18 @@ test "the hint says that a lump is too light as soon as it has dried to less tha
   var staged = at_first_gate(25)
   while staged.dough.dried == 0 {
     expect hint_for(staged) == :go_through
-    _ = staged.step(none)
+    rest(edit staged, 1)
   }
 
   expect says_too_light(hint_for(staged))
 }
 
 // Dough that has just been put down on a point, with a lump in a spoon's bowl unless its size is 0.
-fn with_lump(at: vector.Vector, which: Int, lump: Size, is_latched: Bool) -> Night {
+fn with_lump(at: Vector, which: Int, lump: Size, is_latched: Bool) -> Night {
   base = spoon.spoons(:monday)[which].base
-  var staged =
-    night_with(heap_at(at.x, at.y, size: 32) + heap_at(base.x, base.y - 12.0, size: lump))
+  var staged = night_with(heap_at(at, size: 32) + heap_at(base - xy(0.0, 12.0), size: lump))
   if is_latched { latch(edit staged, which) }
-  _ = staged.step(none)
+  rest(edit staged, 1)
   expect staged.dough.lead().size >= 32
     and staged.dough.blobs.size - staged.dough.lead().size == lump
   staged
@@ -189,10 +186,10 @@ test "short of a gate that isn't latched, a lump is called too light just when i
 
   // The last hangs over the rim, where some of it adds to the spoon's load.
   near_side = [
-    it.base - vector.xy(150.0, 0.0),
-    it.base + vector.xy(150.0, 0.0),
-    vector.xy(it.gate_x - 70.0, 720.0),
-    it.base + vector.xy(80.0, -90.0),
+    it.base - xy(150.0, 0.0),
+    it.base + xy(150.0, 0.0),
+    xy(it.gate_x - 70.0, 720.0),
+    it.base + xy(80.0, -90.0),
   ]
 
   for lump in 0..=24 {
@@ -202,7 +199,7 @@ test "short of a gate that isn't latched, a lump is called too light just when i
       expect (hint == :go_through) == (lump >= it.needs and not is_latched)
     }
 
-    for at in [it.base - vector.xy(0.0, 80.0), vector.xy(it.gate_x + 70.0, 720.0)] {
+    for at in [it.base - xy(0.0, 80.0), xy(it.gate_x + 70.0, 720.0)] {
       expect not says_too_light(hint_for(with_lump(at, which, lump, is_latched)))
     }
   }
@@ -214,11 +211,11 @@ fn says_climb_back(hint: Hint) -> Bool {
 
 test "below the second spoon, the hint says how to get back up, and that way leads to the bowl" {
   (size, x) = (each(55, 45, 70), each(3560.0, 3100.0))
-  var staged = night_with(heap_at(x, 720.0, size: size))
+  var staged = night_with(heap_at(xy(x, 720.0), size: size))
   expect says_climb_back(hint_after(edit staged, x, 700.0, 30))
   expect says_climb_back(hint_after(edit staged, 3390.0, 570.0, 600))
   _ = hint_after(edit staged, 3320.0, 400.0, 180)
-  expect hint_after(edit staged, 3190.0, 430.0, 180) == :leave_lump
+  expect hint_after(edit staged, second_bowl.x, 430.0, 180) == :leave_lump
 }
 
 test "the way back up is given just when it's needed, along with any word on a light lump" {
@@ -228,8 +225,8 @@ test "the way back up is given just when it's needed, along with any word on a l
   // Under the shelf and hanging from it, on the toaster and over it, and on to the gate.
   below = [
     (3040.0, 720.0),
-    (3190.0, 720.0),
-    (3190.0, 560.0),
+    (second_bowl.x, 720.0),
+    (second_bowl.x, 560.0),
     (3385.0, 622.0),
     (3410.0, 540.0),
     (3560.0, 720.0),
@@ -237,7 +234,7 @@ test "the way back up is given just when it's needed, along with any word on a l
   ]
 
   for (x, y) in below {
-    hint = hint_for(with_lump(vector.xy(x, y), 1, lump, is_latched))
+    hint = hint_for(with_lump(xy(x, y), 1, lump, is_latched))
     expect says_climb_back(hint) == is_shut and says_too_light(hint) == (is_shut and lump > 0)
   }
 
@@ -253,7 +250,7 @@ test "the way back up is given just when it's needed, along with any word on a l
   ]
 
   for (x, y) in elsewhere {
-    expect not says_climb_back(hint_for(with_lump(vector.xy(x, y), 1, lump, is_latched)))
+    expect not says_climb_back(hint_for(with_lump(xy(x, y), 1, lump, is_latched)))
   }
 }
 
@@ -280,7 +277,8 @@ test "on Wednesday the hints lead flat dough to the pot, and it can come back fo
 
 test "on Thursday, a few leaps off the bread bin make dough of any size dense" {
   set_time_limit(120s)
-  var staged = night_with(heap_at(3900.0, 720.0, size: each(16, 40, 90)), gas: 1000, day: :thursday)
+  var staged =
+    night_with(heap_at(xy(3900.0, 720.0), size: each(16, 40, 90)), gas: 1000, day: :thursday)
   expect hint_after(edit staged, 3900.0, 700.0, 60) == :leap
   for _ in 0..5 { leap_off_the_bread_bin(edit staged) }
   expect staged.ending is none and staged.dough.lead().rise_percent() < 20
@@ -288,8 +286,8 @@ test "on Thursday, a few leaps off the bread bin make dough of any size dense" {
 }
 
 test "before the basket, the hint to pull away wins over the hint to leap" {
-  var staged = night_with(heap_at(3880.0, 720.0), gas: 700, day: :thursday)
-  for _ in 0..60 { _ = staged.step(none) }
+  var staged = night_with(heap_at(xy(3880.0, 720.0)), gas: 700, day: :thursday)
+  rest(edit staged, 60)
   expect staged.dough.fed == 9 and hint_for(staged) == :leap
   expect Hint.leap.words.contains("Climb the bread bin, and leap")
   staged.leave_lump()
@@ -297,10 +295,10 @@ test "before the basket, the hint to pull away wins over the hint to leap" {
 }
 
 test "in the basket, the warning about the order wins over the hint to pull away" {
-  var staged = night_with(heap_at(4090.0, 720.0), gas: 700, day: :thursday)
-  for _ in 0..60 { _ = staged.step(none) }
+  var staged = night_with(heap_at(xy(4090.0, 720.0)), gas: 700, day: :thursday)
+  rest(edit staged, 60)
   expect hint_for(staged).words.contains("too risen, so staying will miss the order")
   staged.leave_lump()
-  for _ in 0..30 { _ = staged.step(none) }
+  rest(edit staged, 30)
   expect staged.is_tearing() and hint_for(staged) == :too_risen
 }

@@ -1,6 +1,7 @@
 import ./dough { Exposure }
 import ./kitchen
 import ./night { Night }
+import ./support/play { draw_to, rest }
 import ./vector { xy }
 
 fn blend(white: Size, wholemeal: Size, rye: Size, seeds: Size) -> List<Grain> {
@@ -72,10 +73,10 @@ fn rests_and_pours(jar: Jar) {
   for _ in 0..180 {
     expect night.dough.lead().size == jar.size() and night.dough.lead().rise_percent() == 35
     expect night.dough.shape.bodies.all(body => kitchen.jar_inside.has(body.at))
-    _ = night.step(none)
+    rest(edit night, 1)
   }
 
-  for _ in 0..360 { _ = night.step(xy(520.0, 450.0)) }
+  draw_to(edit night, 520.0, 450.0, 360)
   expect night.dough.lead().center.distance_to(xy(520.0, 700.0)) < 30.0
   expect night.dough.shape.lumps().is_empty()
 }

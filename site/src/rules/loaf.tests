@@ -1,4 +1,6 @@
-import ./night { heap_at, night_with }
+import ./night { night_with }
+import ./support/play { heap_at, rest }
+import ./vector { xy }
 
 fn name_of(blobs: Int, rise_percent: Int, wholemeal: Int, rye: Int, seeds: Int) -> Text {
   Loaf { blobs, rise_percent, wholemeal, rye, seeds }.name()
@@ -25,8 +27,8 @@ test "each rosette is won at just the figure that it names" {
 test "the loaf has the flour that was eaten, but not the lump that was left" {
   // The larger piece is put down on six pinches of wholemeal.
   var staged =
-    night_with(heap_at(885.0, 720.0, size: 24) + heap_at(420.0, 720.0, size: 8), gas: 500)
-  for _ in 0..60 { _ = staged.step(none) }
+    night_with(heap_at(xy(885.0, 720.0), size: 24) + heap_at(xy(420.0, 720.0), size: 8), gas: 500)
+  rest(edit staged, 60)
   staged.sleep()
   expect bake(staged) == Loaf { blobs: 30, rise_percent: 40, wholemeal: 6 }
 }

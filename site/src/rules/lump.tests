@@ -2,34 +2,24 @@
 import ./day { Day }
 import ./dough { Gas }
 import ./loaf
-import ./night { Night, heap_at, hold_still, night_with }
+import ./night { Night, night_with }
 import ./order
+import ./support/play {
+  down, first_bowl, heap_at, hold_still, left, push, rest, right, second_bowl, seconds,
+}
 
 const counter = xy(400.0, 720.0)
 const far_from_flour = xy(100.0, 720.0)
-const first_bowl = xy(1690.0, 694.0)
-const second_bowl = xy(3190.0, 454.0)
-
-fn rest(edit night: Night, ticks: Int) {
-  for _ in 0..ticks { _ = night.step(none) }
-}
-
-// Draws the dough along, as the keys do.
-fn pull(edit night: Night, way: F64, ticks: Int) {
-  for _ in 0..ticks {
-    _ = night.step(night.dough.lead().center + xy(150.0 * way, 0.0))
-  }
-}
 
 // Pulls until the very tick in which the lump tears off.
-fn tear(edit night: Night, way: F64 = 1.0) {
+fn tear(edit night: Night, way: Vector = right) {
   start = night.ticks
-  while night.attached_blobs() > 0 { pull(edit night, way, 1) }
+  while night.attached_blobs() > 0 { push(edit night, way, 1) }
   expect night.ticks - start < 300
 }
 
 fn settled(at: Vector, size: Size, day: Day = :monday, gas: Gas = 0) -> Night {
-  var night = night_with(heap_at(at.x, at.y, size: size), gas: gas, day: day)
+  var night = night_with(heap_at(at, size: size), gas: gas, day: day)
   rest(edit night, 90)
   expect night.dough.lead().size == size
   night
@@ -75,9 +65,9 @@ test "on Thursday three presses hold the first gate up for 40 seconds, and one p
   presses = each(1, 3)
   var night = settled(first_bowl, 60, day: :thursday)
   expect press(edit night, presses) == [16, 20, 24][..presses]
-  pull(edit night, 1.0, 120)
+  push(edit night, right, 120)
   expect night.attached_blobs() == 0 and not night.spoons[0].holds(night.dough.lead().center)
-  rest(edit night, 40 * 60)
+  rest(edit night, seconds(40.0))
   expect night.spoons[0].is_down() == (presses == 3)
   expect (night.spoons[0].lift == 1.0) == (presses == 3)
 }
@@ -99,9 +89,9 @@ test "on Wednesday two presses and one tear take 36 blobs down to the order's we
 test "a further press starts the eight seconds again, even at their last tick, and then all lets go" {
   var night = settled(counter, 60)
   night.leave_lump()
-  rest(edit night, each(6 * 60, 8 * 60 - 1))
+  rest(edit night, each(seconds(6.0), seconds(8.0) - 1))
   night.leave_lump()
-  rest(edit night, 8 * 60 - 1)
+  rest(edit night, seconds(8.0) - 1)
   expect night.attached_blobs() == 19 and all_planted(night).size == 19
   rest(edit night, 1)
   expect night.attached_blobs() == 0 and all_planted(night) == []
@@ -112,7 +102,7 @@ test "a further press starts the eight seconds again, even at their last tick, a
 test "the last press stops short of half, and one after it doesn't start the eight seconds again" {
   var night = settled(counter, 60)
   expect press(edit night, 6) == [15, 19, 23, 27, 29, 29] and not night.can_leave_lump()
-  rest(edit night, 8 * 60 - 30)
+  rest(edit night, seconds(8.0) - 30)
   expect all_planted(night) == [] and night.can_leave_lump()
 }
 
@@ -120,7 +110,7 @@ test "a press just after a tear starts a new lump, and adds nothing to the old o
   var night = settled(far_from_flour, 58)
   expect press(edit night, 1) == [14]
   tear(edit night)
-  pull(edit night, 1.0, each(0, 10))
+  push(edit night, right, each(0, 10))
   expect night.dough.lead().size == 44 and all_planted(night).size == 14
   night.leave_lump()
   expect night.attached_blobs() == 11 and all_planted(night).size == 11
@@ -131,16 +121,16 @@ test "a lump that has torn off isn't added to, even if it's touched while it's s
   var night = settled(counter, 40)
   expect press(edit night, 2) == [10, 14]
   tear(edit night)
-  while night.dough.lead().size < 40 { pull(edit night, -1.0, 1) }
+  while night.dough.lead().size < 40 { push(edit night, left, 1) }
   expect all_planted(night).size == 14 and night.attached_blobs() == 0
   expect press(edit night, 1) == [10]
 }
 
 test "a player who's left with the lump starts a new one" {
-  var night = night_with(heap_at(3150.0, 454.0, size: 44))
+  var night = night_with(heap_at(second_bowl + left * 40.0, size: 44))
   hold_still(edit night, 90)
   night.leave_lump()
-  while night.attached_blobs() > 0 { _ = night.step(night.dough.lead().center + xy(106.0, 106.0)) }
+  while night.attached_blobs() > 0 { push(edit night, down + right, 1) }
   expect night.is_tearing() and all_planted(night).size == 21
   usual = (night.dough.lead().size - 1) / 2
   expect press(edit night, 1) == [usual]
@@ -148,10 +138,10 @@ test "a player who's left with the lump starts a new one" {
 
 test "a lump that has torn off but for one blob isn't added to" {
   // That blob is caught on top of the bowls.
-  var night = night_with(heap_at(1110.0, 636.0, size: 72), gas: 900)
+  var night = night_with(heap_at(xy(1110.0, 636.0), size: 72), gas: 900)
   rest(edit night, 90)
   night.leave_lump()
-  tear(edit night, way: -1.0)
+  tear(edit night, way: left)
   expect planted(night.dough).size == 1 and all_planted(night).size > 10
   usual = night.dough.lead().size / 4
   expect press(edit night, 1) == [usual]
@@ -160,7 +150,7 @@ test "a lump that has torn off but for one blob isn't added to" {
 test "after turning round, the new blobs still lie beside the lump" {
   var night = settled(counter, 60)
   night.leave_lump()
-  pull(edit night, -1.0, each(5, 40, 70))
+  push(edit night, left, each(5, 40, 70))
   night.leave_lump()
   expect night.attached_blobs() == 19 and is_one_piece(night, all_planted(night))
 }
@@ -169,7 +159,7 @@ test "once the player's middle has left the bowl, the new blobs still come from 
   var night = settled(first_bowl, 60, day: :thursday)
   night.leave_lump()
   (bowl, before) = (night.spoons[0], all_planted(night))
-  while bowl.holds(night.dough.lead().center) { pull(edit night, -1.0, 1) }
+  while bowl.holds(night.dough.lead().center) { push(edit night, left, 1) }
   night.leave_lump()
   added = all_planted(night).filter(i => not before.has(i))
   expect added.size == 4 and added.all(i => bowl.holds(night.dough.shape.bodies[i].at))
@@ -177,15 +167,15 @@ test "once the player's middle has left the bowl, the new blobs still come from 
 
 test "even the largest lump stays where it's planted, and the player carries on with the rest" {
   set_time_limit(120s)
-  (at, size, way) = (each(counter, first_bowl, second_bowl), each(41, 60, 72), each(1.0, -1.0))
+  (at, size, way) = (each(counter, first_bowl, second_bowl), each(41, 60, 72), each(right, left))
   var night = settled(at, size, day: :tuesday, gas: each(0, 900))
   most = (size - 1) / 2
   expect press(edit night, 6)[5] == most
   lump = all_planted(night)
   tear(edit night, way: way)
-  pull(edit night, way, 40)
+  push(edit night, way, 40)
   expect lump.all(i => not night.dough.shape.leads(i))
-  expect (night.dough.lead().center.x - at.x) * way > 90.0
+  expect (night.dough.lead().center - at).along(way) > 90.0
   expect at == counter or night.spoons.any(it => it.load >= most)
 }
 
@@ -262,12 +252,12 @@ test "however it's played, each press plants what a plain account of the lump sa
 ) {
   set_time_limit(120s)
   start = places[place % 5]
-  var night = night_with(heap_at(start.x, start.y, size: 16 + extra), gas: gas, day: day)
+  var night = night_with(heap_at(start, size: 16 + extra), gas: gas, day: day)
   var model = Model {}
   for turn in turns {
     for _ in 0..turn.presses { model.press(edit night) }
     for _ in 0..turn.ticks {
-      _ = night.step(night.dough.lead().center + xy(F64(turn.x), F64(turn.y)) * 150.0)
+      push(edit night, xy(F64(turn.x), F64(turn.y)), 1)
       model.watch(night)
     }
   }

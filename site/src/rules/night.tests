@@ -1,16 +1,10 @@
 import ./loaf
 import ./order
+import ./support/play {
+  down, draw_to, first_bowl, heap_at, hold_still, leap_off_the_bread_bin, left, push, rest, right,
+  second_bowl, seconds, up,
+}
 import ./vector { xy }
-
-// Draws the dough toward a point for some seconds.
-fn Night.draw_to(edit self, x: F64, y: F64, seconds: F64) {
-  for _ in 0..(seconds * 60.0).to_int_clamped() { _ = @step(xy(x, y)) }
-}
-
-// Blobs that stand on one point.
-pub fn heap_at(x: F64, y: F64, size: Size = 40) -> List<Vector> {
-  List.filled_by(size, i => xy(x - 45.0 + F64(i % 8) * 13.0, y - 8.0 - F64(i / 8) * 13.0))
-}
 
 // A night that begins somewhere other than the jar.
 pub fn night_with(
@@ -30,48 +24,44 @@ pub fn night_with(
 
 pub fn latch(edit night: Night, which: Int) { night.spoons[which].is_latched = true }
 
-fn Night.rest(edit self, seconds: F64) {
-  for _ in 0..(seconds * 60.0).to_int_clamped() { _ = @step(none) }
-}
-
 test "the starter stays in its jar until it's drawn out" {
   var night = Night(:monday, jar.mondays)
-  night.rest(3.0)
+  rest(edit night, seconds(3.0))
   expect night.dough.shape.bodies.all(body => kitchen.jar_inside.has(body.at))
-  night.draw_to(520.0, 450.0, 6.0)
+  draw_to(edit night, 520.0, 450.0, seconds(6.0))
   expect night.dough.lead().center.distance_to(xy(520.0, 700.0)) < 30.0
   expect night.dough.shape.lumps().is_empty()
 }
 
 test "the flour on the way down from the jar adds its eight blobs" {
   var night = Night(:monday, jar.mondays)
-  night.draw_to(520.0, 450.0, 6.0)
+  draw_to(edit night, 520.0, 450.0, seconds(6.0))
   expect night.dough.lead().size == 36 + 3 + 5
 }
 
 test "dough rises by the kettle, and not on the cold counter" {
-  var warm = night_with(heap_at(2260.0, 720.0)), cold = night_with(heap_at(420.0, 720.0))
-  warm.rest(6.0)
-  cold.rest(6.0)
+  var warm = night_with(heap_at(xy(2260.0, 720.0))), cold = night_with(heap_at(xy(420.0, 720.0)))
+  rest(edit warm, seconds(6.0))
+  rest(edit cold, seconds(6.0))
   expect warm.dough.lead().rise() > 0.95 and cold.dough.lead().gas == 0
   expect warm.dough.lead().height > cold.dough.lead().height * 1.5
 }
 
 test "on Wednesday dough stays flat by the kettle and rises by the pot, and Thursday's kettle is hot" {
-  var by_kettle = night_with(heap_at(2260.0, 720.0), day: :wednesday)
-  by_kettle.rest(6.0)
+  var by_kettle = night_with(heap_at(xy(2260.0, 720.0)), day: :wednesday)
+  rest(edit by_kettle, seconds(6.0))
   expect by_kettle.dough.lead().gas == 0 and by_kettle.dough.lead().size == 40
 
   (x, day) = each((2590.0, Day.wednesday), (2260.0, Day.thursday))
-  var warm = night_with(heap_at(x, 720.0), day: day)
-  warm.rest(6.0)
+  var warm = night_with(heap_at(xy(x, 720.0)), day: day)
+  rest(edit warm, seconds(6.0))
   expect warm.dough.lead().rise() > 0.95
 }
 
 // How risen full dough is after it's dropped from a height.
 fn rise_after_fall(height: F64) -> F64 {
-  var night = night_with(heap_at(590.0, 720.0 - height), gas: 1000)
-  night.rest(2.0)
+  var night = night_with(heap_at(xy(590.0, 720.0 - height)), gas: 1000)
+  rest(edit night, seconds(2.0))
   F64(night.dough.lead().gas) / 40000.0
 }
 
@@ -82,10 +72,10 @@ test "the longer the fall, the more gas it knocks out" {
 }
 
 test "a lump keeps for half a minute and then dries, while the player's piece stays moist" {
-  var night = night_with(heap_at(420.0, 720.0, size: 16) + heap_at(1800.0, 720.0, size: 8))
-  night.rest(29.0)
+  var night = night_with(heap_at(xy(420.0, 720.0), size: 16) + heap_at(xy(1800.0, 720.0), size: 8))
+  rest(edit night, seconds(29.0))
   expect night.dough.blobs.size == 24
-  night.rest(122.0)
+  rest(edit night, seconds(122.0))
   expect night.dough.blobs.size == 16 and night.dough.lead().size == 16
   expect night.crusts.size == 8 and night.crusts.all(crust => crust.x > 1400.0 and crust.y == 720.0)
 }
@@ -94,74 +84,74 @@ test "on Thursday a lump keeps for 14 seconds and is all crust by 76, and the pl
   set_time_limit(120s)
 
   // The lump has the least hardy blob there can be, which is the first, and the hardiest, the 29th.
-  lump = heap_at(1820.0, 720.0, size: 29)
-  var night = night_with(lump + heap_at(90.0, 720.0, size: 30), day: :thursday)
-  night.rest(14.0)
+  lump = heap_at(xy(1820.0, 720.0), size: 29)
+  var night = night_with(lump + heap_at(xy(90.0, 720.0), size: 30), day: :thursday)
+  rest(edit night, seconds(14.0))
   expect night.dough.dried == 0
-  night.rest(2.0)
+  rest(edit night, seconds(2.0))
   expect night.dough.dried > 0
-  night.rest(60.0)
+  rest(edit night, seconds(60.0))
   expect night.dough.shape.lumps().is_empty() and night.crusts.size == 29
   expect night.dough.lead().size == 30 and night.dough.blobs.all(blob => blob.thirst == 0)
 }
 
 test "on Friday the window is shut again, and a lump is whole after 29 seconds" {
-  lump = heap_at(1820.0, 720.0, size: 8)
-  var night = night_with(lump + heap_at(90.0, 720.0, size: 16), day: :friday)
-  night.rest(29.0)
+  lump = heap_at(xy(1820.0, 720.0), size: 8)
+  var night = night_with(lump + heap_at(xy(90.0, 720.0), size: 16), day: :friday)
+  rest(edit night, seconds(29.0))
   expect night.dough.dried == 0 and night.dough.blobs.size - night.dough.lead().size == 8
 }
 
 test "a dash through the flame costs some blobs, but not most" {
-  var night = night_with(heap_at(2260.0, 720.0))
-  night.draw_to(2620.0, 700.0, 4.0)
+  var night = night_with(heap_at(xy(2260.0, 720.0)))
+  draw_to(edit night, 2620.0, 700.0, seconds(4.0))
   expect 2 <= night.dough.dried <= 12 and night.dough.lead().center.x > 2560.0
 }
 
 test "a lump is left where it's planted, and can be collected again" {
-  var night = night_with(heap_at(400.0, 720.0))
-  night.rest(1.0)
+  var night = night_with(heap_at(xy(400.0, 720.0)))
+  rest(edit night, seconds(1.0))
   night.leave_lump()
-  night.draw_to(640.0, 700.0, 3.0)
+  draw_to(edit night, 640.0, 700.0, seconds(3.0))
   [lump] = night.dough.shape.lumps() else panic("there should be one lump")
   expect 10 <= night.dough.piece(lump).size <= 12 and night.dough.piece(lump).center.x < 400.0
-  night.draw_to(370.0, 700.0, 3.0)
+  draw_to(edit night, 370.0, 700.0, seconds(3.0))
   expect night.dough.lead().size == 40 + 5 + 4
 }
 
 test "crawling into a lump knocks no gas out of either piece" {
   (size, gas) = (each(16, 40), each(300, 1000))
   var night =
-    night_with(heap_at(60.0, 720.0, size: 12) + heap_at(190.0, 720.0, size: size), gas: gas)
-  night.rest(1.0)
+    night_with(heap_at(xy(60.0, 720.0), size: 12) + heap_at(xy(190.0, 720.0), size: size), gas: gas)
+  rest(edit night, seconds(1.0))
   [lump] = night.dough.shape.lumps() else panic("there should be one lump")
-  (mine, left) = (night.dough.lead(), night.dough.piece(lump))
-  night.draw_to(40.0, 700.0, 2.0)
-  expect night.dough.lead().size == size + 12 and night.dough.lead().gas == mine.gas + left.gas
+  (mine, other) = (night.dough.lead(), night.dough.piece(lump))
+  draw_to(edit night, 40.0, 700.0, seconds(2.0))
+  expect night.dough.lead().size == size + 12 and night.dough.lead().gas == mine.gas + other.gas
 }
 
 test "a small, flat piece that crawls into a large, risen lump has all the dough and gas" {
-  (mine, lump) = (heap_at(190.0, 720.0, size: 10), heap_at(60.0, 720.0, size: 20))
+  (mine, lump) = (heap_at(xy(190.0, 720.0), size: 10), heap_at(xy(60.0, 720.0), size: 20))
 
   // The lump's blobs start far apart, so that the ten are the player's.
   var night = night_with(mine + List.filled_by(20, i => xy(F64(i) * 100.0, 100.0)))
   night.dough.expose(List.filled_by(30, i => dough.Exposure { gas: if i < 10 { 0 } else { 1000 } }))
   night.dough.move(Dough(mine + lump, 0).shape.bodies)
-  night.rest(1.0)
+  rest(edit night, seconds(1.0))
   expect night.dough.lead().size == 10 and night.dough.lead().gas == 0
-  night.draw_to(40.0, 700.0, 2.0)
+  draw_to(edit night, 40.0, 700.0, seconds(2.0))
   merged = night.dough.lead()
   expect merged.size == 30 and merged.gas == 20000 and merged.rise_percent() == 67
 }
 
 test "steering takes the player's piece left or right, and a lump does just what it would have" {
   way = each(-1.0, 1.0)
-  (large, small) = (heap_at(420.0, 720.0, size: 16), heap_at(1820.0, 720.0, size: 8))
+  (large, small) = (heap_at(xy(420.0, 720.0), size: 16), heap_at(xy(1820.0, 720.0), size: 8))
   var steered = night_with(if each(true, false) { large + small } else { small + large })
   var idle = copy steered
   lump = idle.dough.shape.members(idle.dough.shape.lumps()[0])
-  steered.draw_to(420.0 + 300.0 * way, each(400.0, 700.0), 1.0)
-  idle.rest(1.0)
+  draw_to(edit steered, 420.0 + 300.0 * way, each(400.0, 700.0), seconds(1.0))
+  rest(edit idle, seconds(1.0))
   expect (steered.dough.lead().center.x - idle.dough.lead().center.x) * way > 50.0
   expect lump.all(i => steered.dough.shape.bodies[i] == idle.dough.shape.bodies[i])
 }
@@ -169,12 +159,12 @@ test "steering takes the player's piece left or right, and a lump does just what
 // The proof about this leaves out the ticks that remove a blob.
 test "a lump dries away in just the same places, however the player steers" {
   set_time_limit(120s)
-  (large, small) = (heap_at(120.0, 720.0, size: 8), heap_at(1820.0, 720.0, size: 5))
+  (large, small) = (heap_at(xy(120.0, 720.0), size: 8), heap_at(xy(1820.0, 720.0), size: 5))
   var steered = night_with(if each(true, false) { large + small } else { small + large })
   var idle = copy steered
   while idle.dough.dried < 3 {
-    steered.push(if idle.ticks / 120 % 2 == 0 { 1.0 } else { -1.0 }, 0.0)
-    _ = idle.step(none)
+    push(edit steered, if idle.ticks / 120 % 2 == 0 { right } else { left }, 1)
+    rest(edit idle, 1)
     expect steered.dough.shape.bodies.filter(body => body.at.x > 1500.0)
       == idle.dough.shape.bodies.filter(body => body.at.x > 1500.0)
   }
@@ -183,37 +173,37 @@ test "a lump dries away in just the same places, however the player steers" {
 }
 
 test "the trail is the player's, and not a lump's" {
-  var night = night_with(heap_at(1820.0, 720.0, size: 8) + heap_at(120.0, 720.0, size: 16))
-  night.draw_to(420.0, 700.0, 3.0)
+  var night = night_with(heap_at(xy(1820.0, 720.0), size: 8) + heap_at(xy(120.0, 720.0), size: 16))
+  draw_to(edit night, 420.0, 700.0, seconds(3.0))
   expect night.trail.points().all(point => point.x < 450.0)
   expect 280.0 < night.trail.length < 330.0
 }
 
 test "the player stays in the flame until their last blob dries, and then has the largest lump" {
-  (eight, five) = (heap_at(420.0, 720.0, size: 8), heap_at(120.0, 720.0, size: 5))
+  (eight, five) = (heap_at(xy(420.0, 720.0), size: 8), heap_at(xy(120.0, 720.0), size: 5))
   lumps = if each(true, false) { eight + five } else { five + eight }
-  var night = night_with(heap_at(2420.0, 720.0, size: 16) + lumps)
+  var night = night_with(heap_at(xy(2420.0, 720.0), size: 16) + lumps)
   while night.dough.dried < 16 {
     expect night.dough.lead().center.x > 2300.0 and night.ticks < 600
-    _ = night.step(none)
+    rest(edit night, 1)
   }
 
   expect night.dough.lead().size == 8 and night.ending is none
-  night.draw_to(330.0, 700.0, 1.0)
+  draw_to(edit night, 330.0, 700.0, seconds(1.0))
   expect night.dough.lead().center.distance_to(xy(330.0, 710.0)) < 30.0
 }
 
 test "planted blobs let go again if the dough never pulls away" {
-  var night = night_with(heap_at(400.0, 720.0))
+  var night = night_with(heap_at(xy(400.0, 720.0)))
   night.leave_lump()
-  night.rest(7.0)
+  rest(edit night, seconds(7.0))
   expect night.is_tearing()
-  night.rest(1.1)
+  rest(edit night, seconds(1.1))
   expect not night.is_tearing() and night.dough.lead().size == 40
 }
 
 test "no lump can be left once morning has come" {
-  var night = night_with(heap_at(400.0, 720.0))
+  var night = night_with(heap_at(xy(400.0, 720.0)))
   expect night.can_leave_lump()
   night.sleep()
   at_dawn = copy night
@@ -224,69 +214,59 @@ test "no lump can be left once morning has come" {
 
 // The button asks first and Space doesn't, so the two have to agree.
 test "a lump is offered just when asking for one would plant something" {
-  (x, y) = each((400.0, 720.0), (1690.0, 694.0))
-  var night = night_with(heap_at(x, y, size: each(1, 2, 3, 4)))
+  at = each(xy(400.0, 720.0), first_bowl)
+  var night = night_with(heap_at(at, size: each(1, 2, 3, 4)))
   is_offered = night.can_leave_lump()
   night.leave_lump()
   expect night.is_tearing() == is_offered
 }
 
 test "the gate drops before the dough can run to it from the spoon" {
-  var night = night_with(heap_at(1690.0, 694.0, size: 96), gas: each(0, 1000))
-  night.rest(1.5)
+  var night = night_with(heap_at(first_bowl, size: 96), gas: each(0, 1000))
+  rest(edit night, seconds(1.5))
   expect night.spoons[0].lift == 1.0
-  night.draw_to(2200.0, 700.0, 5.0)
+  draw_to(edit night, 2200.0, 700.0, seconds(5.0))
   expect night.dough.shape.bodies.all(body => body.at.x < 1960.0)
 }
 
 test "a gate that drops on the dough doesn't crush it, and it can crawl out" {
-  var night = night_with(heap_at(1960.0, 720.0, size: 48), gas: each(0, 1000))
+  var night = night_with(heap_at(xy(1960.0, 720.0), size: 48), gas: each(0, 1000))
   night.spoons[0].lift = 1.0
-  night.rest(2.0)
+  rest(edit night, seconds(2.0))
   expect night.spoons[0].lift > 0.0
-  night.draw_to(2080.0, 700.0, 3.0)
+  draw_to(edit night, 2080.0, 700.0, seconds(3.0))
   expect night.dough.lead().size >= 48 and night.dough.lead().center.x > 2030.0
   expect night.spoons[0].lift == 0.0
 }
 
 test "a lump holds the spoon down while the rest goes through the gate" {
-  start = 1690.0 + each(-40.0, 0.0, 40.0)
-  var night = night_with(heap_at(start, 694.0, size: each(32, 72)), gas: each(0, 800))
-  night.rest(1.0)
+  start = first_bowl + right * each(-40.0, 0.0, 40.0)
+  var night = night_with(heap_at(start, size: each(32, 72)), gas: each(0, 800))
+  rest(edit night, seconds(1.0))
   night.leave_lump()
-  night.draw_to(2080.0, 700.0, 5.0)
+  draw_to(edit night, 2080.0, 700.0, seconds(5.0))
   expect night.spoons[0].is_down() and night.dough.lead().center.x > 2000.0
-}
-
-// Draws the dough one way for a tick, as the keys do.
-fn Night.push(edit self, x: F64, y: F64) {
-  _ = @step(@dough.lead().center + xy(x, y).unit() * 150.0)
-}
-
-// Holds the pointer on the dough's middle, which keeps it from settling into a spoon's bowl.
-pub fn hold_still(edit night: Night, ticks: Int) {
-  for _ in 0..ticks { _ = night.step(night.dough.lead().center) }
 }
 
 test "a player who's left with the lump can steer it away" {
   // Pulling down as well as along sheds crumbs, until the planted blobs are the largest piece.
-  var night = night_with(heap_at(3150.0, 454.0, size: 44), gas: 500)
+  var night = night_with(heap_at(second_bowl + left * 40.0, size: 44), gas: 500)
   hold_still(edit night, 60)
   night.leave_lump()
-  while night.attached_blobs() > 0 { night.push(1.0, 1.0) }
+  while night.attached_blobs() > 0 { push(edit night, down + right, 1) }
   left_with = night.dough.lead()
   expect night.is_tearing() and left_with.size < 2 * 21
-  for _ in 0..120 { night.push(1.0, 1.0) }
+  push(edit night, down + right, 120)
   expect night.dough.lead().center.x > left_with.center.x + 80.0
 }
 
 test "crumbs that drop off beyond the gate don't send the player back to their lump" {
-  var night = night_with(heap_at(1690.0, 694.0, size: 33))
-  night.rest(1.0)
+  var night = night_with(heap_at(first_bowl, size: 33))
+  rest(edit night, seconds(1.0))
   night.leave_lump()
   var sizes: List<Int> = [33]
   for _ in 0..300 {
-    night.push(1.0, -1.0)
+    push(edit night, up + right, 1)
     if night.dough.lead().size != sizes.last() { sizes.push(night.dough.lead().size) }
   }
 
@@ -296,9 +276,9 @@ test "crumbs that drop off beyond the gate don't send the player back to their l
 }
 
 test "dough that the flame shrinks below its lump is still the player's, and makes the loaf" {
-  var night = night_with(heap_at(2260.0, 720.0, size: 20) + heap_at(1690.0, 694.0, size: 16))
+  var night = night_with(heap_at(xy(2260.0, 720.0), size: 20) + heap_at(first_bowl, size: 16))
   for _ in 0..240 {
-    night.push(1.0, 0.0)
+    push(edit night, right, 1)
     expect night.dough.lead().center.x > 2200.0
   }
 
@@ -310,11 +290,11 @@ test "dough that the flame shrinks below its lump is still the player's, and mak
 }
 
 test "a lump that's left at the edge of a spoon stays on it" {
-  var night = night_with(heap_at(3150.0, 454.0, size: 64), gas: 600)
-  night.rest(1.0)
+  var night = night_with(heap_at(second_bowl + left * 40.0, size: 64), gas: 600)
+  rest(edit night, seconds(1.0))
   night.leave_lump()
-  night.draw_to(3400.0, 580.0, 3.0)
-  night.rest(25.0)
+  draw_to(edit night, 3400.0, 580.0, seconds(3.0))
+  rest(edit night, seconds(25.0))
   expect night.spoons[1].is_down()
 
   // The bowl moves, so a smear on it would be left hanging in the air.
@@ -322,27 +302,27 @@ test "a lump that's left at the edge of a spoon stays on it" {
 }
 
 test "dough leaves a spoon even when it's drawn down as well as along" {
-  var night = night_with(heap_at(3190.0, 454.0, size: 64))
-  night.rest(1.0)
+  var night = night_with(heap_at(second_bowl, size: 64))
+  rest(edit night, seconds(1.0))
   night.leave_lump()
-  night.draw_to(3400.0, 580.0, 3.0)
+  draw_to(edit night, 3400.0, 580.0, seconds(3.0))
   expect night.dough.lead().center.x > 3300.0
 }
 
 test "dough that stays in the basket ends the night there, but it can leave again before that" {
-  var night = night_with(heap_at(4060.0, 720.0))
-  night.rest(1.0)
+  var night = night_with(heap_at(xy(4060.0, 720.0)))
+  rest(edit night, seconds(1.0))
   var restless = copy night
-  night.rest(2.0)
+  rest(edit night, seconds(2.0))
   expect night.ending == :in_basket
-  restless.draw_to(3850.0, 650.0, 4.0)
+  draw_to(edit restless, 3850.0, 650.0, seconds(4.0))
   expect restless.ending is none
 }
 
 test "sleeping counts as reaching the basket as soon as the dough has landed in it, and not beside it" {
   (x, ending) = each((4060.0, Ending.in_basket), (3880.0, Ending.caught_out))
-  var night = night_with(heap_at(x, 720.0))
-  night.rest(0.5)
+  var night = night_with(heap_at(xy(x, 720.0)))
+  rest(edit night, seconds(0.5))
   expect night.ending is none
   night.sleep()
   expect night.ending == ending
@@ -356,34 +336,34 @@ fn Night.happenings_toward(edit self, x: F64) -> List<Happening> {
 }
 
 test "the page is told when a lump tears off, and when it's collected" {
-  var night = night_with(heap_at(400.0, 720.0))
-  night.rest(1.0)
+  var night = night_with(heap_at(xy(400.0, 720.0)))
+  rest(edit night, seconds(1.0))
   night.leave_lump()
   expect night.happenings_toward(640.0).filter(it => it is :tore | :merged) == [:tore]
   expect night.happenings_toward(370.0).filter(it => it is :tore | :merged) == [:merged]
 }
 
 test "dawn catches the dough wherever it is, after eight minutes" {
-  var night = night_with(heap_at(420.0, 720.0, size: 2))
-  night.rest(479.0)
+  var night = night_with(heap_at(xy(420.0, 720.0), size: 2))
+  rest(edit night, seconds(479.0))
   expect night.ending is none
-  night.rest(2.0)
+  rest(edit night, seconds(2.0))
   expect night.ending == :caught_out and night.ticks == 8 * 60 * 60
 }
 
 test "on Friday dawn comes after four minutes, and a starter that stays in its jar misses the order" {
   set_time_limit(120s)
   var night = Night(:friday, jar.all_white(24))
-  night.rest(239.0)
+  rest(edit night, seconds(239.0))
   expect night.ending is none
-  night.rest(2.0)
+  rest(edit night, seconds(2.0))
   expect night.ending == :caught_out and night.ticks == 4 * 60 * 60
   expect order.missed(:friday, loaf.bake(night)) == [:hefty, :from_basket]
 }
 
 test "dough that sits in the flame dries out altogether" {
-  var night = night_with(heap_at(2420.0, 720.0, size: 8))
-  night.rest(5.0)
+  var night = night_with(heap_at(xy(2420.0, 720.0), size: 8))
+  rest(edit night, seconds(5.0))
   expect night.ending == :dried_out and night.crusts.size == 8
 }
 
@@ -392,7 +372,7 @@ fn Night.go(edit self, x: F64, y: F64) {
   for _ in 0..600 {
     center = @dough.lead().center
     if (center.x - x).abs() < 22.0 and (center.y - y).abs() < 60.0 { return }
-    _ = @step(xy(x, y))
+    draw_to(edit self, x, y, 1)
   }
 
   panic(
@@ -408,48 +388,48 @@ fn Night.cross_the_sink(edit self) {
 }
 
 fn Night.pass_the_first_gate(edit self) {
-  @go(1700.0, 670.0)
-  @rest(0.5)
+  @go(first_bowl.x + 10.0, 670.0)
+  rest(edit self, seconds(0.5))
   @leave_lump()
   @go(2260.0, 690.0)
 }
 
 fn Night.fetch_the_first_lump(edit self) {
-  @rest(5.0)
+  rest(edit self, seconds(5.0))
   @go(2035.0, 690.0)
-  @draw_to(2035.0, 540.0, 1.5)
-  @go(1690.0, 660.0)
+  draw_to(edit self, 2035.0, 540.0, seconds(1.5))
+  @go(first_bowl.x, 660.0)
   @go(2260.0, 690.0)
 }
 
 fn Night.cross_the_stove_under_the_hood(edit self) {
-  @rest(3.0)
-  @draw_to(2300.0, 480.0, 2.0)
+  rest(edit self, seconds(3.0))
+  draw_to(edit self, 2300.0, 480.0, seconds(2.0))
   @go(2540.0, 590.0)
   @go(2600.0, 690.0)
-  @rest(4.0)
+  rest(edit self, seconds(4.0))
 }
 
 fn Night.climb_the_fridge(edit self) {
-  @draw_to(2760.0, 640.0, 1.0)
+  draw_to(edit self, 2760.0, 640.0, seconds(1.0))
   @go(2790.0, 270.0)
   @go(2960.0, 290.0)
   @go(3030.0, 450.0)
 }
 
 fn Night.pass_the_second_gate(edit self) {
-  @go(3200.0, 430.0)
-  @rest(0.5)
+  @go(second_bowl.x + 10.0, 430.0)
+  rest(edit self, seconds(0.5))
   @leave_lump()
   @go(3400.0, 580.0)
-  @rest(4.0)
+  rest(edit self, seconds(4.0))
   @go(3850.0, 690.0)
 }
 
 test "the whole kitchen can be crossed in a night, with no blob lost to the flame" {
   set_time_limit(120s)
   var night = Night(:monday, jar.mondays)
-  night.draw_to(520.0, 450.0, 6.0)
+  draw_to(edit night, 520.0, 450.0, seconds(6.0))
   night.cross_the_sink()
   night.pass_the_first_gate()
   night.fetch_the_first_lump()
@@ -457,22 +437,22 @@ test "the whole kitchen can be crossed in a night, with no blob lost to the flam
   night.climb_the_fridge()
   night.pass_the_second_gate()
   night.go(4090.0, 660.0)
-  night.rest(3.0)
+  rest(edit night, seconds(3.0))
   expect night.ending == :in_basket and night.spoons[0].is_latched
   expect night.crusts.all(crust => not climate.flame.has(crust))
 }
 
 test "dough that falls in the sink can't climb the soapy side, but can get back up the other" {
-  var night = night_with(heap_at(1290.0, 840.0, size: each(40, 72)))
-  night.draw_to(1500.0, 650.0, 6.0)
+  var night = night_with(heap_at(xy(1290.0, 840.0), size: each(40, 72)))
+  draw_to(edit night, 1500.0, 650.0, seconds(6.0))
   expect kitchen.sink.has(night.dough.lead().center)
   night.go(1130.0, 600.0)
 }
 
 test "flat dough can't climb the fridge" {
-  var night = night_with(heap_at(2680.0, 720.0, size: 72))
+  var night = night_with(heap_at(xy(2680.0, 720.0), size: 72))
   for _ in 0..20 {
-    night.draw_to(2790.0, 270.0, 0.2)
+    draw_to(edit night, 2790.0, 270.0, seconds(0.2))
     expect night.dough.lead().center.y > 400.0
   }
 }
@@ -486,9 +466,9 @@ const places_to_start = [
   xy(190.0, 510.0),
   xy(880.0, 720.0),
   xy(1290.0, 840.0),
-  xy(1690.0, 694.0),
+  first_bowl,
   xy(2290.0, 720.0),
-  xy(3190.0, 454.0),
+  second_bowl,
 ]
 
 test "however it's played, no blob is lost, made or pushed into the furniture" (
@@ -498,12 +478,13 @@ test "however it's played, no blob is lost, made or pushed into the furniture" (
   moves: Moves,
 ) {
   start = places_to_start[place % 6]
-  var night = night_with(heap_at(start.x, start.y, size: 32), gas: gas, day: day)
+  var night = night_with(heap_at(start, size: 32), gas: gas, day: day)
   for move in moves {
     center = night.dough.lead().center
     match move {
-      :pull(x, y) => night.draw_to(center.x + F64(x) * 100.0, center.y + F64(y) * 70.0, 0.7)
-      :let_go => night.rest(0.4)
+      :pull(x, y) =>
+        draw_to(edit night, center.x + F64(x) * 100.0, center.y + F64(y) * 70.0, seconds(0.7))
+      :let_go => rest(edit night, seconds(0.4))
       :leave_lump => night.leave_lump()
     }
 
@@ -518,46 +499,46 @@ test "however it's played, no blob is lost, made or pushed into the furniture" (
 test "every pinch of flour can be eaten, and both spoons' lumps fetched, well before dawn" {
   set_time_limit(120s)
   var night = Night(:monday, jar.mondays)
-  night.draw_to(520.0, 450.0, 6.0)
+  draw_to(edit night, 520.0, 450.0, seconds(6.0))
   night.go(270.0, 700.0)
   night.go(1000.0, 690.0)
   night.go(1100.0, 620.0)
   night.go(1290.0, 820.0)
-  night.rest(1.0)
+  rest(edit night, seconds(1.0))
   night.go(1130.0, 600.0)
   night.cross_the_sink()
   night.pass_the_first_gate()
   night.fetch_the_first_lump()
 
   // Risen dough can go back for the rye that's on the shelf over the sink.
-  night.rest(4.0)
+  rest(edit night, seconds(4.0))
   night.go(1500.0, 680.0)
   night.go(1490.0, 460.0)
   night.go(1150.0, 520.0)
-  night.rest(1.0)
+  rest(edit night, seconds(1.0))
   night.go(1560.0, 660.0)
   night.go(2260.0, 690.0)
-  night.rest(3.0)
+  rest(edit night, seconds(3.0))
   night.cross_the_stove_under_the_hood()
   night.climb_the_fridge()
 
   // There's wholemeal under the second spoon, and the seeds over it need the toaster's warmth.
   night.pass_the_second_gate()
   night.go(3768.0, 680.0)
-  night.draw_to(3768.0, 540.0, 1.5)
+  draw_to(edit night, 3768.0, 540.0, seconds(1.5))
   night.go(3060.0, 690.0)
   night.go(3390.0, 570.0)
-  night.rest(4.0)
+  rest(edit night, seconds(4.0))
   night.go(3360.0, 370.0)
   night.go(3180.0, 410.0)
   night.go(3215.0, 230.0)
   night.go(3315.0, 280.0)
-  night.rest(1.0)
+  rest(edit night, seconds(1.0))
   night.go(3460.0, 560.0)
   night.go(3400.0, 570.0)
-  night.rest(4.0)
+  rest(edit night, seconds(4.0))
   night.go(4090.0, 660.0)
-  night.rest(3.0)
+  rest(edit night, seconds(3.0))
   expect night.ending == :in_basket and night.ticks < clock.dawn(:monday) / 2
   expect flour.pinches_in(night.heaps) == 0 and night.dough.lead().size >= 90
 
@@ -567,11 +548,11 @@ test "every pinch of flour can be eaten, and both spoons' lumps fetched, well be
 
 fn Night.eat_by_the_sack_and_in_the_sink(edit self) {
   @go(270.0, 700.0)
-  @rest(1.0)
+  rest(edit self, seconds(1.0))
   @go(1000.0, 690.0)
   @go(1100.0, 620.0)
   @go(1290.0, 820.0)
-  @rest(1.0)
+  rest(edit self, seconds(1.0))
   @go(1130.0, 600.0)
 }
 
@@ -581,9 +562,9 @@ fn Night.go_to_the_second_spoon(edit self, fetches_lump: Bool) {
   @pass_the_first_gate()
   if @day == :wednesday {
     @go(2620.0, 700.0)
-    @rest(6.0)
+    rest(edit self, seconds(6.0))
   } else {
-    if fetches_lump { @fetch_the_first_lump() } else { @rest(3.0) }
+    if fetches_lump { @fetch_the_first_lump() } else { rest(edit self, seconds(3.0)) }
     @cross_the_stove_under_the_hood()
   }
 
@@ -592,8 +573,8 @@ fn Night.go_to_the_second_spoon(edit self, fetches_lump: Bool) {
 
 // What's under the spoon is eaten after the lump is left, so none of it stays in the bowl.
 fn Night.pass_the_second_gate_by_way_of_the_counter(edit self) {
-  @go(3200.0, 430.0)
-  @rest(0.5)
+  @go(second_bowl.x + 10.0, 430.0)
+  rest(edit self, seconds(0.5))
   @leave_lump()
   @go(3400.0, 580.0)
   @go(3500.0, 690.0)
@@ -613,20 +594,14 @@ fn Night.slim_down(edit self) {
   @go_to_the_second_spoon(false)
   @pass_the_second_gate()
   @go(3400.0, 570.0)
-  @rest(4.0)
+  rest(edit self, seconds(4.0))
   @go(3540.0, 690.0)
   while @dough.lead().size > 25 and @ending is none {
-    @rest(0.5)
+    rest(edit self, seconds(0.5))
     @leave_lump()
-    while @is_tearing() and @ending is none { @push(1.0, 0.0) }
-    @draw_to(@dough.lead().center.x + 30.0, 690.0, 1.0)
+    while @is_tearing() and @ending is none { push(edit self, right, 1) }
+    draw_to(edit self, @dough.lead().center.x + 30.0, 690.0, seconds(1.0))
   }
-}
-
-// Climbs the bread bin, and leaps back off it into the basket, as the keys would.
-pub fn leap_off_the_bread_bin(edit night: Night) {
-  while night.dough.lead().center.x < 4290.0 and night.ending is none { night.push(1.0, -1.0) }
-  while night.dough.lead().center.x > 4090.0 and night.ending is none { night.push(-1.0, -1.0) }
 }
 
 fn Night.gather_seeds_and_lose_gas(edit self) {
@@ -642,15 +617,15 @@ fn Night.gather_everything(edit self) {
   @go_to_the_second_spoon(true)
   @pass_the_second_gate()
   @go(3768.0, 680.0)
-  @draw_to(3768.0, 540.0, 1.5)
+  draw_to(edit self, 3768.0, 540.0, seconds(1.5))
   @go(3060.0, 690.0)
   @go(3390.0, 570.0)
-  @rest(4.0)
+  rest(edit self, seconds(4.0))
   @go(3360.0, 370.0)
   @go(3180.0, 410.0)
   @go(3215.0, 230.0)
   @go(3315.0, 280.0)
-  @rest(1.0)
+  rest(edit self, seconds(1.0))
   @go(3460.0, 560.0)
 }
 
@@ -663,7 +638,7 @@ fn Night.go_straight(edit self) {
 // one.
 fn played(day: Day, blobs: u8, is_straight: Bool = false) -> Night {
   var night = Night(day, jar.all_white(blobs))
-  night.draw_to(520.0, 450.0, 6.0)
+  draw_to(edit night, 520.0, 450.0, seconds(6.0))
   match if is_straight { Day.monday } else { day } {
     :monday => night.go_straight()
     :tuesday => night.gather_rye()
@@ -673,7 +648,7 @@ fn played(day: Day, blobs: u8, is_straight: Bool = false) -> Night {
   }
 
   night.go(4090.0, 660.0)
-  night.rest(3.0)
+  rest(edit night, seconds(3.0))
   night
 }
 

@@ -1,5 +1,7 @@
 import ./loaf { bake, bake_now }
-import ./night { heap_at, night_with }
+import ./night { night_with }
+import ./support/play { heap_at, rest }
+import ./vector { xy }
 
 // What a loaf from the basket misses. It has the same number of rye blobs as of seeds.
 fn missed_by(day: Day, blobs: Int, dark: Int, rise_percent: Int) -> List<Part> {
@@ -53,15 +55,15 @@ test "an order goes by the rounded rise that the morning shows" {
     (Day.thursday, 196, 20, false),
   )
 
-  loaf = bake(night_with(heap_at(4060.0, 720.0, size: 24), gas: gas, day: day))
+  loaf = bake(night_with(heap_at(xy(4060.0, 720.0), size: 24), gas: gas, day: day))
   expect loaf.rise_percent == shown
   expect missed(day, loaf).any(part => part is :risen | :dense) != is_met
 }
 
 test "the basket's part is met as soon as the dough has landed in it, and not beside it" {
   x = each(4060.0, 3880.0)
-  var staged = night_with(heap_at(x, 720.0))
-  for _ in 0..30 { _ = staged.step(none) }
+  var staged = night_with(heap_at(xy(x, 720.0)))
+  rest(edit staged, 30)
   now = bake_now(staged)
   expect staged.ending is none and is_filled(:monday, now) == (x == 4060.0)
   staged.sleep()

@@ -1,4 +1,5 @@
 import ./shape { Body }
+import ./support/play { first_bowl }
 
 fn blobs_at(at: Vector, count: Size) -> List<Body> { List.filled(count, Body { at, radius: 6.0 }) }
 
@@ -6,7 +7,7 @@ fn Spoon.bear(edit self, bodies: [Body]) {
   for _ in 0..60 { @weigh(Shape(bodies)) }
 }
 
-const in_bowl = xy(1690.0, 690.0)
+const in_bowl = first_bowl - xy(0.0, 4.0)
 
 test "the gate lifts for twelve blobs, but not for eleven, and drops when they go" {
   var spoon = spoons(:monday)[0]

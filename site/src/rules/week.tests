@@ -1,13 +1,15 @@
 import ./dough { Gas, Grain }
-import ./night { heap_at, night_with }
+import ./night { night_with }
+import ./support/play { first_bowl, heap_at, rest, rest_until_morning, second_bowl }
+import ./vector { xy }
 
 // A night that's slept away with a piece at some point on the counter, and a lump of white flour
 // by the first gate. The first blobs of the piece are of a dark flour.
 fn slept(day: Day, x: F64, size: Size, dark: [Grain], gas: Gas, lump: Size) -> Night {
-  places = heap_at(x, 720.0, size: size) + heap_at(1820.0, 720.0, size: lump)
+  places = heap_at(xy(x, 720.0), size: size) + heap_at(xy(1820.0, 720.0), size: lump)
   grains = dark + List.filled(places.size - dark.size, Grain.white)
   var staged = night_with(places, gas: gas, day: day, grains: grains)
-  for _ in 0..60 { _ = staged.step(none) }
+  rest(edit staged, 60)
   staged.sleep()
   staged
 }
@@ -48,11 +50,11 @@ test "two lumps on Monday make a jar of both, which Tuesday starts with" {
   first = List.filled(12, Grain.white) + List.filled(4, Grain.wholemeal)
   second =
     List.filled(14, Grain.white) + List.filled(3, Grain.wholemeal) + List.filled(7, Grain.rye)
-  places = heap_at(4090.0, 720.0, size: 37)
-    + heap_at(1690.0, 694.0, size: 16)
-    + heap_at(3190.0, 454.0, size: 24)
+  places = heap_at(xy(4090.0, 720.0), size: 37)
+    + heap_at(first_bowl, size: 16)
+    + heap_at(second_bowl, size: 24)
   var monday = night_with(places, grains: List.filled(37, Grain.white) + first + second)
-  while monday.ending is none { _ = monday.step(none) }
+  rest_until_morning(edit monday)
   expect scraping_after(monday) == Scraping { jar: mixed, scraped: 40, fed: 0, left_to_dry: 0 }
 
   var week = Week()
