@@ -5,9 +5,9 @@ import ./hint { hint_for }
 import ./jar
 import ./kitchen
 import ./loaf
-import ./night { Night, night_with }
+import ./night { Ending, Night, night_with }
 import ./order
-import ./support/play { heap_at, push, rest, rest_until_morning, right, up }
+import ./support/play { draw_to, heap_at, push, rest, rest_until_morning, right, seconds, up }
 import ./vector { xy }
 import ./week
 
@@ -36,6 +36,25 @@ fn is_marked(night: Night) -> Bool { order.Part.from_basket.is_met_by(loaf.bake_
 fn climb_in(edit night: Night) {
   climb_to(edit night, 4080.0)
   expect is_marked(night)
+}
+
+test "dough that stays in the basket ends the night there, but it can leave again before that" {
+  var night = night_with(heap_at(xy(4060.0, 720.0)))
+  rest(edit night, seconds(1.0))
+  var restless = copy night
+  rest(edit night, seconds(2.0))
+  expect night.ending == :in_basket
+  draw_to(edit restless, 3850.0, 650.0, seconds(4.0))
+  expect restless.ending is none
+}
+
+test "sleeping counts as reaching the basket as soon as the dough has landed in it, and not beside it" {
+  (x, ending) = each((4060.0, Ending.in_basket), (3880.0, Ending.caught_out))
+  var night = night_with(heap_at(xy(x, 720.0)))
+  rest(edit night, seconds(0.5))
+  expect night.ending is none
+  night.sleep()
+  expect night.ending == ending
 }
 
 test "on Thursday, dough that stops in the basket for up to two seconds still gets up the bread bin" {

@@ -1,4 +1,7 @@
+import ./jar
 import ./kitchen
+import ./night { Night }
+import ./support/play { draw_to, seconds }
 
 test "a heap gives one blob of its own grain for each pinch, and then no more" {
   var dough = Dough([xy(0.0, -6.0)], 500), heaps: List<Heap> = [heap(10.0, 0.0, :rye, 2)]
@@ -29,4 +32,10 @@ test "every spill lies on top of something" {
 test "no two nights have their flour in the same places" {
   places = Day.all.map(day => spills(day).map(it => it.at))
   for i, layout in places { expect not places[..i].has(layout) }
+}
+
+test "the flour on the way down from the jar adds its eight blobs" {
+  var night = Night(:monday, jar.mondays)
+  draw_to(edit night, 520.0, 450.0, seconds(6.0))
+  expect night.dough.lead().size == 36 + 3 + 5
 }

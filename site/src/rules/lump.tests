@@ -1,11 +1,11 @@
-// Pressing again for a bigger lump.
+// Leaving a lump: what each press plants, and how it tears off or lets go.
 import ./day { Day }
 import ./dough { Gas }
 import ./loaf
 import ./night { Night, night_with }
 import ./order
 import ./support/play {
-  down, first_bowl, heap_at, hold_still, left, push, rest, right, second_bowl, seconds,
+  down, draw_to, first_bowl, heap_at, hold_still, left, push, rest, right, second_bowl, seconds,
 }
 
 const counter = xy(400.0, 720.0)
@@ -49,6 +49,45 @@ fn lump_sizes(night: Night) -> List<Int> {
 
 fn is_one_piece(night: Night, blobs: [Int]) -> Bool {
   shape.Shape(blobs.map(i => night.dough.shape.bodies[i])).lumps().is_empty()
+}
+
+test "a lump is left where it's planted, and can be collected again" {
+  var night = night_with(heap_at(counter))
+  rest(edit night, seconds(1.0))
+  night.leave_lump()
+  draw_to(edit night, 640.0, 700.0, seconds(3.0))
+  [lump] = night.dough.shape.lumps() else panic("there should be one lump")
+  expect 10 <= night.dough.piece(lump).size <= 12 and night.dough.piece(lump).center.x < 400.0
+  draw_to(edit night, 370.0, 700.0, seconds(3.0))
+  expect night.dough.lead().size == 40 + 5 + 4
+}
+
+test "planted blobs let go again if the dough never pulls away" {
+  var night = night_with(heap_at(counter))
+  night.leave_lump()
+  rest(edit night, seconds(7.0))
+  expect night.is_tearing()
+  rest(edit night, seconds(1.1))
+  expect not night.is_tearing() and night.dough.lead().size == 40
+}
+
+test "no lump can be left once morning has come" {
+  var night = night_with(heap_at(counter))
+  expect night.can_leave_lump()
+  night.sleep()
+  at_dawn = copy night
+  night.leave_lump()
+  expect night.dough.blobs.count(blob => blob.is_planted) == 0
+  expect night == at_dawn and not night.can_leave_lump()
+}
+
+// The button asks first and Space doesn't, so the two have to agree.
+test "a lump is offered just when asking for one would plant something" {
+  at = each(counter, first_bowl)
+  var night = night_with(heap_at(at, size: each(1, 2, 3, 4)))
+  is_offered = night.can_leave_lump()
+  night.leave_lump()
+  expect night.is_tearing() == is_offered
 }
 
 test "on any night, three presses plant 15, 19 and 23 of 60, each beside those before" {
@@ -124,6 +163,18 @@ test "a lump that has torn off isn't added to, even if it's touched while it's s
   while night.dough.lead().size < 40 { push(edit night, left, 1) }
   expect all_planted(night).size == 14 and night.attached_blobs() == 0
   expect press(edit night, 1) == [10]
+}
+
+test "a player who's left with the lump can steer it away" {
+  // Pulling down as well as along sheds crumbs, until the planted blobs are the largest piece.
+  var night = night_with(heap_at(second_bowl + left * 40.0, size: 44), gas: 500)
+  hold_still(edit night, 60)
+  night.leave_lump()
+  while night.attached_blobs() > 0 { push(edit night, down + right, 1) }
+  left_with = night.dough.lead()
+  expect night.is_tearing() and left_with.size < 2 * 21
+  push(edit night, down + right, 120)
+  expect night.dough.lead().center.x > left_with.center.x + 80.0
 }
 
 test "a player who's left with the lump starts a new one" {

@@ -1,7 +1,9 @@
+// The night as a whole: steering, merging, whose dough is whose, and how it ends. It begins with
+// the few helpers that write to a Night, which other tests may not do. The rest are in support/.
 import ./loaf
 import ./order
 import ./support/play {
-  down, draw_to, first_bowl, heap_at, hold_still, left, push, rest, right, second_bowl, seconds, up,
+  draw_to, first_bowl, heap_at, left, push, rest, right, second_bowl, seconds, up,
 }
 import ./vector { xy }
 
@@ -23,6 +25,8 @@ pub fn night_with(
 
 pub fn latch(edit night: Night, which: Int) { night.spoons[which].is_latched = true }
 
+pub fn raise_gate(edit night: Night, which: Int) { night.spoons[which].lift = 1.0 }
+
 test "the starter stays in its jar until it's drawn out" {
   var night = Night(:monday, jar.mondays)
   rest(edit night, seconds(3.0))
@@ -30,92 +34,6 @@ test "the starter stays in its jar until it's drawn out" {
   draw_to(edit night, 520.0, 450.0, seconds(6.0))
   expect night.dough.lead().center.distance_to(xy(520.0, 700.0)) < 30.0
   expect night.dough.shape.lumps().is_empty()
-}
-
-test "the flour on the way down from the jar adds its eight blobs" {
-  var night = Night(:monday, jar.mondays)
-  draw_to(edit night, 520.0, 450.0, seconds(6.0))
-  expect night.dough.lead().size == 36 + 3 + 5
-}
-
-test "dough rises by the kettle, and not on the cold counter" {
-  var warm = night_with(heap_at(xy(2260.0, 720.0))), cold = night_with(heap_at(xy(420.0, 720.0)))
-  rest(edit warm, seconds(6.0))
-  rest(edit cold, seconds(6.0))
-  expect warm.dough.lead().rise() > 0.95 and cold.dough.lead().gas == 0
-  expect warm.dough.lead().height > cold.dough.lead().height * 1.5
-}
-
-test "on Wednesday dough stays flat by the kettle and rises by the pot, and Thursday's kettle is hot" {
-  var by_kettle = night_with(heap_at(xy(2260.0, 720.0)), day: :wednesday)
-  rest(edit by_kettle, seconds(6.0))
-  expect by_kettle.dough.lead().gas == 0 and by_kettle.dough.lead().size == 40
-
-  (x, day) = each((2590.0, Day.wednesday), (2260.0, Day.thursday))
-  var warm = night_with(heap_at(xy(x, 720.0)), day: day)
-  rest(edit warm, seconds(6.0))
-  expect warm.dough.lead().rise() > 0.95
-}
-
-// How risen full dough is after it's dropped from a height.
-fn rise_after_fall(height: F64) -> F64 {
-  var night = night_with(heap_at(xy(590.0, 720.0 - height)), gas: 1000)
-  rest(edit night, seconds(2.0))
-  F64(night.dough.lead().gas) / 40000.0
-}
-
-test "the longer the fall, the more gas it knocks out" {
-  expect rise_after_fall(10.0) > 0.99
-  expect 0.6 < rise_after_fall(120.0) < 0.85
-  expect rise_after_fall(400.0) < 0.2
-}
-
-test "a lump keeps for half a minute and then dries, while the player's piece stays moist" {
-  var night = night_with(heap_at(xy(420.0, 720.0), size: 16) + heap_at(xy(1800.0, 720.0), size: 8))
-  rest(edit night, seconds(29.0))
-  expect night.dough.blobs.size == 24
-  rest(edit night, seconds(122.0))
-  expect night.dough.blobs.size == 16 and night.dough.lead().size == 16
-  expect night.crusts.size == 8 and night.crusts.all(crust => crust.x > 1400.0 and crust.y == 720.0)
-}
-
-test "on Thursday a lump keeps for 14 seconds and is all crust by 76, and the player's piece is moist" {
-  set_time_limit(120s)
-
-  // The lump has the least hardy blob there can be, which is the first, and the hardiest, the 29th.
-  lump = heap_at(xy(1820.0, 720.0), size: 29)
-  var night = night_with(lump + heap_at(xy(90.0, 720.0), size: 30), day: :thursday)
-  rest(edit night, seconds(14.0))
-  expect night.dough.dried == 0
-  rest(edit night, seconds(2.0))
-  expect night.dough.dried > 0
-  rest(edit night, seconds(60.0))
-  expect night.dough.shape.lumps().is_empty() and night.crusts.size == 29
-  expect night.dough.lead().size == 30 and night.dough.blobs.all(blob => blob.thirst == 0)
-}
-
-test "on Friday the window is shut again, and a lump is whole after 29 seconds" {
-  lump = heap_at(xy(1820.0, 720.0), size: 8)
-  var night = night_with(lump + heap_at(xy(90.0, 720.0), size: 16), day: :friday)
-  rest(edit night, seconds(29.0))
-  expect night.dough.dried == 0 and night.dough.blobs.size - night.dough.lead().size == 8
-}
-
-test "a dash through the flame costs some blobs, but not most" {
-  var night = night_with(heap_at(xy(2260.0, 720.0)))
-  draw_to(edit night, 2620.0, 700.0, seconds(4.0))
-  expect 2 <= night.dough.dried <= 12 and night.dough.lead().center.x > 2560.0
-}
-
-test "a lump is left where it's planted, and can be collected again" {
-  var night = night_with(heap_at(xy(400.0, 720.0)))
-  rest(edit night, seconds(1.0))
-  night.leave_lump()
-  draw_to(edit night, 640.0, 700.0, seconds(3.0))
-  [lump] = night.dough.shape.lumps() else panic("there should be one lump")
-  expect 10 <= night.dough.piece(lump).size <= 12 and night.dough.piece(lump).center.x < 400.0
-  draw_to(edit night, 370.0, 700.0, seconds(3.0))
-  expect night.dough.lead().size == 40 + 5 + 4
 }
 
 test "crawling into a lump knocks no gas out of either piece" {
@@ -192,73 +110,6 @@ test "the player stays in the flame until their last blob dries, and then has th
   expect night.dough.lead().center.distance_to(xy(330.0, 710.0)) < 30.0
 }
 
-test "planted blobs let go again if the dough never pulls away" {
-  var night = night_with(heap_at(xy(400.0, 720.0)))
-  night.leave_lump()
-  rest(edit night, seconds(7.0))
-  expect night.is_tearing()
-  rest(edit night, seconds(1.1))
-  expect not night.is_tearing() and night.dough.lead().size == 40
-}
-
-test "no lump can be left once morning has come" {
-  var night = night_with(heap_at(xy(400.0, 720.0)))
-  expect night.can_leave_lump()
-  night.sleep()
-  at_dawn = copy night
-  night.leave_lump()
-  expect night.dough.blobs.count(blob => blob.is_planted) == 0
-  expect night == at_dawn and not night.can_leave_lump()
-}
-
-// The button asks first and Space doesn't, so the two have to agree.
-test "a lump is offered just when asking for one would plant something" {
-  at = each(xy(400.0, 720.0), first_bowl)
-  var night = night_with(heap_at(at, size: each(1, 2, 3, 4)))
-  is_offered = night.can_leave_lump()
-  night.leave_lump()
-  expect night.is_tearing() == is_offered
-}
-
-test "the gate drops before the dough can run to it from the spoon" {
-  var night = night_with(heap_at(first_bowl, size: 96), gas: each(0, 1000))
-  rest(edit night, seconds(1.5))
-  expect night.spoons[0].lift == 1.0
-  draw_to(edit night, 2200.0, 700.0, seconds(5.0))
-  expect night.dough.shape.bodies.all(body => body.at.x < 1960.0)
-}
-
-test "a gate that drops on the dough doesn't crush it, and it can crawl out" {
-  var night = night_with(heap_at(xy(1960.0, 720.0), size: 48), gas: each(0, 1000))
-  night.spoons[0].lift = 1.0
-  rest(edit night, seconds(2.0))
-  expect night.spoons[0].lift > 0.0
-  draw_to(edit night, 2080.0, 700.0, seconds(3.0))
-  expect night.dough.lead().size >= 48 and night.dough.lead().center.x > 2030.0
-  expect night.spoons[0].lift == 0.0
-}
-
-test "a lump holds the spoon down while the rest goes through the gate" {
-  start = first_bowl + right * each(-40.0, 0.0, 40.0)
-  var night = night_with(heap_at(start, size: each(32, 72)), gas: each(0, 800))
-  rest(edit night, seconds(1.0))
-  night.leave_lump()
-  draw_to(edit night, 2080.0, 700.0, seconds(5.0))
-  expect night.spoons[0].is_down() and night.dough.lead().center.x > 2000.0
-}
-
-test "a player who's left with the lump can steer it away" {
-  // Pulling down as well as along sheds crumbs, until the planted blobs are the largest piece.
-  var night = night_with(heap_at(second_bowl + left * 40.0, size: 44), gas: 500)
-  hold_still(edit night, 60)
-  night.leave_lump()
-  while night.attached_blobs() > 0 { push(edit night, down + right, 1) }
-  left_with = night.dough.lead()
-  expect night.is_tearing() and left_with.size < 2 * 21
-  push(edit night, down + right, 120)
-  expect night.dough.lead().center.x > left_with.center.x + 80.0
-}
-
 test "crumbs that drop off beyond the gate don't send the player back to their lump" {
   var night = night_with(heap_at(first_bowl, size: 33))
   rest(edit night, seconds(1.0))
@@ -286,45 +137,6 @@ test "dough that the flame shrinks below its lump is still the player's, and mak
   night.sleep()
   expect loaf.bake(night).blobs == mine.size and night.spoons[0].load == 16
   expect night.dough.blobs.size - loaf.bake(night).blobs == 16
-}
-
-test "a lump that's left at the edge of a spoon stays on it" {
-  var night = night_with(heap_at(second_bowl + left * 40.0, size: 64), gas: 600)
-  rest(edit night, seconds(1.0))
-  night.leave_lump()
-  draw_to(edit night, 3400.0, 580.0, seconds(3.0))
-  rest(edit night, seconds(25.0))
-  expect night.spoons[1].is_down()
-
-  // The bowl moves, so a smear on it would be left hanging in the air.
-  expect not night.trail.smears.any(smear => night.spoons[1].holds(smear.at) and smear.at.y < 475.0)
-}
-
-test "dough leaves a spoon even when it's drawn down as well as along" {
-  var night = night_with(heap_at(second_bowl, size: 64))
-  rest(edit night, seconds(1.0))
-  night.leave_lump()
-  draw_to(edit night, 3400.0, 580.0, seconds(3.0))
-  expect night.dough.lead().center.x > 3300.0
-}
-
-test "dough that stays in the basket ends the night there, but it can leave again before that" {
-  var night = night_with(heap_at(xy(4060.0, 720.0)))
-  rest(edit night, seconds(1.0))
-  var restless = copy night
-  rest(edit night, seconds(2.0))
-  expect night.ending == :in_basket
-  draw_to(edit restless, 3850.0, 650.0, seconds(4.0))
-  expect restless.ending is none
-}
-
-test "sleeping counts as reaching the basket as soon as the dough has landed in it, and not beside it" {
-  (x, ending) = each((4060.0, Ending.in_basket), (3880.0, Ending.caught_out))
-  var night = night_with(heap_at(xy(x, 720.0)))
-  rest(edit night, seconds(0.5))
-  expect night.ending is none
-  night.sleep()
-  expect night.ending == ending
 }
 
 // What happens while the dough is drawn toward a point for three seconds.

@@ -1,5 +1,6 @@
+import ./night { night_with, raise_gate }
 import ./shape { Body }
-import ./support/play { first_bowl }
+import ./support/play { draw_to, first_bowl, heap_at, left, rest, right, second_bowl, seconds }
 
 fn blobs_at(at: Vector, count: Size) -> List<Body> { List.filled(count, Body { at, radius: 6.0 }) }
 
@@ -57,4 +58,51 @@ test "on Tuesday alone, the gates lift for 18 and 28 blobs, and not for one fewe
       expect spoon.lift == 1.0
     }
   }
+}
+
+test "the gate drops before the dough can run to it from the spoon" {
+  var night = night_with(heap_at(first_bowl, size: 96), gas: each(0, 1000))
+  rest(edit night, seconds(1.5))
+  expect night.spoons[0].lift == 1.0
+  draw_to(edit night, 2200.0, 700.0, seconds(5.0))
+  expect night.dough.shape.bodies.all(body => body.at.x < 1960.0)
+}
+
+test "a gate that drops on the dough doesn't crush it, and it can crawl out" {
+  var night = night_with(heap_at(xy(1960.0, 720.0), size: 48), gas: each(0, 1000))
+  raise_gate(edit night, 0)
+  rest(edit night, seconds(2.0))
+  expect night.spoons[0].lift > 0.0
+  draw_to(edit night, 2080.0, 700.0, seconds(3.0))
+  expect night.dough.lead().size >= 48 and night.dough.lead().center.x > 2030.0
+  expect night.spoons[0].lift == 0.0
+}
+
+test "a lump holds the spoon down while the rest goes through the gate" {
+  start = first_bowl + right * each(-40.0, 0.0, 40.0)
+  var night = night_with(heap_at(start, size: each(32, 72)), gas: each(0, 800))
+  rest(edit night, seconds(1.0))
+  night.leave_lump()
+  draw_to(edit night, 2080.0, 700.0, seconds(5.0))
+  expect night.spoons[0].is_down() and night.dough.lead().center.x > 2000.0
+}
+
+test "a lump that's left at the edge of a spoon stays on it" {
+  var night = night_with(heap_at(second_bowl + left * 40.0, size: 64), gas: 600)
+  rest(edit night, seconds(1.0))
+  night.leave_lump()
+  draw_to(edit night, 3400.0, 580.0, seconds(3.0))
+  rest(edit night, seconds(25.0))
+  expect night.spoons[1].is_down()
+
+  // The bowl moves, so a smear on it would be left hanging in the air.
+  expect not night.trail.smears.any(smear => night.spoons[1].holds(smear.at) and smear.at.y < 475.0)
+}
+
+test "dough leaves a spoon even when it's drawn down as well as along" {
+  var night = night_with(heap_at(second_bowl, size: 64))
+  rest(edit night, seconds(1.0))
+  night.leave_lump()
+  draw_to(edit night, 3400.0, 580.0, seconds(3.0))
+  expect night.dough.lead().center.x > 3300.0
 }
