@@ -1,63 +1,41 @@
-import test_tabs { BrowserTab, css, open_blank_tab, open_tab, role, wait }
+import test_tabs { BrowserTab, css, role, wait }
+import ./support/page {
+  hold, is_in_jar, is_on_screen, night_with_a_lump, open_kitchen, picture, reach_the_counter,
+  sleep_until_morning, start_night, tap_with_other_thumb, text_of,
+}
 
 with test_tabs
-
-const picture = css("canvas.kitchen")
-
-// At this size a pixel is a kitchen unit. The night runs at its usual speed, in fewer frames.
-fn open_kitchen() -> BrowserTab {
-  tab = open_blank_tab()
-  tab.resize(800, 580)
-  tab.set_frame_rate(10)
-  tab.visit("/")
-  wait(200ms)
-  tab
-}
-
-fn start_night() -> BrowserTab {
-  tab = open_kitchen()
-  tab.click("Push the lid")
-  tab
-}
-
-fn figure(tab: BrowserTab, id: Str) -> Text { tab.texts(css("#{id}")).join("|") }
-
-// Nothing else near the jar is as pale as dough.
-fn is_in_jar(tab: BrowserTab) -> Bool {
-  color = tab.color_at(picture, 170.0, 242.0)
-  color.r > 180 and color.g > 160
-}
 
 test "the clock waits for the lid to be pushed, and then a second is a minute" {
   tab = open_kitchen()
   wait(2s)
   expect is_in_jar(tab)
   tab.click("Push the lid")
-  expect figure(tab, "time") == "10:00 pm" and not tab.is_visible("Push the lid")
+  expect text_of(tab, "#time") == "10:00 pm" and not tab.is_visible("Push the lid")
   wait(3100ms)
-  expect figure(tab, "time") == "10:03 pm" and is_in_jar(tab)
+  expect text_of(tab, "#time") == "10:03 pm" and is_in_jar(tab)
 }
 
 test "a key starts the night, and the gauges show the flour eaten and the gas knocked out" {
   set_time_limit(120s)
   tab = open_kitchen()
   tab.key_down(each("right", "d"))
-  expect figure(tab, "dough") == "36 blobs" and figure(tab, "rise") == "35%"
+  expect text_of(tab, "#dough") == "36 blobs" and text_of(tab, "#rise") == "35%"
   wait(3s)
-  expect figure(tab, "dough") == "39 blobs" and not is_in_jar(tab)
+  expect text_of(tab, "#dough") == "39 blobs" and not is_in_jar(tab)
   wait(2s)
-  expect figure(tab, "rise") == "0%"
+  expect text_of(tab, "#rise") == "0%"
 }
 
 test "on the title, Right starts the night with Shift, but not with Ctrl, Alt or Meta" {
   tab = open_kitchen()
   for key in ["ctrl+right", "alt+right", "meta+right"] {
     tab.press(key)
-    expect tab.is_visible("Push the lid") and figure(tab, "time") == ""
+    expect tab.is_visible("Push the lid") and text_of(tab, "#time") == ""
   }
 
   tab.press("shift+right")
-  expect not tab.is_visible("Push the lid") and figure(tab, "time") == "10:00 pm"
+  expect not tab.is_visible("Push the lid") and text_of(tab, "#time") == "10:00 pm"
 }
 
 test "on the title, a left click on the kitchen starts the night, and a right click doesn't" {
@@ -66,9 +44,9 @@ test "on the title, a left click on the kitchen starts the night, and a right cl
   // The title leaves the middle of so wide a kitchen uncovered.
   tab.resize(1280, 580)
   tab.right_click(picture)
-  expect tab.is_visible("Push the lid") and figure(tab, "time") == ""
+  expect tab.is_visible("Push the lid") and text_of(tab, "#time") == ""
   tab.click(picture)
-  expect not tab.is_visible("Push the lid") and figure(tab, "time") == "10:00 pm"
+  expect not tab.is_visible("Push the lid") and text_of(tab, "#time") == "10:00 pm"
 }
 
 test "a pointer on the dough, or Left, holds it against Right until that alone is left down" {
@@ -79,10 +57,10 @@ test "a pointer on the dough, or Left, holds it against Right until that alone i
   if is_by_pointer { tab.pointer_down() } else { tab.key_down("left") }
   tab.key_down("right")
   wait(3s)
-  expect is_in_jar(tab) and figure(tab, "dough") == "36 blobs"
+  expect is_in_jar(tab) and text_of(tab, "#dough") == "36 blobs"
   if is_by_pointer { tab.pointer_up() } else { tab.key_up("left") }
   wait(3s)
-  expect not is_in_jar(tab) and figure(tab, "dough") == "39 blobs"
+  expect not is_in_jar(tab) and text_of(tab, "#dough") == "39 blobs"
 }
 
 test "the dough follows the pointer only while it's held down" {
@@ -93,7 +71,7 @@ test "the dough follows the pointer only while it's held down" {
   tab.pointer_down()
   wait(3s)
   expect tab.has_text(role(:status), "Flour makes you bigger")
-  expect figure(tab, "dough") == "39 blobs" and not is_in_jar(tab)
+  expect text_of(tab, "#dough") == "39 blobs" and not is_in_jar(tab)
 }
 
 test "the dough follows a pointer that's dragged, and stops when it's let go" {
@@ -134,18 +112,8 @@ test "a key isn't stuck down after it's let go, the window is left, or the night
   expect is_in_jar(tab)
 }
 
-fn start_by_touch() -> BrowserTab {
-  tab = open_blank_tab()
-  tab.add_touch_screen()
-  tab.resize(800, 580)
-  tab.set_frame_rate(10)
-  tab.visit("/")
-  tab.tap("Push the lid")
-  tab
-}
-
 test "a finger steers, and stops when the browser takes the touch away" {
-  tab = start_by_touch()
+  tab = start_night(by_touch: true)
   tab.finger_down(picture, 420.0, 180.0)
   tab.cancel_touch()
   wait(3s)
@@ -156,7 +124,7 @@ test "a finger steers, and stops when the browser takes the touch away" {
 }
 
 test "a finger goes on steering after another has brushed the screen" {
-  tab = start_by_touch()
+  tab = start_night(by_touch: true)
   tab.finger_down(picture, 420.0, 180.0)
   tab.finger_down(picture, 100.0, 380.0, finger: 2)
   tab.finger_up(finger: 2)
@@ -175,7 +143,7 @@ fn ringed_fingers(tab: BrowserTab) -> List<Int> {
 
 test "the newest finger that's still down steers, in whatever order they're lifted" {
   set_time_limit(120s)
-  tab = start_by_touch()
+  tab = start_night(by_touch: true)
   for order in [[1, 2, 3], [1, 3, 2], [2, 1, 3], [2, 3, 1], [3, 1, 2], [3, 2, 1]] {
     var down = List<Int>()
     for finger in 1..=3 {
@@ -200,9 +168,9 @@ test "pausing stops the clock until the dialog is closed" {
   expect tab.is_visible(role(:dialog, "Paused"))
   wait(2s)
   tab.press("escape")
-  expect not tab.is_visible(role(:dialog, "Paused")) and figure(tab, "time") == "10:01 pm"
+  expect not tab.is_visible(role(:dialog, "Paused")) and text_of(tab, "#time") == "10:01 pm"
   wait(1s)
-  expect figure(tab, "time") == "10:02 pm"
+  expect text_of(tab, "#time") == "10:02 pm"
 }
 
 test "holding Escape down leaves the night paused" {
@@ -240,21 +208,6 @@ test "a key that's held down acts only once, in the kitchen or in the pause" {
   expect tab.attribute("Mute", "aria-pressed") == "true"
 }
 
-// Pours the dough down to the counter, and along it to the right, eating 12 pinches on the way.
-fn reach_the_counter(tab: BrowserTab) {
-  tab.key_down("right")
-  wait(5500ms)
-  tab.key_up("right")
-  wait(500ms)
-  expect figure(tab, "dough") == "48 blobs"
-}
-
-fn hold(tab: BrowserTab, key: Str, time: Duration) {
-  tab.key_down(key)
-  wait(time)
-  tab.key_up(key)
-}
-
 // How many separate stretches of dough are drawn just above the counter, where all else is blue or
 // white.
 fn pieces_drawn(tab: BrowserTab) -> Int {
@@ -273,35 +226,30 @@ test "a quarter of the dough is left as a lump, and touching it takes it back" {
   set_time_limit(120s)
   tab = start_night()
   reach_the_counter(tab)
-  hold(tab, "left", 500ms)
+  hold(tab, ["left"], 500ms)
   if each(true, false) { tab.press("space") } else { tab.click("Leave a lump") }
-  hold(tab, "left", 1200ms)
-  expect figure(tab, "dough") == "36 blobs" and figure(tab, "left-behind") == "+12"
+  hold(tab, ["left"], 1200ms)
+  expect text_of(tab, "#dough") == "36 blobs" and text_of(tab, "#left-behind") == "+12"
   expect pieces_drawn(tab) == 2
-  hold(tab, "right", 1200ms)
-  expect figure(tab, "dough") == "48 blobs" and figure(tab, "left-behind") == ""
+  hold(tab, ["right"], 1200ms)
+  expect text_of(tab, "#dough") == "48 blobs" and text_of(tab, "#left-behind") == ""
   expect pieces_drawn(tab) == 1
-}
-
-fn tap_with_other_thumb(tab: BrowserTab, button: Str) {
-  tab.finger_down(button, 24.0, 24.0, finger: 2)
-  tab.finger_up(finger: 2)
 }
 
 test "one thumb can leave a lump while the other steers" {
   set_time_limit(120s)
-  tab = start_by_touch()
+  tab = start_night(by_touch: true)
   reach_the_counter(tab)
   tab.finger_down(picture, 100.0, 400.0)
   wait(500ms)
   tap_with_other_thumb(tab, "Leave a lump")
   wait(1200ms)
-  expect figure(tab, "left-behind") == "+12"
+  expect text_of(tab, "#left-behind") == "+12"
 }
 
 test "every button over the kitchen takes a tap just once, whether or not a finger is steering" {
   set_time_limit(120s)
-  tab = start_by_touch()
+  tab = start_night(by_touch: true)
   if each(false, true) { tab.finger_down(picture, 190.0, 240.0) }
   expect tab.count(css(".hud button")) == 3
 
@@ -317,7 +265,7 @@ test "every button over the kitchen takes a tap just once, whether or not a fing
 }
 
 test "a finger that slides off a button doesn't press it" {
-  tab = start_by_touch()
+  tab = start_night(by_touch: true)
   if each(false, true) { tab.finger_down(picture, 190.0, 240.0) }
   tap_with_other_thumb(tab, "Mute")
   tab.finger_down("Mute", 24.0, 24.0, finger: 2)
@@ -348,7 +296,7 @@ fn screen_after(key: Str, is_shifted: Bool) -> Text {
   tab = start_night()
   tab.focus("Mute")
   if is_shifted { tab.key_down("shift") }
-  hold(tab, key, 500ms)
+  hold(tab, [key], 500ms)
   shown = tab.screen()
   tab.close()
   shown
@@ -362,28 +310,13 @@ test "Shift changes nothing that a key does" {
 
 test "going back to the jar begins the night afresh" {
   tab = start_night()
-  hold(tab, "right", 3s)
+  hold(tab, ["right"], 3s)
   tab.click("Pause")
   tab.click("Back to the jar")
   wait(200ms)
-  expect figure(tab, "time") == "10:00 pm" and figure(tab, "dough") == "36 blobs" and is_in_jar(tab)
-}
-
-fn sleep_until_morning(tab: BrowserTab) {
-  tab.click("Pause")
-  tab.click("Sleep until morning")
-  wait(100ms)
-}
-
-// A night in which a lump has been left, so that all four gauges show.
-fn night_with_a_lump() -> BrowserTab {
-  tab = start_night()
-  reach_the_counter(tab)
-  hold(tab, "left", 500ms)
-  tab.press("space")
-  hold(tab, "left", 1200ms)
-  expect figure(tab, "left-behind") == "+12"
-  tab
+  expect text_of(tab, "#time") == "10:00 pm"
+    and text_of(tab, "#dough") == "36 blobs"
+    and is_in_jar(tab)
 }
 
 test "the morning accounts for every blob, and bakes only the player's piece" {
@@ -391,8 +324,8 @@ test "the morning accounts for every blob, and bakes only the player's piece" {
   tab = night_with_a_lump()
   sleep_until_morning(tab)
   expect tab.texts(css(".verdict h2")) == ["A dense white cob"]
-  expect figure(tab, "ending") == "Found loose in the kitchen"
-  expect figure(tab, "ledger")
+  expect text_of(tab, "#ending") == "Found loose in the kitchen"
+  expect text_of(tab, "#ledger")
     == "36 blobs from the jar + 12 from flour − 0 dried out − 12 left in lumps = 36 in the loaf"
 
   // It went about 470 along, 100 up, 300 down and 200 back, and cut the corners.
@@ -403,16 +336,16 @@ test "the morning accounts for every blob, and bakes only the player's piece" {
 test "the best loaf outlasts a worse night and a reload" {
   set_time_limit(120s)
   tab = start_night()
-  hold(tab, "right", 3s)
+  hold(tab, ["right"], 3s)
   sleep_until_morning(tab)
-  expect figure(tab, "best") == "Your best: a chewy white cob, 312 g, 0 rosettes"
+  expect text_of(tab, "#best") == "Your best: a chewy white cob, 312 g, 0 rosettes"
   tab.click("Another night")
-  expect figure(tab, "dough") == "36 blobs" and figure(tab, "time") == "10:00 pm"
+  expect text_of(tab, "#dough") == "36 blobs" and text_of(tab, "#time") == "10:00 pm"
   tab.reload()
   tab.click("Push the lid")
   sleep_until_morning(tab)
   expect tab.texts(css(".figures dd")) == ["288 g", "35%", "0.0 m"]
-  expect figure(tab, "best") == "Your best: a chewy white cob, 312 g, 0 rosettes"
+  expect text_of(tab, "#best") == "Your best: a chewy white cob, 312 g, 0 rosettes"
 }
 
 test "a saved record that can't be read is replaced" {
@@ -421,7 +354,7 @@ test "a saved record that can't be read is replaced" {
   tab.reload()
   tab.click("Push the lid")
   sleep_until_morning(tab)
-  expect figure(tab, "best") == "Your best: a chewy white cob, 288 g, 0 rosettes"
+  expect text_of(tab, "#best") == "Your best: a chewy white cob, 288 g, 0 rosettes"
 }
 
 test "the keys do nothing to a night that's over" {
@@ -442,20 +375,20 @@ test "eating, tearing and the morning start tones, and none does once Mute is pr
   set_time_limit(120s)
   is_muted = each(true, false)
   tab = start_night()
-  hold(tab, "right", 3s)
-  expect figure(tab, "dough") == "39 blobs" and Speaker.start.calls.size > 0
+  hold(tab, ["right"], 3s)
+  expect text_of(tab, "#dough") == "39 blobs" and Speaker.start.calls.size > 0
   if is_muted { tab.click("Mute") }
   var heard = Speaker.start.calls.size
 
-  hold(tab, "right", 2500ms)
+  hold(tab, ["right"], 2500ms)
   wait(500ms)
-  expect figure(tab, "dough") == "48 blobs" and (Speaker.start.calls.size == heard) == is_muted
+  expect text_of(tab, "#dough") == "48 blobs" and (Speaker.start.calls.size == heard) == is_muted
   heard = Speaker.start.calls.size
 
-  hold(tab, "left", 500ms)
+  hold(tab, ["left"], 500ms)
   tab.press("space")
-  hold(tab, "left", 1200ms)
-  expect figure(tab, "left-behind") == "+12" and (Speaker.start.calls.size == heard) == is_muted
+  hold(tab, ["left"], 1200ms)
+  expect text_of(tab, "#left-behind") == "+12" and (Speaker.start.calls.size == heard) == is_muted
   heard = Speaker.start.calls.size
 
   sleep_until_morning(tab)
@@ -470,14 +403,6 @@ test "muting is remembered" {
   tab.reload()
   tab.click("Push the lid")
   expect tab.attribute("Mute", "aria-pressed") == "true"
-}
-
-fn is_on_screen(tab: BrowserTab, target: Str, width: Int, height: Int) -> Bool {
-  box = tab.bounding_box(target)
-  box.x >= 0.0
-    and box.y >= 0.0
-    and box.x + box.width <= F64(width)
-    and box.y + box.height <= F64(height)
 }
 
 test "the buttons fit on a phone, whichever way up it's held" {
@@ -530,7 +455,7 @@ test "the loaf is drawn lower once the gas has been knocked out" {
   sleep_until_morning(tab)
   expect loaf_alpha(tab, 0.4, 0.58) == 255
   tab.click("Another night")
-  hold(tab, "right", 5s)
+  hold(tab, ["right"], 5s)
   sleep_until_morning(tab)
   expect loaf_alpha(tab, 0.4, 0.58) == 0 and loaf_alpha(tab, 0.4, 0.74) == 255
 }

@@ -1,18 +1,10 @@
 // The order, and what else is said about the night while it's played.
-import test_tabs { BrowserTab, css, wait }
-import ./art/camera { most_footer_height, most_header_height }
-import ./progress { is_inside, mixed, night_button, open_week, saved_week, text_of }
+import test_tabs { BrowserTab, css }
+import ./art/camera { most_header_height }
 import ./rules/jar { Jar, all_white }
+import ./support/page { expect_the_hint_to_fit, hold, is_on_screen, mixed, start_on, text_of }
 
 with test_tabs
-
-// Starts a night of a week that has the same jar for all of them.
-fn start(name: Str, jar: Jar) -> BrowserTab {
-  tab = open_week(saved_week([jar; 4]))
-  tab.click(night_button(name))
-  tab.click("Push the lid")
-  tab
-}
 
 fn order_of(tab: BrowserTab) -> List<Text> {
   expect tab.texts(css(".order .met"))
@@ -20,32 +12,26 @@ fn order_of(tab: BrowserTab) -> List<Text> {
   tab.texts(css(".order li"))
 }
 
-fn pour(tab: BrowserTab, time: Duration) {
-  tab.key_down("right")
-  wait(time)
-  tab.key_up("right")
-}
-
 test "Tuesday's order marks the weight once it's reached, and unmarks the rye once it's thinned out" {
   set_time_limit(120s)
-  tab = start("Tue", Jar { white: 34, wholemeal: 0, rye: 13, seeds: 0 })
+  tab = start_on("Tue", Jar { white: 34, wholemeal: 0, rye: 13, seeds: 0 })
   expect text_of(tab, "#day") == "Tuesday" and text_of(tab, "#time") == "10:00 pm"
   expect order_of(tab) == [
     "Not yet: At least 400 g (376 g)",
     "Met: A quarter rye (13 of 47)",
     "Not yet: In the basket",
   ]
-  pour(tab, 3s)
+  hold(tab, ["right"], 3s)
   expect order_of(tab)[..2] == ["Met: At least 400 g (408 g)", "Met: A quarter rye (13 of 51)"]
-  pour(tab, 2500ms)
+  hold(tab, ["right"], 2500ms)
   expect order_of(tab)[..2] == ["Met: At least 400 g (456 g)", "Not yet: A quarter rye (13 of 57)"]
 }
 
 test "Thursday's order marks the rise once a fall has knocked the gas out" {
   set_time_limit(120s)
-  tab = start("Thu", Jar { white: 30, wholemeal: 0, rye: 0, seeds: 2 })
+  tab = start_on("Thu", Jar { white: 30, wholemeal: 0, rye: 0, seeds: 2 })
   expect order_of(tab)[..2] == ["Met: Seeded, 1 in 16 (2 of 32)", "Not yet: Risen under 20% (35%)"]
-  pour(tab, 5500ms)
+  hold(tab, ["right"], 5500ms)
   expect order_of(tab)[..2] == ["Not yet: Seeded, 1 in 16 (2 of 42)", "Met: Risen under 20% (0%)"]
 }
 
@@ -61,23 +47,23 @@ test "the other nights show their own orders, and the first hint says what's dif
     ("Fri", "Not yet: At least 720 g (192 g)|", "It starts at 2 am"),
   )
 
-  tab = start(name, all_white(24))
+  tab = start_on(name, all_white(24))
   expect order_of(tab).join("|") == "{parts}Not yet: In the basket"
   expect text_of(tab, ".hint").starts_with(news)
 }
 
 test "the order stays in view at any width, within the room that the camera leaves for it" {
   set_time_limit(180s)
-  tab = start(each("Tue", "Wed", "Thu"), mixed)
+  tab = start_on(each("Tue", "Wed", "Thu"), mixed)
 
   // A lump adds the fourth gauge.
-  pour(tab, 5s)
+  hold(tab, ["right"], 5s)
   tab.press("space")
-  pour(tab, 1500ms)
+  hold(tab, ["right"], 1500ms)
   expect text_of(tab, "#left-behind") != ""
   for width in [320, 360, 390, 480, 544, 545, 704, 705, 740, 844, 1024, 1025, 1280] {
     tab.resize(width, 620)
-    expect is_inside(tab, css(".order li, .hud button"), width, 620)
+    expect is_on_screen(tab, css(".order li, .hud button"), width, 620)
     boxes = tab.bounding_boxes(css(".gauges > div, .order li, .hud button"))
     for i, box in boxes { expect not boxes[..i].any(other => other.overlaps(box)) }
     if width < 360 { continue }
@@ -88,11 +74,6 @@ test "the order stays in view at any width, within the room that the camera leav
 }
 
 test "the first hint fits in its bar, with the longest news in front of it" {
-  tab = start("Thu", mixed)
-  for width in [320, 360, 480, 481, 704, 705, 800, 1100] {
-    tab.resize(width, 620)
-    for box in tab.bounding_boxes(css(".hint, .lump")) {
-      expect box.y >= 620.0 - most_footer_height(F64(width))
-    }
-  }
+  tab = start_on("Thu", mixed)
+  expect_the_hint_to_fit(tab)
 }

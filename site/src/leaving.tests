@@ -1,24 +1,19 @@
 // Pressing the lump button again, in the page.
-import test_tabs { BoundingBox, BrowserTab, becomes_true, css, open_blank_tab, role, wait }
-import ./progress { is_inside, open_week, saved_week, text_of }
+import test_tabs { BoundingBox, BrowserTab, becomes_true, css, role, wait }
 import ./rules/jar { all_white }
+import ./support/page {
+  hold, is_on_screen, open_kitchen, open_week, picture, saved_week, tap_with_other_thumb, text_of,
+}
 
 with test_tabs
 
 const button = css(".lump")
-const picture = css("canvas.kitchen")
-
-fn hold(tab: BrowserTab, key: Str, time: Duration) {
-  tab.key_down(key)
-  wait(time)
-  tab.key_up(key)
-}
 
 // Friday's dough at rest on the counter, having eaten 15 pinches on the shelf and under it.
 fn on_the_counter(blobs: u8) -> BrowserTab {
   tab = open_week(saved_week([all_white(blobs - 15); 4]), width: 480, height: 360)
   tab.click("Push the lid")
-  hold(tab, "right", 4700ms)
+  hold(tab, ["right"], 4700ms)
   tab.key_down("left")
   expect becomes_true(5s, () => text_of(tab, "#dough") == "{blobs} blobs")
   tab.key_up("left")
@@ -42,10 +37,7 @@ fn press(tab: BrowserTab, way: Way) {
     :enter => tab.press_in(button, "enter")
     :click => tab.click(button)
     :tap => tab.tap(button)
-    :other_thumb => {
-      tab.finger_down(button, 24.0, 24.0, finger: 2)
-      tab.finger_up(finger: 2)
-    }
+    :other_thumb => tap_with_other_thumb(tab, button)
   }
 }
 
@@ -120,7 +112,7 @@ test "the button is disabled just short of half, and the keys still pull away fr
   for _ in 0..4 { tab.click(button) }
   expect words(tab) == "Leave more (21)" and tab.is_disabled(button)
   tab.press("space")
-  hold(tab, "left", 700ms)
+  hold(tab, ["left"], 700ms)
   expect text_of(tab, "#dough, #left-behind") == "23 blobs|+21"
   expect words(tab) == "Leave a lump" and tab.is_enabled(button)
 }
@@ -145,7 +137,7 @@ test "on a phone, two taps on any one spot of the button plant 11 and then 15" {
     // That's long enough for the hint to change too.
     wait(500ms)
     expect words(tab) == "Leave more ({count})" and tab.has_text(css(".hint"), "Now pull away")
-    expect is_inside(tab, button, 320, 568)
+    expect is_on_screen(tab, button, 320, 568)
     expect not tab.bounding_box(button).overlaps(tab.bounding_box(css(".hint")))
   }
 }
@@ -154,7 +146,7 @@ test "on a phone, two taps on any one spot of the button plant 11 and then 15" {
 fn places(tab: BrowserTab) -> List<BoundingBox> {
   [260, 320, 390, 480, 481, 704, 705, 800, 1280].map(width => {
     tab.resize(width, 568)
-    expect is_inside(tab, button, width, 568) and not tab.overflows_horizontally(button)
+    expect is_on_screen(tab, button, width, 568) and not tab.overflows_horizontally(button)
     expect not tab.bounding_box(button).overlaps(tab.bounding_box(css(".hint")))
     tab.bounding_box(button)
   })
@@ -162,10 +154,7 @@ fn places(tab: BrowserTab) -> List<BoundingBox> {
 
 test "at any width, the button stays just where it is when its words and the hint change" {
   set_time_limit(120s)
-  tab = open_blank_tab()
-  if each(true, false) { tab.add_touch_screen() }
-  tab.set_frame_rate(10)
-  tab.visit("/")
+  tab = open_kitchen(has_touch: each(true, false))
   tab.click("Push the lid")
   before = places(tab)
   for count in [9, 13] {

@@ -1,45 +1,11 @@
 // Choosing a night, and what the browser keeps of the week.
-import json
-import test_tabs { BrowserTab, css, open_blank_tab, wait }
-import ./rules/jar { Jar, all_white }
+import test_tabs { css, open_blank_tab, wait }
+import ./rules/jar { all_white }
+import ./support/page {
+  is_on_screen, mixed, night_button, offer, open_week, saved_week, sleep_until_morning, text_of,
+}
 
 with test_tabs
-
-pub const mixed = Jar { white: 26, wholemeal: 7, rye: 7, seeds: 0 }
-
-// A week with these jars from Tuesday on, as it's saved.
-pub fn saved_week(jars: [Jar], is_finished: Bool = false) -> Text {
-  "\{\"jars\":[{jars.map(it => json.encode(it)).join(",")}],\"is_finished\":{is_finished}}"
-}
-
-pub fn open_week(text: Str, width: Int = 800, height: Int = 580) -> BrowserTab {
-  tab = open_blank_tab()
-  tab.add_touch_screen()
-  tab.resize(width, height)
-  tab.set_frame_rate(10)
-  tab.set_reduced_motion(true)
-  tab.store(:local, "week", text)
-  tab.visit("/")
-  wait(200ms)
-  tab
-}
-
-pub fn night_button(name: Str) -> Text { css(".nights button", text: name) }
-
-// The nights that can be chosen, those that are marked as filled, and the one that's chosen.
-pub fn offer(tab: BrowserTab) -> List<Text> {
-  [":enabled", ".filled", "[aria-pressed=true]"].map(
-    it => tab.texts(css(".nights button{it}")).join(" ")
-  )
-}
-
-pub fn text_of(tab: BrowserTab, selector: Str) -> Text { tab.texts(css(selector)).join("|") }
-
-pub fn sleep_in(tab: BrowserTab) {
-  tab.click("Pause")
-  tab.click("Sleep until morning")
-  wait(100ms)
-}
 
 test "with nothing saved, only Monday can be chosen" {
   tab = open_blank_tab()
@@ -102,7 +68,7 @@ test "after a missed order the morning suggests the same night, which has the sa
   before = saved_week([mixed])
   tab = open_week(before)
   tab.click("Push the lid")
-  sleep_in(tab)
+  sleep_until_morning(tab)
   expect offer(tab) == ["Mon Tue", "Mon", "Tue"] and tab.stored(:local, "week") == before
   tab.click("Another night")
   expect text_of(tab, "#dough") == "40 blobs"
@@ -136,7 +102,7 @@ test "a damaged week opens only Monday, and a best loaf from before the week is 
   expect offer(tab) == ["Mon", "", "Mon"]
   tab.click("Push the lid")
   expect text_of(tab, "#dough") == "36 blobs"
-  sleep_in(tab)
+  sleep_until_morning(tab)
   expect text_of(tab, "#best") == "Your best: a lofty rye miche, 760 g, 3 rosettes"
 }
 
@@ -144,7 +110,7 @@ test "if the week is wiped in the night, the morning only offers Monday" {
   tab = open_week(saved_week([mixed, mixed]))
   tab.click("Push the lid")
   tab.store(:local, "week", saved_week([]))
-  sleep_in(tab)
+  sleep_until_morning(tab)
   expect offer(tab) == ["Mon", "", "Mon"]
   tab.click("Another night")
   expect text_of(tab, "#dough") == "36 blobs"
@@ -160,26 +126,16 @@ test "the pause says how soon lumps dry on that night" {
   expect tab.has_text(css(".how"), "your lumps become Friday's jar") == (name == "Thu")
 }
 
-pub fn is_inside(tab: BrowserTab, target: Str, width: Int, height: Int) -> Bool {
-  boxes = tab.bounding_boxes(target)
-  not boxes.is_empty() and boxes.all(box => {
-    box.x >= 0.0
-      and box.y >= 0.0
-      and box.x + box.width <= F64(width)
-      and box.y + box.height <= F64(height)
-  })
-}
-
 test "the nights and the longest brief fit on a phone, on the title and in the morning" {
   set_time_limit(120s)
   (width, height) = each((320, 568), (360, 740), (740, 360), (568, 320))
   tab = open_week(saved_week([mixed; 3]), width: width, height: height)
-  expect is_inside(tab, css(".title button, .brief"), width, height)
+  expect is_on_screen(tab, css(".title button, .brief"), width, height)
   expect tab.bounding_boxes(css(".nights button"))
     .all(box => box.width >= 40.0 and box.height >= 40.0)
   tab.tap("Push the lid")
-  sleep_in(tab)
-  expect is_inside(tab, css(".morning button, .brief"), width, height)
+  sleep_until_morning(tab)
+  expect is_on_screen(tab, css(".morning button, .brief"), width, height)
   expect tab.bounding_boxes(css(".nights button"))
     .all(box => box.width >= 40.0 and box.height >= 40.0)
 }

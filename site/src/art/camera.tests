@@ -2,12 +2,12 @@ import ../rules/day { Day }
 import ../rules/flour
 import ../rules/kitchen { sink }
 
-// How far up the window the hint and the lump button may reach. game.tests holds the page to this.
+// How far up the window the hint and the lump button may reach. The page is tested against this.
 pub fn most_footer_height(width: F64) -> F64 {
   if width > 704.0 { 112.0 } else { 184.0 }
 }
 
-// How far down the gauges and the order may reach. hud.tests holds the page to this.
+// How far down the gauges and the order may reach. The page is tested against this.
 pub fn most_header_height(width: F64) -> F64 {
   if width > 704.0 { 72.0 } else { 108.0 }
 }

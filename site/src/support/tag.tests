@@ -1,8 +1,7 @@
 // Reads a spoon's tag off the canvas. The digits' exact shapes depend on the machine's fonts, so
 // each mark is taken for the character whose rough picture it's most like.
-import test_tabs { BrowserTab, TestColor, css }
-
-const picture = css("canvas.kitchen")
+import test_tabs { BrowserTab, TestColor }
+import ./page { picture }
 
 const characters = "0123456789/"
 

@@ -1,11 +1,11 @@
 // A whole night in the real page, played by keys and by what the hints say.
-import test_tabs { BrowserTab, TestColor, becomes_true, css, open_blank_tab, wait }
-import ./art/camera { most_footer_height }
-import ./progress {
-  is_inside, mixed, night_button, offer, open_week, saved_week, sleep_in, text_of,
-}
-import ./reading { read_tag }
+import test_tabs { BrowserTab, TestColor, becomes_true, css, wait }
 import ./rules/jar
+import ./support/page {
+  expect_the_hint_to_fit, hold, is_on_screen, mixed, night_button, offer, open_kitchen, open_week,
+  picture, saved_week, sleep_until_morning, start_on, text_of,
+}
+import ./support/tag { read_tag }
 
 with test_tabs
 
@@ -16,18 +16,9 @@ fn hold_until(tab: BrowserTab, keys: [Str], words: Str) {
   for key in keys { tab.key_up(key) }
 }
 
-fn hold_for(tab: BrowserTab, keys: [Str], time: Duration) {
-  for key in keys { tab.key_down(key) }
-  wait(time)
-  for key in keys { tab.key_up(key) }
-}
-
-// Opens the page at a size, and plays as far as the first spoon.
-fn cross_the_sink(width: Int, height: Int) -> BrowserTab {
-  tab = open_blank_tab()
-  tab.resize(width, height)
-  tab.set_frame_rate(10)
-  tab.visit("/")
+// Opens the page in a small window, and plays as far as the first spoon.
+fn cross_the_sink() -> BrowserTab {
+  tab = open_kitchen(width: 480, height: 360)
   reach_the_first_spoon(tab)
   tab
 }
@@ -45,22 +36,22 @@ fn pass_a_gate(tab: BrowserTab) {
 
 fn cross_the_stove(tab: BrowserTab) {
   hold_until(tab, ["right"], "Wait in the warmth")
-  hold_for(tab, ["right"], 400ms)
+  hold(tab, ["right"], 400ms)
   hold_until(tab, [], "cross under the hood")
-  hold_for(tab, ["up"], 1500ms)
+  hold(tab, ["up"], 1500ms)
   hold_until(tab, ["right", "up"], "light enough for the fridge")
 }
 
 test "a player who does as the hints say gets to the basket" {
   set_time_limit(180s)
-  tab = cross_the_sink(480, 360)
+  tab = cross_the_sink()
   pass_a_gate(tab)
   cross_the_stove(tab)
 
   // A slip back into the flame gives the morning some dried blobs to count.
-  hold_for(tab, ["left"], 600ms)
+  hold(tab, ["left"], 600ms)
   expect becomes_true(3s, () => tab.texts(css("#dough")) != ["44 blobs"])
-  hold_for(tab, ["right"], 2500ms)
+  hold(tab, ["right"], 2500ms)
   hold_until(tab, ["right", "up"], "A fall knocks the gas out")
   pass_a_gate(tab)
   hold_until(tab, ["right"], "Stay in the basket")
@@ -76,23 +67,23 @@ test "a player who does as the hints say gets to the basket" {
 fn fetch_the_first_lump(tab: BrowserTab) {
   hold_until(tab, ["right"], "Warm up first")
   hold_until(tab, ["right"], "Wait in the warmth")
-  hold_for(tab, ["right"], 400ms)
+  hold(tab, ["right"], 400ms)
   hold_until(tab, [], "cross under the hood")
   hold_until(tab, ["left"], "Stretch up to the ring")
-  hold_for(tab, ["left"], 400ms)
+  hold(tab, ["left"], 400ms)
   hold_until(tab, ["up"], "The gate is latched")
   hold_until(tab, ["left"], "Wait in the warmth")
 }
 
 test "the lump button is disabled once the flame has left fewer than four blobs" {
   set_time_limit(300s)
-  tab = cross_the_sink(480, 360)
+  tab = cross_the_sink()
   pass_a_gate(tab)
 
   // The lump has to be fetched, or the night would go on with it.
   fetch_the_first_lump(tab)
   hold_until(tab, ["right"], "The flame dries")
-  hold_for(tab, ["right"], 400ms)
+  hold(tab, ["right"], 400ms)
 
   // The last blobs go within a few ticks of each other.
   tab.set_frame_rate(60)
@@ -110,9 +101,9 @@ test "the lump button is disabled once the flame has left fewer than four blobs"
 
 test "a player who stops at the hint can wait in the bowl, plant a lump, and call it off by waiting" {
   set_time_limit(240s)
-  tab = cross_the_sink(480, 360)
+  tab = cross_the_sink()
   hold_until(tab, ["right"], "Leave a lump here")
-  hold_for(tab, ["right"], 200ms)
+  hold(tab, ["right"], 200ms)
   wait(20s)
   expect tab.has_text(css(".hint"), "Leave a lump here")
   tab.press("space")
@@ -124,13 +115,12 @@ test "a player who stops at the hint can wait in the bowl, plant a lump, and cal
   expect tag_after_a_rest(tab, green) == "54/12"
 }
 
-const picture = css("canvas.kitchen")
 const cream = TestColor { r: 251, g: 239, b: 208, a: 255 }
 const green = TestColor { r: 191, g: 230, b: 172, a: 255 }
 
 test "a spoon's tag is drawn with its load and what it needs, and turns green once that's enough" {
   set_time_limit(180s)
-  tab = cross_the_sink(480, 360)
+  tab = cross_the_sink()
   expect tag_after_a_rest(tab, cream) == "0/12" and read_tag(tab, green) is none
 
   pass_a_gate(tab)
@@ -145,7 +135,7 @@ fn tag_after_a_rest(tab: BrowserTab, color: TestColor) -> Text? {
 }
 
 fn reach_the_second_spoon() -> BrowserTab {
-  tab = cross_the_sink(480, 360)
+  tab = cross_the_sink()
   go_on_to_the_second_spoon(tab)
   tab
 }
@@ -153,7 +143,7 @@ fn reach_the_second_spoon() -> BrowserTab {
 fn go_on_to_the_second_spoon(tab: BrowserTab) {
   pass_a_gate(tab)
   cross_the_stove(tab)
-  hold_for(tab, ["right"], 1500ms)
+  hold(tab, ["right"], 1500ms)
   hold_until(tab, ["right", "up"], "A fall knocks the gas out")
   hold_until(tab, ["right"], "Leave a lump here")
 }
@@ -183,7 +173,7 @@ test "below a lump that's drying out, the hint says all that's wrong, and fits i
   tab = reach_the_second_spoon()
   tab.press("space")
   hold_until(tab, ["right"], "Go through")
-  hold_for(tab, ["right"], 2s)
+  hold(tab, ["right"], 2s)
   expect becomes_true(90s, () => tab.has_text(css(".hint"), "too light"))
   expect tab.texts(css(".hint")) == [
     "Your lump is too light. Warm up on the toaster and stretch to the shelf, take it back, and find more flour.",
@@ -191,15 +181,6 @@ test "below a lump that's drying out, the hint says all that's wrong, and fits i
 
   // That's the longest hint.
   expect_the_hint_to_fit(tab)
-}
-
-fn expect_the_hint_to_fit(tab: BrowserTab) {
-  for width in [320, 360, 480, 481, 704, 705, 800, 1100] {
-    tab.resize(width, 620)
-    for box in tab.bounding_boxes(css(".hint, .lump")) {
-      expect box.y >= 620.0 - most_footer_height(F64(width))
-    }
-  }
 }
 
 fn go_on_to_the_basket(tab: BrowserTab) {
@@ -213,7 +194,7 @@ fn go_on_to_the_basket(tab: BrowserTab) {
 // This way leaves all the rye from the top of the fridge in the second lump.
 test "Monday's two lumps become Tuesday's jar, which is there after a reload" {
   set_time_limit(240s)
-  tab = cross_the_sink(480, 360)
+  tab = cross_the_sink()
   go_on_to_the_basket(tab)
   expect text_of(tab, "#ledger").ends_with("40 left in lumps = 37 in the loaf")
   expect text_of(tab, ".outcome strong") == "Monday's order is filled.|Tuesday's jar:"
@@ -234,21 +215,14 @@ test "Monday's two lumps become Tuesday's jar, which is there after a reload" {
 test "the morning names each part of the order that was missed, and shows no jar" {
   tab = open_week(saved_week([jar.Jar { ..mixed, rye: 11 }]))
   tab.click("Push the lid")
-  sleep_in(tab)
+  sleep_until_morning(tab)
   expect text_of(tab, ".outcome strong") == "Tuesday's order is missed:"
   expect text_of(tab, ".outcome li") == "At least 400 g (yours: 352 g)|In the basket"
 }
 
-fn start_on(name: Str) -> BrowserTab {
-  tab = open_week(saved_week([jar.all_white(48); 4]), width: 480, height: 360)
-  tab.click(night_button(name))
-  tab.click("Push the lid")
-  tab
-}
-
 test "with a loaf that misses the order, the night goes on while a key, pointer or finger is held" {
   set_time_limit(300s)
-  tab = start_on("Thu")
+  tab = start_on("Thu", jar.all_white(48), width: 480, height: 360)
   reach_the_first_spoon(tab)
   go_on_to_the_second_spoon(tab)
   pass_a_gate(tab)
@@ -294,11 +268,11 @@ test "the window is drawn open on Thursday alone" {
 test "the kettle steams on Thursday, and not on Wednesday" {
   set_time_limit(240s)
   name = each("Wed", "Thu")
-  tab = start_on(name)
+  tab = start_on(name, jar.all_white(48), width: 480, height: 360)
   reach_the_first_spoon(tab)
   pass_a_gate(tab)
   hold_until(tab, ["right"], "latches the gate")
-  hold_for(tab, ["right"], 1300ms)
+  hold(tab, ["right"], 1300ms)
   tab.resize(800, 580)
   wait(1s)
   expect tab.has_text(
@@ -317,12 +291,12 @@ test "the kettle steams on Thursday, and not on Wednesday" {
 
 // By the sack, and down into the sink and back.
 fn eat_the_first_detours(tab: BrowserTab) {
-  hold_for(tab, ["right"], 5s)
-  hold_for(tab, ["left"], 2500ms)
+  hold(tab, ["right"], 5s)
+  hold(tab, ["left"], 2500ms)
   hold_until(tab, ["right"], "That side is soapy")
-  hold_for(tab, ["right"], 1s)
+  hold(tab, ["right"], 1s)
   hold_until(tab, ["left", "up"], "cling under the shelf")
-  hold_for(tab, ["left"], 1500ms)
+  hold(tab, ["left"], 1500ms)
 }
 
 fn fill_fridays_order(tab: BrowserTab) {
@@ -331,17 +305,17 @@ fn fill_fridays_order(tab: BrowserTab) {
   pass_a_gate(tab)
   fetch_the_first_lump(tab)
   hold_until(tab, ["right"], "cross under the hood")
-  hold_for(tab, ["up"], 1500ms)
+  hold(tab, ["up"], 1500ms)
   hold_until(tab, ["right", "up"], "light enough for the fridge")
 
   // So much dough would go on up the side of the hood, unless it's drawn down to the pot.
-  hold_for(tab, ["down"], 3s)
-  hold_for(tab, ["right"], 1500ms)
+  hold(tab, ["down"], 3s)
+  hold(tab, ["right"], 1500ms)
   hold_until(tab, ["right", "up"], "A fall knocks the gas out")
   pass_a_gate(tab)
 
   // The last flour that's needed is under the second spoon.
-  hold_for(tab, ["right"], 2s)
+  hold(tab, ["right"], 2s)
   hold_until(tab, ["left"], "Met:")
   hold_until(tab, ["right"], "Stay in the basket")
   hold_until(tab, [], "Another night")
@@ -349,7 +323,7 @@ fn fill_fridays_order(tab: BrowserTab) {
 
 test "filling Friday's order celebrates the week, makes no jar, and leads back to Monday" {
   set_time_limit(400s)
-  tab = start_on("Fri")
+  tab = start_on("Fri", jar.all_white(48), width: 480, height: 360)
   expect text_of(tab, "#time") == "2:00 am"
   fill_fridays_order(tab)
   expect text_of(tab, ".outcome") == "Friday's order is filled."
@@ -359,17 +333,17 @@ test "filling Friday's order celebrates the week, makes no jar, and leads back t
 
   // In the smallest window the send-off covers nothing, and the wheel still reaches the way on.
   tab.resize(320, 250)
-  expect is_inside(tab, css(".send-off"), 320, 250)
+  expect is_on_screen(tab, css(".send-off"), 320, 250)
   expect not tab.bounding_box(css(".send-off")).overlaps(tab.bounding_box(css(".morning")))
   tab.scroll_by(css(".send-off"), 0.0, 1000.0)
-  expect is_inside(tab, "Another night", 320, 250)
+  expect is_on_screen(tab, "Another night", 320, 250)
   tab.click("Another night")
   expect text_of(tab, "#day, #time, #dough") == "Monday|10:00 pm|36 blobs"
 
   // A Friday that's missed gets no send-off, and takes nothing away.
   tab.reload()
   tab.click("Push the lid")
-  sleep_in(tab)
+  sleep_until_morning(tab)
   expect text_of(tab, ".outcome strong") == "Friday's order is missed:"
   expect text_of(tab, ".send-off h3") == ""
   expect offer(tab) == ["Mon Tue Wed Thu Fri", "Mon Tue Wed Thu Fri", "Fri"]
