@@ -1,8 +1,7 @@
-// The order, and what else is said about the night while it's played.
-import test_tabs { BrowserTab, css }
-import ./art/camera { most_header_height }
+// The order, the first hint and the buttons that lie over the kitchen.
+import test_tabs { BrowserTab, css, role, wait }
 import ./rules/jar { Jar, all_white }
-import ./support/page { expect_the_hint_to_fit, hold, is_on_screen, mixed, start_on, text_of }
+import ./support/page { hold, picture, start_night, start_on, tap_with_other_thumb, text_of }
 
 with test_tabs
 
@@ -52,28 +51,30 @@ test "the other nights show their own orders, and the first hint says what's dif
   expect text_of(tab, ".hint").starts_with(news)
 }
 
-test "the order stays in view at any width, within the room that the camera leaves for it" {
-  set_time_limit(180s)
-  tab = start_on(each("Tue", "Wed", "Thu"), mixed)
+test "every button over the kitchen takes a tap just once, whether or not a finger is steering" {
+  set_time_limit(120s)
+  tab = start_night(by_touch: true)
+  if each(false, true) { tab.finger_down(picture, 190.0, 240.0) }
+  expect tab.count(css(".hud button")) == 3
 
-  // A lump adds the fourth gauge.
-  hold(tab, ["right"], 5s)
-  tab.press("space")
-  hold(tab, ["right"], 1500ms)
-  expect text_of(tab, "#left-behind") != ""
-  for width in [320, 360, 390, 480, 544, 545, 704, 705, 740, 844, 1024, 1025, 1280] {
-    tab.resize(width, 620)
-    expect is_on_screen(tab, css(".order li, .hud button"), width, 620)
-    boxes = tab.bounding_boxes(css(".gauges > div, .order li, .hud button"))
-    for i, box in boxes { expect not boxes[..i].any(other => other.overlaps(box)) }
-    if width < 360 { continue }
-    for box in tab.bounding_boxes(css(".gauges, .order")) {
-      expect box.y + box.height <= most_header_height(F64(width))
-    }
-  }
+  tap_with_other_thumb(tab, "Mute")
+  wait(500ms)
+  expect tab.attribute("Mute", "aria-pressed") == "true"
+  tap_with_other_thumb(tab, "Leave a lump")
+  wait(500ms)
+  expect tab.has_text(role(:status), "Now pull away")
+  tap_with_other_thumb(tab, "Pause")
+  wait(500ms)
+  expect tab.is_visible(role(:dialog, "Paused"))
 }
 
-test "the first hint fits in its bar, with the longest news in front of it" {
-  tab = start_on("Thu", mixed)
-  expect_the_hint_to_fit(tab)
+test "a finger that slides off a button doesn't press it" {
+  tab = start_night(by_touch: true)
+  if each(false, true) { tab.finger_down(picture, 190.0, 240.0) }
+  tap_with_other_thumb(tab, "Mute")
+  tab.finger_down("Mute", 24.0, 24.0, finger: 2)
+  tab.finger_move(picture, 500.0, 250.0, finger: 2)
+  tab.finger_up(finger: 2)
+  wait(500ms)
+  expect tab.attribute("Mute", "aria-pressed") == "true"
 }

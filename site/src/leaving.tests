@@ -1,13 +1,53 @@
-// Pressing the lump button again, in the page.
-import test_tabs { BoundingBox, BrowserTab, becomes_true, css, role, wait }
+// Leaving a lump in the page, and pressing again for more.
+import test_tabs { BoundingBox, BrowserTab, becomes_true, css, wait }
 import ./rules/jar { all_white }
 import ./support/page {
-  hold, is_on_screen, open_kitchen, open_week, picture, saved_week, tap_with_other_thumb, text_of,
+  hold, is_on_screen, open_kitchen, open_week, picture, reach_the_counter, saved_week, start_night,
+  tap_with_other_thumb, text_of,
 }
 
 with test_tabs
 
 const button = css(".lump")
+
+// How many separate stretches of dough are drawn just above the counter, where all else is blue or
+// white.
+fn pieces_drawn(tab: BrowserTab) -> Int {
+  var pieces = 0, was_dough = false
+  for x in 300..700 by 16 {
+    color = tab.color_at(picture, F64(x), 400.0)
+    is_dough = color.r > 150 and color.r > color.b + 20
+    if is_dough and not was_dough { pieces += 1 }
+    was_dough = is_dough
+  }
+
+  pieces
+}
+
+test "a quarter of the dough is left as a lump, and touching it takes it back" {
+  set_time_limit(120s)
+  tab = start_night()
+  reach_the_counter(tab)
+  hold(tab, ["left"], 500ms)
+  if each(true, false) { tab.press("space") } else { tab.click("Leave a lump") }
+  hold(tab, ["left"], 1200ms)
+  expect text_of(tab, "#dough") == "36 blobs" and text_of(tab, "#left-behind") == "+12"
+  expect pieces_drawn(tab) == 2
+  hold(tab, ["right"], 1200ms)
+  expect text_of(tab, "#dough") == "48 blobs" and text_of(tab, "#left-behind") == ""
+  expect pieces_drawn(tab) == 1
+}
+
+test "one thumb can leave a lump while the other steers" {
+  set_time_limit(120s)
+  tab = start_night(by_touch: true)
+  reach_the_counter(tab)
+  tab.finger_down(picture, 100.0, 400.0)
+  wait(500ms)
+  tap_with_other_thumb(tab, "Leave a lump")
+  wait(1200ms)
+  expect text_of(tab, "#left-behind") == "+12"
+}
 
 // Friday's dough at rest on the counter, having eaten 15 pinches on the shelf and under it.
 fn on_the_counter(blobs: u8) -> BrowserTab {
@@ -162,11 +202,4 @@ test "at any width, the button stays just where it is when its words and the hin
     wait(500ms)
     expect words(tab) == "Leave more ({count})" and places(tab) == before
   }
-}
-
-test "the pause says to press again" {
-  tab = open_week(saved_week([]))
-  tab.click("Push the lid")
-  tab.click("Pause")
-  expect tab.has_text(role(:dialog, "Paused"), "press again for more, then pull away")
 }

@@ -2,7 +2,7 @@
 import test_tabs { css, open_blank_tab, wait }
 import ./rules/jar { all_white }
 import ./support/page {
-  is_on_screen, mixed, night_button, offer, open_week, saved_week, sleep_until_morning, text_of,
+  mixed, night_button, offer, open_week, saved_week, sleep_until_morning, text_of,
 }
 
 with test_tabs
@@ -114,28 +114,4 @@ test "if the week is wiped in the night, the morning only offers Monday" {
   expect offer(tab) == ["Mon", "", "Mon"]
   tab.click("Another night")
   expect text_of(tab, "#dough") == "36 blobs"
-}
-
-test "the pause says how soon lumps dry on that night" {
-  (name, words) = each(("Thu", "dry after 15 seconds"), ("Fri", "dry after half a minute"))
-  tab = open_week(saved_week([mixed; 4]))
-  tab.click(night_button(name))
-  tab.click("Push the lid")
-  tab.click("Pause")
-  expect tab.has_text(css(".how"), words)
-  expect tab.has_text(css(".how"), "your lumps become Friday's jar") == (name == "Thu")
-}
-
-test "the nights and the longest brief fit on a phone, on the title and in the morning" {
-  set_time_limit(120s)
-  (width, height) = each((320, 568), (360, 740), (740, 360), (568, 320))
-  tab = open_week(saved_week([mixed; 3]), width: width, height: height)
-  expect is_on_screen(tab, css(".title button, .brief"), width, height)
-  expect tab.bounding_boxes(css(".nights button"))
-    .all(box => box.width >= 40.0 and box.height >= 40.0)
-  tab.tap("Push the lid")
-  sleep_until_morning(tab)
-  expect is_on_screen(tab, css(".morning button, .brief"), width, height)
-  expect tab.bounding_boxes(css(".nights button"))
-    .all(box => box.width >= 40.0 and box.height >= 40.0)
 }

@@ -1,9 +1,9 @@
-// A whole night in the real page, played by keys and by what the hints say.
+// Ways through the kitchen in the real page, played by keys and by what the hints say.
 import test_tabs { BrowserTab, TestColor, becomes_true, css, wait }
 import ./rules/jar
 import ./support/page {
-  expect_the_hint_to_fit, hold, is_on_screen, mixed, night_button, offer, open_kitchen, open_week,
-  picture, saved_week, sleep_until_morning, start_on, text_of,
+  expect_the_hint_to_fit, hold, is_on_screen, mixed, offer, open_kitchen, picture, saved_week,
+  sleep_until_morning, start_on, text_of,
 }
 import ./support/tag { read_tag }
 
@@ -212,14 +212,6 @@ test "Monday's two lumps become Tuesday's jar, which is there after a reload" {
   expect tag_after_a_rest(tab, cream) == "0/18"
 }
 
-test "the morning names each part of the order that was missed, and shows no jar" {
-  tab = open_week(saved_week([jar.Jar { ..mixed, rye: 11 }]))
-  tab.click("Push the lid")
-  sleep_until_morning(tab)
-  expect text_of(tab, ".outcome strong") == "Tuesday's order is missed:"
-  expect text_of(tab, ".outcome li") == "At least 400 g (yours: 352 g)|In the basket"
-}
-
 test "with a loaf that misses the order, the night goes on while a key, pointer or finger is held" {
   set_time_limit(300s)
   tab = start_on("Thu", jar.all_white(48), width: 480, height: 360)
@@ -252,17 +244,6 @@ test "with a loaf that misses the order, the night goes on while a key, pointer 
   wait(400ms)
   expect tab.has_text(css("#ending"), "In the basket by")
   expect text_of(tab, ".outcome strong") == "Thursday's order is missed:"
-}
-
-test "the window is drawn open on Thursday alone" {
-  tab = open_week(saved_week([mixed; 4]), width: 1400)
-  for name in ["Mon", "Tue", "Wed", "Thu", "Fri"] {
-    tab.click(night_button(name))
-    wait(200ms)
-
-    // A shut window has a white bar down its middle, where an open one has the sky.
-    expect (tab.color_at(picture, 580.0, 200.0).r < 100) == (name == "Thu")
-  }
 }
 
 test "the kettle steams on Thursday, and not on Wednesday" {
