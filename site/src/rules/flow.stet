@@ -1,5 +1,6 @@
 // How blobs push, pull and slide on one another and on the kitchen. This only proposes where they
 // go next. It's given the dough to read, so it can't make or lose any.
+import ./bowl
 import ./dough { Blob, Dough }
 import ./shape { Body, skin }
 import ./solid { Solid }
@@ -149,17 +150,17 @@ fn interact(edit bodies: [Body], pair: Neighbors) {
 fn collide(edit body: Body, solid: Solid, is_led: Bool, is_planted: Bool) {
   clearance = solid.clearance(body.at)
   if clearance.distance >= body.radius { return }
+  way_out = if solid.is_bowl {
+    bowl.way_out(clearance.normal, is_planted)
+  } else {
+    clearance.normal
+  }
 
-  // A bowl's rounded rim would edge a planted blob out and over, so it only holds that one up.
-  is_on_bowl = solid.is_hollow and clearance.normal.y < 0.0
-  way_out = if is_planted and is_on_bowl { xy(0.0, -1.0) } else { clearance.normal }
   body.at += way_out * (body.radius - clearance.distance)
   body.velocity -= way_out * min(body.velocity.along(way_out), 0.0)
   if clearance.normal.y >= -0.7 { return }
   body.velocity *= if is_led { 0.98 } else { 0.5 }
-  if solid.is_hollow and not is_led {
-    body.velocity.x += (solid.bounds.center().x - body.at.x) * 0.2
-  }
+  if solid.is_bowl { bowl.slide(edit body, solid.bounds, is_led) }
 }
 
 // Whether two lists have just the same items for the blobs in a group.

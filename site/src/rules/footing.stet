@@ -39,7 +39,7 @@ pub data Footing {
   hold: Vector? = none,
   // The smallest area that has all of its contacts in it, if it has any.
   span: Area? = none,
-  // The spoon's bowl that it has been left to rest in.
+  // The spoon's bowl that it has been left to stand in, and is held by (bowl.stet).
   seat: Area? = none,
 }
 
@@ -57,6 +57,6 @@ pub fn Footing.new(contacts: [Contact], heading: Vector, can_cling: Bool, seat: 
     is_standing,
     hold: if is_clinging { inward.unit() } else { none },
     span: area_around(contacts.map(contact => contact.at)),
-    seat,
+    seat: if is_standing and not is_clinging { seat } else { none },
   }
 }

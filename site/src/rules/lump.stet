@@ -2,7 +2,7 @@
 // rest moves on. planting.stet has the stages that they go through.
 import ./dough { Blob, Dough }
 import ./shape { touches }
-import ./spoon { Spoon }
+import ./spoon { Spoon, spoon_under }
 import ./vector { Vector, xy }
 
 // A lump on a spoon has some blobs to spare, since it'll start to dry.
@@ -30,12 +30,6 @@ pub fn size_for(dough: Dough, spoons: [Spoon]) -> Size {
   claim result == 0 or 2 * result < dough.shape.lead_size()
 
   lump_size(dough.shape.lead_size(), spoon_under(dough, spoons)?.needs)
-}
-
-// The spoon whose bowl the middle of the player's piece is in.
-pub fn spoon_under(dough: Dough, spoons: [Spoon]) -> Spoon? {
-  center = dough.lead().center
-  spoons.first_where(spoon => spoon.holds(center))
 }
 
 // The blobs to plant: those in a spoon's bowl, or else those at the back. Facing is 1 if the dough

@@ -1,9 +1,9 @@
 // The forces on each blob from gravity and from the dough's own will. They're accelerations, in
 // kitchen units a second squared.
+import ./bowl
 import ./dough { Blob, Dough, Piece }
 import ./footing { Footing }
 import ./shape { Body }
-import ./solid { Area }
 import ./vector { Vector, mix, ramp, xy }
 
 const crawl_speed = 125.0
@@ -83,6 +83,8 @@ fn free_part(dough: Dough, number: Int) -> Piece {
 }
 
 fn led(body: Body, piece: Piece, heading: Vector, footing: Footing) -> Vector {
+  if footing.seat is some(seat) { return bowl.seated(body, piece, seat) }
+
   span = footing.span else return falling(body, piece, heading)
   effort = if footing.hold is some(hold) {
     // Dough under a shelf has nothing to pour over.
@@ -94,7 +96,6 @@ fn led(body: Body, piece: Piece, heading: Vector, footing: Footing) -> Vector {
       clinging(body, piece, heading, hold)
     }
   } else if footing.is_standing {
-    if footing.seat is some(bowl) { return seated(body, piece, bowl) }
     crawling(body, piece, heading)
   } else {
     return falling(body, piece, heading)
@@ -118,18 +119,11 @@ fn at_rest(body: Body, piece: Piece, strain: F64) -> Vector {
   xy(squeeze, gravity(piece.rise()) * (1.0 - 0.3 * strain) + stretch)
 }
 
-// A bowl is a flat step to the physics, which dough would creep off. So the dough gathers about the
-// bowl's middle in place of its own, and draws up whatever has slopped over the rim.
-fn seated(body: Body, piece: Piece, bowl: Area) -> Vector {
-  lift = ramp(body.at.y, bowl.top - 6.0, bowl.top + 6.0) * 3000.0
-  crawling(body, Piece { ..piece, center: bowl.center() }, Vector {}) - xy(0.0, lift)
-}
-
 fn falling(body: Body, piece: Piece, heading: Vector) -> Vector {
   at_rest(body, piece, 0.0) + xy((heading.x * 40.0 - body.velocity.x) * 3.0, 0.0)
 }
 
-fn crawling(body: Body, piece: Piece, heading: Vector) -> Vector {
+pub fn crawling(body: Body, piece: Piece, heading: Vector) -> Vector {
   // The top and the front run ahead, so that the dough stretches out and rolls over itself.
   height = ((piece.center.y - body.at.y) / 50.0).clamp(-1.0, 1.0)
   wanted = heading.x * crawl_speed * (1.15 + 0.3 * height + 0.6 * frontness(body, piece, heading))

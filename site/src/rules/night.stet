@@ -1,4 +1,5 @@
 // One night in the kitchen, from the jar until morning.
+import ./bowl
 import ./climate
 import ./clock
 import ./day { Day }
@@ -286,7 +287,7 @@ fn Night.move(edit self, aim: Vector?, edit events: List<Event>) {
 
   (before, heading) = (@dough.lead(), @heading(aim))
   if heading.x.abs() > 0.3 { @facing = heading.x.sign() }
-  seat = if aim is none { lump.spoon_under(@dough, @spoons)?.bowl() } else { none }
+  seat = bowl.seat(@dough, @spoons, aim is not none)
   ooze.advance(edit @dough, edit @hold, heading, @solids(), @ticks, seat: seat)
   @trail.pass_through(before.center)
   @trail.smear(@hold.contacts.filter(contact => kitchen.is_fixed(contact.at)))

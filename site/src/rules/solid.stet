@@ -28,8 +28,8 @@ pub data Solid {
   corner: F64 = 5.0,
   // Dough can stand on a slick solid, but can't cling to it.
   is_slick: Bool = false,
-  // A lump slides toward the middle of a hollow one.
-  is_hollow: Bool = false,
+  // A spoon's bowl keeps dough on it, in the ways that bowl.stet gives.
+  is_bowl: Bool = false,
 }
 
 // How far a point is outside a solid, which is negative inside it, and the shortest way out.

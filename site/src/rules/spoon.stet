@@ -2,6 +2,7 @@
 // Beyond the gate hangs a ring, which latches it open, so that the dough in the bowl can be
 // fetched.
 import ./day { Day }
+import ./dough { Dough }
 import ./flow { tick }
 import ./kitchen { counter_top }
 import ./shape { Shape }
@@ -42,6 +43,12 @@ pub fn spoons(day: Day) -> List<Spoon> {
   ]
 }
 
+// The spoon whose bowl the middle of the player's piece is in.
+pub fn spoon_under(dough: Dough, spoons: [Spoon]) -> Spoon? {
+  center = dough.lead().center
+  spoons.first_where(spoon => spoon.holds(center))
+}
+
 pub fn Spoon.is_down(self) -> Bool { @load >= @needs }
 
 pub fn Spoon.is_open(self) -> Bool { @is_down() or @is_latched }
@@ -60,7 +67,7 @@ pub fn Spoon.gate(self) -> Area {
 }
 
 pub fn Spoon.solids(self) -> List<Solid> {
-  [Solid { bounds: @bowl(), corner: 14.0, is_hollow: true }, Solid { bounds: @gate(), corner: 3.0 }]
+  [Solid { bounds: @bowl(), corner: 14.0, is_bowl: true }, Solid { bounds: @gate(), corner: 3.0 }]
 }
 
 pub fn Spoon.weigh(edit self, shape: Shape) {
