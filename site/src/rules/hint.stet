@@ -1,11 +1,13 @@
 // A line of advice about whatever the dough has come to.
 import ./climate
+import ./dough { Piece }
 import ./kitchen
 import ./loaf
 import ./night { Night }
-import ./order
+import ./order { Part }
 import ./shape { Shape }
 import ./spoon { Spoon }
+import ./vector { Vector }
 
 pub table Hint   | words: Literal {
   steer          | "Press and hold to the right of the jar, and you'll pour out over the rim."
@@ -52,7 +54,26 @@ const well_seated = 48.0
 // Dough whose middle is this near the flame may have its edge in it.
 const flame_margin = 50.0
 
+// The hints about the rack and the stove begin this far before the rack and the hood.
+const before_the_rack = 80.0
+const before_the_hood = 40.0
+
+// Risen dough that's this near the hood's far end has crossed the flame.
+const end_of_the_hood = 60.0
+
 const past_the_last_ring = 3830.0
+
+// The parts of the kitchen that have their own hints, from left to right.
+type Stretch =
+  | jar
+  | counter
+  | rack
+  | sink
+  | over_the_sink
+  | first_gate
+  | stove
+  | fridge
+  | second_gate
 
 pub fn hint_for(night: Night) -> Hint {
   // Only one hint sends the player to the kettle, and never when it's cold.
@@ -68,47 +89,73 @@ pub fn hint_for(night: Night) -> Hint {
   }
 
   lead = night.dough.lead()
-  x = lead.center.x
   missed = order.missed(night.day, loaf.bake_now(night))
-  if night.is_in_basket() {
-    if missed.is_empty() { return :nestle }
-    return if missed.has(:dense) { :too_risen } else { :not_as_ordered }
-  }
 
-  if missed.has(:dense) and x > past_the_last_ring and not night.is_tearing() { return :leap }
+  // The first of these that applies wins.
+  if night.is_in_basket() { return in_the_basket(missed) }
   if night.is_tearing() { return :pull_away }
-  if kitchen.jar.has(lead.center) { return :steer }
-  if x < kitchen.rack.left - 80.0 { return :eat }
-  if x < kitchen.rack.right { return :squeeze }
-  if kitchen.sink.has(lead.center) { return :soap }
-  if x < kitchen.sink.right { return :cling }
-  if x < kitchen.hood.left - 40.0 {
-    onward = if night.day.is_kettle_hot { Hint.warm_up } else { near_stove(night) }
-    return near_spoon(night, night.spoons[0]) else onward
-  }
-
-  if x < kitchen.fridge.left { return near_stove(night) }
-  if x < kitchen.fridge.right {
-    return if order.parts(night.day).has(:dense) { :stay_dense } else { :descend }
-  }
-
-  near_spoon(night, night.spoons[1])
-    else (if night.day == :monday { :basket } else { :check_order })
+  if missed.has(:dense) and lead.center.x > past_the_last_ring { return :leap }
+  usual = on_the_way(night, lead)
+  if night.day.is_kettle_hot { usual } else { with_a_cold_kettle(usual, lead) }
 }
 
-fn near_stove(night: Night) -> Hint {
-  lead = night.dough.lead()
-  if lead.rise() < light_enough and not night.day.is_kettle_hot {
-    return if lead.center.x <= climate.flame.right + flame_margin { :dash } else { :by_the_pot }
-  }
+fn in_the_basket(missed: [Part]) -> Hint {
+  if missed.is_empty() { return :nestle }
+  if missed.has(:dense) { :too_risen } else { :not_as_ordered }
+}
 
+fn stretch_at(at: Vector) -> Stretch {
+  if kitchen.jar.has(at) { return :jar }
+  if at.x < kitchen.rack.left - before_the_rack { return :counter }
+  if at.x < kitchen.rack.right { return :rack }
+  if kitchen.sink.has(at) { return :sink }
+  if at.x < kitchen.sink.right { return :over_the_sink }
+  if at.x < kitchen.hood.left - before_the_hood { return :first_gate }
+  if at.x < kitchen.fridge.left { return :stove }
+  if at.x < kitchen.fridge.right { :fridge } else { :second_gate }
+}
+
+// The hint for where the dough is, as long as the kettle is hot.
+fn on_the_way(night: Night, lead: Piece) -> Hint {
+  match stretch_at(lead.center) {
+    :jar => :steer
+    :counter => :eat
+    :rack => :squeeze
+    :sink => :soap
+    :over_the_sink => :cling
+    :first_gate => near_spoon(night, night.spoons[0]) else :warm_up
+    :stove => near_stove(lead)
+    :fridge => if order.parts(night.day).has(:dense) { :stay_dense } else { :descend }
+    :second_gate => {
+      is_below_shelf = lead.center.y > kitchen.spoon_shelf.bottom
+      near_spoon(night, night.spoons[1], is_below_shelf: is_below_shelf)
+        else (if night.day == :monday { :basket } else { :check_order })
+    }
+  }
+}
+
+// With the kettle cold, the first warmth is by the pot, past the flame. Dough that's light
+// enough already is only told how to cross it.
+fn with_a_cold_kettle(usual: Hint, lead: Piece) -> Hint {
+  is_past_the_flame = lead.center.x > climate.flame.right + flame_margin
+  to_the_pot = if is_past_the_flame { Hint.by_the_pot } else { Hint.dash }
+  match usual {
+    :too_flat if stretch_at(lead.center) == :first_gate => :flat_and_cold
+    :warm_up | :flame if lead.rise() < light_enough => to_the_pot
+    :warm_up => :flame
+    else => usual
+  }
+}
+
+fn near_stove(lead: Piece) -> Hint {
   if climate.flame.has(lead.center, margin: flame_margin) { return :flame }
   if lead.rise() < light_enough { return :warm_up }
-  if lead.center.x < kitchen.hood.right - 60.0 { :flame } else { :climb }
+  if lead.center.x < kitchen.hood.right - end_of_the_hood { :flame } else { :climb }
 }
 
-// This is none once there's nothing left to do with the spoon.
-fn near_spoon(night: Night, spoon: Spoon) -> Hint? {
+// This is none once there's nothing left to do with the spoon. Only one that's on a shelf can have
+// the dough below it.
+fn near_spoon(night: Night, spoon: Spoon, is_below_shelf: Bool = false) -> Hint? {
   (lead, shape) = (night.dough.lead(), night.dough.shape)
   has_lump = shape.lumps().any(lump => spoon.holds(night.dough.piece(lump).center))
   if spoon.is_latched {
@@ -117,13 +164,7 @@ fn near_spoon(night: Night, spoon: Spoon) -> Hint? {
 
   if lead.center.x > spoon.gate_x {
     if not has_lump { return none }
-    if lead.rise() >= tall_enough { return :ring }
-    is_before_the_stove = spoon.gate_x < kitchen.hood.left
-    return if is_before_the_stove and not night.day.is_kettle_hot {
-      :flat_and_cold
-    } else {
-      :too_flat
-    }
+    return if lead.rise() >= tall_enough { :ring } else { :too_flat }
   }
 
   if spoon.holds(lead.center) and (lead.center.x - spoon.base.x).abs() < well_seated {
@@ -131,8 +172,6 @@ fn near_spoon(night: Night, spoon: Spoon) -> Hint? {
   }
 
   is_too_light = has_lump and left_on(spoon, shape) < spoon.needs
-  is_below_shelf =
-    lead.center.x >= kitchen.fridge.right and lead.center.y > kitchen.spoon_shelf.bottom
   if is_below_shelf and not spoon.is_down() {
     return if is_too_light { :light_above } else { :climb_back }
   }

@@ -44,6 +44,7 @@ test hint_on {
   :wednesday, xy(2050.0, 720.0), 32, 0    => :dash
   :wednesday, xy(2260.0, 720.0), 32, 0    => :dash
   :wednesday, xy(2420.0, 720.0), 32, 0    => :dash
+  :wednesday, xy(2050.0, 720.0), 32, 1000 => :flame
   :wednesday, xy(2260.0, 720.0), 32, 1000 => :flame
   :wednesday, xy(2600.0, 720.0), 32, 0    => :by_the_pot
   :wednesday, xy(2600.0, 720.0), 32, 1000 => :climb
