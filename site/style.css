@@ -1,11 +1,14 @@
 @import "stet/look";
 
+/* This is --amber, but a palette is worked out as the site is built, so it can't read a variable. */
 @palette { color: #f0b04a; gray: warm }
 
 :root {
   --font-heading: Georgia, "Liberation Serif", serif;
   --radius: 0.9rem;
+  --amber: #f0b04a;
   --cream: #fdf1d6;
+  --teal: #2c6563;
   --night: rgb(15 19 42 / 0.82);
 }
 
@@ -18,7 +21,7 @@ main { color: var(--cream); -webkit-user-select: none; user-select: none }
 /* Two fingers on the kitchen are only a pinch while there's a zoom to undo. */
 .kitchen.zoomed { touch-action: pinch-zoom }
 
-.eyebrow { color: #f0b04a; font-size: 0.85rem; letter-spacing: 0.14em; text-transform: uppercase }
+.eyebrow { color: var(--amber); font-size: 0.85rem; letter-spacing: 0.14em; text-transform: uppercase }
 
 /* The row of nights, on the title and in the morning */
 
@@ -39,7 +42,7 @@ main { color: var(--cream); -webkit-user-select: none; user-select: none }
   line-height: 1;
 }
 
-.nights .filled { border-color: #2c6563; background: #2c6563; color: #fff }
+.nights .filled { border-color: var(--teal); background: var(--teal); color: #fff }
 .nights [aria-pressed="true"] { border: 3px solid #e89b1c; font-weight: 700 }
 
 /* The title */
@@ -67,7 +70,7 @@ main { color: var(--cream); -webkit-user-select: none; user-select: none }
 .title .small { font-size: 0.9rem; opacity: 0.8 }
 .title .nights { justify-self: stretch }
 .title .brief { min-height: 4.5em }
-.brief strong:first-child { color: #f0b04a }
+.brief strong:first-child { color: var(--amber) }
 .title .primary { height: 3rem; padding-inline: 1.75rem; font-size: 1.1rem }
 
 @media (orientation: portrait) {
@@ -82,8 +85,15 @@ main { color: var(--cream); -webkit-user-select: none; user-select: none }
 }
 
 @media (max-height: 30rem) and (orientation: landscape) {
-  .title { right: 0.75rem; gap: 0.35rem; width: min(30rem, 60vw); padding-block: 0.6rem }
-  .title { min-width: min(13.5rem, 100vw - 1.5rem) }
+  .title {
+    right: 0.75rem;
+    gap: 0.35rem;
+    width: min(30rem, 60vw);
+    /* The row of five nights needs this much, or the last of them would be off to the side. */
+    min-width: min(13.5rem, 100vw - 1.5rem);
+    padding-block: 0.6rem;
+  }
+
   .title .eyebrow { font-size: 0.7rem }
   .title .brief { min-height: 2.7em }
   .title .primary { height: 2.5rem }
@@ -113,7 +123,7 @@ footer.hud { bottom: 0.75rem; align-items: end; justify-content: end }
   pointer-events: auto;
 }
 
-.hud button:hover:enabled { border-color: #f0b04a }
+.hud button:hover:enabled { border-color: var(--amber) }
 .switches { display: flex; gap: 0.5rem }
 .hud .round { width: 3rem; padding: 0 }
 .hud .lump { padding-inline: 1.2rem; touch-action: manipulation }
@@ -165,7 +175,7 @@ footer.hud { bottom: 0.75rem; align-items: end; justify-content: end }
 
 .gauges dt { color: #c9c3d8; font-size: 0.7rem; letter-spacing: 0.1em; text-transform: uppercase }
 .gauges dd { margin: 0; font-size: 1.15rem; font-weight: 600; font-variant-numeric: tabular-nums }
-.gauges .rise dd { width: 2.7em; background: linear-gradient(#f0b04a 0 0) bottom left no-repeat }
+.gauges .rise dd { width: 2.7em; background: linear-gradient(var(--amber) 0 0) bottom left no-repeat }
 
 .order {
   display: flex;
@@ -191,7 +201,7 @@ footer.hud { bottom: 0.75rem; align-items: end; justify-content: end }
 }
 
 @media (min-width: 72rem) {
-  .order::before { content: "Order"; color: #f0b04a; font-weight: 600 }
+  .order::before { content: "Order"; color: var(--amber); font-weight: 600 }
 }
 
 @media (max-width: 64rem) {
@@ -217,7 +227,7 @@ dialog.pause { width: min(34rem, 100vw - 1.5rem); background: #1a2040; color: va
 .pause h2 { font: bold 1.9rem var(--font-heading) }
 .pause footer { justify-content: start }
 .how { display: grid; grid-template-columns: auto 1fr; gap: 0.7rem 1.1rem; margin-block: 1rem }
-.how dt { color: #f0b04a; font-weight: 600 }
+.how dt { color: var(--amber); font-weight: 600 }
 .how dd { margin: 0 }
 
 @media (max-width: 30rem), (max-height: 30rem) {
@@ -242,8 +252,6 @@ dialog.pause { width: min(34rem, 100vw - 1.5rem); background: #1a2040; color: va
   user-select: text;
 }
 
-/* This takes the room that's left, whatever is in it. If that's too little it scrolls, and the
-   choice of the next night stays in reach. */
 .findings {
   flex: 1;
   display: flex;
@@ -251,8 +259,6 @@ dialog.pause { width: min(34rem, 100vw - 1.5rem); background: #1a2040; color: va
   align-items: safe center;
   justify-content: safe center;
   min-height: 6rem;
-  contain: size;
-  overflow: auto;
   padding: 0.75rem 1.5rem;
 }
 
@@ -261,6 +267,7 @@ dialog.pause { width: min(34rem, 100vw - 1.5rem); background: #1a2040; color: va
   grid-template-columns: 17rem minmax(0, 34rem) auto;
   gap: 0.4rem 1.25rem;
   align-items: center;
+  align-content: end;
   justify-content: center;
   padding: 0.6rem 1.5rem;
   border-top: 1px solid #dcc59c;
@@ -281,7 +288,7 @@ dialog.pause { width: min(34rem, 100vw - 1.5rem); background: #1a2040; color: va
 .outcome, .outcome ul { display: flex; flex-wrap: wrap; gap: 0 0.8em; margin: 0; padding: 0 }
 .outcome li, .outcome strong { display: flex; gap: 0.3em; align-items: center; margin: 0 }
 .outcome { color: #a3361c }
-.outcome .filled { color: #2c6563; font-size: 1.15em }
+.outcome .filled { color: var(--teal); font-size: 1.15em }
 .new-jar { color: inherit }
 .new-jar p { color: #6f5638 }
 .flour { width: 0.8em; height: 0.8em; border: 1px solid #6f5638; border-radius: 50% }
@@ -304,64 +311,87 @@ dialog.pause { width: min(34rem, 100vw - 1.5rem); background: #1a2040; color: va
   color: #6f5638;
 }
 
-.rosettes .won { border: 1px solid #2c6563; background: #2c6563; color: #fff }
+.rosettes .won { border: 1px solid var(--teal); background: var(--teal); color: #fff }
 
-@media (max-height: 43rem), (max-width: 44rem) {
-  .verdict, .morning .brief { font-size: 0.85rem }
-  .verdict { gap: 0.2rem; line-height: 1.35 }
-  .verdict h2 { font-size: 1.5rem }
-  .figures dd { font-size: 1.15rem }
-  .rosettes { gap: 0.25rem }
-  .rosettes li { gap: 0.15rem; padding: 0.1rem 0.4rem; font-size: 0.75rem }
+/* No two of the morning's queries set the same thing in the same window, so their order is free. */
+
+/* What scrolls. Wherever there's room, the findings take what the footer leaves and scroll by
+   themselves, so the next night stays in reach. In any other window, the panel scrolls as one. */
+@media (width >= 34rem) and (height >= 20rem), (width >= 20rem) and (orientation: portrait) {
+  .findings { contain: size; overflow: auto }
+  .morning > footer { align-content: safe center }
 }
 
-@media (max-width: 44rem) and (orientation: portrait) {
-  .findings { display: block; padding: 0.5rem 1rem }
-  .morning > footer { grid-template-columns: 1fr auto; gap: 0.4rem 0.6rem; padding: 0.4rem 0.75rem }
+/* Where the footer goes. On an upright phone, the nights have a row of their own in it. */
+@media (20rem <= width <= 44rem) and (orientation: portrait) {
+  .morning > footer { grid-template-columns: 1fr auto }
   .morning .nights { grid-column: 1 / -1 }
-  .morning .brief { min-height: 3.9em; align-content: center; font-size: 0.8rem }
-  .morning .primary { padding-inline: 0.8rem; font-size: 0.9rem }
-  .morning .loaf { float: right; width: 28vw }
-  .verdict { display: block }
-  .verdict > * + * { margin-top: 0.3rem }
-  .verdict .eyebrow { font-size: 0.7rem; letter-spacing: 0.08em }
-  .verdict h2, .figures dd { font-size: 1.2rem }
-  .outcome { clear: both }
-  .figures { column-gap: 1rem }
+  .morning .brief { min-height: 3.9em; align-content: center }
 }
 
-@media (max-height: 32rem) and (orientation: landscape) {
+/* In a low, wide window it's beside the findings. */
+@media (width >= 34rem) and (height <= 32rem) {
   .morning { flex-direction: row }
-  .findings { gap: 0.75rem; min-width: 0; padding: 0.4rem 0.75rem }
-  .morning > footer { grid-template-columns: 14rem; align-content: safe center; padding: 0.3rem 0.6rem }
-  .morning .brief { min-height: 3.9em; font-size: 0.75rem }
-  .morning .loaf { width: min(16vw, 60dvh) }
-  .figures { column-gap: 1rem }
-  .verdict { gap: 0.25rem; font-size: 0.75rem }
-  .verdict .eyebrow { font-size: 0.7rem }
-  .verdict h2, .figures dd { font-size: 1.15rem }
-  .morning .primary { height: 2.25rem; font-size: 0.85rem }
+  .findings { min-width: 0 }
+  .morning > footer { grid-template-columns: 14rem }
+  .morning .brief { min-height: 3.9em }
 }
 
-/* With no room to keep the next night in reach, the whole panel scrolls as one. */
-@media (height < 20rem), (width < 20rem), (width < 34rem) and (orientation: landscape) {
-  .findings { contain: none; overflow: visible }
-  .morning > footer { align-content: end }
-}
-
+/* In a window that's too narrow for either, it's one column, and the findings wrap. */
 @media (width < 20rem), (width < 34rem) and (orientation: landscape) {
-  .morning { flex-direction: column }
   .morning > footer { grid-template-columns: minmax(0, 1fr) }
-  .morning .brief { min-height: 0 }
   .verdict h2 { text-wrap: wrap }
   .figures { flex-wrap: wrap }
+}
+
+/* How large things are in a small window, which is always just one of the three kinds inside. */
+@media (height <= 43rem), (width <= 44rem) {
+  .verdict { line-height: 1.35 }
+  .rosettes { gap: 0.25rem }
+  .rosettes li { gap: 0.15rem; padding: 0.1rem 0.4rem; font-size: 0.75rem }
+
+  /* A small laptop. */
+  @media (orientation: landscape) and (height > 32rem) {
+    .verdict { gap: 0.2rem; font-size: 0.85rem }
+    .verdict h2 { font-size: 1.5rem }
+    .figures dd { font-size: 1.15rem }
+    .morning .brief { font-size: 0.85rem }
+  }
+
+  /* A phone on its side. */
+  @media (orientation: landscape) and (height <= 32rem) {
+    .findings { gap: 0.75rem; padding: 0.4rem 0.75rem }
+    .morning .loaf { width: min(16vw, 60dvh) }
+    .verdict { gap: 0.25rem; font-size: 0.75rem }
+    .verdict .eyebrow { font-size: 0.7rem }
+    .verdict h2, .figures dd { font-size: 1.15rem }
+    .figures { column-gap: 1rem }
+    .morning > footer { padding: 0.3rem 0.6rem }
+    .morning .brief { font-size: 0.75rem }
+    .morning .primary { height: 2.25rem; font-size: 0.85rem }
+  }
+
+  /* An upright phone, where the verdict runs round the loaf. */
+  @media (orientation: portrait) {
+    .findings { display: block; padding: 0.5rem 1rem }
+    .morning .loaf { float: right; width: 28vw }
+    .verdict { display: block; font-size: 0.85rem }
+    .verdict > * + * { margin-top: 0.3rem }
+    .verdict .eyebrow { font-size: 0.7rem; letter-spacing: 0.08em }
+    .verdict h2, .figures dd { font-size: 1.2rem }
+    .outcome { clear: both }
+    .figures { column-gap: 1rem }
+    .morning > footer { gap: 0.4rem 0.6rem; padding: 0.4rem 0.75rem }
+    .morning .brief { font-size: 0.8rem }
+    .morning .primary { padding-inline: 0.8rem; font-size: 0.9rem }
+  }
 }
 
 /* The end of the week, which lies over the kitchen */
 
 .party { position: absolute; inset: 0; overflow: hidden; pointer-events: none }
 .party span { background: #d1604a }
-.party span:nth-child(3n) { background: #f0b04a }
+.party span:nth-child(3n) { background: var(--amber) }
 .party span:nth-child(3n + 1) { background: #7fb4e6 }
 .bunting { display: flex; gap: 0.3rem }
 .bunting span { flex: 1 0 2rem; height: min(3rem, 7dvh); clip-path: polygon(0 0, 100% 0, 50% 100%) }
@@ -374,7 +404,7 @@ dialog.pause { width: min(34rem, 100vw - 1.5rem); background: #1a2040; color: va
   padding: 0.4em 1.2em;
   border-radius: 1rem;
   border: 2px solid var(--cream);
-  background: #2c6563;
+  background: var(--teal);
   color: #fff;
   font-size: clamp(0.75rem, 2.4dvh, 1rem);
   text-align: center;
